@@ -114,8 +114,8 @@ pub fn Box.contains(self, inner: Box) -> Bool {
 
 // A line that misses a box misses all that's in it, so a search may skip what's in it.
 pub proof fn contact_carries_outward(line: Line, inner: Box, outer: Box) {
-  require outer.contains(inner) and has_contact(line, inner)
-  claim has_contact(line, outer)
+  require outer.contains(inner)
+  claim if has_contact(line, inner) { has_contact(line, outer) }
 
   prove every place: Place {
     if is_in_box(line, place, inner) { is_in_box(line, place, outer) }

@@ -1,0 +1,140 @@
+// Everything that can be in the way of a view, as boxes. The boxes are bundled twice over, so that
+// a search can pass by a whole stand or a whole row at once.
+import ./frame { Frame }
+import ./geometry { Box, Line, contact_carries_outward, has_contact }
+import ./item { ItemId }
+import ./seating { SeatId }
+
+// What a box is a part of.
+pub type Source = item(ItemId) | net_post | spectator(SeatId)
+
+// This only decides how a box is painted. Nothing can be seen through.
+pub type Material =
+  | deck
+  | bench
+  | banner
+  | steel
+  | canvas
+  | padding
+  | shirt
+  | uniform
+  | head
+  | cap
+  | straw
+
+pub data Part { source: Source, material: Material, box: Box }
+
+pub type Group { pub readonly parts: List<Part>, bounds: Box }
+  claim every part in @parts { @bounds.contains(part.box) }
+
+pub fn Group.new(take parts: List<Part>) -> Group {
+  require not parts.is_empty()
+
+  var bounds = parts[0].box
+  for at, part in parts {
+    invariant every done in parts[..at] { bounds.contains(done.box) }
+
+    bounds = bounds.joined(part.box)
+  }
+
+  Group { parts, bounds }
+}
+
+// The groups that share a frame, such as the rows of one stand.
+pub type Body {
+  pub readonly frame: Frame,
+  pub readonly groups: List<Group>,
+  pub readonly bounds: Box,
+}
+  claim every group in @groups { @bounds.contains(group.bounds) }
+
+pub fn Body.new(frame: Frame, take groups: List<Group>) -> Body {
+  require not groups.is_empty()
+
+  var bounds = groups[0].bounds
+  for at, group in groups {
+    invariant every done in groups[..at] { bounds.contains(done.bounds) }
+
+    bounds = bounds.joined(group.bounds)
+  }
+
+  Body { frame, groups, bounds }
+}
+
+// This is what it means for something to be in the way: the line touches one of its boxes.
+pub spec fn is_in_the_way(source: Source, scene: [Body], line: Line) -> Bool {
+  any body in scene { body.meets(source, body.frame.local_line(line)) }
+}
+
+pub spec fn Body.meets(self, source: Source, line: Line) -> Bool {
+  any group in @groups { group.meets(source, line) }
+}
+
+pub spec fn Group.meets(self, source: Source, line: Line) -> Bool {
+  any part in @parts { part.source == source and has_contact(line, part.box) }
+}
+
+fn Group.add_sources(self, line: Line, edit found: List<Source>) {
+  claim every source: Source {
+    found.has(source) == ((old found).has(source) or @meets(source, line))
+  }
+
+  if not line.touches(@bounds) {
+    prove every part in @parts { not has_contact(line, part.box) } by {
+      contact_carries_outward(line, part.box, @bounds)
+    }
+
+    return
+  }
+
+  for at, part in @parts {
+    invariant every source: Source {
+      found.has(source)
+        == ((old found).has(source)
+          or any done in @parts[..at] { done.source == source and has_contact(line, done.box) })
+    }
+
+    if line.touches(part.box) and not found.has(part.source) { found.push(part.source) }
+  }
+}
+
+fn Body.add_sources(self, line: Line, edit found: List<Source>) {
+  claim every source: Source {
+    found.has(source) == ((old found).has(source) or @meets(source, line))
+  }
+
+  if not line.touches(@bounds) {
+    prove every group in @groups {
+      every part in group.parts { not has_contact(line, part.box) }
+    } by {
+      contact_carries_outward(line, part.box, @bounds)
+    }
+
+    return
+  }
+
+  for at, group in @groups {
+    invariant every source: Source {
+      found.has(source)
+        == ((old found).has(source) or any done in @groups[..at] { done.meets(source, line) })
+    }
+
+    group.add_sources(line, edit found)
+  }
+}
+
+// Everything that a line across the site touches.
+pub fn sources_on(scene: [Body], line: Line) -> List<Source> {
+  claim every source: Source { result.has(source) == is_in_the_way(source, scene, line) }
+
+  var found = List<Source>()
+  for at, body in scene {
+    invariant every source: Source {
+      found.has(source) == is_in_the_way(source, scene[..at], line)
+    }
+
+    body.add_sources(body.frame.local_line(line), edit found)
+  }
+
+  found
+}

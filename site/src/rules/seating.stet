@@ -1,0 +1,109 @@
+// Where each seat is. Lengths are in centimetres, and positions in a stand are in its own frame.
+import ./frame { Frame, Solid, box_cm, point_cm }
+import ./geometry { Point }
+import ./item { Item, ItemId, Stand }
+import ./plan { Plan }
+
+pub const seat_width = 50
+pub const eye_height = 120
+pub const headroom = 190
+
+// How far a spectator's middle and eyes are from the back of the row.
+const sitting_offset = 25
+const eye_offset = 35
+
+// Rows count from the front, and seats from the spectators' left. Both start at 1.
+pub data SeatId { stand: ItemId, row: Int, number: Int }
+
+// The seat's middle is `across` to the right of the stand's, and its row ends at `back`.
+pub data Seat { id: SeatId, frame: Frame, across: Int, back: Int, floor: Int }
+
+pub fn width_of(stand: Stand) -> Int {
+  stand.row_length * seat_width + if stand.is_staggered { seat_width / 2 } else { 0 }
+}
+
+pub fn floor_of(stand: Stand, row: Int) -> Int { stand.base + (row - 1) * stand.rise }
+
+pub fn back_of(stand: Stand, row: Int) -> Int { -row * stand.tread }
+
+fn place_seat(id: SeatId, stand: Stand, frame: Frame) -> Seat {
+  shift = if stand.is_staggered and id.row % 2 == 0 { seat_width / 2 } else { 0 }
+  across = -width_of(stand) / 2 + shift + (id.number - 1) * seat_width + seat_width / 2
+  Seat { id, frame, across, back: back_of(stand, id.row), floor: floor_of(stand, id.row) }
+}
+
+pub fn Seat.middle(self) -> Int { @back + sitting_offset }
+
+pub fn Seat.eye(self) -> Point {
+  @frame.site_point(point_cm(@across, @back + eye_offset, @floor + eye_height))
+}
+
+// The room that someone needs to sit here, knees and all.
+pub fn Seat.room(self) -> Solid {
+  box = box_cm((@across - 23, @across + 23), (@back + 3, @back + 65), (@floor, @floor + headroom))
+  Solid { frame: @frame, box }
+}
+
+// Whether the item is a stand that has this seat.
+pub spec fn has_seat(item: Item, id: SeatId) -> Bool {
+  item.shape is :stand(stand)
+    and id.stand == item.id
+    and 1 <= id.row <= stand.rows
+    and 1 <= id.number <= stand.row_length
+}
+
+// How many times the list has this seat.
+pub spec fn times_listed(seats: [Seat], id: SeatId) -> Int { seats.count(seat => seat.id == id) }
+
+pub fn seats_of(item: Item) -> List<Seat> {
+  claim result.size == item.seat_count()
+  claim every id: SeatId {
+    times_listed(result, id) == if has_seat(item, id) { 1 } else { 0 }
+  }
+
+  :stand(stand) = item.shape else return []
+  frame = item.frame()
+  var seats = List<Seat>()
+  for row in 1..=stand.rows {
+    invariant seats.size == (row - 1) * stand.row_length
+    invariant every id: SeatId {
+      times_listed(seats, id) == if has_seat(item, id) and id.row < row { 1 } else { 0 }
+    }
+
+    for number in 1..=stand.row_length {
+      invariant seats.size == (row - 1) * stand.row_length + number - 1
+      invariant every id: SeatId {
+        times_listed(seats, id)
+          == if has_seat(item, id) and (id.row < row or (id.row == row and id.number < number)) {
+            1
+          } else {
+            0
+          }
+      }
+
+      seats.push(place_seat(SeatId { stand: item.id, row, number }, stand, frame))
+    }
+  }
+
+  seats
+}
+
+pub fn all_seats(plan: Plan) -> List<Seat> {
+  claim result.size == plan.seat_count()
+  claim every id: SeatId {
+    times_listed(result, id) == if plan.items.any(item => has_seat(item, id)) { 1 } else { 0 }
+  }
+
+  var seats = List<Seat>()
+  for at, item in plan.items {
+    invariant seats.size == plan.items[..at].sum(done => done.seat_count())
+    invariant every id: SeatId {
+      times_listed(seats, id)
+        == if plan.items[..at].any(done => has_seat(done, id)) { 1 } else { 0 }
+    }
+
+    seats.append(seats_of(item))
+  }
+
+  seats
+}
