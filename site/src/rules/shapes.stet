@@ -1,0 +1,142 @@
+// The boxes that each thing is made of. The survey and the pictures both use these, so what's drawn
+// in the way of a view is what was counted. Lengths are in centimetres.
+import ./court
+import ./frame { Solid, box_cm, site_frame }
+import ./geometry { Box }
+import ./item { Board, Chair, Item, Stand, Tower }
+import ./plan { Headwear, Plan }
+import ./scene { Body, Group, Material, Part, Source }
+import ./seating { Seat, back_of, eye_height, floor_of, headroom, width_of }
+
+// The top of a bare head is this far above the eyes, as the usual guides to sightlines have it.
+const crown_height = 12
+const cabin_height = 110
+
+type Piece = (Material, Box)
+
+fn parts_of(source: Source, pieces: [Piece]) -> List<Part> {
+  pieces.map(((material, box)) => Part { source, material, box })
+}
+
+// From one side to the other of something that's centred on `middle`.
+fn around(middle: Int, width: Int) -> (Int, Int) {
+  (middle - width / 2, middle - width / 2 + width)
+}
+
+fn row_pieces(stand: Stand, row: Int) -> List<Piece> {
+  (across, back, floor) = (around(0, width_of(stand)), back_of(stand, row), floor_of(stand, row))
+  [
+    (:deck, box_cm(across, (back, back + stand.tread), (0, floor))),
+    (:bench, box_cm(across, (back + 5, back + 42), (floor, floor + 42))),
+  ]
+}
+
+fn board_pieces(board: Board) -> List<Piece> {
+  face = box_cm(around(0, board.width), (-6, 6), (board.lift, board.lift + board.height))
+  var pieces: List<Piece> = [(:banner, face)]
+  if board.lift == 0 { return pieces }
+  for across in [10 - board.width / 2, board.width / 2 - 10] {
+    pieces.push((:steel, box_cm(around(across, 10), (-5, 5), (0, board.lift))))
+  }
+
+  pieces
+}
+
+fn legs(width: Int, thickness: Int, height: Int) -> List<Piece> {
+  reach = (width - thickness) / 2
+  var pieces = List<Piece>()
+  for across in [-reach, reach] {
+    for ahead in [-reach, reach] {
+      pieces.push(
+        (:steel, box_cm(around(across, thickness), around(ahead, thickness), (0, height)))
+      )
+    }
+  }
+
+  pieces
+}
+
+fn tower_pieces(tower: Tower) -> List<Piece> {
+  side = around(0, tower.width)
+  if tower.is_wrapped { return [(:canvas, box_cm(side, side, (0, tower.height)))] }
+  floor = tower.height - cabin_height
+  legs(tower.width, 10, floor) + [(:canvas, box_cm(side, side, (floor, tower.height)))]
+}
+
+fn chair_pieces(chair: Chair) -> List<Piece> {
+  top = chair.height
+  var pieces = legs(70, 6, top - 30)
+  pieces.push((:padding, box_cm((-40, 40), (-40, 40), (top - 30, top))))
+  pieces.push((:steel, box_cm((-17, 17), (-10, 10), (top, top + 85))))
+  pieces.push((:uniform, box_cm((-24, 24), (-13, 13), (top + 85, top + 150))))
+  pieces.push((:head, box_cm((-9, 9), (-10, 10), (top + 150, top + 176))))
+  pieces
+}
+
+pub fn body_of(item: Item) -> Body {
+  bundles: List<List<Piece>> = match item.shape {
+    :stand(stand) => List.filled_by(stand.rows, at => row_pieces(stand, at + 1))
+    :board(board) => [board_pieces(board)]
+    :tower(tower) => [tower_pieces(tower)]
+    :chair(chair) => [chair_pieces(chair)]
+  }
+
+  Body(item.frame(), bundles.map(pieces => Group(parts_of(:item(item.id), pieces))))
+}
+
+// The net itself is mesh, and hides nothing.
+fn net_posts() -> Body {
+  pieces: List<Piece> = [-court.post_offset, court.post_offset].map(
+    y => (Material.padding, box_cm((-6, 6), around(y, 12), (0, 255)))
+  )
+  Body(site_frame, [Group(parts_of(:net_post, pieces))])
+}
+
+// Everything but the crowd.
+pub fn structures_of(plan: Plan) -> List<Body> { plan.items.map(body_of) + [net_posts()] }
+
+// The room that an item keeps to itself, which for a stand includes the room above each row.
+pub fn room_of(item: Item) -> List<Solid> {
+  frame = item.frame()
+  :stand(stand) = item.shape else return [Solid { frame, box: taken_by(item) }]
+  List.filled_by(stand.rows, at => {
+    (back, top) = (back_of(stand, at + 1), floor_of(stand, at + 1) + headroom)
+    Solid { frame, box: box_cm(around(0, width_of(stand)), (back, back + stand.tread), (0, top)) }
+  })
+}
+
+// Nobody may sit between the legs of a tower, or under a board.
+fn taken_by(item: Item) -> Box { body_of(item).bounds }
+
+pub fn spectator_parts(seat: Seat, headwear: Headwear) -> List<Part> {
+  (x, y, eye) = (seat.across, seat.middle(), seat.floor + eye_height)
+  (chin, crown) = (eye - 14, eye + crown_height)
+  var pieces: List<Piece> = [
+    (:shirt, box_cm(around(x, 42), around(y, 24), (seat.floor + 42, chin))),
+    (:head, box_cm(around(x, 18), around(y, 20), (chin, crown))),
+  ]
+  match headwear {
+    :bare => {}
+    :caps => pieces.push((:cap, box_cm(around(x, 20), (y - 11, y + 16), (eye + 6, crown + 3))))
+    :sun_hats => {
+      pieces.push((:straw, box_cm(around(x, 40), around(y, 40), (eye + 6, eye + 8))))
+      pieces.push((:straw, box_cm(around(x, 20), around(y, 22), (eye + 8, crown + 6))))
+    }
+  }
+
+  parts_of(:spectator(seat.id), pieces)
+}
+
+// Someone in each of these seats, which come a stand at a time and a row at a time.
+pub fn crowd_in(seats: [Seat], headwear: Headwear) -> List<Body> {
+  var crowd = List<Body>(), rows = List<Group>(), parts = List<Part>()
+  for at, seat in seats {
+    parts.append(spectator_parts(seat, headwear))
+    next = seats.get(at + 1)?.id
+    ends_stand = next?.stand != seat.id.stand
+    if ends_stand or next?.row != seat.id.row { rows.push(Group(replace(edit parts, []))) }
+    if ends_stand { crowd.push(Body(seat.frame, replace(edit rows, []))) }
+  }
+
+  crowd
+}
