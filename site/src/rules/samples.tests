@@ -1,0 +1,35 @@
+// Small arenas whose answers can be worked out by hand.
+import ./court { CourtPoint }
+import ./item { Item, Shape, Stand }
+import ./plan { Plan }
+
+pub fn plan_with(points: [CourtPoint], items: [Item]) -> Plan {
+  var plan = Plan("Sample")
+  for point in points {
+    if not plan.points.has(point) {
+      plan.toggle_point(point) catch _ { panic("can't add a point") }
+    }
+  }
+
+  for point in copy plan.points {
+    if not points.has(point) {
+      plan.toggle_point(point) catch _ { panic("no points") }
+    }
+  }
+
+  for item in items {
+    _ = plan.add(item) catch e { panic("the sample is too large") }
+  }
+
+  plan
+}
+
+// Something on the south side that faces the court.
+pub fn placed(name: Str, x: Int, y: Int, shape: Shape) -> Item {
+  Item { id: 1, name, x, y, facing: 0, shape }
+}
+
+// A stand whose right-hand seats are in line with the middle of the east half, at x = 4 m.
+pub fn south_stand(stand: Stand) -> Item {
+  placed("South", 425 - stand.row_length * 25, -1000, :stand(stand))
+}

@@ -1,0 +1,50 @@
+// What stands between a seat and the court.
+import ./court { CourtPoint }
+import ./geometry { Line }
+import ./scene { Body, Source, is_in_the_way, sources_on }
+import ./seating { Seat }
+
+// One thing that hides one point.
+pub data Blockage { point: CourtPoint, by: Source }
+
+// This is what it means to block a view: to touch the line from the seat's eyes to the point.
+// Nobody is in their own way.
+pub spec fn blocks(blockage: Blockage, seat: Seat, scene: [Body]) -> Bool {
+  blockage.by != :spectator(seat.id)
+    and is_in_the_way(blockage.by, scene, Line { from: seat.eye(), to: blockage.point.position() })
+}
+
+// Everything that hides any of these points from the seat.
+pub fn blockages_of(seat: Seat, scene: [Body], points: [CourtPoint]) -> List<Blockage> {
+  claim every blockage: Blockage {
+    result.has(blockage) == (points.has(blockage.point) and blocks(blockage, seat, scene))
+  }
+
+  eye = seat.eye()
+  var found = List<Blockage>()
+  for at, point in points {
+    invariant every blockage: Blockage {
+      found.has(blockage) == (points[..at].has(blockage.point) and blocks(blockage, seat, scene))
+    }
+
+    sources = sources_on(scene, Line { from: eye, to: point.position() })
+    spec before = found
+    for done, source in sources {
+      invariant every blockage: Blockage {
+        found.has(blockage)
+          == (before.has(blockage)
+            or (blockage.point == point
+              and blockage.by != :spectator(seat.id)
+              and sources[..done].has(blockage.by)))
+      }
+
+      if source != :spectator(seat.id) { found.push(Blockage { point, by: source }) }
+    }
+  }
+
+  found
+}
+
+pub fn is_hidden(point: CourtPoint, blockages: [Blockage]) -> Bool {
+  blockages.any(blockage => blockage.point == point)
+}

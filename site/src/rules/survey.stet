@@ -1,0 +1,84 @@
+// Looks from every seat of a plan, and gives each one verdict.
+import ./court { CourtPoint }
+import ./faults { Fault, faults_of }
+import ./plan { Plan }
+import ./scene { Body, Source }
+import ./seating { Seat, SeatId, all_seats, has_seat }
+import ./shapes { crowd_in, structures_of }
+import ./sight { Blockage, blockages_of, blocks }
+
+pub type Verdict = clear | restricted(List<Blockage>) | unusable(Fault)
+
+pub data Finding { seat: Seat, verdict: Verdict }
+
+pub type Survey {
+  pub readonly scene: List<Body>,
+  pub readonly points: List<CourtPoint>,
+  pub readonly findings: List<Finding>,
+}
+  claim every finding in @findings { is_honest(finding, @scene, @points) }
+
+spec fn is_honest(finding: Finding, scene: [Body], points: [CourtPoint]) -> Bool {
+  seat = finding.seat
+  match finding.verdict {
+    // Nothing at all hides any of the points.
+    :clear => every point in points {
+      every by: Source { not blocks(Blockage { point, by }, seat, scene) }
+    }
+    // It names something, all that it names is really in the way, and it leaves nothing out.
+    :restricted(named) => not named.is_empty() and every blockage: Blockage {
+      named.has(blockage) == (points.has(blockage.point) and blocks(blockage, seat, scene))
+    }
+    :unusable(_) => true
+  }
+}
+
+fn judge(seat: Seat, fault: Fault?, scene: [Body], points: [CourtPoint]) -> Finding {
+  claim result.seat == seat and is_honest(result, scene, points)
+
+  if fault is some(reason) { return Finding { seat, verdict: :unusable(reason) } }
+  blockages = blockages_of(seat, scene, points)
+  Finding { seat, verdict: if blockages.is_empty() { :clear } else { :restricted(blockages) } }
+}
+
+// The arena is taken to be full, apart from the seats that can't be used.
+pub fn Survey.new(plan: Plan) -> Survey {
+  claim result.points == plan.points
+
+  // Each seat of each stand has exactly one finding, and there are no others.
+  claim result.findings.size == plan.seat_count()
+  claim every id: SeatId {
+    is_built = plan.items.any(item => has_seat(item, id))
+    result.findings.count(finding => finding.seat.id == id) == if is_built { 1 } else { 0 }
+  }
+
+  seats = all_seats(plan)
+  structures = structures_of(plan)
+  faults = faults_of(seats, plan, structures)
+  scene = structures + crowd_in(without_faults(seats, faults), plan.headwear)
+  var findings = List<Finding>()
+  for at, seat in seats {
+    invariant findings.size == at
+    invariant every finding in findings { is_honest(finding, scene, plan.points) }
+    invariant every id: SeatId {
+      findings.count(finding => finding.seat.id == id) == seats[..at].count(done => done.id == id)
+    }
+
+    findings.push(judge(seat, faults[at], scene, plan.points))
+  }
+
+  Survey { scene, points: plan.points, findings }
+}
+
+fn without_faults(seats: [Seat], faults: [Fault?]) -> List<Seat> {
+  var usable = List<Seat>()
+  for at, seat in seats {
+    if faults[at] is none { usable.push(seat) }
+  }
+
+  usable
+}
+
+pub fn Survey.finding(self, id: SeatId) -> Finding? {
+  @findings.first_where(finding => finding.seat.id == id)
+}
