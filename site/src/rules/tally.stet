@@ -1,0 +1,101 @@
+// Adds up a survey: how many seats have each status, and what spoils the most of them.
+import ./item { ItemId }
+import ./scene { Source }
+import ./survey { Finding }
+
+pub table Status | label: Str {
+  clear          | "Clear"
+  restricted     | "Restricted"
+  unusable       | "Unusable"
+}
+
+pub fn status_of(finding: Finding) -> Status {
+  match finding.verdict {
+    :clear => :clear
+    :restricted(_) => :restricted
+    :unusable(_) => :unusable
+  }
+}
+
+pub data Counts { clear: Int, restricted: Int, unusable: Int }
+
+pub fn Counts.total(self) -> Int { @clear + @restricted + @unusable }
+
+pub fn Counts.of_status(self, status: Status) -> Int {
+  match status {
+    :clear => @clear
+    :restricted => @restricted
+    :unusable => @unusable
+  }
+}
+
+pub fn count_seats(findings: [Finding]) -> Counts {
+  claim result.clear + result.restricted + result.unusable == findings.size
+  claim result.clear == findings.count(finding => finding.verdict is :clear)
+  claim result.restricted == findings.count(finding => finding.verdict is :restricted(_))
+  claim result.unusable == findings.count(finding => finding.verdict is :unusable(_))
+
+  var counts = Counts { clear: 0, restricted: 0, unusable: 0 }
+  for finding in findings {
+    match finding.verdict {
+      :clear => counts.clear += 1
+      :restricted(_) => counts.restricted += 1
+      :unusable(_) => counts.unusable += 1
+    }
+  }
+
+  counts
+}
+
+// Something that the site manager could act on. All the spectators of one stand count as one.
+pub type Culprit = item(ItemId) | heads(stand: ItemId) | net_post | free_zone | site_edge
+
+pub fn culprit_of(source: Source) -> Culprit {
+  match source {
+    :item(id) => :item(id)
+    :net_post => :net_post
+    :spectator(seat) => :heads(seat.stand)
+  }
+}
+
+// What keeps this seat from being clear. A culprit may be listed more than once.
+pub fn culprits_of(finding: Finding) -> List<Culprit> {
+  match finding.verdict {
+    :clear => []
+    :restricted(blockages) | :unusable(:walled_off(blockages)) =>
+      blockages.map(blockage => culprit_of(blockage.by))
+    :unusable(:built_over(ids)) => ids.map(id => Culprit.item(id))
+    :unusable(:in_free_zone) => [:free_zone]
+    :unusable(:off_site) => [:site_edge]
+  }
+}
+
+// A culprit, the seats that it spoils, and how many of those nothing else spoils.
+pub data Spoiler { culprit: Culprit, seats: Int, alone: Int }
+
+// `blame` has the culprits of each seat. The worst comes first.
+pub fn rank_spoilers(blame: [List<Culprit>]) -> List<Spoiler> {
+  claim every spoiler in result {
+    spoiler.seats == blame.count(named => named.has(spoiler.culprit))
+  }
+
+  claim every named in blame {
+    every culprit in named { result.any(spoiler => spoiler.culprit == culprit) }
+  }
+
+  claim every at in 1..result.size { result[at - 1].seats >= result[at].seats }
+
+  var spoilers = List<Spoiler>()
+  culprits = blame.flat_map(named => named)
+  for at, culprit in culprits {
+    invariant every done in culprits[..at] { spoilers.any(spoiler => spoiler.culprit == done) }
+
+    if spoilers.any(spoiler => spoiler.culprit == culprit) { continue }
+    seats = blame.count(named => named.has(culprit))
+    alone = blame.count(named => named.has(culprit) and named.all(other => other == culprit))
+    spoilers.push(Spoiler { culprit, seats, alone })
+  }
+
+  spoilers.sort_by(spoiler => -spoiler.seats)
+  spoilers
+}
