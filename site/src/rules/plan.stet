@@ -8,7 +8,7 @@ pub const max_seats = 8000
 
 // In whole metres.
 pub type SiteLength = Int where 30 <= it <= 100, "must be from 30 to 100 m"
-pub data Site { length: SiteLength = 60, width: SiteLength = 48 }
+pub data Site { length: SiteLength = 52, width: SiteLength = 44 }
 
 pub type Headwear = bare | caps | sun_hats
 

@@ -30,12 +30,12 @@ test "the head in front restricts a seat until the rise lifts the eyes over it" 
   expect verdicts([:east_half], [south_stand(Stand { ..shallow, is_staggered: true })])[3] == :clear
 }
 
-// The free zone ends 9 m south, and the sand 24 m. A seat takes from 15 to 77 cm behind its row's
+// The free zone ends 9 m south, and the sand 22 m. A seat takes from 15 to 77 cm behind its row's
 // edge.
 test "a seat in the free zone or off the sand is unusable" {
   for (y, verdict) in [
-    (-884, Verdict.unusable(:in_free_zone)), (-885, :clear), (-2323, :clear),
-    (-2324, :unusable(:off_site)),
+    (-884, Verdict.unusable(:in_free_zone)), (-885, :clear), (-2123, :clear),
+    (-2124, :unusable(:off_site)),
   ] {
     expect verdicts([:east_half], [Item { ..south_stand(pair), y }]) == [verdict, verdict]
   }

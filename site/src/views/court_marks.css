@@ -1,0 +1,3 @@
+rect { fill: var(--court-sand); stroke: #2b6cb0; stroke-width: 10 }
+line { stroke: var(--plan-ink); stroke-width: 10; stroke-dasharray: 14 8 }
+circle { fill: var(--plan-ink) }

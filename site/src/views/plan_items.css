@@ -1,0 +1,12 @@
+.deck { fill: var(--deck); fill-opacity: 0.85; stroke: var(--plan-ink); stroke-opacity: 0.45; stroke-width: 6 }
+.seats { fill: var(--status) }
+.seats[data-status=unusable] { fill: none; stroke: var(--status); stroke-width: 13 }
+
+/* This makes a thin or small item easier to pick up. */
+.reach { fill: transparent }
+.board { fill: #3b5bdb }
+.board.raised { fill-opacity: 0.3; stroke: #3b5bdb; stroke-width: 10 }
+.tower { fill: #7048e833; stroke: #7048e8; stroke-width: 14; stroke-linejoin: round }
+.tower.wrapped { fill: #b197fc }
+.chair { fill: #343a40; stroke: white; stroke-width: 6 }
+.referee { fill: white }

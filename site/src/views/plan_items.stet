@@ -1,0 +1,83 @@
+// How each item looks from above. It's drawn in its own frame, facing up the screen.
+import ../rules/item { Item, Stand }
+import ../rules/seating { Seat, back_of, width_of }
+import ../rules/survey { Finding }
+import ../rules/tally { Status, status_of }
+
+// A clear seat is a square, a restricted one a triangle and an unusable one a cross, so that they
+// can be told apart without their colours. One path holds many, since there may be thousands.
+fn seat_mark(seat: Seat, status: Status) -> Text {
+  (x, y) = (seat.across, -seat.middle() - 12)
+  match status {
+    :clear => "M{x - 20} {y - 26}h40v52h-40z"
+    :restricted => "M{x} {y - 32}l25 60h-50z"
+    :unusable => "M{x - 16} {y - 20}l32 40m0-40l-32 40"
+  }
+}
+
+pub fn seat_marks(findings: [Finding], is_wanted: fn(Finding) -> Bool) -> Text {
+  var path = ""
+  for finding in findings {
+    if is_wanted(finding) { path.add(seat_mark(finding.seat, status_of(finding))) }
+  }
+
+  path
+}
+
+pub fn placement_of(item: Item) -> Text { "translate({item.x} {-item.y}) rotate({item.facing})" }
+
+pub view ItemShape(item: Item, findings: [Finding]) {
+  match item.shape {
+    :stand(stand) => {
+      <rect
+        class="deck"
+        x={-width_of(stand) / 2}
+        y="0"
+        width={width_of(stand)}
+        height={-back_of(stand, stand.rows)}
+        rx="12"
+      />
+      for status in Status.all {
+        <path
+          class="seats"
+          data-status={status.name}
+          d={seat_marks(findings, it => it.seat.id.stand == item.id and status_of(it) == status)}
+        />
+      }
+      <StandLabel item={item} stand={stand}/>
+    }
+    :board(board) => {
+      <rect class="reach" x={-board.width / 2} y="-55" width={board.width} height="110"/>
+      <rect
+        class="board"
+        class.raised={board.lift > 0}
+        x={-board.width / 2}
+        y="-16"
+        width={board.width}
+        height="32"
+        rx="10"
+      />
+    }
+    :tower(tower) => {
+      half = tower.width / 2
+      <rect class="reach" x="-70" y="-70" width="140" height="140"/>
+      <path
+        class="tower"
+        class.wrapped={tower.is_wrapped}
+        d="M{-half} {-half}H{half}V{half}H{-half}z L{half} {half}M{half} {-half}L{-half} {half}"
+      />
+    }
+    :chair(_) => {
+      <rect class="reach" x="-70" y="-70" width="140" height="140"/>
+      <rect class="chair" x="-40" y="-40" width="80" height="80" rx="14"/>
+      <circle class="referee" r="20"/>
+    }
+  }
+}
+
+// The name goes behind the back row, and is turned over if it would be upside down.
+view StandLabel(item: Item, stand: Stand) {
+  turn = if 90 < item.facing <= 270 { 180 } else { 0 }
+
+  <text transform="translate(0 {70 - back_of(stand, stand.rows)}) rotate({turn})">{item.name}</text>
+}

@@ -1,0 +1,11 @@
+dl { display: flex; gap: 0.5rem 2rem; margin: 0; padding: 0.6rem 1rem }
+dt { display: flex; align-items: center; gap: 0.4rem; color: var(--muted-foreground); font-size: 0.85rem }
+dd { margin: 0 }
+.figure { font-size: 1.6rem; font-weight: 700; line-height: 1.15; font-variant-numeric: tabular-nums }
+
+/* These are the plan's marks, so the totals are its legend too. */
+[data-status] dt::before { content: ""; width: 0.75rem; height: 0.75rem; background: var(--status) }
+[data-status=restricted] dt::before { clip-path: polygon(50% 0, 100% 100%, 0 100%) }
+[data-status=unusable] dt::before {
+  clip-path: polygon(20% 0, 50% 30%, 80% 0, 100% 20%, 70% 50%, 100% 80%, 80% 100%, 50% 70%, 20% 100%, 0 80%, 30% 50%, 0 20%);
+}

@@ -1,0 +1,27 @@
+// How many seats have each status.
+import ../rules/tally { Counts, Status }
+import ../state/arena
+
+pub view Totals() {
+  <section class="totals" aria-label="Seat counts">
+    <dl>
+      for status in Status.all {
+        <div data-status={status.name}>
+          <dt>{status.label}</dt>
+          <dd class="figure">{arena.counts.of_status(status).with_commas()}</dd>
+        </div>
+      }
+      <div><dt>"All seats"</dt><dd class="figure">{arena.counts.total().with_commas()}</dd></div>
+    </dl>
+    <StatusBar counts={arena.counts}/>
+  </section>
+}
+
+// The share of each status, as lengths.
+pub view StatusBar(counts: Counts) {
+  <div class="status-bar" aria-hidden="true">
+    for status in Status.all {
+      <span data-status={status.name} style.flex-grow={counts.of_status(status)}></span>
+    }
+  </div>
+}
