@@ -1,0 +1,34 @@
+import ../rules/examples { Example }
+import ../rules/sight { is_hidden }
+import ../rules/survey { Finding, Survey }
+import ./camera { Camera, Vector, framing, vector }
+
+// Paints a tiny picture through a very long lens, and looks for anything nearer than the target.
+fn is_covered(target: Vector, finding: Finding, plan: Plan, survey: Survey) -> Bool {
+  eye = vector(finding.seat.eye())
+  var raster = Raster(Camera(eye, framing(eye, [target], 1.0).direction, 1e-7), 2, 2)
+  paint_arena(edit raster, plan, survey.scene, Styling { viewer: :spectator(finding.seat.id) })
+  [(0, 0), (0, 1), (1, 0), (1, 1)].any(
+    ((x, y)) => raster.depth_at(x, y) is some(depth) and depth < target.minus(eye).length()
+  )
+}
+
+// The painter finds what's in front with floats and a depth for each pixel, and shares none of the
+// survey's way of deciding that. So each is a check on the other.
+test "a point is covered in the picture just when the survey calls it hidden" {
+  set_time_limit(120s)
+  plan = each(Example.centre_court, Example.qualifier).plan()
+  survey = Survey(plan)
+  var hidden = 0, seen = 0
+  for at in 0..survey.findings.size by 7 {
+    finding = survey.findings[at]
+    if finding.verdict is :unusable(_) { continue }
+    for point in survey.points {
+      is_blocked = finding.verdict is :restricted(blockages) and is_hidden(point, blockages)
+      expect is_covered(vector(point.position()), finding, plan, survey) == is_blocked
+      if is_blocked { hidden += 1 } else { seen += 1 }
+    }
+  }
+
+  expect hidden > 50 and seen > 50
+}
