@@ -39,6 +39,7 @@
 .top h1 { font-size: 1.15rem; margin: 0 }
 .stage { grid-area: stage; display: flex; flex-direction: column; min-width: 0 }
 .drawing { flex: 1; min-height: 0; position: relative; background: var(--dune) }
+.review { grid-area: review; overflow: auto; border-inline-start: 1px solid var(--border) }
 
 .status-bar { display: flex; height: 0.5rem; overflow: hidden; background: var(--muted) }
 .status-bar span { background: var(--status); transition: flex-grow 0.15s }

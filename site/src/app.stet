@@ -1,4 +1,6 @@
 // A planner for a beach volleyball arena, which checks the view from every seat.
+import widgets/tooltips
+import ./views/seat_panel { SeatPanel }
 import ./views/site_plan { SitePlan }
 import ./views/totals { Totals }
 
@@ -9,5 +11,7 @@ view Page() {
       <Totals/>
       <div class="drawing"><SitePlan/></div>
     </main>
+    <aside class="review"><SeatPanel/></aside>
+    <tooltips.Tooltips/>
   </div>
 }

@@ -1,4 +1,4 @@
-import test_tabs { css, open_tab }
+import test_tabs { BrowserTab, TestColor, css, open_tab, wait }
 
 test "the first screen has an arena, with every seat counted and drawn once" with test_tabs {
   tab = open_tab("/")
@@ -17,4 +17,53 @@ test "the first screen has an arena, with every seat counted and drawn once" wit
 
     expect drawn == figures[at]
   }
+}
+
+test "the first seat shown has its obstacles named, marked and painted orange" with test_tabs {
+  tab = open_tab("/")
+  wait(100ms)
+  expect tab.texts(css(".seat-panel h2, .verdict")) == ["South stand, row 8, seat 3", "Restricted"]
+  expect tab.texts(css(".reasons li")) == [
+    "TV tower hides the north-west corner.",
+    "Referee's chair hides the north-east corner.",
+    "The spectator in row 7, seat 5 hides the south-east corner.",
+    "The south net post hides the middle of the east half.",
+  ]
+  expect tab.count(css(".mark")) == 7 and tab.count(css(".mark.hidden")) == 4
+
+  // Under its mark, a hidden point has the orange of the tower, and a visible one has sand.
+  tower = color_under(tab, "North-west corner: hidden")
+  expect tower.r > 200 and tower.g < 140 and tower.b < 80
+  expect color_under(tab, "Middle of the west half: visible")
+    == TestColor { r: 0xf8, g: 0xeb, b: 0xc6, a: 255 }
+}
+
+fn color_under(tab: BrowserTab, label: Str) -> TestColor {
+  (mark, canvas) =
+    (tab.bounding_box(css("[aria-label='{label}']")), tab.bounding_box(css("canvas")))
+  tab.color_at(
+    css("canvas"),
+    mark.x + mark.width / 2.0 - canvas.x,
+    mark.y + mark.height / 2.0 - canvas.y,
+  )
+}
+
+test "the arrows step from seat to seat, and stop at the edges of the stand" with test_tabs {
+  tab = open_tab("/")
+  expect tab.is_disabled("Row behind")
+  tab.click("Row in front")
+  tab.click("Next seat to the right")
+  expect tab.texts(css(".seat-panel h2")) == ["South stand, row 7, seat 4"]
+  tab.click("Row behind")
+  for _ in 0..3 { tab.click("Next seat to the left") }
+  expect tab.texts(css(".seat-panel h2")) == ["South stand, row 8, seat 1"]
+  expect tab.is_disabled("Next seat to the left")
+}
+
+test "the view can be enlarged, and closed again" with test_tabs {
+  tab = open_tab("/")
+  tab.click("Enlarge the view")
+  expect tab.count(css("dialog .mark.hidden")) == 4
+  tab.press("escape")
+  expect tab.count(css("dialog")) == 0
 }

@@ -7,7 +7,7 @@ import ./raster { Color, Raster, rgb }
 pub const shadow = rgb(0xcdb78a)
 
 const far = 900_000.0
-const tape = 5
+const tape = 6
 
 fn backdrop(angle: F64) -> Color {
   if angle < 0.0 {

@@ -40,9 +40,9 @@ fn paint_part(edit raster: Raster, part: Part, frame: Frame, plan: Plan, styling
   block = block_of(frame, part.box)
   if not block.may_show(raster) or styling.viewer == part.source { return }
   mark = styling.marked.get(part.source)
-  color = mark else color_of(part)
-  if part.material == :head and mark is none {
-    return paint_head(edit raster, part.box, frame, color, pick(hair, part.source, 5))
+  color = tinted(color_of(part), mark)
+  if part.material == :head {
+    return paint_head(edit raster, part.box, frame, color, tinted(pick(hair, part.source, 5), mark))
   }
 
   paint_block(edit raster, block, color)
@@ -50,6 +50,8 @@ fn paint_part(edit raster: Raster, part: Part, frame: Frame, plan: Plan, styling
     paint_name(edit raster, block.front(), item.name, rgb(0xffffff))
   }
 }
+
+fn tinted(color: Color, mark: Color?) -> Color { color.mixed(mark else color, 0.85) }
 
 // The face, the top of the hair and the back of the hair fill the head's box between them.
 fn paint_head(edit raster: Raster, head: Box, frame: Frame, face_color: Color, hair_color: Color) {
@@ -78,7 +80,7 @@ fn pick(colors: [Int], source: Source, salt: Int) -> Color {
   number = match source {
     :spectator(seat) => (seat.stand * 7919 + seat.row * 613 + seat.number * 89 + salt).pow(2) % 1009
     :item(id) => id
-    :net_post => 0
+    :net_post(_) => 0
   }
 
   rgb(colors[number % colors.size])

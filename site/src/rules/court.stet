@@ -11,21 +11,26 @@ pub const post_offset = 490
 // Players need this much empty sand on every side of the court.
 pub const free_zone = 500
 
+pub table Post | y: Int {
+  north        | post_offset
+  south        | -post_offset
+}
+
 // The points that a spectator may be required to see.
-pub table CourtPoint | label: Str            | x: Int       | y: Int      | z: Int {
-  north_west         | "North-west corner"   | -half_length | half_width  | 0
-  north_east         | "North-east corner"   | half_length  | half_width  | 0
-  south_west         | "South-west corner"   | -half_length | -half_width | 0
-  south_east         | "South-east corner"   | half_length  | -half_width | 0
-  north_side         | "North sideline"      | 0            | half_width  | 0
-  south_side         | "South sideline"      | 0            | -half_width | 0
-  west_end           | "West end line"       | -half_length | 0           | 0
-  east_end           | "East end line"       | half_length  | 0           | 0
-  west_half          | "Middle of west half" | -400         | 0           | 0
-  east_half          | "Middle of east half" | 400          | 0           | 0
-  net                | "Top of the net"      | 0            | 0           | net_top
-  west_serve         | "West serve"          | -950         | 0           | 280
-  east_serve         | "East serve"          | 950          | 0           | 280
+pub table CourtPoint | label: Str                | x: Int       | y: Int      | z: Int {
+  north_west         | "North-west corner"       | -half_length | half_width  | 0
+  north_east         | "North-east corner"       | half_length  | half_width  | 0
+  south_west         | "South-west corner"       | -half_length | -half_width | 0
+  south_east         | "South-east corner"       | half_length  | -half_width | 0
+  north_side         | "North sideline"          | 0            | half_width  | 0
+  south_side         | "South sideline"          | 0            | -half_width | 0
+  west_end           | "West end line"           | -half_length | 0           | 0
+  east_end           | "East end line"           | half_length  | 0           | 0
+  west_half          | "Middle of the west half" | -400         | 0           | 0
+  east_half          | "Middle of the east half" | 400          | 0           | 0
+  net                | "Top of the net"          | 0            | 0           | net_top
+  west_serve         | "West serve"              | -950         | 0           | 280
+  east_serve         | "East serve"              | 950          | 0           | 280
 }
 
 pub fn CourtPoint.position(self) -> Point { Point { x: @x, y: @y, z: @z } }

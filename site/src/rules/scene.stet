@@ -1,12 +1,13 @@
 // Everything that can be in the way of a view, as boxes. The boxes are bundled twice over, so that
 // a search can pass by a whole stand or a whole row at once.
+import ./court { Post }
 import ./frame { Frame }
 import ./geometry { Box, Line, contact_carries_outward, has_contact }
 import ./item { ItemId }
 import ./seating { SeatId }
 
 // What a box is a part of.
-pub type Source = item(ItemId) | net_post | spectator(SeatId)
+pub type Source = item(ItemId) | net_post(Post) | spectator(SeatId)
 
 // This only decides how a box is painted. Nothing can be seen through.
 pub type Material =

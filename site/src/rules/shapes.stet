@@ -1,6 +1,6 @@
 // The boxes that each thing is made of. The survey and the pictures both use these, so what's drawn
 // in the way of a view is what was counted. Lengths are in centimetres.
-import ./court
+import ./court { Post }
 import ./frame { Solid, box_cm, site_frame }
 import ./geometry { Box }
 import ./item { Board, Chair, Item, Stand, Tower }
@@ -86,10 +86,13 @@ pub fn body_of(item: Item) -> Body {
 
 // The net itself is mesh, and hides nothing.
 fn net_posts() -> Body {
-  pieces: List<Piece> = [-court.post_offset, court.post_offset].map(
-    y => (Material.padding, box_cm((-6, 6), around(y, 12), (0, 255)))
-  )
-  Body(site_frame, [Group(parts_of(:net_post, pieces))])
+  parts = Post.all.map(post => Part {
+    source: :net_post(post),
+    material: :padding,
+    box: box_cm((-6, 6), around(post.y, 12), (0, 255)),
+  })
+
+  Body(site_frame, [Group(parts)])
 }
 
 // Everything but the crowd.

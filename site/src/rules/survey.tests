@@ -63,5 +63,5 @@ test "a seat is unusable once what's built hides more than half of the points" {
 test "a net post can hide a point" {
   stand = placed("South", -25, -1000, :stand(pair))
   expect verdicts([:north_side, :east_half], [stand])[1]
-    == :restricted([Blockage { point: :north_side, by: :net_post }])
+    == :restricted([Blockage { point: :north_side, by: :net_post(:south) }])
 }

@@ -48,12 +48,12 @@ pub fn count_seats(findings: [Finding]) -> Counts {
 }
 
 // Something that the site manager could act on. All the spectators of one stand count as one.
-pub type Culprit = item(ItemId) | heads(stand: ItemId) | net_post | free_zone | site_edge
+pub type Culprit = item(ItemId) | heads(stand: ItemId) | net_posts | free_zone | site_edge
 
 pub fn culprit_of(source: Source) -> Culprit {
   match source {
     :item(id) => :item(id)
-    :net_post => :net_post
+    :net_post(_) => :net_posts
     :spectator(seat) => :heads(seat.stand)
   }
 }

@@ -4,7 +4,7 @@ import ./survey { Survey }
 
 test "a seat counts once for each thing that spoils it, however many points that hides" {
   blame: List<List<Culprit>> = [
-    [:net_post],
+    [:net_posts],
     [],
     [:item(2), :item(2), :heads(1)],
     [:item(2), :item(2)],
@@ -13,7 +13,7 @@ test "a seat counts once for each thing that spoils it, however many points that
   expect rank_spoilers(blame) == [
     Spoiler { culprit: :item(2), seats: 3, alone: 1 },
     Spoiler { culprit: :heads(1), seats: 2, alone: 0 },
-    Spoiler { culprit: :net_post, seats: 1, alone: 1 },
+    Spoiler { culprit: :net_posts, seats: 1, alone: 1 },
   ]
   expect rank_spoilers([]).is_empty()
 }

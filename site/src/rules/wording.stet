@@ -1,0 +1,59 @@
+// Puts a survey into words.
+import ./court { CourtPoint }
+import ./item { ItemId }
+import ./plan { Plan }
+import ./scene { Source }
+import ./seating { SeatId }
+import ./sight { Blockage }
+import ./survey { Finding }
+
+pub fn item_name(plan: Plan, id: ItemId) -> Text { plan.item(id)?.name else "Removed item" }
+
+pub fn seat_name(plan: Plan, seat: SeatId) -> Text {
+  "{item_name(plan, seat.stand)}, row {seat.row}, seat {seat.number}"
+}
+
+fn source_name(plan: Plan, source: Source, viewer: SeatId) -> Text {
+  match source {
+    :item(id) if id == viewer.stand => "This stand itself"
+    :item(id) => item_name(plan, id)
+    :net_post(post) => "The {post.name} net post"
+    :spectator(seat) if seat.stand == viewer.stand =>
+      "The spectator in row {seat.row}, seat {seat.number}"
+    :spectator(seat) => "The spectator in {seat_name(plan, seat)}"
+  }
+}
+
+// Such as "a, b and c".
+fn listed(words: [Text]) -> Text {
+  last = words.last() else return ""
+  if words.size == 1 { last } else { "{words[..words.size - 1].join(", ")} and {last}" }
+}
+
+// A sentence for each thing that's in the way.
+fn explain_blockages(plan: Plan, blockages: [Blockage], viewer: SeatId) -> List<Text> {
+  var hidden_by = Map<Source, List<CourtPoint>>()
+  for blockage in blockages {
+    hidden_by.get_or_insert(blockage.by, []).push(blockage.point)
+  }
+
+  hidden_by.map((source, points) => {
+    names = points.map(point => "the {point.label.lower_ascii()}")
+    "{source_name(plan, source, viewer)} hides {listed(names)}."
+  })
+}
+
+// Why a seat has its status, in sentences.
+pub fn explain(plan: Plan, finding: Finding) -> List<Text> {
+  match finding.verdict {
+    :clear => ["Every chosen court point can be seen from here."]
+    :restricted(blockages) => explain_blockages(plan, blockages, finding.seat.id)
+    :unusable(:off_site) => ["This seat is beyond the edge of the site."]
+    :unusable(:in_free_zone) => ["This seat is in the players' free zone."]
+    :unusable(:built_over(ids)) => ids.map(id => "{item_name(plan, id)} takes up this seat's room.")
+    :unusable(:walled_off(blockages)) => {
+      ["Most of the points are hidden, even with no crowd."]
+        + explain_blockages(plan, blockages, finding.seat.id)
+    }
+  }
+}

@@ -1,0 +1,37 @@
+// What the site manager is looking at. None of this is saved, or undone.
+import ../rules/seating { SeatId }
+import ../rules/sight { blockages_of }
+import ../rules/survey { Survey }
+import ../rules/tally { culprits_of }
+import ./arena
+
+var seat: SeatId? = telling_seat(arena.survey)
+
+// This is none once the seat has gone from the plan.
+pub live finding = if @seat is some(id) { arena.survey.finding(id) } else { none }
+
+// An unusable seat's verdict doesn't say what it sees, so this looks from the seat afresh.
+pub live blockages = match @finding {
+  some(found) => blockages_of(found.seat, arena.survey.scene, arena.survey.points)
+  none => []
+}
+
+// The seat to show before one has been chosen: the restricted one with the most kinds of trouble.
+fn telling_seat(survey: Survey) -> SeatId? {
+  worst = survey.findings.max_by(it => if it.verdict is :restricted(_) {
+    Set.of(culprits_of(it)).size
+  } else {
+    0
+  })
+
+  worst?.seat.id
+}
+
+pub fn choose_seat(id: SeatId) { @seat = id }
+
+// The seat that's so many rows further back and places to the right, if there is one.
+pub fn neighbour(rows: Int, places: Int) -> SeatId? {
+  id = try @seat
+  next = SeatId { ..id, row: id.row + rows, number: id.number + places }
+  arena.survey.finding(next)?.seat.id
+}

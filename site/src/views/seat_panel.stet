@@ -1,0 +1,105 @@
+// The chosen seat: its view, its status and the reasons for that.
+import icons { Icon }
+import widgets/dialog
+import ../rules/survey { Finding }
+import ../rules/tally { status_of }
+import ../rules/wording { explain, seat_name }
+import ../state/arena
+import ../state/selection
+import ./seat_view { SeatView }
+
+pub view SeatPanel() {
+  var is_enlarged = false
+
+  <section class="seat-panel" aria-label="Chosen seat">
+    if selection.finding is some(finding) {
+      <Heading finding={finding}>
+        <button
+          class="ghost icon small"
+          aria-label="Enlarge the view"
+          data-tip="Enlarge the view"
+          on.click={@is_enlarged = true}
+        >
+          <Icon name={icons.maximize_2}/>
+        </button>
+      </Heading>
+      <SeatView
+        key={finding.seat.id}
+        seat={finding.seat}
+        blockages={selection.blockages}
+        width={1120}
+      />
+      <Reasons finding={finding}/>
+      if @is_enlarged {
+        <dialog.Dialog
+          class="enlarged"
+          aria-label="The view, enlarged"
+          on.close={@is_enlarged = false}
+        >
+          <Heading finding={finding}>
+            <button
+              class="ghost icon small"
+              aria-label="Close"
+              autofocus
+              on.click={@is_enlarged = false}
+            >
+              <Icon name={icons.x}/>
+            </button>
+          </Heading>
+          <SeatView
+            key={finding.seat.id}
+            seat={finding.seat}
+            blockages={selection.blockages}
+            width={1920}
+          />
+          <Reasons finding={finding}/>
+        </dialog.Dialog>
+      }
+    } else {
+      <p class="no-seat">
+        <Icon name={icons.binoculars}/>
+        if arena.counts.total() == 0 {
+          "Add a stand, and you can look from any of its seats."
+        } else {
+          "Click a seat to see its view."
+        }
+      </p>
+    }
+  </section>
+}
+
+view Heading(finding: Finding, children: view()) {
+  status = status_of(finding)
+
+  <header>
+    <h2>{seat_name(arena.plan, finding.seat.id)}</h2>
+    <span class="verdict" data-status={status.name}>{status.label}</span>
+    <div class="steps">
+      <Step label="Next seat to the left" icon={icons.chevron_left} rows={0} places={-1}/>
+      <Step label="Row in front" icon={icons.chevron_down} rows={-1} places={0}/>
+      <Step label="Row behind" icon={icons.chevron_up} rows={1} places={0}/>
+      <Step label="Next seat to the right" icon={icons.chevron_right} rows={0} places={1}/>
+      children()
+    </div>
+  </header>
+}
+
+view Step(label: Str, icon: icons.Drawing, rows: Int, places: Int) {
+  live next = selection.neighbour(rows, places)
+
+  <button
+    class="ghost icon small"
+    aria-label={label}
+    data-tip={label}
+    disabled={@next is none}
+    on.click={if @next is some(id) { selection.choose_seat(id) }}
+  >
+    <Icon name={icon}/>
+  </button>
+}
+
+view Reasons(finding: Finding) {
+  <ul class="reasons" aria-label="Reasons" data-status={status_of(finding).name}>
+    for at, sentence in explain(arena.plan, finding) key at { <li>{sentence}</li> }
+  </ul>
+}

@@ -1,0 +1,71 @@
+// What's seen from one seat, with the court points marked on it.
+import extra/gestures
+import ../picture/camera { Camera, Direction, framing, vector }
+import ../picture/painter { Styling }
+import ../picture/raster { Side, rgb }
+import ../rules/court { CourtPoint }
+import ../rules/seating { Seat }
+import ../rules/sight { Blockage, is_hidden }
+import ../state/arena
+import ./picture { Picture }
+
+const in_the_way = rgb(0xff7a1a)
+const corners: List<CourtPoint> = [:north_west, :north_east, :south_west, :south_east]
+
+fn camera_for(seat: Seat, points: [CourtPoint]) -> Camera {
+  framing(vector(seat.eye()), (corners + points).map(point => vector(point.position())), 16.0 / 9.0)
+}
+
+pub view SeatView(seat: Seat, blockages: [Blockage], width: Side) {
+  var turn = Direction {}
+  var pointers = gestures.Pointers.new()
+
+  live height = width * 9 / 16
+  live camera = camera_for(seat, arena.survey.points).turned(@turn)
+  live styling = Styling {
+    viewer: :spectator(seat.id),
+    marked: Map.of(blockages, it => (it.by, in_the_way)),
+  }
+
+  fn look_around(event: PointerEvent) {
+    motion = @pointers.move(event) else return
+    per_pixel = 2.0 * @camera.spread.atan() / event.width
+    @turn.yaw -= motion.dx * per_pixel
+    @turn.pitch = (@turn.pitch + motion.dy * per_pixel).clamp(-0.9, 0.9)
+  }
+
+  <Picture
+    class="seat-view"
+    role="group"
+    aria-label="The view from this seat"
+    camera={@camera}
+    styling={@styling}
+    width={width}
+    height={@height}
+    is_moving={@pointers.count() > 0}
+    on.pointerdown={@pointers.press(event)}
+    on.pointermove={look_around(event)}
+    on.pointerup={@pointers.lift(event)}
+    on.pointercancel={@pointers.cancel(event)}
+  >
+    for point in arena.survey.points {
+      (x, y) = @camera.project(vector(point.position()), F64(width), F64(@height)) else continue
+      <g transform="translate({x.to_fixed(1)} {y.to_fixed(1)}) scale({(F64(width) / 1120.0).sqrt().to_fixed(2)})">
+        <PointMark point={point} is_hidden={is_hidden(point, blockages)}/>
+      </g>
+    }
+  </Picture>
+}
+
+view PointMark(point: CourtPoint, is_hidden: Bool) {
+  <g
+    class="mark"
+    class.hidden={is_hidden}
+    role="img"
+    aria-label="{point.label}: {if is_hidden { "hidden" } else { "visible" }}"
+  >
+    <title>{point.label}</title>
+    <circle r={if is_hidden { 17 } else { 12 }}/>
+    <path d={if is_hidden { "M-7-7l14 14m0-14l-14 14" } else { "M-6 0l4 5l8-9" }}/>
+  </g>
+}
