@@ -27,16 +27,7 @@
   height: 100dvh;
 }
 
-.top {
-  grid-area: top;
-  display: flex;
-  align-items: center;
-  gap: 0.5rem;
-  padding: 0.5rem 1rem;
-  border-bottom: 1px solid var(--border);
-}
-
-.top h1 { font-size: 1.15rem; margin: 0 }
+h3 { margin: 0; color: var(--muted-foreground); font-size: 0.72rem; font-weight: 600; letter-spacing: 0.06em; text-transform: uppercase }
 .stage { grid-area: stage; display: flex; flex-direction: column; min-width: 0 }
 .drawing { flex: 1; min-height: 0; position: relative; background: var(--dune) }
 .review { grid-area: review; overflow: auto; border-inline-start: 1px solid var(--border) }

@@ -1,17 +1,22 @@
 // A planner for a beach volleyball arena, which checks the view from every seat.
+import widgets/toasts
 import widgets/tooltips
+import ./views/build_panel { BuildPanel }
 import ./views/seat_panel { SeatPanel }
 import ./views/site_plan { SitePlan }
+import ./views/top_bar { TopBar }
 import ./views/totals { Totals }
 
 view Page() {
   <div class="app">
-    <header class="top"><h1>"Sightlines"</h1></header>
+    <TopBar/>
+    <BuildPanel/>
     <main class="stage">
       <Totals/>
       <div class="drawing"><SitePlan/></div>
     </main>
-    <aside class="review"><SeatPanel/></aside>
+    <aside class="review" aria-label="Review"><SeatPanel/></aside>
     <tooltips.Tooltips/>
+    <toasts.ToastList/>
   </div>
 }

@@ -1,7 +1,7 @@
 // Puts a survey into words.
 import ./court { CourtPoint }
-import ./item { ItemId }
-import ./plan { Plan }
+import ./item { ItemId, max_items }
+import ./plan { Plan, Refusal, max_seats }
 import ./scene { Source }
 import ./seating { SeatId }
 import ./sight { Blockage }
@@ -55,5 +55,14 @@ pub fn explain(plan: Plan, finding: Finding) -> List<Text> {
       ["Most of the points are hidden, even with no crowd."]
         + explain_blockages(plan, blockages, finding.seat.id)
     }
+  }
+}
+
+pub fn explain_refusal(refusal: Refusal) -> Text {
+  match refusal {
+    :too_many_items => "A plan can hold up to {max_items} things."
+    :too_many_seats => "A plan can hold up to {max_seats.with_commas()} seats."
+    :no_such_item => "That's no longer in the plan."
+    :last_point => "Keep at least one court point to look at."
   }
 }

@@ -1,8 +1,64 @@
-// The plan that's being worked on, and the survey of it.
+// The plan that's being worked on, which is saved in the browser, and the survey of it.
+import storage
+import extra/undo
 import ../rules/examples { Example }
+import ../rules/plan { Plan }
 import ../rules/survey { Survey }
-import ../rules/tally { count_seats }
+import ../rules/tally { Counts, count_seats }
 
-pub var plan = Example.centre_court.plan()
+live store = storage.slot("plan", Example.centre_court.plan(), on.outside_change: forget_changes())
+
+// The plan as it is in the middle of a drag. It's shown, but it isn't saved until the drag ends.
+var draft: Plan? = none
+var history = undo.History<Plan>.new(max_steps: 200)
+
+// The counts from before the latest change, to show what that gained or cost.
+pub var earlier_counts: Counts? = none
+
+pub live saved_plan = @store.value
+pub live plan = @draft else @store.value
 pub live survey = Survey(@plan)
 pub live counts = count_seats(@survey.findings)
+pub live is_previewing = @draft is not none
+pub live is_unreadable = @store.is_unreadable
+pub live can_undo = @history.can_undo()
+pub live can_redo = @history.can_redo()
+
+// Undoing past another tab's change would erase it.
+fn forget_changes() {
+  @history.clear()
+  @draft = none
+  @earlier_counts = none
+}
+
+pub fn preview(take next: Plan) {
+  if not @is_previewing { @earlier_counts = @counts }
+  @draft = next
+}
+
+pub fn drop_preview() { @draft = none }
+
+// Saves what's being previewed, as one step to undo.
+pub fn keep_preview() {
+  next = @draft.take() else return
+  if next == @saved_plan { return }
+  @history.record(@saved_plan)
+  @store.set(next)
+}
+
+pub fn save(take next: Plan) {
+  preview(next)
+  keep_preview()
+}
+
+pub fn undo() { travel(is_forward: false) }
+pub fn redo() { travel(is_forward: true) }
+
+fn travel(is_forward: Bool) {
+  keep_preview()
+  var next = copy @saved_plan
+  has_moved = if is_forward { @history.redo(edit next) } else { @history.undo(edit next) }
+  if not has_moved { return }
+  @earlier_counts = @counts
+  @store.set(next)
+}

@@ -1,13 +1,16 @@
 // What the site manager is looking at. None of this is saved, or undone.
+import ../rules/item { ItemId }
 import ../rules/seating { SeatId }
 import ../rules/sight { blockages_of }
 import ../rules/survey { Survey }
 import ../rules/tally { culprits_of }
 import ./arena
 
+var item_id: ItemId? = none
 var seat: SeatId? = telling_seat(arena.survey)
 
-// This is none once the seat has gone from the plan.
+// These are none once the item or the seat has gone from the plan.
+pub live item = if @item_id is some(id) { arena.plan.item(id) } else { none }
 pub live finding = if @seat is some(id) { arena.survey.finding(id) } else { none }
 
 // An unusable seat's verdict doesn't say what it sees, so this looks from the seat afresh.
@@ -27,6 +30,7 @@ fn telling_seat(survey: Survey) -> SeatId? {
   worst?.seat.id
 }
 
+pub fn choose_item(id: ItemId?) { @item_id = id }
 pub fn choose_seat(id: SeatId) { @seat = id }
 
 // The seat that's so many rows further back and places to the right, if there is one.

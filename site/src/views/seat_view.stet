@@ -42,7 +42,7 @@ pub view SeatView(seat: Seat, blockages: [Blockage], width: Side) {
     styling={@styling}
     width={width}
     height={@height}
-    is_moving={@pointers.count() > 0}
+    is_moving={@pointers.count() > 0 or arena.is_previewing}
     on.pointerdown={@pointers.press(event)}
     on.pointermove={look_around(event)}
     on.pointerup={@pointers.lift(event)}

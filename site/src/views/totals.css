@@ -1,6 +1,8 @@
-dl { display: flex; gap: 0.5rem 2rem; margin: 0; padding: 0.6rem 1rem }
+dl { display: grid; grid-template-columns: repeat(4, minmax(0, 8rem)); gap: 0.5rem; margin: 0; padding: 0.6rem 1rem }
 dt { display: flex; align-items: center; gap: 0.4rem; color: var(--muted-foreground); font-size: 0.85rem }
-dd { margin: 0 }
+dd { display: inline-block; margin: 0 }
+.change { margin-inline-start: 0.35rem; font-size: 0.85rem; font-weight: 600; color: light-dark(#b42352, #ff8fb1) }
+.change.good { color: light-dark(#0b7a64, #5fe0c4) }
 .figure { font-size: 1.6rem; font-weight: 700; line-height: 1.15; font-variant-numeric: tabular-nums }
 
 /* These are the plan's marks, so the totals are its legend too. */

@@ -9,12 +9,29 @@ pub view Totals() {
         <div data-status={status.name}>
           <dt>{status.label}</dt>
           <dd class="figure">{arena.counts.of_status(status).with_commas()}</dd>
+          <Change status={status}/>
         </div>
       }
       <div><dt>"All seats"</dt><dd class="figure">{arena.counts.total().with_commas()}</dd></div>
     </dl>
     <StatusBar counts={arena.counts}/>
   </section>
+}
+
+// What the latest change did to one count.
+view Change(status: Status) {
+  earlier = arena.earlier_counts else return
+  gain = arena.counts.of_status(status) - earlier.of_status(status)
+
+  if gain != 0 {
+    <dd
+      class="change"
+      class.good={(gain > 0) == (status == :clear)}
+      data-tip="Since the last change"
+    >
+      "{if gain > 0 { "+" } else { "−" }}{gain.abs().with_commas()}"
+    </dd>
+  }
 }
 
 // The share of each status, as lengths.

@@ -1,0 +1,43 @@
+// What the page tests share.
+import json
+import test_tabs { BrowserTab, css, open_blank_tab }
+import ./rules/item { Board, Stand }
+import ./rules/plan { Plan }
+import ./rules/samples { placed, plan_with, south_stand }
+
+// Six seats in two rows, at x = 3, 3.5 and 4 m, which have to see the middle of the east half and
+// the top of the net. The board hides the first of those from the front row if it's 1.89 m high,
+// and the front row's heads hide it from the second row if the rise is under 30 cm.
+// rules/survey.tests has the sums.
+pub fn small_plan(rise: Int = 40, board_height: Int = 100) -> Plan {
+  plan_with(
+    [:east_half, :net],
+    [
+      south_stand(Stand { rows: 2, row_length: 3, rise }),
+      placed("Board", 400, -900, :board(Board { width: 300, height: board_height })),
+    ],
+  )
+}
+
+pub fn open_plan(plan: Plan) -> BrowserTab {
+  tab = open_blank_tab()
+  tab.resize(1440, 900)
+  tab.store(:local, "plan", json.encode(plan))
+  tab.visit("/")
+  tab
+}
+
+pub fn saved_plan(tab: BrowserTab) -> Plan {
+  json.try_decode<Plan>(tab.stored(:local, "plan") else "") else panic("no plan is saved")
+}
+
+// Clear, restricted, unusable and all seats.
+pub fn figures(tab: BrowserTab) -> List<Int> {
+  tab.texts(css(".totals .figure"))
+    .map(text => text.replace(",", "").to_int() else panic("not a number"))
+}
+
+pub fn enter(tab: BrowserTab, field: Str, text: Str) {
+  tab.type(field, text)
+  tab.press("enter")
+}

@@ -1,0 +1,9 @@
+.build { grid-area: build; display: flex; flex-direction: column; gap: 0.6rem; padding: 0.75rem 1rem 1rem; overflow: auto; border-inline-end: 1px solid var(--border); outline: none }
+.item-bar { display: flex; margin-inline: -0.5rem }
+.item-bar > :first-child { margin-inline-end: auto }
+ul { margin: 0 -0.5rem; padding: 0; list-style: none }
+li { margin: 0 }
+li button { display: flex; align-items: center; gap: 0.55rem; width: 100%; padding: 0.35rem 0.5rem; border-radius: var(--radius); font-size: 0.9rem }
+li button:hover { background: var(--muted) }
+li span { flex: 1; overflow: hidden; text-align: start; text-overflow: ellipsis; white-space: nowrap }
+small { color: var(--muted-foreground); white-space: nowrap }
