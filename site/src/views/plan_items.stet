@@ -79,5 +79,5 @@ pub view ItemShape(item: Item, findings: [Finding]) {
 view StandLabel(item: Item, stand: Stand) {
   turn = if 90 < item.facing <= 270 { 180 } else { 0 }
 
-  <text transform="translate(0 {70 - back_of(stand, stand.rows)}) rotate({turn})">{item.name}</text>
+  <text transform="translate(0 {90 - back_of(stand, stand.rows)}) rotate({turn})">{item.name}</text>
 }

@@ -1,28 +1,126 @@
-// The site from above.
+// The site from above, where things are chosen, dragged and turned.
+import extra/zoomable { Zoomable }
 import ../rules/court { free_zone, half_length, half_width }
-import ../rules/plan { Site }
+import ../rules/frame { steps_per_cm }
+import ../rules/item { Item, ItemId }
+import ../rules/moving { moved_to, turned_by }
+import ../rules/plan { Plan, Site }
+import ../rules/shapes { body_of }
 import ../state/arena
+import ../state/dragging { Hold, Touch }
+import ../state/editing
+import ../state/selection
 import ./court_marks { CourtMarks }
 import ./plan_items { ItemShape, placement_of }
+import ./sightlines { Sightlines }
 
-const margin = 150
+const margin = 80
+
+// How far the drawing goes east and north of the middle. An item may be beyond the site's edge.
+fn reach_of(plan: Plan) -> (Int, Int) {
+  var east = plan.site.length * 50, north = plan.site.width * 50
+  for item in plan.items {
+    (east, north) = (max(east, item.x.abs()), max(north, item.y.abs()))
+  }
+
+  (east + margin, north + margin)
+}
 
 pub view SitePlan() {
-  live reach = (arena.plan.site.length * 50 + margin, arena.plan.site.width * 50 + margin)
+  // An item says that it was pressed, and then the drawing, which knows the scale, says where.
+  var pressed: (ItemId, Hold)? = none
 
-  <svg
-    id="plan"
-    viewBox="{-@reach.0} {-@reach.1} {2 * @reach.0} {2 * @reach.1}"
-    role="group"
-    aria-label="Site plan"
-  >
-    <Ground site={arena.plan.site}/>
-    for item in arena.plan.items {
-      <g class="item" aria-label={item.name} transform={placement_of(item)}>
-        <ItemShape item={item} findings={arena.survey.findings}/>
-      </g>
+  // The scale holds still while something is dragged.
+  live reach = reach_of(if dragging.is_holding { arena.saved_plan } else { arena.plan })
+
+  fn touch_of(event: PointerEvent) -> Touch {
+    pixel = 2.0 * max(F64(@reach.0) / event.width, F64(@reach.1) / event.height)
+    Touch {
+      pointer: event.id,
+      x: (event.x - event.width / 2.0) * pixel,
+      y: (event.height / 2.0 - event.y) * pixel,
+      pixel,
     }
-  </svg>
+  }
+
+  fn press(event: PointerEvent) {
+    (id, hold) = @pressed.take() else return
+    if event.button != 0 { return }
+    event.stop_propagation()
+    dragging.press(id, hold, touch_of(event))
+  }
+
+  <Zoomable label="Site plan" fills={true} wheel_zooms={true}>
+    <svg
+      id="plan"
+      viewBox="{-@reach.0} {-@reach.1} {2 * @reach.0} {2 * @reach.1}"
+      on.pointerdown={press(event)}
+      on.pointermove={dragging.move(touch_of(event))}
+      on.pointerup={dragging.release()}
+      on.pointercancel={dragging.cancel()}
+    >
+      <Ground site={arena.plan.site}/>
+      for item in stands_first(arena.plan.items) {
+        <Piece item={item} on.press={@pressed = (item.id, :body)}/>
+      }
+      <Sightlines/>
+      if selection.item is some(item) {
+        <Chosen item={item} on.press={@pressed = (item.id, :turning_handle)}/>
+      }
+    </svg>
+  </Zoomable>
+}
+
+// A stand is large enough to cover anything else, which then couldn't be picked up.
+fn stands_first(items: [Item]) -> List<Item> { items.sorted_by(item => -item.seat_count()) }
+
+view Piece(item: Item, on.press) {
+  <g
+    class="item"
+    role="button"
+    tabindex="0"
+    aria-label={item.name}
+    transform={placement_of(item)}
+    on.pointerdown={on.press()}
+    on.focus={selection.choose_item(item.id)}
+    on.keydown={nudge(item, event)}
+  >
+    <title>{item.name}</title>
+    <ItemShape item={item} findings={arena.survey.findings}/>
+  </g>
+}
+
+fn nudge(item: Item, event: KeyEvent) {
+  if event.ctrl or event.meta or event.alt or dragging.is_holding { return }
+  (x, y, site) = (F64(item.x), F64(item.y), arena.plan.site)
+  step = if event.shift { 100.0 } else { 10.0 }
+  editing.save_item(match event.key {
+    "ArrowLeft" => moved_to(item, x - step, y, site)
+    "ArrowRight" => moved_to(item, x + step, y, site)
+    "ArrowUp" => moved_to(item, x, y + step, site)
+    "ArrowDown" => moved_to(item, x, y - step, site)
+    "r" | "R" => turned_by(item, if event.shift { -15 } else { 15 })
+    else => return
+  })
+
+  event.prevent_default()
+  event.stop_propagation()
+}
+
+// An outline round the chosen item, and a handle in front of it to turn it by.
+view Chosen(item: Item, on.press) {
+  bounds = body_of(item).bounds
+  (left, right) = (bounds.low.x / steps_per_cm - 25, bounds.high.x / steps_per_cm + 25)
+  (front, back) = (-bounds.high.y / steps_per_cm - 25, -bounds.low.y / steps_per_cm + 25)
+
+  <g class="chosen" aria-hidden="true" transform={placement_of(item)}>
+    <path class="outline" d="M{left} {front}H{right}V{back}H{left}zM0 {front}v-240"/>
+    <g class="handle" transform="translate(0 {front - 280})" on.pointerdown={on.press()}>
+      <title>"Drag to turn"</title>
+      <circle r="62"/>
+      <path d="M26-14a30 30 0 1 0 2 24M30-36v26h-26"/>
+    </g>
+  </g>
 }
 
 view Ground(site: Site) {

@@ -1,0 +1,91 @@
+// Working on the plan with a pointer and the keys.
+import test_tabs { BrowserTab, css, open_tab, wait }
+import ./helpers { click_on_site, figures, open_plan, point_on_site, saved_plan, small_plan }
+
+with test_tabs
+
+fn place_of(tab: BrowserTab, id: Int) -> (Int, Int, Int) {
+  item = saved_plan(tab).item(id) else panic("the item has gone")
+  (item.x, item.y, item.facing)
+}
+
+fn start_dragging_board(tab: BrowserTab) {
+  point_on_site(tab, 500, -900)
+  tab.pointer_down()
+  point_on_site(tab, 0, -700)
+  point_on_site(tab, -500, -800)
+}
+
+test "clicking a seat shows it, with a line to each point, and moves nothing" {
+  tab = open_plan(small_plan(board_height: 200))
+  click_on_site(tab, 350, -1125)
+  expect tab.texts(css(".seat-panel h2, .verdict")) == ["South, row 2, seat 2", "Clear"]
+  expect tab.count(css(".sightlines line.hidden")) == 0
+  click_on_site(tab, 400, -1050)
+  expect tab.texts(css(".seat-panel h2, .verdict")) == ["South, row 1, seat 3", "Restricted"]
+  ends = ["x1", "y1", "x2", "y2"].map(
+    name => tab.attribute(css(".sightlines line.hidden"), name) else ""
+  )
+  expect ends == ["400", "1045", "400", "0"]
+  expect tab.value("Name") == "South" and tab.is_disabled("Undo")
+}
+
+test "a seat can be clicked while zoomed in, and in a turned stand" {
+  tab = open_tab("/")
+  tab.resize(1440, 900)
+  tab.click("Zoom in")
+  wait(1s)
+  click_on_site(tab, 75, 1145)
+  expect tab.texts(css(".seat-panel h2")) == ["North stand, row 1, seat 21"]
+  tab.click("Zoom out")
+  wait(1s)
+
+  // That's 45 cm behind the front of a stand that faces south-east, and 275 cm to its right.
+  click_on_site(tab, -1450 - 32 - 194, 1000 + 32 - 194)
+  expect tab.texts(css(".seat-panel h2")) == ["Sunset corner, row 1, seat 12"]
+}
+
+test "the counts follow a drag, which is one step to undo" {
+  tab = open_plan(small_plan(board_height: 200))
+  start_dragging_board(tab)
+  expect figures(tab) == [6, 0, 0, 6] and place_of(tab, 2) == (400, -900, 0)
+  tab.pointer_up()
+  expect place_of(tab, 2) == (-600, -800, 0)
+  tab.click("Undo")
+  expect figures(tab) == [3, 3, 0, 6] and tab.is_disabled("Undo")
+}
+
+test "a touch that's taken away puts the item back" {
+  tab = open_plan(small_plan(board_height: 200))
+  board = css(".item[aria-label=Board]")
+  tab.finger_down(board, 5.0, 8.0)
+  tab.finger_move(css(".drawing"), 100.0, 300.0)
+  expect figures(tab) == [6, 0, 0, 6]
+  tab.cancel_touch()
+  expect figures(tab) == [3, 3, 0, 6] and tab.is_disabled("Undo")
+}
+
+test "an item can't be dragged off the site" {
+  tab = open_plan(small_plan())
+  start_dragging_board(tab)
+  point_on_site(tab, -2650, -900)
+  tab.pointer_up()
+  expect place_of(tab, 2) == (-2600, -900, 0)
+}
+
+test "the handle turns an item" {
+  tab = open_plan(small_plan())
+  tab.click("Edit Board")
+  point_on_site(tab, 400, -590)
+  tab.pointer_down()
+  point_on_site(tab, -100, -400)
+  tab.pointer_up()
+  expect place_of(tab, 2) == (400, -900, 315)
+}
+
+test "the keys move and turn the item that has the focus" {
+  tab = open_plan(small_plan())
+  click_on_site(tab, 500, -900)
+  for key in ["left", "left", "shift+up", "right", "down", "r", "r", "shift+r"] { tab.press(key) }
+  expect place_of(tab, 2) == (390, -810, 15)
+}

@@ -1,0 +1,37 @@
+// Moving and turning things on the plan. Positions are centimetres east and north of the middle.
+import math { pi }
+import ./frame { nearest }
+import ./item { Item, ItemId }
+import ./plan { Site }
+import ./seating { SeatId }
+import ./survey { Finding }
+
+const grid = 10
+const turn_step = 5
+
+fn snapped(value: F64, step: Int) -> Int { nearest(value / F64(step)) * step }
+
+// The item goes to the nearest point of the grid that's on the site, so that it can't be lost.
+pub fn moved_to(item: Item, x: F64, y: F64, site: Site) -> Item {
+  (east, north) = (site.length * 50, site.width * 50)
+  Item { ..item, x: snapped(x, grid).clamp(-east, east), y: snapped(y, grid).clamp(-north, north) }
+}
+
+pub fn turned_toward(item: Item, x: F64, y: F64) -> Item {
+  degrees = (x - F64(item.x)).atan2(y - F64(item.y)) * 180.0 / pi
+  Item { ..item, facing: snapped(degrees, turn_step).floor_mod(360) }
+}
+
+pub fn turned_by(item: Item, degrees: Int) -> Item {
+  Item { ..item, facing: (item.facing + degrees).floor_mod(360) }
+}
+
+// This is none if the item isn't a stand.
+pub fn seat_nearest(findings: [Finding], stand: ItemId, x: F64, y: F64) -> SeatId? {
+  closest = findings.filter(it => it.seat.id.stand == stand).min_by(it => {
+    eye = it.seat.eye()
+    nearest((F64(eye.x) - x).hypot(F64(eye.y) - y))
+  })
+
+  closest?.seat.id
+}
