@@ -1,6 +1,7 @@
 // A planner for a beach volleyball arena, which checks the view from every seat.
 import widgets/toasts
 import widgets/tooltips
+import ./state/commands
 import ./views/build_panel { BuildPanel }
 import ./views/seat_panel { SeatPanel }
 import ./views/site_plan { SitePlan }
@@ -8,7 +9,7 @@ import ./views/top_bar { TopBar }
 import ./views/totals { Totals }
 
 view Page() {
-  <div class="app">
+  <div class="app" on.keydown={commands.press(event)}>
     <TopBar/>
     <BuildPanel/>
     <main class="stage">

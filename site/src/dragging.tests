@@ -89,3 +89,21 @@ test "the keys move and turn the item that has the focus" {
   for key in ["left", "left", "shift+up", "right", "down", "r", "r", "shift+r"] { tab.press(key) }
   expect place_of(tab, 2) == (390, -810, 15)
 }
+
+test "Escape or Undo in the middle of a drag calls it off" {
+  tab = open_plan(small_plan(board_height: 200))
+  start_dragging_board(tab)
+  tab.press(each("escape", "ctrl+z"))
+  point_on_site(tab, -900, -800)
+  tab.pointer_up()
+  expect figures(tab) == [3, 3, 0, 6] and place_of(tab, 2) == (400, -900, 0)
+  expect tab.is_disabled("Undo") and tab.is_disabled("Redo")
+}
+
+test "clicking the sand goes back to the list of items" {
+  tab = open_plan(small_plan())
+  click_on_site(tab, 500, -900)
+  expect not tab.is_visible("Edit Board")
+  click_on_site(tab, -1800, 1500)
+  expect tab.is_visible("Edit Board")
+}

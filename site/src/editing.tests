@@ -76,3 +76,47 @@ test "work goes on when the browser can't save it" {
   enter(tab, "Rows", "3")
   expect figures(tab)[3] == 9
 }
+
+test "an arena is built up from nothing" {
+  tab = open_plan(plan_with([:east_half], []))
+  expect figures(tab) == [0, 0, 0, 0] and tab.is_visible("There's only sand so far.")
+  expect tab.is_visible("Add a stand, and you can look from any of its seats.")
+  tab.click("Add a stand")
+  expect figures(tab)[3] == 8 * 16 and tab.value("Name") == "Stand 1"
+  expect tab.is_visible("Click a seat to see its view.")
+  tab.click("Copy")
+  expect figures(tab)[3] == 256 and tab.value("North of centre") == "-11"
+  for kind in ["board", "tower", "chair"] { tab.click("Add a {kind}") }
+  tab.click("All items")
+  expect tab.texts(css(".build li span")) == ["Stand 1", "Stand 2", "Board 1", "Tower 1", "Chair 1"]
+  expect tab.texts(css(".build li small")) == ["128 seats", "128 seats", "1.0 m", "6.0 m", "1.4 m"]
+}
+
+test "removing the stand of the chosen seat empties the view, and Undo brings both back" {
+  tab = open_plan(small_plan(board_height: 200))
+  tab.click("Edit South")
+  tab.click("Remove")
+  expect figures(tab) == [0, 0, 0, 0] and tab.count(css("canvas")) == 0
+  tab.press("ctrl+z")
+  expect tab.texts(css(".seat-panel h2")) == ["South, row 1, seat 1"]
+  tab.press("ctrl+shift+z")
+  expect figures(tab) == [0, 0, 0, 0]
+}
+
+test "Delete removes the chosen item, but not while its name is being typed" {
+  tab = open_plan(small_plan())
+  tab.click("Edit Board")
+  tab.press_in("Name", "delete")
+  expect saved_plan(tab).items.size == 2
+  tab.press_in(css(".item[aria-label=South]"), "delete")
+  tab.press("delete")
+  expect saved_plan(tab).items.map(item => item.id) == [2]
+}
+
+test "a plan that's full of seats says so" {
+  largest = placed("Huge", 0, -1100, :stand(Stand { rows: 24, row_length: 60 }))
+  tab = open_plan(plan_with([:net], List.filled(5, largest)))
+  tab.click(css(".build li:first-child button"))
+  tab.press("ctrl+d")
+  expect tab.is_visible("A plan can hold up to 8,000 seats.") and figures(tab)[3] == 7200
+}

@@ -19,7 +19,9 @@ fn ground_plot(half_length: Int, half_width: Int) -> Solid {
   Solid { frame: site_frame, box }
 }
 
-const playing_area =
+pub fn sand_of(site: Site) -> Solid { ground_plot(site.length * 50, site.width * 50) }
+
+pub const playing_area =
   ground_plot(court.half_length + court.free_zone, court.half_width + court.free_zone)
 
 // The room that one item takes, with one solid round it all for a quick first test.
@@ -48,8 +50,7 @@ pub fn faults_of(seats: [Seat], plan: Plan, structures: [Body]) -> List<Fault?> 
 
 fn fault_of_place(seat: Seat, site: Site, plots: [Plot]) -> Fault? {
   room = seat.room()
-  sand = ground_plot(site.length * 50, site.width * 50)
-  if not sand.box.contains(room.bounds_in(site_frame)) { return :off_site }
+  if not sand_of(site).box.contains(room.bounds_in(site_frame)) { return :off_site }
   if room.overlaps(playing_area) { return :in_free_zone }
   var intruders = List<ItemId>()
   for plot in plots {

@@ -7,3 +7,7 @@ li button { display: flex; align-items: center; gap: 0.55rem; width: 100%; paddi
 li button:hover { background: var(--muted) }
 li span { flex: 1; overflow: hidden; text-align: start; text-overflow: ellipsis; white-space: nowrap }
 small { color: var(--muted-foreground); white-space: nowrap }
+.kinds { display: grid; grid-template-columns: repeat(4, 1fr); gap: 0.3rem }
+.kinds button { flex-direction: column; gap: 0.15rem; height: auto; min-width: 0; padding: 0.45rem 0; font-size: 0.75rem; white-space: nowrap }
+.kinds :global(svg) { width: 1.25rem; height: 1.25rem; color: var(--primary-text) }
+.hint { margin: 0; color: var(--muted-foreground); font-size: 0.85rem }

@@ -1,21 +1,29 @@
 // The left-hand column, which lists what's on the site, or has the settings of one thing.
 import icons { Icon }
-import ../rules/item { Item, Shape }
+import ../rules/item { Item }
+import ../rules/placing { Kind, copy_of, kind_of, new_item }
 import ../state/arena
+import ../state/editing
 import ../state/selection
 import ./inspector { Inspector }
 
 pub view BuildPanel() {
   <aside class="build" aria-label="Build" tabindex="-1">
-    if selection.item is some(item) {
-      <div class="item-bar">
-        <button class="ghost small" on.click={selection.choose_item(none)}>
-          <Icon name={icons.arrow_left}/>"All items"
+    <div class="kinds">
+      for kind in Kind.all {
+        <button aria-label="Add a {kind.name}" on.click={editing.add(new_item(kind, arena.plan))}>
+          <Icon name={icon_of(kind)}/>
+          "+ {kind.noun}"
         </button>
-      </div>
+      }
+    </div>
+    if selection.item is some(item) {
+      <ItemBar item={item}/>
       <Inspector key={item.id} item={item}/>
     } else {
+      <p class="hint">"Click a seat to see its view. Drag anything on the plan to move it."</p>
       <h3>"On the site"</h3>
+      if arena.plan.items.is_empty() { <p class="hint">"There's only sand so far."</p> }
       <ul>
         for item in arena.plan.items { <ItemRow item={item}/> }
       </ul>
@@ -23,23 +31,45 @@ pub view BuildPanel() {
   </aside>
 }
 
+view ItemBar(item: Item) {
+  <div class="item-bar">
+    <button class="ghost small" on.click={selection.choose_item(none)}>
+      <Icon name={icons.arrow_left}/>"All items"
+    </button>
+    <button
+      class="ghost icon small"
+      aria-label="Copy"
+      data-tip="Copy to the opposite side"
+      on.click={editing.add(copy_of(item, arena.plan))}
+    >
+      <Icon name={icons.copy_icon}/>
+    </button>
+    <button
+      class="ghost icon small"
+      aria-label="Remove"
+      data-tip="Remove"
+      on.click={editing.remove(item)}
+    >
+      <Icon name={icons.trash_2}/>
+    </button>
+  </div>
+}
+
 view ItemRow(item: Item) {
   <li>
     <button class="plain" aria-label="Edit {item.name}" on.click={selection.choose_item(item.id)}>
-      <Icon name={icon_of(item.shape)}/>
+      <Icon name={icon_of(kind_of(item.shape))}/>
       <span>{item.name}</span>
       <small>{summary_of(item)}</small>
     </button>
   </li>
 }
 
-fn icon_of(shape: Shape) -> icons.Drawing {
-  match shape {
-    :stand(_) => icons.armchair
-    :board(_) => icons.rectangle_horizontal
-    :tower(_) => icons.tower_control
-    :chair(_) => icons.flag
-  }
+table icon_of(kind: Kind) -> icons.Drawing {
+  :stand => icons.armchair
+  :board => icons.rectangle_horizontal
+  :tower => icons.tower_control
+  :chair => icons.flag
 }
 
 fn summary_of(item: Item) -> Text {

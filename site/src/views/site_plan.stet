@@ -1,5 +1,5 @@
 // The site from above, where things are chosen, dragged and turned.
-import extra/zoomable { Zoomable }
+import extra/zoomable { Zoom, Zoomable }
 import ../rules/court { free_zone, half_length, half_width }
 import ../rules/frame { steps_per_cm }
 import ../rules/item { Item, ItemId }
@@ -29,6 +29,7 @@ fn reach_of(plan: Plan) -> (Int, Int) {
 pub view SitePlan() {
   // An item says that it was pressed, and then the drawing, which knows the scale, says where.
   var pressed: (ItemId, Hold)? = none
+  var zoom = Zoom.new()
 
   // The scale holds still while something is dragged.
   live reach = reach_of(if dragging.is_holding { arena.saved_plan } else { arena.plan })
@@ -43,14 +44,19 @@ pub view SitePlan() {
     }
   }
 
+  // While zoomed in, a press on the sand is for panning, and the item stays chosen.
+  fn press_sand() {
+    if @zoom.scale == 1.0 { selection.choose_item(none) }
+  }
+
   fn press(event: PointerEvent) {
-    (id, hold) = @pressed.take() else return
+    (id, hold) = @pressed.take() else return press_sand()
     if event.button != 0 { return }
     event.stop_propagation()
     dragging.press(id, hold, touch_of(event))
   }
 
-  <Zoomable label="Site plan" fills={true} wheel_zooms={true}>
+  <Zoomable label="Site plan" zoom={edit @zoom} fills={true} wheel_zooms={true}>
     <svg
       id="plan"
       viewBox="{-@reach.0} {-@reach.1} {2 * @reach.0} {2 * @reach.1}"

@@ -1,0 +1,128 @@
+// Finds a name and some empty sand for something new.
+import ./court { free_zone, half_length, half_width }
+import ./faults { playing_area, sand_of }
+import ./frame { Bearing, Frame, Solid, site_frame }
+import ./item { Board, Chair, Item, Shape, Stand, Tower }
+import ./plan { Plan, Site }
+import ./shapes { body_of }
+
+pub table Kind | noun: Str {
+  stand        | "Stand"
+  board        | "Board"
+  tower        | "Tower"
+  chair        | "Chair"
+}
+
+pub fn kind_of(shape: Shape) -> Kind {
+  match shape {
+    :stand(_) => :stand
+    :board(_) => :board
+    :tower(_) => :tower
+    :chair(_) => :chair
+  }
+}
+
+data Spot { x: Int, y: Int, facing: Bearing }
+
+const zone_east = half_length + free_zone
+const zone_north = half_width + free_zone
+
+pub fn new_item(kind: Kind, plan: Plan) -> Item {
+  shape: Shape = match kind {
+    :stand => :stand(Stand {})
+    :board => :board(Board {})
+    :tower => :tower(Tower {})
+    :chair => :chair(Chair {})
+  }
+
+  settle(shape, usual_spots(kind), plan)
+}
+
+// Arenas are mostly symmetrical, so a copy goes across the court from its original if it can.
+pub fn copy_of(item: Item, plan: Plan) -> Item {
+  opposite = Spot { x: -item.x, y: -item.y, facing: (item.facing + 180) % 360 }
+  settle(item.shape, [opposite] + usual_spots(kind_of(item.shape)), plan)
+}
+
+// If there's no room anywhere, the item goes at the first spot, for the site manager to sort out.
+fn settle(shape: Shape, preferred: [Spot], plan: Plan) -> Item {
+  item = Item { id: 1, name: unused_name(kind_of(shape), plan), x: 0, y: 0, facing: 0, shape }
+  box = body_of(item).bounds
+  var taken = plan.items.map(other => Solid { frame: other.frame(), box: body_of(other).bounds })
+  if shape is not :chair(_) { taken.push(playing_area) }
+  free = (preferred + grid_spots(plan.site)).first_where(spot => {
+    room = Solid { frame: Frame(spot.x, spot.y, spot.facing), box }
+    sand_of(plan.site).box.contains(room.bounds_in(site_frame))
+      and not taken.any(other => room.overlaps(other))
+  })
+
+  spot = free else preferred[0]
+  Item { ..item, x: spot.x, y: spot.y, facing: spot.facing }
+}
+
+fn unused_name(kind: Kind, plan: Plan) -> Text {
+  var number = 1
+  while plan.items.any(item => item.name == "{kind.noun} {number}") { number += 1 }
+  "{kind.noun} {number}"
+}
+
+fn usual_spots(kind: Kind) -> List<Spot> {
+  match kind {
+    :stand => ring(200, 850)
+    :board => ring(20, 650)
+    :tower => [
+      facing_court(1450, 1050), facing_court(-1450, 1050), facing_court(1450, -1050),
+      facing_court(-1450, -1050),
+    ]
+    :chair => [Spot { x: 0, y: -550, facing: 0 }, Spot { x: 0, y: 550, facing: 180 }]
+  }
+}
+
+// Three spots along each side of the free zone and one at each end, all `gap` outside it.
+fn ring(gap: Int, spacing: Int) -> List<Spot> {
+  (x, y) = (zone_east + gap, zone_north + gap)
+  places = [
+    (0, y),
+    (0, -y),
+    (-x, 0),
+    (x, 0),
+    (-spacing, y),
+    (spacing, y),
+    (-spacing, -y),
+    (spacing, -y),
+  ]
+  places.map(((east, north)) => facing_court(east, north))
+}
+
+// Every second metre that's well outside the free zone, nearest to the court first.
+fn grid_spots(site: Site) -> List<Spot> {
+  var spots = List<Spot>()
+  for east in -site.length / 4..=site.length / 4 {
+    for north in -site.width / 4..=site.width / 4 {
+      (x, y) = (east * 200, north * 200)
+      if x.abs() > zone_east + 150 or y.abs() > zone_north + 150 { spots.push(facing_court(x, y)) }
+    }
+  }
+
+  spots.sorted_by(spot => spot.x * spot.x + spot.y * spot.y)
+}
+
+fn facing_court(x: Int, y: Int) -> Spot {
+  (east, north) = (side_of(x, zone_east), side_of(y, zone_north))
+  Spot { x, y, facing: bearing_from(east, north) }
+}
+
+fn side_of(position: Int, edge: Int) -> Int {
+  if position.abs() > edge { position.clamp(-1, 1) } else { 0 }
+}
+
+table bearing_from(east: Int, north: Int) -> Bearing {
+  -1 | -1 => 45
+  -1 | 0  => 90
+  -1 | 1  => 135
+  0  | 1  => 180
+  1  | 1  => 225
+  1  | 0  => 270
+  1  | -1 => 315
+  _  | _  => 0
+}
