@@ -3,6 +3,8 @@ import widgets/toasts
 import widgets/tooltips
 import ./state/commands
 import ./views/build_panel { BuildPanel }
+import ./views/obstacles { SpotlightNote }
+import ./views/reports { Reports }
 import ./views/seat_panel { SeatPanel }
 import ./views/site_plan { SitePlan }
 import ./views/top_bar { TopBar }
@@ -14,9 +16,9 @@ view Page() {
     <BuildPanel/>
     <main class="stage">
       <Totals/>
-      <div class="drawing"><SitePlan/></div>
+      <div class="drawing"><SitePlan/><SpotlightNote/></div>
     </main>
-    <aside class="review" aria-label="Review"><SeatPanel/></aside>
+    <aside class="review" aria-label="Review"><SeatPanel/><Reports/></aside>
     <tooltips.Tooltips/>
     <toasts.ToastList/>
   </div>

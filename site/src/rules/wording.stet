@@ -6,11 +6,22 @@ import ./scene { Source }
 import ./seating { SeatId }
 import ./sight { Blockage }
 import ./survey { Finding }
+import ./tally { Culprit }
 
 pub fn item_name(plan: Plan, id: ItemId) -> Text { plan.item(id)?.name else "Removed item" }
 
 pub fn seat_name(plan: Plan, seat: SeatId) -> Text {
   "{item_name(plan, seat.stand)}, row {seat.row}, seat {seat.number}"
+}
+
+pub fn culprit_name(plan: Plan, culprit: Culprit) -> Text {
+  match culprit {
+    :item(id) => item_name(plan, id)
+    :heads(stand) => "Heads in {item_name(plan, stand)}"
+    :net_posts => "Net posts"
+    :free_zone => "Players' free zone"
+    :site_edge => "Edge of the site"
+  }
 }
 
 fn source_name(plan: Plan, source: Source, viewer: SeatId) -> Text {

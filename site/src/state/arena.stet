@@ -4,7 +4,7 @@ import extra/undo
 import ../rules/examples { Example }
 import ../rules/plan { Plan }
 import ../rules/survey { Survey }
-import ../rules/tally { Counts, count_seats }
+import ../rules/tally { Counts, count_seats, culprits_of, rank_spoilers }
 
 live store = storage.slot("plan", Example.centre_court.plan(), on.outside_change: forget_changes())
 
@@ -19,6 +19,7 @@ pub live saved_plan = @store.value
 pub live plan = @draft else @store.value
 pub live survey = Survey(@plan)
 pub live counts = count_seats(@survey.findings)
+pub live spoilers = rank_spoilers(@survey.findings.map(culprits_of))
 pub live is_previewing = @draft is not none
 pub live is_unreadable = @store.is_unreadable
 pub live can_undo = @history.can_undo()

@@ -31,6 +31,7 @@ pub fn press(event: KeyEvent) {
     :let_go => {
       arena.drop_preview()
       selection.choose_item(none)
+      selection.end_spotlight()
     }
   }
 }

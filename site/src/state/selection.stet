@@ -3,15 +3,19 @@ import ../rules/item { ItemId }
 import ../rules/seating { SeatId }
 import ../rules/sight { blockages_of }
 import ../rules/survey { Survey }
-import ../rules/tally { culprits_of }
+import ../rules/tally { Culprit, culprits_of }
 import ./arena
 
 var item_id: ItemId? = none
+var culprit: Culprit? = none
 var seat: SeatId? = telling_seat(arena.survey)
 
 // These are none once the item or the seat has gone from the plan.
 pub live item = if @item_id is some(id) { arena.plan.item(id) } else { none }
 pub live finding = if @seat is some(id) { arena.survey.finding(id) } else { none }
+
+// The obstacle whose seats are picked out on the plan, for as long as it spoils any.
+pub live spotlight = arena.spoilers.first_where(spoiler => spoiler.culprit == @culprit)
 
 // An unusable seat's verdict doesn't say what it sees, so this looks from the seat afresh.
 pub live blockages = match @finding {
@@ -32,6 +36,17 @@ fn telling_seat(survey: Survey) -> SeatId? {
 
 pub fn choose_item(id: ItemId?) { @item_id = id }
 pub fn choose_seat(id: SeatId) { @seat = id }
+
+// Picks out an obstacle's seats, sits in one of them, and opens the settings that could mend it.
+pub fn shine_on(chosen: Culprit) {
+  @culprit = chosen
+  spoiled = arena.survey.findings.filter(it => culprits_of(it).has(chosen))
+  restricted = spoiled.filter(it => it.verdict is :restricted(_))
+  @seat = (restricted.get(restricted.size / 2) else spoiled.first())?.seat.id
+  @item_id = if chosen is :item(id) | :heads(id) { id } else { none }
+}
+
+pub fn end_spotlight() { @culprit = none }
 
 // The seat that's so many rows further back and places to the right, if there is one.
 pub fn neighbour(rows: Int, places: Int) -> SeatId? {

@@ -1,6 +1,7 @@
 .deck { fill: var(--deck); fill-opacity: 0.85; stroke: var(--plan-ink); stroke-opacity: 0.45; stroke-width: 6 }
-.seats { fill: var(--status) }
-.seats[data-status=unusable] { fill: none; stroke: var(--status); stroke-width: 13 }
+[data-status] { fill: var(--status) }
+.faded { opacity: 0.16 }
+[data-status=unusable] { fill: none; stroke: var(--status); stroke-width: 13 }
 
 /* This makes a thin or small item easier to pick up. */
 .reach { fill: transparent }

@@ -1,8 +1,10 @@
 // How each item looks from above. It's drawn in its own frame, facing up the screen.
-import ../rules/item { Item, Stand }
+import ../rules/item { Item, ItemId, Stand }
 import ../rules/seating { Seat, back_of, width_of }
 import ../rules/survey { Finding }
-import ../rules/tally { Status, status_of }
+import ../rules/tally { Status, culprits_of, status_of }
+import ../state/arena
+import ../state/selection
 
 // A clear seat is a square, a restricted one a triangle and an unusable one a cross, so that they
 // can be told apart without their colours. One path holds many, since there may be thousands.
@@ -15,7 +17,7 @@ fn seat_mark(seat: Seat, status: Status) -> Text {
   }
 }
 
-pub fn seat_marks(findings: [Finding], is_wanted: fn(Finding) -> Bool) -> Text {
+fn seat_marks(findings: [Finding], is_wanted: fn(Finding) -> Bool) -> Text {
   var path = ""
   for finding in findings {
     if is_wanted(finding) { path.add(seat_mark(finding.seat, status_of(finding))) }
@@ -26,7 +28,7 @@ pub fn seat_marks(findings: [Finding], is_wanted: fn(Finding) -> Bool) -> Text {
 
 pub fn placement_of(item: Item) -> Text { "translate({item.x} {-item.y}) rotate({item.facing})" }
 
-pub view ItemShape(item: Item, findings: [Finding]) {
+pub view ItemShape(item: Item) {
   match item.shape {
     :stand(stand) => {
       <rect
@@ -37,13 +39,7 @@ pub view ItemShape(item: Item, findings: [Finding]) {
         height={-back_of(stand, stand.rows)}
         rx="12"
       />
-      for status in Status.all {
-        <path
-          class="seats"
-          data-status={status.name}
-          d={seat_marks(findings, it => it.seat.id.stand == item.id and status_of(it) == status)}
-        />
-      }
+      <Seats stand={item.id}/>
       <StandLabel item={item} stand={stand}/>
     }
     :board(board) => {
@@ -71,6 +67,18 @@ pub view ItemShape(item: Item, findings: [Finding]) {
       <rect class="reach" x="-70" y="-70" width="140" height="140"/>
       <rect class="chair" x="-40" y="-40" width="80" height="80" rx="14"/>
       <circle class="referee" r="20"/>
+    }
+  }
+}
+
+// Under a spotlight, the seats that it picks out are drawn again, over the faded rest.
+view Seats(stand: ItemId) {
+  live findings = arena.survey.findings.filter(it => it.seat.id.stand == stand)
+
+  for status in Status.all {
+    <path class="seats" class.faded={selection.spotlight is not none} data-status={status.name} d={seat_marks(@findings, it => status_of(it) == status)}/>
+    if selection.spotlight is some(spoiler) {
+      <path class="lit" data-status={status.name} d={seat_marks(@findings, it => status_of(it) == status and culprits_of(it).has(spoiler.culprit))}/>
     }
   }
 }

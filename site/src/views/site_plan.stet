@@ -92,7 +92,7 @@ view Piece(item: Item, on.press) {
     on.keydown={nudge(item, event)}
   >
     <title>{item.name}</title>
-    <ItemShape item={item} findings={arena.survey.findings}/>
+    <ItemShape item={item}/>
   </g>
 }
 

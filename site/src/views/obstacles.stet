@@ -1,0 +1,87 @@
+// What spoils the most seats.
+import fields
+import icons { Icon }
+import extra/data_table
+import ../rules/tally { Culprit }
+import ../rules/wording { culprit_name }
+import ../state/arena
+import ../state/selection
+
+data Line { id: Text, name: Text, seats: Int, alone: Int }
+pub Line is fields.Fields
+
+const columns = [
+  data_table.column("name", "Obstacle", cell_class: "wrap"),
+  data_table.column("seats", "Seats spoiled"),
+  data_table.column("alone", "By it alone"),
+]
+
+fn id_of(culprit: Culprit) -> Text {
+  match culprit {
+    :item(id) => "item {id}"
+    :heads(stand) => "heads {stand}"
+    :net_posts => "net posts"
+    :free_zone => "free zone"
+    :site_edge => "site edge"
+  }
+}
+
+pub view Obstacles() {
+  live lines = arena.spoilers.map(it => Line {
+    id: id_of(it.culprit),
+    name: culprit_name(arena.plan, it.culprit),
+    seats: it.seats,
+    alone: it.alone,
+  })
+
+  live table = data_table.table(@lines, line => line.id, columns, is_paged: false)
+
+  <data_table.Table
+    table={@table}
+    class="obstacles"
+    label="Obstacles"
+    empty="Nothing spoils any seat."
+    cards={false}
+  >
+    view cell(line, field) {
+      match field {
+        "name" => <ObstacleName line={line}/>
+        "seats" => "{line.seats.with_commas()}"
+        else => "{line.alone.with_commas()}"
+      }
+    }
+  </data_table.Table>
+}
+
+// The bar under the name compares the obstacle with the worst one.
+view ObstacleName(line: Line) {
+  culprit = arena.spoilers.first_where(it => id_of(it.culprit) == line.id)?.culprit else return
+  is_lit = selection.spotlight?.culprit == culprit
+
+  <button
+    class="plain obstacle"
+    aria-pressed={is_lit}
+    on.click={if is_lit { selection.end_spotlight() } else { selection.shine_on(culprit) }}
+  >
+    {line.name}
+    <span class="bar" style.width="{100 * line.seats / arena.spoilers[0].seats}%"></span>
+  </button>
+}
+
+pub view SpotlightNote() {
+  spoiler = selection.spotlight else return
+
+  <p class="spotlight">
+    <span>
+      <b>{culprit_name(arena.plan, spoiler.culprit)}</b>
+      ": {spoiler.seats.with_noun("seat", "seats")} spoiled"
+    </span>
+    <button
+      class="ghost icon small"
+      aria-label="Show all seats"
+      on.click={selection.end_spotlight()}
+    >
+      <Icon name={icons.x}/>
+    </button>
+  </p>
+}
