@@ -1,7 +1,8 @@
 // The changes that can be made to a plan. One that the plan refuses is explained in a toast.
 import widgets/toasts
+import ../rules/court { CourtPoint }
 import ../rules/item { Item }
-import ../rules/plan { Refusal }
+import ../rules/plan { Plan, Refusal }
 import ../rules/wording { explain_refusal }
 import ./arena
 import ./selection
@@ -14,28 +15,25 @@ action refuse(refusal: Refusal) {
   await sleep(2s)
 }
 
-pub fn preview_item(item: Item) {
+// Shows a change without saving it.
+pub fn preview(make_change: fn(edit Plan) fails Refusal) {
   var plan = copy arena.plan
-  plan.update(item) catch refusal { return refuse(refusal) }
+  make_change(edit plan) catch refusal { return refuse(refusal) }
   arena.preview(plan)
 }
 
-pub fn save_item(item: Item) {
-  preview_item(item)
+pub fn change(make_change: fn(edit Plan) fails Refusal) {
+  preview(make_change)
   arena.keep_preview()
 }
 
-pub fn add(item: Item) {
-  var plan = copy arena.plan
-  id = plan.add(item) catch refusal { return refuse(refusal) }
-  arena.save(plan)
-  selection.choose_item(id)
-}
+pub fn preview_item(item: Item) { preview(plan => plan.update(item)) }
+pub fn save_item(item: Item) { change(plan => plan.update(item)) }
+pub fn toggle_point(point: CourtPoint) { change(plan => plan.toggle_point(point)) }
+pub fn add(item: Item) { change(plan => selection.choose_item(plan.add(item))) }
 
 pub fn remove(item: Item) {
-  var plan = copy arena.plan
-  plan.remove(item.id)
-  arena.save(plan)
+  change(plan => plan.remove(item.id))
   selection.choose_item(none)
   toasts.show("Removed {item.name}. Undo brings it back.")
 }

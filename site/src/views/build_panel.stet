@@ -6,6 +6,7 @@ import ../state/arena
 import ../state/editing
 import ../state/selection
 import ./inspector { Inspector }
+import ./site_settings { SiteSettings }
 
 pub view BuildPanel() {
   <aside class="build" aria-label="Build" tabindex="-1">
@@ -27,6 +28,7 @@ pub view BuildPanel() {
       <ul>
         for item in arena.plan.items { <ItemRow item={item}/> }
       </ul>
+      <SiteSettings site={arena.plan.site}/>
     }
   </aside>
 }

@@ -1,11 +1,13 @@
 // The tabs under the view from the seat.
 import widgets/tabs
+import ./conditions { Conditions }
 import ./obstacles { Obstacles }
 import ./stands { Stands }
 
 table Report | title: Str {
   obstacles | "Worst obstacles"
   stands    | "Stands"
+  conditions | "Points and crowd"
 }
 
 pub view Reports() {
@@ -19,6 +21,7 @@ pub view Reports() {
       match @report {
         :obstacles => <Obstacles/>
         :stands => <Stands/>
+        :conditions => <Conditions/>
       }
     </tabs.Panel>
   </section>
