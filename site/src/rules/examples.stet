@@ -38,6 +38,7 @@ fn put_boards(edit plan: Plan) {
 }
 
 fn build_centre_court(edit plan: Plan) {
+  plan.site = Site { length: 48, width: 44 }
   put(edit plan, "North stand", (0, 1100, 180), :stand(Stand {
     rows: 11,
     row_length: 44,

@@ -11,9 +11,9 @@ pub type SiteLength = Int where 30 <= it <= 100, "must be from 30 to 100 m"
 pub data Site { length: SiteLength = 52, width: SiteLength = 44 }
 
 pub table Headwear | label: Str {
-  bare | "No hats"
-  caps | "Caps"
-  sun_hats | "Sun hats"
+  bare             | "No hats"
+  caps             | "Caps"
+  sun_hats         | "Sun hats"
 }
 
 pub type Refusal = too_many_items | too_many_seats | no_such_item | last_point

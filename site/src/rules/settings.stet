@@ -6,7 +6,7 @@ pub table Unit | symbol: Str | scale: Int {
   count        | ""          | 1
   centimetres  | "cm"        | 1
   metres       | "m"         | 100
-  whole_metres | "m" | 1
+  whole_metres | "m"         | 1
   degrees      | "°"         | 1
 }
 

@@ -47,9 +47,11 @@ pub fn keep_preview() {
   @store.set(next)
 }
 
-pub fn save(take next: Plan) {
+// Another arena's counts aren't worth comparing with.
+pub fn replace_plan(take next: Plan) {
   preview(next)
   keep_preview()
+  @earlier_counts = none
 }
 
 pub fn undo() { travel(is_forward: false) }

@@ -34,6 +34,10 @@ fn telling_seat(survey: Survey) -> SeatId? {
   worst?.seat.id
 }
 
+pub fn start_over() {
+  (@item_id, @culprit, @seat) = (none, none, telling_seat(arena.survey))
+}
+
 pub fn choose_item(id: ItemId?) { @item_id = id }
 pub fn choose_seat(id: SeatId) { @seat = id }
 

@@ -5,6 +5,7 @@ import ../rules/placing { Kind, copy_of, kind_of, new_item }
 import ../state/arena
 import ../state/editing
 import ../state/selection
+import ./controls { IconButton }
 import ./inspector { Inspector }
 import ./site_settings { SiteSettings }
 
@@ -38,22 +39,13 @@ view ItemBar(item: Item) {
     <button class="ghost small" on.click={selection.choose_item(none)}>
       <Icon name={icons.arrow_left}/>"All items"
     </button>
-    <button
-      class="ghost icon small"
-      aria-label="Copy"
-      data-tip="Copy to the opposite side"
+    <IconButton
+      class="small"
+      label="Copy"
       on.click={editing.add(copy_of(item, arena.plan))}
-    >
-      <Icon name={icons.copy_icon}/>
-    </button>
-    <button
-      class="ghost icon small"
-      aria-label="Remove"
-      data-tip="Remove"
-      on.click={editing.remove(item)}
-    >
-      <Icon name={icons.trash_2}/>
-    </button>
+      icon={icons.copy_icon}
+    />
+    <IconButton class="small" label="Remove" on.click={editing.remove(item)} icon={icons.trash_2}/>
   </div>
 }
 

@@ -26,7 +26,12 @@ pub view Conditions() {
       <span id="crowd-wears">"The crowd wears"</span>
       <div class="segmented" role="group" aria-labelledby="crowd-wears">
         for headwear in Headwear.all {
-          <button aria-pressed={arena.plan.headwear == headwear} on.click={editing.change(plan => plan.headwear = headwear)}>{headwear.label}</button>
+          <button
+            aria-pressed={arena.plan.headwear == headwear}
+            on.click={editing.change(plan => plan.headwear = headwear)}
+          >
+            {headwear.label}
+          </button>
         }
       </div>
     </div>

@@ -1,4 +1,3 @@
 .inspector { display: grid; gap: 0.45rem }
-.name { width: 100%; font-weight: 600 }
 h3 { margin: 0.5rem 0 0 }
 label { font-size: 0.9rem; font-weight: 400 }

@@ -1,9 +1,9 @@
 // The settings of the chosen item.
-import unicode
-import ../rules/item { Item, Name, Stand, Tower }
+import ../rules/item { Item, Stand, Tower }
 import ../rules/settings { Setting, position_of, sizes_of, with_setting }
 import ../state/arena
 import ../state/editing { preview_item, save_item }
+import ./controls { NameField }
 import ./dial { Dial }
 
 pub view Inspector(item: Item) {
@@ -52,15 +52,4 @@ view Dials(item: Item, settings: [(Setting, Int)]) {
       on.settle={arena.keep_preview()}
     />
   }
-}
-
-// A blank name is turned down, and the field goes back to the old one.
-pub view NameField(label: Str, name: Text, on.rename: Name) {
-  <input
-    class="name"
-    aria-label={label}
-    maxlength="40"
-    value={name}
-    on.change={if Name.of(unicode.trim(value)) is some(valid) { on.rename(valid) }}
-  />
 }

@@ -1,11 +1,12 @@
 // What spoils the most seats.
 import fields
-import icons { Icon }
+import icons
 import extra/data_table
 import ../rules/tally { Culprit }
 import ../rules/wording { culprit_name }
 import ../state/arena
 import ../state/selection
+import ./controls { IconButton }
 
 data Line { id: Text, name: Text, seats: Int, alone: Int }
 pub Line is fields.Fields
@@ -76,12 +77,11 @@ pub view SpotlightNote() {
       <b>{culprit_name(arena.plan, spoiler.culprit)}</b>
       ": {spoiler.seats.with_noun("seat", "seats")} spoiled"
     </span>
-    <button
-      class="ghost icon small"
-      aria-label="Show all seats"
+    <IconButton
+      class="small"
+      label="Show all seats"
       on.click={selection.end_spotlight()}
-    >
-      <Icon name={icons.x}/>
-    </button>
+      icon={icons.x}
+    />
   </p>
 }

@@ -76,9 +76,21 @@ view Seats(stand: ItemId) {
   live findings = arena.survey.findings.filter(it => it.seat.id.stand == stand)
 
   for status in Status.all {
-    <path class="seats" class.faded={selection.spotlight is not none} data-status={status.name} d={seat_marks(@findings, it => status_of(it) == status)}/>
+    <path
+      class="seats"
+      class.faded={selection.spotlight is not none}
+      data-status={status.name}
+      d={seat_marks(@findings, it => status_of(it) == status)}
+    />
     if selection.spotlight is some(spoiler) {
-      <path class="lit" data-status={status.name} d={seat_marks(@findings, it => status_of(it) == status and culprits_of(it).has(spoiler.culprit))}/>
+      <path
+        class="lit"
+        data-status={status.name}
+        d={seat_marks(
+          @findings,
+          it => status_of(it) == status and culprits_of(it).has(spoiler.culprit),
+        )}
+      />
     }
   }
 }

@@ -5,8 +5,8 @@ import ./obstacles { Obstacles }
 import ./stands { Stands }
 
 table Report | title: Str {
-  obstacles | "Worst obstacles"
-  stands    | "Stands"
+  obstacles  | "Worst obstacles"
+  stands     | "Stands"
   conditions | "Points and crowd"
 }
 
@@ -14,7 +14,13 @@ pub view Reports() {
   var report = Report.obstacles
 
   <section class="reports">
-    <tabs.Tabs id="reports" aria-label="Reports" items={Report.all} selected={@report} on.select={@report = value}>
+    <tabs.Tabs
+      id="reports"
+      aria-label="Reports"
+      items={Report.all}
+      selected={@report}
+      on.select={@report = value}
+    >
       view label(tab) { {tab.title} }
     </tabs.Tabs>
     <tabs.Panel id="reports">

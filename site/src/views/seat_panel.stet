@@ -6,6 +6,7 @@ import ../rules/tally { status_of }
 import ../rules/wording { explain, seat_name }
 import ../state/arena
 import ../state/selection
+import ./controls { IconButton }
 import ./seat_view { SeatView }
 
 pub view SeatPanel() {
@@ -14,14 +15,12 @@ pub view SeatPanel() {
   <section class="seat-panel" aria-label="Chosen seat">
     if selection.finding is some(finding) {
       <Heading finding={finding}>
-        <button
-          class="ghost icon small"
-          aria-label="Enlarge the view"
-          data-tip="Enlarge the view"
+        <IconButton
+          class="small"
+          label="Enlarge the view"
           on.click={@is_enlarged = true}
-        >
-          <Icon name={icons.maximize_2}/>
-        </button>
+          icon={icons.maximize_2}
+        />
       </Heading>
       <SeatView
         key={finding.seat.id}
@@ -37,14 +36,13 @@ pub view SeatPanel() {
           on.close={@is_enlarged = false}
         >
           <Heading finding={finding}>
-            <button
-              class="ghost icon small"
-              aria-label="Close"
+            <IconButton
+              class="small"
+              label="Close"
               autofocus
               on.click={@is_enlarged = false}
-            >
-              <Icon name={icons.x}/>
-            </button>
+              icon={icons.x}
+            />
           </Heading>
           <SeatView
             key={finding.seat.id}
@@ -87,15 +85,13 @@ view Heading(finding: Finding, children: view()) {
 view Step(label: Str, icon: icons.Drawing, rows: Int, places: Int) {
   live next = selection.neighbour(rows, places)
 
-  <button
-    class="ghost icon small"
-    aria-label={label}
-    data-tip={label}
+  <IconButton
+    class="small"
+    label={label}
     disabled={@next is none}
     on.click={if @next is some(id) { selection.choose_seat(id) }}
-  >
-    <Icon name={icon}/>
-  </button>
+    icon={icon}
+  />
 }
 
 view Reasons(finding: Finding) {

@@ -9,6 +9,18 @@ const range = Range { least: 30, most: 100, step: 1, unit: :whole_metres }
 
 pub view SiteSettings(site: Site) {
   <h3>"This week's sand"</h3>
-  <Dial label="West to east" range={range} amount={site.length} on.slide={editing.preview(plan => plan.site.length = value)} on.settle={arena.keep_preview()}/>
-  <Dial label="North to south" range={range} amount={site.width} on.slide={editing.preview(plan => plan.site.width = value)} on.settle={arena.keep_preview()}/>
+  <Dial
+    label="West to east"
+    range={range}
+    amount={site.length}
+    on.slide={editing.preview(plan => plan.site.length = value)}
+    on.settle={arena.keep_preview()}
+  />
+  <Dial
+    label="North to south"
+    range={range}
+    amount={site.width}
+    on.slide={editing.preview(plan => plan.site.width = value)}
+    on.settle={arena.keep_preview()}
+  />
 }

@@ -1,6 +1,6 @@
 // The counts, a stand at a time.
-import extra/data_table
 import fields
+import extra/data_table
 import ../rules/item { ItemId }
 import ../rules/tally { Counts, count_seats }
 import ../state/arena
@@ -22,12 +22,21 @@ pub view Stands() {
     findings = arena.survey.findings.filter(it => it.seat.id.stand == stand.id)
     Line { id: stand.id, name: stand.name, counts: count_seats(findings) }
   })
+
   live table = data_table.table(@lines, line => "{line.id}", columns, is_paged: false)
 
-  <data_table.Table table={@table} class="stands" label="Stands" empty="There are no stands yet." cards={false}>
+  <data_table.Table
+    table={@table}
+    class="stands"
+    label="Stands"
+    empty="There are no stands yet."
+    cards={false}
+  >
     view cell(line, field) {
       if field == "name" {
-        <button class="plain stand" on.click={selection.choose_item(line.id)}>{line.name}<StatusBar counts={line.counts}/></button>
+        <button class="plain stand" on.click={selection.choose_item(line.id)}>
+          {line.name}<StatusBar counts={line.counts}/>
+        </button>
       } else {
         {@table.cell_text(line, field)}
       }

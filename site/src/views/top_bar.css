@@ -1,3 +1,6 @@
-.top { grid-area: top; display: flex; align-items: center; gap: 0.5rem 1rem; padding: 0.4rem 1rem; border-bottom: 1px solid var(--border) }
+.top { grid-area: top; display: flex; flex-wrap: wrap; align-items: center; gap: 0.3rem 1rem; padding: 0.4rem 1rem; border-bottom: 1px solid var(--border) }
 h1 { display: flex; align-items: center; gap: 0.45rem; margin: 0; color: var(--primary-text); font-size: 1.2rem }
 .commands { display: flex; align-items: center; gap: 0.15rem; margin-inline-start: auto }
+.top > :global(.name) { flex: 1 1 8rem; width: 0; max-width: 24rem; font-weight: 500 }
+.top > :global(.name:not(:hover, :focus)) { border-color: transparent; background: none; box-shadow: none }
+.alert { flex-basis: 100%; margin: 0 }

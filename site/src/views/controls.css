@@ -1,0 +1,1 @@
+.name { width: 100%; font-weight: 600 }

@@ -1,0 +1,32 @@
+// How seats are judged, and which keys there are.
+import widgets/dialog
+import widgets/shortcuts
+import ../state/commands
+
+pub view Help(on.close) {
+  <dialog.Dialog class="help" aria-label="How it works" on.close={on.close()}>
+    <h2>"How it works"</h2>
+    <p>
+      "A straight line is drawn from the eyes in each seat to each chosen court point. If it touches anything, that point is hidden. In the view from a seat, whatever hides a point is painted orange."
+    </p>
+    <ul>
+      <li data-status="clear"><b>"Clear. "</b>"Every chosen point can be seen."</li>
+      <li data-status="restricted">
+        <b>"Restricted. "</b>"A head or something built hides at least one."
+      </li>
+      <li data-status="unusable">
+        <b>"Unusable. "</b>
+        "The seat is off the site, in the players' 5 m free zone or built over, or more than half of the points would be hidden even with no crowd. It's left empty."
+      </li>
+    </ul>
+    <p>
+      "Every other seat has someone in it, sitting still, with their eyes 1.2 m above the floor and the top of their head 12 cm higher. The net can be seen through, but its posts can't."
+    </p>
+    <h3>"Keys"</h3>
+    <shortcuts.Sheet commands={commands.all}/>
+    <p>
+      "Once you've clicked something on the plan, the arrow keys move it by 10 cm, or by 1 m with Shift, and R turns it."
+    </p>
+    <footer><button class="primary" on.click={on.close()}>"Close"</button></footer>
+  </dialog.Dialog>
+}
