@@ -28,8 +28,6 @@
 }
 
 h3 { margin: 0; color: var(--muted-foreground); font-size: 0.72rem; font-weight: 600; letter-spacing: 0.06em; text-transform: uppercase }
-.stage { grid-area: stage; display: flex; flex-direction: column; min-width: 0 }
-.drawing { flex: 1; min-height: 0; position: relative; background: var(--dune) }
 .review { grid-area: review; overflow: auto; border-inline-start: 1px solid var(--border) }
 
 .status-bar { display: flex; height: 0.5rem; overflow: hidden; background: var(--muted) }

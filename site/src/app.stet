@@ -3,21 +3,16 @@ import widgets/toasts
 import widgets/tooltips
 import ./state/commands
 import ./views/build_panel { BuildPanel }
-import ./views/obstacles { SpotlightNote }
 import ./views/reports { Reports }
 import ./views/seat_panel { SeatPanel }
-import ./views/site_plan { SitePlan }
+import ./views/stage { Stage }
 import ./views/top_bar { TopBar }
-import ./views/totals { Totals }
 
 view Page() {
   <div class="app" on.keydown={commands.press(event)}>
     <TopBar/>
     <BuildPanel/>
-    <main class="stage">
-      <Totals/>
-      <div class="drawing"><SitePlan/><SpotlightNote/></div>
-    </main>
+    <Stage/>
     <aside class="review" aria-label="Review"><SeatPanel/><Reports/></aside>
     <tooltips.Tooltips/>
     <toasts.ToastList/>

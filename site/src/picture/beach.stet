@@ -29,7 +29,7 @@ fn either_way(reach: Int) -> (F64, F64) { (F64(-reach), F64(reach)) }
 pub fn paint_beach(edit raster: Raster, site: Site) {
   raster.fill_backdrop(backdrop)
   paint_clouds(edit raster)
-  shore = F64(-site.width * 50 - 700)
+  shore = F64(-site.width * 50 - 150)
   bands = [
     (0.0, 0xd5bf90), (300.0, 0xf4fbfa), (380.0, 0x7fd6d0), (1100.0, 0x45bcc8), (3500.0, 0x2398b8),
     (16000.0, 0x1b7ba6),

@@ -4,8 +4,8 @@ import ../rules/geometry { Box }
 import ./camera { Vector }
 import ./raster { Color, Raster, rgb }
 
-// This points at the sun, which is high in the south-west.
-const sun = Vector { x: -0.42, y: -0.3, z: 0.86 }
+// This points at the sun, which is high in the south-east.
+const sun = Vector { x: 0.42, y: -0.3, z: 0.86 }
 
 // A box on the site, as one corner and the three edges that leave it.
 pub data Block { corner: Vector, right: Vector, ahead: Vector, up: Vector }

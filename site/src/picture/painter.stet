@@ -1,5 +1,5 @@
 // Paints an arena from the very boxes that its survey looked past.
-import ../rules/frame { Frame, steps_per_cm }
+import ../rules/frame { Frame, Solid, steps_per_cm }
 import ../rules/geometry { Box }
 import ../rules/plan { Plan }
 import ../rules/scene { Body, Part, Source }
@@ -8,9 +8,11 @@ import ./blocks { block_of, paint_block, paint_shadow }
 import ./lettering { paint_name }
 import ./raster { Color, Raster, rgb }
 
-// `viewer` is left out, since the camera is in their head. What's `marked` gets a colour of its
-// own.
-pub data Styling { viewer: Source? = none, marked: Map<Source, Color> = Map() }
+pub data Styling {
+  viewer: Source? = none,  // They're left out, since the camera is in their head.
+  marked: Map<Source, Color> = Map(),  // These are tinted.
+  extras: List<(Solid, Color)> = [],  // These are painted too, though they aren't in the scene.
+}
 
 pub fn paint_arena(edit raster: Raster, plan: Plan, scene: [Body], styling: Styling) {
   paint_beach(edit raster, plan.site)
@@ -23,6 +25,7 @@ pub fn paint_arena(edit raster: Raster, plan: Plan, scene: [Body], styling: Styl
     }
   }
 
+  for (solid, color) in styling.extras { paint_block(edit raster, block_of(solid.frame, solid.box), color) }
   paint_net(edit raster)
 }
 

@@ -4,7 +4,7 @@
 .bar { display: block; min-width: 3px; height: 3px; margin-top: 2px; border-radius: 2px; background: var(--restricted) }
 
 .spotlight {
-  position: absolute; top: 0.75rem; left: 50%; translate: -50%;
-  display: flex; align-items: center; gap: 0.4rem; width: max-content; max-width: 92%; margin: 0; padding: 0.15rem 0.3rem 0.15rem 0.9rem;
+  position: absolute; top: 0.75rem; right: 0.75rem;
+  display: flex; align-items: center; gap: 0.4rem; width: max-content; max-width: calc(100% - 9.5rem); margin: 0; padding: 0.15rem 0.3rem 0.15rem 0.9rem;
   border-radius: 2rem; background: var(--card); box-shadow: 0 1px 6px #0003; font-size: 0.9rem;
 }

@@ -1,0 +1,75 @@
+// The site in three dimensions, to turn about and pick seats from.
+import extra/gestures { Motion }
+import extra/zoomable/buttons
+import ../picture/camera { Camera, Direction, orbiting, vector }
+import ../picture/model { model_styling, seat_at }
+import ../rules/sight { is_hidden }
+import ../state/arena
+import ../state/selection
+import ./picture { Picture }
+
+// The picture is square, and is cropped to fill its frame.
+const side = 1400
+const closest_zoom = 4.0
+
+pub view SiteModel() {
+  var direction = Direction { yaw: 0.36, pitch: -0.7 }
+  var zoom = 1.0
+  var pointers = gestures.Pointers.new()
+
+  live distance = 100.0 * F64(max(arena.plan.site.length, arena.plan.site.width)) * 1.5 / @zoom
+  live camera = orbiting(@direction, @distance)
+  live styling = model_styling(arena.survey.findings, selection.spotlight?.culprit)
+
+  fn zoom_by(factor: F64) { @zoom = (@zoom * factor).clamp(1.0, closest_zoom) }
+
+  fn follow(motion: Motion) {
+    @direction.yaw += motion.dx / 180.0
+    @direction.pitch = (@direction.pitch - motion.dy / 240.0).clamp(-1.5, -0.15)
+    zoom_by(motion.scale)
+  }
+
+  fn pick(event: PointerEvent) {
+    (middle, scale) = (F64(side) / 2.0, F64(side) / max(event.width, event.height))
+    x = middle + (event.x - event.width / 2.0) * scale
+    y = middle + (event.y - event.height / 2.0) * scale
+    seat = seat_at(arena.survey.findings, @camera, x, y, F64(side)) else return
+    selection.choose_seat(seat)
+    selection.choose_item(seat.stand)
+  }
+
+  <Picture
+    class="model"
+    role="img"
+    aria-label="Model of the site"
+    tabindex="0"
+    camera={@camera}
+    styling={@styling}
+    width={side}
+    height={side}
+    is_moving={@pointers.count() > 0 or arena.is_previewing}
+    on.pointerdown={@pointers.press(event)}
+    on.pointermove={if @pointers.move(event) is some(motion) { follow(motion) }}
+    on.pointerup={if @pointers.lift(event) { pick(event) }}
+    on.pointercancel={@pointers.cancel(event)}
+    on.wheel.prevent={follow(gestures.wheel(event, always_zooms: true))}
+    on.keydown={if gestures.key(event, 600.0, 600.0) is some(motion) { follow(motion) }}
+  >
+    <Rays camera={@camera}/>
+  </Picture>
+  <p class="tip">"Drag to turn the model. Click a spectator to take their seat."</p>
+  <buttons.Buttons can_zoom_in={@zoom < closest_zoom} can_zoom_out={@zoom > 1.0} on.zoom={zoom_by(value)}/>
+}
+
+view Rays(camera: Camera) {
+  finding = selection.finding else return
+  (eye_x, eye_y) = camera.project(vector(finding.seat.eye()), F64(side), F64(side)) else return
+  for point in arena.plan.points {
+    (x, y) = camera.project(vector(point.position()), F64(side), F64(side)) else continue
+    <g class.hidden={is_hidden(point, selection.blockages)}>
+      <line x1={eye_x} y1={eye_y} x2={x} y2={y}/>
+      <circle class="point" cx={x} cy={y} r="7"/>
+    </g>
+  }
+  <circle class="eye" cx={eye_x} cy={eye_y} r="13"/>
+}
