@@ -1,5 +1,6 @@
 // Working on the plan with a pointer and the keys.
 import test_tabs { BrowserTab, css, open_tab, wait }
+import ./rules/examples { Example }
 import ./helpers { click_on_site, figures, open_plan, point_on_site, saved_plan, small_plan }
 
 with test_tabs
@@ -106,4 +107,19 @@ test "clicking the sand goes back to the list of items" {
   expect not tab.is_visible("Edit Board")
   click_on_site(tab, -1800, 1500)
   expect tab.is_visible("Edit Board")
+}
+
+test "a large arena is surveyed when a drag pauses, and when it ends" {
+  tab = open_plan(Example.finals.plan())
+  before = figures(tab)
+  point_on_site(tab, 0, -1500)
+  tab.pointer_down()
+  point_on_site(tab, 0, -1100)
+  wait(200ms)
+
+  // The stand's front is now 1 m into the free zone, and with it the first two rows of 48.
+  expect figures(tab)[2] >= before[2] + 96
+  point_on_site(tab, 0, -1500)
+  tab.pointer_up()
+  expect figures(tab) == before
 }

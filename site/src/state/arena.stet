@@ -6,10 +6,14 @@ import ../rules/plan { Plan }
 import ../rules/survey { Survey }
 import ../rules/tally { Counts, count_seats, culprits_of, rank_spoilers }
 
+// A plan with more seats than this would make a drag stutter, so it's surveyed when the drag pauses.
+const quick_seats = 2000
+
 live store = storage.slot("plan", Example.centre_court.plan(), on.outside_change: forget_changes())
 
 // The plan as it is in the middle of a drag. It's shown, but it isn't saved until the drag ends.
 var draft: Plan? = none
+var paused_draft: Plan? = none
 var history = undo.History<Plan>.new(max_steps: 200)
 
 // The counts from before the latest change, to show what that gained or cost.
@@ -17,13 +21,21 @@ pub var earlier_counts: Counts? = none
 
 pub live saved_plan = @store.value
 pub live plan = @draft else @store.value
-pub live survey = Survey(@plan)
+pub live surveyed_plan = if @plan.seat_count() <= quick_seats { @plan } else { @paused_draft else @saved_plan }
+pub live survey = Survey(@surveyed_plan)
 pub live counts = count_seats(@survey.findings)
 pub live spoilers = rank_spoilers(@survey.findings.map(culprits_of))
 pub live is_previewing = @draft is not none
 pub live is_unreadable = @store.is_unreadable
 pub live can_undo = @history.can_undo()
 pub live can_redo = @history.can_redo()
+
+task notice_pause {
+  restart on @draft
+
+  if @draft is not none { await sleep(150ms) }
+  @paused_draft = @draft
+}
 
 // Undoing past another tab's change would erase it.
 fn forget_changes() {

@@ -25,7 +25,7 @@ pub view Picture(
     target = @canvas else return
     coarseness = if is_moving { 2 } else { 1 }
     var raster = Raster(camera, width / coarseness, height / coarseness)
-    paint_arena(edit raster, arena.plan, arena.survey.scene, styling)
+    paint_arena(edit raster, arena.surveyed_plan, arena.survey.scene, styling)
     show(raster, target)
   }
 
