@@ -1,8 +1,10 @@
 // The settings of the chosen item.
+import icons { Icon }
 import ../rules/item { Item, Stand, Tower }
 import ../rules/settings { Setting, position_of, sizes_of, with_setting }
 import ../state/arena
 import ../state/editing { preview_item, save_item }
+import ../state/height_search
 import ./controls { NameField }
 import ./dial { Dial }
 
@@ -11,30 +13,8 @@ pub view Inspector(item: Item) {
     <NameField label="Name" name={item.name} on.rename={save_item(Item { ..item, name: value })}/>
     <Dials item={item} settings={sizes_of(item.shape)}/>
     match item.shape {
-      :stand(stand) => <label>
-        <input
-          type="checkbox"
-          role="switch"
-          checked={stand.is_staggered}
-          on.change={save_item(Item {
-            ..item,
-            shape: :stand(Stand { ..stand, is_staggered: checked }),
-          })}
-        />
-        "Stagger the rows"
-      </label>
-      :tower(tower) => <label>
-        <input
-          type="checkbox"
-          role="switch"
-          checked={tower.is_wrapped}
-          on.change={save_item(Item {
-            ..item,
-            shape: :tower(Tower { ..tower, is_wrapped: checked }),
-          })}
-        />
-        "Wrapped in banners"
-      </label>
+      :stand(stand) => <StandOptions item={item} stand={stand}/>
+      :tower(tower) => <Switch label="Wrapped in banners" is_on={tower.is_wrapped} on.flip={save_item(Item { ..item, shape: :tower(Tower { ..tower, is_wrapped: value }) })}/>
       else => {}
     }
     <h3>"Position"</h3>
@@ -52,4 +32,16 @@ view Dials(item: Item, settings: [(Setting, Int)]) {
       on.settle={arena.keep_preview()}
     />
   }
+}
+
+view StandOptions(item: Item, stand: Stand) {
+  <Switch label="Stagger the rows" is_on={stand.is_staggered} on.flip={save_item(Item { ..item, shape: :stand(Stand { ..stand, is_staggered: value }) })}/>
+  <button class="primary" disabled={height_search.search.running} on.click={height_search.search(item, stand)}>
+    <Icon name={icons.wand_sparkles}/>
+    if height_search.search.running { "Trying heights… {height_search.percent_done}%" } else { "Find better heights" }
+  </button>
+}
+
+view Switch(label: Str, is_on: Bool, on.flip: Bool) {
+  <label><input type="checkbox" role="switch" checked={is_on} on.change={on.flip(checked)}/>{label}</label>
 }

@@ -1,0 +1,22 @@
+// Looks for better heights for a stand.
+import ./item { Stand }
+import ./seating { floor_of }
+import ./tally { Counts }
+
+// Guides to safety at sports grounds allow a slope of about 35 degrees, which is 7 in 10.
+fn is_safe_slope(stand: Stand) -> Bool { stand.rise * 10 <= stand.tread * 7 }
+
+// The stands to try, from the lowest and cheapest to the highest.
+pub fn trials_for(stand: Stand) -> List<Stand> {
+  var trials = List<Stand>()
+  for base in [20, 60, 100, 140, 180, 240] {
+    for rise in [25, 30, 35, 40, 45, 50, 55] { trials.push(Stand { ..stand, base, rise }) }
+  }
+
+  trials.filter(is_safe_slope).sorted_by(trial => floor_of(trial, trial.rows))
+}
+
+// An unusable seat is left empty, which clears the view from behind it. That's no way to win.
+pub fn is_better(counts: Counts, best: Counts, original: Counts) -> Bool {
+  counts.clear > best.clear and counts.unusable <= original.unusable
+}
