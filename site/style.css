@@ -32,3 +32,20 @@ h3 { margin: 0; color: var(--muted-foreground); font-size: 0.72rem; font-weight:
 
 .status-bar { display: flex; height: 0.5rem; overflow: hidden; background: var(--muted) }
 .status-bar span { background: var(--status); transition: flex-grow 0.15s }
+
+/* On a tablet the page scrolls, and the settings go under the plan. */
+@media (max-width: 1080px) {
+  .app {
+    grid-template: "top top" auto "stage review" auto "build review" 1fr / minmax(0, 1fr) 24rem;
+    height: auto;
+    min-height: 100dvh;
+  }
+}
+
+/* On a phone, the view from a seat comes straight after the plan, and the settings after that. */
+@media (max-width: 760px) {
+  .app { grid-template: "top" "stage" "seat" "build" "reports" 1fr / minmax(0, 1fr) }
+  .review { display: contents }
+  .review > :first-child { grid-area: seat }
+  .review > :last-child { grid-area: reports }
+}

@@ -67,3 +67,28 @@ test "the view can be enlarged, and closed again" with test_tabs {
   tab.press("escape")
   expect tab.count(css("dialog")) == 0
 }
+
+test "dragging the view looks around, and a button faces the court again" with test_tabs {
+  tab = open_tab("/")
+  net = css("[aria-label='Top of the net: visible']")
+  before = tab.bounding_box(net).x
+  tab.point_at(css(".seat-view"), 150.0, 100.0)
+  tab.pointer_down()
+  tab.point_at(css(".seat-view"), 210.0, 100.0)
+  tab.pointer_up()
+  expect tab.bounding_box(net).x > before + 30.0
+  tab.click("Face the court")
+  expect tab.bounding_box(net).x == before
+}
+
+test "the page and its tables fit a phone, a tablet and a laptop" with test_tabs {
+  tab = open_tab("/")
+  width = each(390, 900, 1280)
+  tab.resize(width, 800)
+  for report in ["Worst obstacles", "Stands"] {
+    tab.click(report)
+    table = tab.bounding_box(css(".reports table"))
+    expect table.x + table.width <= F64(width - 15)
+    expect not tab.overflows_horizontally(css("html"))
+  }
+}

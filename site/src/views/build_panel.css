@@ -11,3 +11,7 @@ small { color: var(--muted-foreground); white-space: nowrap }
 .kinds button { flex-direction: column; gap: 0.15rem; height: auto; min-width: 0; padding: 0.45rem 0; font-size: 0.75rem; white-space: nowrap }
 .kinds :global(svg) { width: 1.25rem; height: 1.25rem; color: var(--primary-text) }
 .hint { margin: 0; color: var(--muted-foreground); font-size: 0.85rem }
+
+@media (max-width: 1080px) {
+  .build { border-inline-end: none }
+}

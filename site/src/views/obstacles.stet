@@ -13,8 +13,8 @@ pub Line is fields.Fields
 
 const columns = [
   data_table.column("name", "Obstacle", cell_class: "wrap"),
-  data_table.column("seats", "Seats spoiled", width: 116),
-  data_table.column("alone", "By it alone", width: 100),
+  data_table.column("seats", "Seats spoiled", width: 106),
+  data_table.column("alone", "By it alone", width: 90),
 ]
 
 fn id_of(culprit: Culprit) -> Text {

@@ -5,9 +5,9 @@
 
 /* This makes a thin or small item easier to pick up. */
 .reach { fill: transparent }
-.board { fill: #3b5bdb }
+.board { fill: light-dark(#3b5bdb, #748ffc) }
 .board.raised { fill-opacity: 0.3; stroke: #3b5bdb; stroke-width: 10 }
 .tower { fill: #7048e833; stroke: #7048e8; stroke-width: 14; stroke-linejoin: round }
-.tower.wrapped { fill: #b197fc }
+.tower.wrapped { fill: #b197fcaa }
 .chair { fill: #343a40; stroke: white; stroke-width: 6 }
 .referee { fill: white }

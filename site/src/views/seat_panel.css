@@ -1,6 +1,5 @@
 header { display: flex; align-items: center; gap: 0.5rem; margin: 0; padding: 0.45rem 0.4rem 0.45rem 1rem }
 h2 { margin: 0; font-size: 0.95rem; overflow-wrap: anywhere }
-.verdict { padding: 0.05rem 0.55rem; border-radius: 1rem; font-size: 0.8rem; font-weight: 600; background: color-mix(in srgb, var(--status) 28%, transparent) }
 .steps { display: flex; margin-inline-start: auto }
 
 /* There's room for four reasons, so that what's below seldom moves from one seat to the next. */

@@ -22,10 +22,7 @@ pub view SeatPanel() {
           icon={icons.maximize_2}
         />
       </Heading>
-      <SeatView
-        key={finding.seat.id}
-        seat={finding.seat}
-        blockages={selection.blockages}
+      <SeatView key={finding.seat.id} finding={finding}
         width={1120}
       />
       <Reasons finding={finding}/>
@@ -44,10 +41,7 @@ pub view SeatPanel() {
               icon={icons.x}
             />
           </Heading>
-          <SeatView
-            key={finding.seat.id}
-            seat={finding.seat}
-            blockages={selection.blockages}
+          <SeatView key={finding.seat.id} finding={finding}
             width={1920}
           />
           <Reasons finding={finding}/>
@@ -67,11 +61,9 @@ pub view SeatPanel() {
 }
 
 view Heading(finding: Finding, children: view()) {
-  status = status_of(finding)
 
   <header>
     <h2>{seat_name(arena.plan, finding.seat.id)}</h2>
-    <span class="verdict" data-status={status.name}>{status.label}</span>
     <div class="steps">
       <Step label="Next seat to the left" icon={icons.chevron_left} rows={0} places={-1}/>
       <Step label="Row in front" icon={icons.chevron_down} rows={-1} places={0}/>

@@ -5,26 +5,30 @@ import ../picture/painter { Styling }
 import ../picture/raster { Side, rgb }
 import ../rules/court { CourtPoint }
 import ../rules/seating { Seat }
-import ../rules/sight { Blockage, is_hidden }
+import ../rules/sight { is_hidden }
+import ../rules/survey { Finding }
+import ../rules/tally { status_of }
 import ../state/arena
+import ../state/selection
 import ./picture { Picture }
 
 const in_the_way = rgb(0xff7a1a)
+const straight_ahead = Direction {}
 const corners: List<CourtPoint> = [:north_west, :north_east, :south_west, :south_east]
 
 fn camera_for(seat: Seat, points: [CourtPoint]) -> Camera {
   framing(vector(seat.eye()), (corners + points).map(point => vector(point.position())), 16.0 / 9.0)
 }
 
-pub view SeatView(seat: Seat, blockages: [Blockage], width: Side) {
-  var turn = Direction {}
+pub view SeatView(finding: Finding, width: Side) {
+  var turn = straight_ahead
   var pointers = gestures.Pointers.new()
 
   live height = width * 9 / 16
-  live camera = camera_for(seat, arena.survey.points).turned(@turn)
+  live camera = camera_for(finding.seat, arena.survey.points).turned(@turn)
   live styling = Styling {
-    viewer: :spectator(seat.id),
-    marked: Map.of(blockages, it => (it.by, in_the_way)),
+    viewer: :spectator(finding.seat.id),
+    marked: Map.of(selection.blockages, it => (it.by, in_the_way)),
   }
 
   fn look_around(event: PointerEvent) {
@@ -34,27 +38,35 @@ pub view SeatView(seat: Seat, blockages: [Blockage], width: Side) {
     @turn.pitch = (@turn.pitch + motion.dy * per_pixel).clamp(-0.9, 0.9)
   }
 
-  <Picture
-    class="seat-view"
-    role="group"
-    aria-label="The view from this seat"
-    camera={@camera}
-    styling={@styling}
-    width={width}
-    height={@height}
-    is_moving={@pointers.count() > 0 or arena.is_previewing}
-    on.pointerdown={@pointers.press(event)}
-    on.pointermove={look_around(event)}
-    on.pointerup={@pointers.lift(event)}
-    on.pointercancel={@pointers.cancel(event)}
-  >
-    for point in arena.survey.points {
-      (x, y) = @camera.project(vector(point.position()), F64(width), F64(@height)) else continue
-      <g transform="translate({x.to_fixed(1)} {y.to_fixed(1)}) scale({(F64(width) / 1120.0).sqrt().to_fixed(2)})">
-        <PointMark point={point} is_hidden={is_hidden(point, blockages)}/>
-      </g>
+  <div class="window">
+    <Picture
+      class="seat-view"
+      role="group"
+      aria-label="The view from this seat"
+      camera={@camera}
+      styling={@styling}
+      width={width}
+      height={@height}
+      is_moving={@pointers.count() > 0 or arena.is_previewing}
+      on.pointerdown={@pointers.press(event)}
+      on.pointermove={look_around(event)}
+      on.pointerup={@pointers.lift(event)}
+      on.pointercancel={@pointers.cancel(event)}
+    >
+      for point in arena.survey.points {
+        (x, y) = @camera.project(vector(point.position()), F64(width), F64(@height)) else continue
+        <g transform="translate({x.to_fixed(1)} {y.to_fixed(1)}) scale({(F64(width) / 1120.0).sqrt().to_fixed(2)})">
+          <PointMark point={point} is_hidden={is_hidden(point, selection.blockages)}/>
+        </g>
+      }
+    </Picture>
+    <span class="verdict" data-status={status_of(finding).name}>{status_of(finding).label}</span>
+    if @turn == straight_ahead {
+      <span class="corner">"Drag to look around"</span>
+    } else {
+      <button class="corner plain" on.click={@turn = straight_ahead}>"Face the court"</button>
     }
-  </Picture>
+  </div>
 }
 
 view PointMark(point: CourtPoint, is_hidden: Bool) {

@@ -12,9 +12,9 @@ pub Line is fields.Fields
 
 const columns = [
   data_table.column("name", "Stand", cell_class: "wrap"),
-  data_table.column("counts.clear", "Clear", width: 68),
-  data_table.column("counts.restricted", "Restricted", width: 94),
-  data_table.column("counts.unusable", "Unusable", width: 90),
+  data_table.column("counts.clear", "Clear", width: 56),
+  data_table.column("counts.restricted", "Restricted", width: 86),
+  data_table.column("counts.unusable", "Unusable", width: 82),
 ]
 
 pub view Stands() {

@@ -4,3 +4,9 @@ h1 { display: flex; align-items: center; gap: 0.45rem; margin: 0; color: var(--p
 .top > :global(.name) { flex: 1 1 8rem; width: 0; max-width: 24rem; font-weight: 500 }
 .top > :global(.name:not(:hover, :focus)) { border-color: transparent; background: none; box-shadow: none }
 .alert { flex-basis: 100%; margin: 0 }
+
+@media (max-width: 760px) {
+  .top { column-gap: 0.5rem }
+  .commands { flex-basis: 100%; justify-content: space-between; gap: 0 }
+  .commands :global(button) { padding-inline: 0.45rem }
+}

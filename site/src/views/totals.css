@@ -11,3 +11,8 @@ dd { display: inline-block; margin: 0 }
 [data-status=unusable] dt::before {
   clip-path: polygon(20% 0, 50% 30%, 80% 0, 100% 20%, 70% 50%, 100% 80%, 80% 100%, 50% 70%, 20% 100%, 0 80%, 30% 50%, 0 20%);
 }
+
+@media (max-width: 1200px) {
+  .figure { font-size: 1.25rem }
+  .change { margin-inline-start: 0.2rem; font-size: 0.7rem }
+}
