@@ -123,3 +123,13 @@ test "a large arena is surveyed when a drag pauses, and when it ends" {
   tab.pointer_up()
   expect figures(tab) == before
 }
+
+test "a second finger calls a drag off" {
+  tab = open_plan(small_plan(board_height: 200))
+  tab.finger_down(css(".item[aria-label=Board]"), 5.0, 8.0)
+  tab.finger_move(css(".drawing"), 100.0, 300.0)
+  tab.finger_down(css(".drawing"), 500.0, 300.0, finger: 2)
+  tab.finger_up(finger: 2)
+  tab.finger_up()
+  expect place_of(tab, 2) == (400, -900, 0) and figures(tab) == [3, 3, 0, 6]
+}

@@ -1,6 +1,6 @@
 // Changing a plan through the left-hand column.
 import json
-import test_tabs { css, open_tab, role }
+import test_tabs { css }
 import ./helpers { enter, figures, open_plan, saved_plan, small_plan }
 import ./rules/item { Stand }
 import ./rules/samples { placed, plan_with }
@@ -119,4 +119,39 @@ test "a plan that's full of seats says so" {
   tab.click(css(".build li:first-child button"))
   tab.press("ctrl+d")
   expect tab.is_visible("A plan can hold up to 8,000 seats.") and figures(tab)[3] == 7200
+}
+
+test "a number that's left half entered goes to its own item, and no other" {
+  tab = open_plan(small_plan())
+  tab.click("Edit South")
+  tab.type("Rows", "3")
+  tab.click("Stagger the rows")
+  tab.type("East of centre", "2")
+  tab.click(css(".item[aria-label=Board]"))
+  items = saved_plan(tab).items
+  expect items[0].shape is :stand(stand) and stand.rows == 3 and stand.is_staggered
+  expect items.map(item => item.x) == [200, 400] and tab.value("East of centre") == "4"
+}
+
+test "a slider that's held is shown at once, and saved as one step when it's let go" {
+  tab = open_plan(small_plan())
+  tab.click("Edit South")
+  slider = tab.bounding_box("Rows slider")
+  tab.point_at("Rows slider", slider.width / 2.0, slider.height / 2.0)
+  tab.pointer_down()
+  tab.point_at("Rows slider", slider.width, slider.height / 2.0)
+  expect figures(tab)[3] == 72 and saved_plan(tab) == small_plan()
+  tab.pointer_up()
+  expect saved_plan(tab).seat_count() == 72
+  tab.click("Undo")
+  expect figures(tab)[3] == 6 and tab.is_disabled("Undo")
+}
+
+test "random clicking and typing never breaks the page or the counts" {
+  set_time_limit(120s)
+  tab = open_plan(small_plan(rise: 20))
+  tab.run_random_steps(80)
+  tab.reload()
+  counts = figures(tab)
+  expect counts[..3].sum() == counts[3] and counts[3] == saved_plan(tab).seat_count()
 }

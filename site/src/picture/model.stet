@@ -8,9 +8,9 @@ import ./painter { Styling }
 import ./raster { Color, rgb }
 
 table color_of(status: Status) -> Color {
-  :clear => rgb(0x1fb899)
+  :clear      => rgb(0x1fb899)
   :restricted => rgb(0xffab0f)
-  :unusable => rgb(0xe0386f)
+  :unusable   => rgb(0xe0386f)
 }
 
 // Under a spotlight, the seats that it doesn't pick out are pale.

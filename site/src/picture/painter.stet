@@ -9,9 +9,9 @@ import ./lettering { paint_name }
 import ./raster { Color, Raster, rgb }
 
 pub data Styling {
-  viewer: Source? = none,  // They're left out, since the camera is in their head.
+  viewer: Source? = none,              // They're left out, since the camera is in their head.
   marked: Map<Source, Color> = Map(),  // These are tinted.
-  extras: List<(Solid, Color)> = [],  // These are painted too, though they aren't in the scene.
+  extras: List<(Solid, Color)> = [],   // These are painted too, though they aren't in the scene.
 }
 
 pub fn paint_arena(edit raster: Raster, plan: Plan, scene: [Body], styling: Styling) {
@@ -25,7 +25,10 @@ pub fn paint_arena(edit raster: Raster, plan: Plan, scene: [Body], styling: Styl
     }
   }
 
-  for (solid, color) in styling.extras { paint_block(edit raster, block_of(solid.frame, solid.box), color) }
+  for (solid, color) in styling.extras {
+    paint_block(edit raster, block_of(solid.frame, solid.box), color)
+  }
+
   paint_net(edit raster)
 }
 

@@ -1,4 +1,7 @@
 import ../rules/examples { Example }
+import ../rules/item { Item }
+import ../rules/plan { Headwear }
+import ../rules/samples { plan_with }
 import ../rules/sight { is_hidden }
 import ../rules/survey { Finding, Survey }
 import ./camera { Camera, Vector, framing, vector }
@@ -31,4 +34,20 @@ test "a point is covered in the picture just when the survey calls it hidden" {
   }
 
   expect hidden > 50 and seen > 50
+}
+
+test "any arena at all can be surveyed, and painted from its seats" (
+  first: Item,
+  second: Item,
+  third: Item,
+  headwear: Headwear,
+) {
+  set_time_limit(120s)
+  var plan = plan_with([:net, :west_serve], [first, second, third])
+  plan.headwear = headwear
+  survey = Survey(plan)
+  expect survey.findings.size == first.seat_count() + second.seat_count() + third.seat_count()
+  eye = vector((survey.findings.last() else return).seat.eye())
+  var raster = Raster(framing(eye, survey.points.map(it => vector(it.position())), 2.0), 16, 8)
+  paint_arena(edit raster, plan, survey.scene, Styling {})
 }

@@ -6,7 +6,8 @@ import ../rules/plan { Plan }
 import ../rules/survey { Survey }
 import ../rules/tally { Counts, count_seats, culprits_of, rank_spoilers }
 
-// A plan with more seats than this would make a drag stutter, so it's surveyed when the drag pauses.
+// A plan with more seats than this would make a drag stutter, so it's surveyed when the drag
+// pauses.
 const quick_seats = 2000
 
 live store = storage.slot("plan", Example.centre_court.plan(), on.outside_change: forget_changes())
@@ -21,7 +22,13 @@ pub var earlier_counts: Counts? = none
 
 pub live saved_plan = @store.value
 pub live plan = @draft else @store.value
-pub live surveyed_plan = if @plan.seat_count() <= quick_seats { @plan } else { @paused_draft else @saved_plan }
+
+pub live surveyed_plan = if @plan.seat_count() <= quick_seats {
+  @plan
+} else {
+  @paused_draft else @saved_plan
+}
+
 pub live survey = Survey(@surveyed_plan)
 pub live counts = count_seats(@survey.findings)
 pub live spoilers = rank_spoilers(@survey.findings.map(culprits_of))

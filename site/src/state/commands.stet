@@ -13,6 +13,7 @@ pub const all: List<Command<Action>> = [
   Command { id: :redo, label: "Redo", keys: "mod+shift+z" },
   Command { id: :duplicate, label: "Copy the chosen item", keys: "mod+d" },
   Command { id: :remove, label: "Remove the chosen item", keys: "delete" },
+  Command { id: :remove, label: "The same, on a Mac", keys: "backspace" },
   Command { id: :let_go, label: "Cancel a drag, or choose nothing", keys: "escape" },
 ]
 

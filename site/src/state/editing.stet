@@ -35,5 +35,6 @@ pub fn add(item: Item) { change(plan => selection.choose_item(plan.add(item))) }
 pub fn remove(item: Item) {
   change(plan => plan.remove(item.id))
   selection.choose_item(none)
+  selection.end_spotlight()
   toasts.show("Removed {item.name}. Undo brings it back.")
 }

@@ -19,7 +19,10 @@ pub action search(item: Item, stand: Stand) {
   for done, trial in trials {
     @percent_done = 100 * done / trials.size
     _ = await Window.next_frame()
-    if arena.plan != start { return toasts.show("The plan changed, so the search was stopped.") }
+    if arena.plan != start {
+      return toasts.show("The plan changed, so the search was stopped.")
+    }
+
     candidate = Item { ..item, shape: :stand(trial) }
     var plan = copy start
     plan.update(candidate) catch _ { panic("a change of height adds no seats") }
@@ -28,7 +31,13 @@ pub action search(item: Item, stand: Stand) {
   }
 
   gain = best_counts.clear - original.clear
-  if gain == 0 { return toasts.show("None of the {trials.size} heights tried does better.") }
+  if gain == 0 {
+    return toasts.show("None of the {trials.size} heights tried does better.")
+  }
+
   editing.save_item(best)
-  toasts.show("New heights for {item.name} give {gain.with_noun("more clear seat", "more clear seats")}.", kind: :success)
+  toasts.show(
+    "New heights for {item.name} give {gain.with_noun("more clear seat", "more clear seats")}.",
+    kind: :success,
+  )
 }

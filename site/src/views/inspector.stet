@@ -14,7 +14,11 @@ pub view Inspector(item: Item) {
     <Dials item={item} settings={sizes_of(item.shape)}/>
     match item.shape {
       :stand(stand) => <StandOptions item={item} stand={stand}/>
-      :tower(tower) => <Switch label="Wrapped in banners" is_on={tower.is_wrapped} on.flip={save_item(Item { ..item, shape: :tower(Tower { ..tower, is_wrapped: value }) })}/>
+      :tower(tower) => <Switch
+        label="Wrapped in banners"
+        is_on={tower.is_wrapped}
+        on.flip={save_item(Item { ..item, shape: :tower(Tower { ..tower, is_wrapped: value }) })}
+      />
       else => {}
     }
     <h3>"Position"</h3>
@@ -35,13 +39,27 @@ view Dials(item: Item, settings: [(Setting, Int)]) {
 }
 
 view StandOptions(item: Item, stand: Stand) {
-  <Switch label="Stagger the rows" is_on={stand.is_staggered} on.flip={save_item(Item { ..item, shape: :stand(Stand { ..stand, is_staggered: value }) })}/>
-  <button class="primary" disabled={height_search.search.running} on.click={height_search.search(item, stand)}>
+  <Switch
+    label="Stagger the rows"
+    is_on={stand.is_staggered}
+    on.flip={save_item(Item { ..item, shape: :stand(Stand { ..stand, is_staggered: value }) })}
+  />
+  <button
+    class="primary"
+    disabled={height_search.search.running}
+    on.click={height_search.search(item, stand)}
+  >
     <Icon name={icons.wand_sparkles}/>
-    if height_search.search.running { "Trying heights… {height_search.percent_done}%" } else { "Find better heights" }
+    if height_search.search.running {
+      "Trying heights… {height_search.percent_done}%"
+    } else {
+      "Find better heights"
+    }
   </button>
 }
 
 view Switch(label: Str, is_on: Bool, on.flip: Bool) {
-  <label><input type="checkbox" role="switch" checked={is_on} on.change={on.flip(checked)}/>{label}</label>
+  <label>
+    <input type="checkbox" role="switch" checked={is_on} on.change={on.flip(checked)}/>{label}
+  </label>
 }

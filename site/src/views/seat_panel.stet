@@ -22,9 +22,7 @@ pub view SeatPanel() {
           icon={icons.maximize_2}
         />
       </Heading>
-      <SeatView key={finding.seat.id} finding={finding}
-        width={1120}
-      />
+      <SeatView key={finding.seat.id} finding={finding} width={1120}/>
       <Reasons finding={finding}/>
       if @is_enlarged {
         <dialog.Dialog
@@ -41,9 +39,7 @@ pub view SeatPanel() {
               icon={icons.x}
             />
           </Heading>
-          <SeatView key={finding.seat.id} finding={finding}
-            width={1920}
-          />
+          <SeatView key={finding.seat.id} finding={finding} width={1920}/>
           <Reasons finding={finding}/>
         </dialog.Dialog>
       }
@@ -61,7 +57,6 @@ pub view SeatPanel() {
 }
 
 view Heading(finding: Finding, children: view()) {
-
   <header>
     <h2>{seat_name(arena.plan, finding.seat.id)}</h2>
     <div class="steps">

@@ -58,12 +58,17 @@ pub view SiteModel() {
     <Rays camera={@camera}/>
   </Picture>
   <p class="tip">"Drag to turn the model. Click a spectator to take their seat."</p>
-  <buttons.Buttons can_zoom_in={@zoom < closest_zoom} can_zoom_out={@zoom > 1.0} on.zoom={zoom_by(value)}/>
+  <buttons.Buttons
+    can_zoom_in={@zoom < closest_zoom}
+    can_zoom_out={@zoom > 1.0}
+    on.zoom={zoom_by(value)}
+  />
 }
 
 view Rays(camera: Camera) {
   finding = selection.finding else return
   (eye_x, eye_y) = camera.project(vector(finding.seat.eye()), F64(side), F64(side)) else return
+
   for point in arena.plan.points {
     (x, y) = camera.project(vector(point.position()), F64(side), F64(side)) else continue
     <g class.hidden={is_hidden(point, selection.blockages)}>

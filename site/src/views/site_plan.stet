@@ -50,7 +50,11 @@ pub view SitePlan() {
   }
 
   fn press(event: PointerEvent) {
-    (id, hold) = @pressed.take() else return press_sand()
+    target = @pressed.take()
+
+    // A second finger means a pinch, which shouldn't carry a stand along with it.
+    if event.touch and dragging.is_holding { return dragging.cancel() }
+    (id, hold) = target else return press_sand()
     if event.button != 0 { return }
     event.stop_propagation()
     dragging.press(id, hold, touch_of(event))
@@ -109,6 +113,7 @@ fn nudge(item: Item, event: KeyEvent) {
     else => return
   })
 
+  selection.choose_item(item.id)
   event.prevent_default()
   event.stop_propagation()
 }
