@@ -7,7 +7,7 @@ import ./plan { Plan, Site }
 import ./scene { Body }
 import ./seating { Seat }
 import ./shapes { room_of }
-import ./sight { Blockage, blockages_of, is_hidden }
+import ./sight { Blockage, blockages_of, blocks, is_hidden }
 
 pub type Fault = off_site | in_free_zone | built_over(List<ItemId>) | walled_off(List<Blockage>)
 
@@ -62,6 +62,11 @@ fn fault_of_place(seat: Seat, site: Site, plots: [Plot]) -> Fault? {
 
 // A seat isn't worth selling if it would miss most of the points even in an empty arena.
 fn fault_of_view(seat: Seat, points: [CourtPoint], structures: [Body]) -> Fault? {
+  // The box office must never lose a seat whose view nothing blocks.
+  claim if result is some(:walled_off(named)) {
+    not named.is_empty() and every blockage in named { blocks(blockage, seat, structures) }
+  }
+
   blockages = blockages_of(seat, structures, points)
   hidden = points.count(point => is_hidden(point, blockages))
   if hidden * 2 > points.size { :walled_off(blockages) } else { none }

@@ -28,10 +28,13 @@ pub fn turned_by(item: Item, degrees: Int) -> Item {
 
 // This is none if the item isn't a stand.
 pub fn seat_nearest(findings: [Finding], stand: ItemId, x: F64, y: F64) -> SeatId? {
-  closest = findings.filter(it => it.seat.id.stand == stand).min_by(it => {
-    eye = it.seat.eye()
-    nearest((F64(eye.x) - x).hypot(F64(eye.y) - y))
-  })
+  var closest: SeatId? = none, least = F64.infinity()
+  for finding in findings {
+    if finding.seat.id.stand != stand { continue }
+    eye = finding.seat.eye()
+    distance = (F64(eye.x) - x).hypot(F64(eye.y) - y)
+    if distance < least { (closest, least) = (finding.seat.id, distance) }
+  }
 
-  closest?.seat.id
+  closest
 }

@@ -35,6 +35,7 @@ spec fn is_honest(finding: Finding, scene: [Body], points: [CourtPoint]) -> Bool
 
 fn judge(seat: Seat, fault: Fault?, scene: [Body], points: [CourtPoint]) -> Finding {
   claim result.seat == seat and is_honest(result, scene, points)
+  claim (result.verdict is :unusable(_)) == (fault is not none)
 
   if fault is some(reason) { return Finding { seat, verdict: :unusable(reason) } }
   blockages = blockages_of(seat, scene, points)

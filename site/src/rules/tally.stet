@@ -60,6 +60,13 @@ pub fn culprit_of(source: Source) -> Culprit {
 
 // What keeps this seat from being clear. A culprit may be listed more than once.
 pub fn culprits_of(finding: Finding) -> List<Culprit> {
+  claim if finding.verdict is :clear { result.is_empty() }
+  claim if finding.verdict is :restricted(named) {
+    every culprit: Culprit {
+      result.has(culprit) == named.any(it => culprit_of(it.by) == culprit)
+    }
+  }
+
   match finding.verdict {
     :clear => []
     :restricted(blockages) | :unusable(:walled_off(blockages)) =>
@@ -83,6 +90,11 @@ pub fn rank_spoilers(blame: [List<Culprit>]) -> List<Spoiler> {
     every culprit in named { result.any(spoiler => spoiler.culprit == culprit) }
   }
 
+  claim every spoiler in result {
+    spoiler.alone
+      == blame.count(named => not named.is_empty() and named.all(other => other == spoiler.culprit))
+  }
+
   claim every at in 1..result.size { result[at - 1].seats >= result[at].seats }
 
   var spoilers = List<Spoiler>()
@@ -92,7 +104,7 @@ pub fn rank_spoilers(blame: [List<Culprit>]) -> List<Spoiler> {
 
     if spoilers.any(spoiler => spoiler.culprit == culprit) { continue }
     seats = blame.count(named => named.has(culprit))
-    alone = blame.count(named => named.has(culprit) and named.all(other => other == culprit))
+    alone = blame.count(named => not named.is_empty() and named.all(other => other == culprit))
     spoilers.push(Spoiler { culprit, seats, alone })
   }
 

@@ -2,7 +2,7 @@
 import ../rules/item { ItemId }
 import ../rules/seating { SeatId }
 import ../rules/sight { blockages_of }
-import ../rules/survey { Survey }
+import ../rules/survey { Finding, Survey }
 import ../rules/tally { Culprit, culprits_of }
 import ./arena
 
@@ -25,13 +25,12 @@ pub live blockages = match @finding {
 
 // The seat to show before one has been chosen: the restricted one with the most kinds of trouble.
 fn telling_seat(survey: Survey) -> SeatId? {
-  worst = survey.findings.max_by(it => if it.verdict is :restricted(_) {
-    Set.of(culprits_of(it)).size
-  } else {
-    0
-  })
+  worst = try survey.findings.max_by(kinds_of_trouble)
+  worst.seat.id
+}
 
-  worst?.seat.id
+fn kinds_of_trouble(found: Finding) -> Int {
+  if found.verdict is :restricted(_) { Set.of(culprits_of(found)).size } else { 0 }
 }
 
 pub fn start_over() {
@@ -46,7 +45,8 @@ pub fn shine_on(chosen: Culprit) {
   @culprit = chosen
   spoiled = arena.survey.findings.filter(it => culprits_of(it).has(chosen))
   restricted = spoiled.filter(it => it.verdict is :restricted(_))
-  @seat = (restricted.get(restricted.size / 2) else spoiled.first())?.seat.id
+  seats = (if restricted.is_empty() { spoiled } else { restricted }).map(it => it.seat.id)
+  @seat = seats.get(seats.size / 2)
   @item_id = if chosen is :item(id) | :heads(id) { id } else { none }
 }
 

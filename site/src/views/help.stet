@@ -20,7 +20,7 @@ pub view Help(on.close) {
       </li>
     </ul>
     <p>
-      "Every other seat has someone in it, sitting still, with their eyes 1.2 m above the floor and the top of their head 12 cm higher. The net can be seen through, but its posts can't."
+      "All the rest are taken by people who sit still, with their eyes 1.2 m above the floor and the top of their head 12 cm higher. The net can be seen through, but its posts can't."
     </p>
     <h3>"Keys"</h3>
     <shortcuts.Sheet commands={commands.all}/>
