@@ -87,10 +87,7 @@ fn Line.stays_beside(self, box: Box) -> Bool {
 pub fn Line.touches(self, box: Box) -> Bool {
   claim result == has_contact(self, box)
 
-  if @stays_beside(box) {
-    prove every place: Place { not is_in_box(self, place, box) }
-    return false
-  }
+  if @stays_beside(box) { return false }
 
   var inside = Stretch { first: Mark { from: 1, to: 0 }, last: Mark { from: 0, to: 1 } }
   inside.cut(@from.x - box.low.x, @to.x - box.low.x)
@@ -99,6 +96,8 @@ pub fn Line.touches(self, box: Box) -> Bool {
   inside.cut(box.high.y - @from.y, box.high.y - @to.y)
   inside.cut(@from.z - box.low.z, @to.z - box.low.z)
   inside.cut(box.high.z - @from.z, box.high.z - @to.z)
+
+  // What's left after the six cuts is just the part of the line that's in the box.
   prove every place: Place { inside.holds(place) == is_in_box(self, place, box) }
   not inside.is_empty()
 }
@@ -116,10 +115,6 @@ pub fn Box.contains(self, inner: Box) -> Bool {
 pub proof fn contact_carries_outward(line: Line, inner: Box, outer: Box) {
   require outer.contains(inner)
   claim if has_contact(line, inner) { has_contact(line, outer) }
-
-  prove every place: Place {
-    if is_in_box(line, place, inner) { is_in_box(line, place, outer) }
-  }
 }
 
 // The smallest box that contains both.

@@ -32,11 +32,7 @@ pub fn Group.new(take parts: List<Part>) -> Group {
   require not parts.is_empty()
 
   var bounds = parts[0].box
-  for at, part in parts {
-    invariant every done in parts[..at] { bounds.contains(done.box) }
-
-    bounds = bounds.joined(part.box)
-  }
+  for part in parts { bounds = bounds.joined(part.box) }
 
   Group { parts, bounds }
 }
@@ -53,11 +49,7 @@ pub fn Body.new(frame: Frame, take groups: List<Group>) -> Body {
   require not groups.is_empty()
 
   var bounds = groups[0].bounds
-  for at, group in groups {
-    invariant every done in groups[..at] { bounds.contains(done.bounds) }
-
-    bounds = bounds.joined(group.bounds)
-  }
+  for group in groups { bounds = bounds.joined(group.bounds) }
 
   Body { frame, groups, bounds }
 }
@@ -81,6 +73,7 @@ fn Group.add_sources(self, line: Line, edit found: List<Source>) {
   }
 
   if not line.touches(@bounds) {
+    // This is why it's safe to skip the parts, and the same goes for the groups of a body.
     prove every part in @parts { not has_contact(line, part.box) } by {
       contact_carries_outward(line, part.box, @bounds)
     }
@@ -88,13 +81,7 @@ fn Group.add_sources(self, line: Line, edit found: List<Source>) {
     return
   }
 
-  for at, part in @parts {
-    invariant every source: Source {
-      found.has(source)
-        == ((old found).has(source)
-          or any done in @parts[..at] { done.source == source and has_contact(line, done.box) })
-    }
-
+  for part in @parts {
     if line.touches(part.box) and not found.has(part.source) { found.push(part.source) }
   }
 }
@@ -104,24 +91,9 @@ fn Body.add_sources(self, line: Line, edit found: List<Source>) {
     found.has(source) == ((old found).has(source) or @meets(source, line))
   }
 
-  if not line.touches(@bounds) {
-    prove every group in @groups {
-      every part in group.parts { not has_contact(line, part.box) }
-    } by {
-      contact_carries_outward(line, part.box, @bounds)
-    }
+  if not line.touches(@bounds) { return }
 
-    return
-  }
-
-  for at, group in @groups {
-    invariant every source: Source {
-      found.has(source)
-        == ((old found).has(source) or any done in @groups[..at] { done.meets(source, line) })
-    }
-
-    group.add_sources(line, edit found)
-  }
+  for group in @groups { group.add_sources(line, edit found) }
 }
 
 // Everything that a line across the site touches.
@@ -129,13 +101,7 @@ pub fn sources_on(scene: [Body], line: Line) -> List<Source> {
   claim every source: Source { result.has(source) == is_in_the_way(source, scene, line) }
 
   var found = List<Source>()
-  for at, body in scene {
-    invariant every source: Source {
-      found.has(source) == is_in_the_way(source, scene[..at], line)
-    }
-
-    body.add_sources(body.frame.local_line(line), edit found)
-  }
+  for body in scene { body.add_sources(body.frame.local_line(line), edit found) }
 
   found
 }

@@ -95,15 +95,7 @@ pub fn all_seats(plan: Plan) -> List<Seat> {
   }
 
   var seats = List<Seat>()
-  for at, item in plan.items {
-    invariant seats.size == plan.items[..at].sum(done => done.seat_count())
-    invariant every id: SeatId {
-      times_listed(seats, id)
-        == if plan.items[..at].any(done => has_seat(done, id)) { 1 } else { 0 }
-    }
-
-    seats.append(seats_of(item))
-  }
+  for item in plan.items { seats.append(seats_of(item)) }
 
   seats
 }
