@@ -49,3 +49,11 @@ test "seats beyond a smaller site are unusable" {
   enter(tab, "North to south", "30")
   expect figures(tab)[2] == 3 and tab.is_visible("Edge of the site")
 }
+
+test "each point's box is at its place on the court" {
+  tab = open_plan(small_plan())
+  tab.click("Points and crowd")
+  (court, box) = (tab.bounding_box(css(".conditions rect")), tab.bounding_box("North-east corner"))
+  expect (box.x + box.width / 2.0 - court.x - court.width).abs() < 3.0
+  expect (box.y + box.height / 2.0 - court.y).abs() < 3.0
+}

@@ -1,5 +1,5 @@
 // Starting afresh, and plans and seat lists as files.
-import test_tabs { css, open_blank_tab, role, wait }
+import test_tabs { css, open_blank_tab, wait }
 import ./helpers { enter, figures, open_plan, saved_plan, small_plan }
 
 with test_tabs

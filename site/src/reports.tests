@@ -62,3 +62,25 @@ test "an unusable seat says why, and the spotlight can be put out" {
 test "a perfect arena has no obstacles" {
   expect open_plan(small_plan()).is_visible("Nothing spoils any seat.")
 }
+
+// The front row is 43 cm behind the stand's edge, and the second 80 cm behind that. The seats are
+// 50 cm apart, and a square starts 20 cm left of its seat's middle.
+test "each seat is drawn in its place, with the mark of its status" {
+  tab = open_plan(small_plan(rise: 20))
+  expect tab.attribute(css(".item[aria-label=South]"), "transform")
+    == "translate(350 1000) rotate(0)"
+  expect tab.attribute(css(".seats[data-status=clear]"), "d")
+    == "M-70 17h40v52h-40zM-20 17h40v52h-40zM30 17h40v52h-40z"
+  expect tab.attribute(css(".seats[data-status=restricted]"), "d")
+    == "M-50 91l25 60h-50zM0 91l25 60h-50zM50 91l25 60h-50z"
+}
+
+test "the bars are as long as their figures" {
+  tab = open_plan(troubled_plan())
+  shares = tab.bounding_boxes(
+    css(".totals .status-bar [data-status=restricted], .totals .status-bar [data-status=unusable]")
+  )
+  expect (shares[0].width / shares[1].width * 10.0).round() == 30.0
+  bars = tab.bounding_boxes(css(".obstacle .bar"))
+  expect bars.map(bar => (6.0 * bar.width / bars[0].width).round()) == [6.0, 3.0, 2.0]
+}
