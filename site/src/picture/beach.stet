@@ -7,7 +7,6 @@ import ./raster { Color, Raster, rgb }
 pub const shadow = rgb(0xcdb78a)
 
 const far = 900_000.0
-const tape = 6
 
 fn backdrop(angle: F64) -> Color {
   if angle < 0.0 {
@@ -58,14 +57,24 @@ fn paint_clouds(edit raster: Raster) {
 }
 
 pub fn paint_lines(edit raster: Raster) {
-  blue = rgb(0x1c5fb0)
+  (eye, blue) = (raster.camera.eye, rgb(0x1c5fb0))
   for x in [-half_length, half_length] {
-    lay(edit raster, (F64(x - tape), F64(x + tape)), either_way(half_width + tape), blue)
+    across = tape_at(F64(x), eye.x, raster)
+    lay(edit raster, across, either_way(half_width), blue)
   }
 
   for y in [-half_width, half_width] {
-    lay(edit raster, either_way(half_length), (F64(y - tape), F64(y + tape)), blue)
+    across = tape_at(F64(y), eye.y, raster)
+    lay(edit raster, either_way(half_length), across, blue)
   }
+}
+
+// The two edges of a line's tape. A distant one is widened, or it would fall between the pixels.
+fn tape_at(middle: F64, eye: F64, raster: Raster) -> (F64, F64) {
+  height = raster.camera.eye.z
+  pixel = ((middle - eye).powi(2) + height * height) / (height * raster.focal_length())
+  reach = (1.1 * pixel).clamp(5.0, 40.0)
+  (middle - reach, middle + reach)
 }
 
 // The net can be seen through, so it's painted last, over what's behind it.

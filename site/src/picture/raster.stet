@@ -36,7 +36,7 @@ pub fn Raster.new(camera: Camera, width: Side, height: Side) -> Raster {
 }
 
 // The pixels that something 1 cm wide covers when it's 1 cm away.
-fn Raster.focal_length(self) -> F64 { F64(@width) / 2.0 / @camera.spread }
+pub fn Raster.focal_length(self) -> F64 { F64(@width) / 2.0 / @camera.spread }
 
 // Colours each row by how far above level it looks, in radians.
 pub fn Raster.fill_backdrop(edit self, color_at: fn(F64) -> Color) {

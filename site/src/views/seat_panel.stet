@@ -22,7 +22,7 @@ pub view SeatPanel() {
           icon={icons.maximize_2}
         />
       </Heading>
-      <SeatView key={finding.seat.id} finding={finding} width={1120}/>
+      <SeatView key={finding.seat.id} finding={finding} width={960}/>
       <Reasons finding={finding}/>
       if @is_enlarged {
         <dialog.Dialog
