@@ -31,6 +31,9 @@ test "the first seat shown has its obstacles named, marked and painted orange" w
   ]
   expect tab.count(css(".mark")) == 7 and tab.count(css(".mark.hidden")) == 4
 
+  line = css(".sightlines line.hidden[data-point=north_west]")
+  expect tab.attribute(line, "x2") == "-800" and tab.attribute(line, "y2") == "-400"
+
   // Under its mark, a hidden point has the orange of the tower, and a visible one has sand.
   tower = color_under(tab, "North-west corner: hidden")
   expect tower.r > 200 and tower.g < 140 and tower.b < 80

@@ -15,7 +15,9 @@ test "raising a board restricts the front row, and the counts say what that cost
   expect figures(tab) == [6, 0, 0, 6] and tab.count(css(".change")) == 0
   enter(tab, "Height", "1.89")
   expect figures(tab) == [3, 3, 0, 6]
-  expect tab.texts(css(".change")) == ["−3", "+3"]
+  expect tab.texts(css(".change")) == ["−3", "+3"] and tab.count(css(".change.good")) == 0
+  enter(tab, "Height", "1")
+  expect tab.texts(css(".change.good")) == ["+3", "−3"]
 }
 
 test "a slider changes the counts, and is saved, undone and redone" {

@@ -64,3 +64,10 @@ test "the crowd has a body for each stand and a group for each row" {
   expect crowd.map(body => body.frame.x) == [0, 900]
   expect crowd.map(body => body.groups.map(row => row.parts.size)) == [[4, 4, 4], [10]]
 }
+
+test "two stands of one row each keep their own crowds" {
+  first = at_middle(:stand(Stand { rows: 1, row_length: 2, base: 0 }))
+  crowd = crowd_in(seats_of(first) + seats_of(Item { ..first, id: 2, x: 900 }), :bare)
+  expect met_by(crowd, 25, 120) == [Source.spectator(SeatId { stand: 1, row: 1, number: 2 })]
+  expect met_by(crowd, 925, 120) == [Source.spectator(SeatId { stand: 2, row: 1, number: 2 })]
+}
