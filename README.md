@@ -63,13 +63,13 @@ more than 8,000 seats (plan).
 
 - Where the eyes and the court points are, which boxes make up each thing, that the scene has every
   item and spectator in it, and turning a line into a turned item's frame. The proofs take those as
-  given. Eyes are placed to the nearest centimetre, and angles to about a thirtieth of a degree.
+  given. Eyes are placed to the nearest centimetre, and angles to a twentieth of a degree.
 - Which seats are unusable. The three rules would still hold if too many were.
 - The pictures. They're painted from the survey's own boxes by a different method, and a test checks
   on two arenas that a point is covered in the picture just when the survey calls it hidden.
 - The wording, the search for heights, finding room for a new item, saving, and all that the page
-  shows and does. The page tests read its figures, tables and drawings back against answers that
-  were worked out by hand.
+  shows and does. The page tests read its figures, tables and drawings back, mostly on small arenas
+  whose answers were worked out by hand.
 
 ## The code
 
