@@ -40,6 +40,19 @@ These were decided here, and the owner may want to decide them otherwise.
 - The search for heights tries no slope over 35°, and makes no change that adds to the number of
   unusable seats. Nothing here checks that a stand is safe to build.
 
+The sizes are in centimetres, as width by depth. A stand's heights are above each row's floor.
+
+| | |
+|-|-|
+| A row | Solid down to the sand, with 50 for each seat and 25 more if the stand is staggered. Its bench is 37 deep and 42 high, and 5 from the back. |
+| A seat's room | 46 by 62 and 190 high, and 3 from the back of the row. No other item may be in it. For this, a board, a tower or the chair counts as solid from the sand to its top, and a stand up to 190 above each row. |
+| A spectator | Sits 25 from the back of the row, with the eyes 10 further forward. The body is 42 by 24, from 42 to 106 high, and the head 18 by 20, from there to 132. |
+| Hats | A cap is 20 by 27 with its peak, from 126 to 135. A sun hat has a brim of 40 by 40 from 126 to 128, and a crown of 20 by 22 from there to 138. |
+| A board | 12 thick. If it's raised, it has two legs of 10 by 10, each 5 in from an end. |
+| A tower | Solid if it's wrapped. Otherwise just the top 110 is, on four legs of 10 by 10. |
+| The chair | A platform of 80 by 80 and 30 thick, on four legs of 6 by 6 within a square of 70. The referee has legs of 34 by 20 up to 85 above it, a body of 48 by 26 up to 150, and a head of 18 by 20 up to 176. |
+| A net post | 12 by 12 and 255 high, and 490 from the middle of the court. |
+
 ## The rules, and what's proved
 
 The claims are in site/src/rules. They hold for every plan, and say nothing of a call that panics.

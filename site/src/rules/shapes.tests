@@ -57,6 +57,37 @@ test "a head reaches 12 cm above the eyes, a cap 15 and a sun hat 18" {
   }
 }
 
+// How many centimetres wide and deep someone is at this height above the floor, found by moving a
+// level line across them from the front and from the side.
+fn girth(headwear: Headwear, z: Int) -> (Int, Int) {
+  seats = seats_of(at_middle(:stand(Stand { rows: 1, row_length: 2, base: 0 })))
+  crowd = crowd_in(seats[..1], headwear)
+  var wide = List<Int>(), deep = List<Int>()
+  for at in -100..=100 {
+    sideways = Line { from: Point { x: -2000, y: at, z }, to: Point { x: 2000, y: at, z } }
+    if not met_by(crowd, at, z).is_empty() { wide.push(at) }
+    if not sources_on(crowd, sideways).is_empty() { deep.push(at) }
+  }
+
+  (max(wide.size - 1, 0), max(deep.size - 1, 0))
+}
+
+test girth {
+  :bare, 41      => (0, 0)
+  :bare, 42      => (42, 24)
+  :bare, 106     => (42, 24)
+  :bare, 107     => (18, 20)
+  :bare, 132     => (18, 20)
+  :caps, 125     => (18, 20)
+  :caps, 126     => (20, 27)
+  :caps, 135     => (20, 27)
+  :sun_hats, 125 => (18, 20)
+  :sun_hats, 126 => (40, 40)
+  :sun_hats, 128 => (40, 40)
+  :sun_hats, 129 => (20, 22)
+  :sun_hats, 138 => (20, 22)
+}
+
 test "the crowd has a body for each stand and a group for each row" {
   first = at_middle(:stand(Stand { rows: 3, row_length: 2 }))
   second = Item { ..first, id: 2, x: 900, shape: :stand(Stand { rows: 1, row_length: 5 }) }

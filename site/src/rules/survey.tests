@@ -1,4 +1,5 @@
 import ./item { Board, Item, Stand, Tower }
+import ./plan { Headwear }
 import ./samples { placed, plan_with, south_stand }
 
 const pair = Stand { rows: 1, row_length: 2, base: 100 }
@@ -30,6 +31,63 @@ test "the head in front restricts a seat until the rise lifts the eyes over it" 
   expect verdicts([:east_half], [south_stand(Stand { ..shallow, is_staggered: true })])[3] == :clear
 }
 
+// The verdict on row 2, seat 2 of a staggered stand, with its eyes this far east of the point. The
+// spectator in row 1, seat 2 is 25 cm to its left, and from 60 to 80 cm in front.
+fn staggered_verdict(east: Int, rise: Int, headwear: Headwear) -> Verdict {
+  stand = Stand { ..pair, rows: 2, rise, is_staggered: true }
+  var plan = plan_with([:east_half], [placed("South", 362 + east, -1000, :stand(stand))])
+  plan.headwear = headwear
+  Survey(plan).findings[3].verdict
+}
+
+const behind_neighbour = Verdict.restricted([
+  Blockage { point: :east_half, by: :spectator(SeatId { stand: 1, row: 1, number: 2 }) },
+])
+
+// The side of the head is 25 - 9 = 16 cm to the left. The line gets that far within 80 cm if it
+// slants by 16 × 1125 / 80 = 225 cm in all.
+test "a slanting view between two heads ends at the side of one" {
+  expect staggered_verdict(224, 10, :bare) == :clear
+  expect staggered_verdict(225, 10, :bare) == behind_neighbour
+}
+
+// The brim's edge is 25 - 20 = 5 cm to the left. From eyes at 240 cm, the line drops below the
+// brim, at 226 cm, after 14 / 240 of its length. So it has to slant by 5 × 240 / 14 = 85.7 cm.
+test "a sun hat's brim hides what can be seen past a bare head" {
+  expect staggered_verdict(85, 20, :sun_hats) == :clear
+  expect staggered_verdict(86, 20, :sun_hats) == behind_neighbour
+  expect staggered_verdict(86, 20, :bare) == :clear
+}
+
+// The line runs along x = 4 m. Turned by 60 degrees, a board that's 2 m by 12 cm reaches
+// 100 × cos 60 + 6 × sin 60 = 55.2 cm to either side.
+test "a turned board hides the point only if its corner reaches the line" {
+  board = Item {
+    ..placed("Board", 0, -700, :board(Board { width: 200, height: 200 })),
+    facing: each(60, 120, 240, 300),
+  }
+
+  hidden = Verdict.restricted([Blockage { point: :east_half, by: :item(2) }])
+  for (x, verdict) in [(344, Verdict.clear), (345, hidden), (455, hidden), (456, :clear)] {
+    expect verdicts([:east_half, :net], [south_stand(pair), Item { ..board, x }])[1] == verdict
+  }
+}
+
+// Facing 30 degrees, the eyes of seat 2 are 25 cm right of the stand's middle and 45 cm behind it,
+// which is 0.8 cm west and 51.5 cm south. Those behind are 80 cm further back, and the point is
+// straight ahead of both: 1201 cm from the first eyes, and 1281 cm from the second. To see over a
+// head of 232 cm, those have to be above 232 × 1281 / 1201 = 247.5 cm, which is a rise of 28.
+test "in a turned stand, the head in front restricts a seat until the rise lifts the eyes over it" {
+  for (rise, verdict) in [(27, behind_neighbour), (28, :clear)] {
+    stand = Item {
+      ..placed("Corner", -200, -989, :stand(Stand { ..pair, rows: 2, rise })),
+      facing: 30,
+    }
+
+    expect verdicts([:east_half], [stand])[3] == verdict
+  }
+}
+
 // The free zone ends 9 m south, and the sand 22 m. A seat takes from 15 to 77 cm behind its row's
 // edge.
 test "a seat in the free zone or off the sand is unusable" {
@@ -52,6 +110,38 @@ test "a seat with a tower in it is unusable, and leaves no head in the way" {
 test "two stands in the same place both lose their seats" {
   found = verdicts([:net], [south_stand(pair), south_stand(pair)])
   expect found == [2, 2, 1, 1].map(other => Verdict.unusable(:built_over([other])))
+}
+
+test "a seat is unusable if another stand leaves it less than 190 cm of headroom" {
+  below = south_stand(Stand { ..pair, base: 0 })
+  expect verdicts([:net], [below, south_stand(Stand { ..pair, base: 189 })])[2]
+    == :unusable(:built_over([1]))
+  expect verdicts([:net], [below, south_stand(Stand { ..pair, base: 190 })])[2] == :clear
+}
+
+// The floor is 100 cm up, so these boards are at the sitter's feet, chest and head, and far above.
+test "a seat with a board in it or over it is unusable, but not one with a board under its floor" {
+  for lift in [71, 160, 210, 600] {
+    board = placed("Board", 400, -1055, :board(Board { height: 30, lift }))
+    expect verdicts([:net], [south_stand(pair), board])[1] == :unusable(:built_over([2]))
+  }
+
+  under = placed("Board", 400, -1055, :board(Board { height: 30, lift: 70 }))
+  expect verdicts([:net], [south_stand(pair), under])[1] == :clear
+}
+
+// The seats are at x = 3.5 and 4 m, and the tower reaches 25 cm from its middle.
+test "a seat needs 23 cm on each side of its middle" {
+  for (x, taken) in [
+    (302, [false, false]),
+    (303, [true, false]),
+    (447, [false, true]),
+    (448, [false, false]),
+  ] {
+    tower = placed("Tower", x, -1040, :tower(Tower { width: 50 }))
+    found = verdicts([:north_side], [south_stand(pair), tower])
+    expect found.map(verdict => verdict is :unusable(:built_over(_))) == taken
+  }
 }
 
 test "a seat is unusable once what's built hides more than half of the points" {
