@@ -1,0 +1,66 @@
+// Compares every box, eye and court point of the rules with the reference's.
+import ./court { CourtPoint }
+import ./frame { steps_per_cm }
+import ./geometry { Box }
+import ./item { Item, Stand }
+import ./plan { Headwear }
+import ./reference { Slab, centring, drift, kept_by, rounding, sitters_of, slabs_of, spot_of }
+import ./samples { placed }
+import ./seating { seats_of }
+import ./shapes { body_of, room_of, spectator_parts }
+
+fn is_alike(box: Box, slab: Slab) -> Bool {
+  faces = [
+    (box.low.x, slab.right - slab.width / 2.0),
+    (box.high.x, slab.right + slab.width / 2.0),
+    (box.low.y, slab.ahead - slab.depth / 2.0),
+    (box.high.y, slab.ahead + slab.depth / 2.0),
+    (box.low.z, slab.bottom),
+    (box.high.z, slab.top),
+  ]
+  faces.all(((steps, cm)) => (F64(steps) / F64(steps_per_cm) - cm).abs() <= centring)
+}
+
+fn are_alike(boxes: [Box], slabs: [Slab]) -> Bool {
+  boxes.size == slabs.size and slabs.all(slab => boxes.any(box => is_alike(box, slab)))
+}
+
+test "each item has the boxes, and keeps the room, that README.md gives it" (item: Item) {
+  parts = body_of(item).groups.flat_map(group => group.parts)
+  expect are_alike(parts.map(part => part.box), slabs_of(item.shape))
+  expect are_alike(room_of(item).map(solid => solid.box), kept_by(item.shape))
+}
+
+test "each seat has the room and the spectator that README.md gives it" (
+  stand: Stand,
+  headwear: Headwear,
+) {
+  item = placed("Stand", 0, 0, :stand(stand))
+  (seats, sitters) = (seats_of(item), sitters_of(item))
+  expect seats.map(seat => seat.id) == sitters.map(sitter => sitter.id)
+  for at, seat in seats {
+    boxes = spectator_parts(seat, headwear).map(part => part.box)
+    expect are_alike(boxes, sitters[at].slabs(headwear))
+    expect is_alike(seat.room().box, sitters[at].room())
+  }
+}
+
+test "at every bearing, the eyes in the largest stand are where trigonometry puts them" {
+  largest = Stand { rows: 24, row_length: 60, base: 600, rise: 60, tread: 120, is_staggered: true }
+  for facing in 0..360 {
+    item = Item { ..placed("Largest", 5000, -4321, :stand(largest)), facing }
+    (seats, sitters) = (seats_of(item), sitters_of(item))
+    for at in [0, 29, 59, 750, 1380, 1439] {
+      (eye, sitter) = (seats[at].eye(), sitters[at])
+      error = (F64(eye.x) - sitter.eye().x).hypot(F64(eye.y) - sitter.eye().y)
+      expect error <= drift(sitter.right, sitter.back) + rounding and F64(eye.z) == sitter.eye().z
+    }
+  }
+}
+
+test "the court points are where their names say" {
+  for point in CourtPoint.all {
+    (position, spot) = (point.position(), spot_of(point))
+    expect (F64(position.x), F64(position.y), F64(position.z)) == (spot.x, spot.y, spot.z)
+  }
+}
