@@ -1,0 +1,201 @@
+// Judges a survey by brute force, with the reference's boxes. The rules round their angles and the
+// reference doesn't, so each question is asked twice, with everything a centimetre or two thinner
+// and then that much fatter. The survey's answer has to lie between those two. No height is
+// rounded, so heights get no such allowance.
+import ./item { Item, ItemId }
+import ./plan { Plan }
+import ./reference {
+  Pose, Sitter, Slab, Spot, drift, kept_by, pose_of, rounding, sitters_of, slab, slabs_of, spot_of,
+}
+import ./scene { Source }
+import ./sight { Blockage }
+import ./survey { Survey, Verdict }
+
+table Lean | sign: F64 {
+  thinner  | -1.0
+  fatter   | 1.0
+}
+
+data Block { pose: Pose, slab: Slab, drift: F64 }
+
+fn block(pose: Pose, slab: Slab) -> Block {
+  reach = drift(slab.right.abs() + slab.width / 2.0, slab.ahead.abs() + slab.depth / 2.0)
+  Block { pose, slab, drift: reach }
+}
+
+const site = Pose { x: 0.0, y: 0.0, east: 0.0, north: 1.0 }
+
+// Where the spot is from the block's middle, to its right, ahead of it and above it.
+fn Block.offset(self, spot: Spot) -> Spot {
+  (east, north) = (spot.x - @pose.x, spot.y - @pose.y)
+  Spot {
+    x: east * @pose.north - north * @pose.east - @slab.right,
+    y: east * @pose.east + north * @pose.north - @slab.ahead,
+    z: spot.z - (@slab.bottom + @slab.top) / 2.0,
+  }
+}
+
+// Half of its size each way, with `allowance` for the error in whatever it's compared with.
+fn Block.half(self, lean: Lean, allowance: F64) -> Spot {
+  margin = lean.sign * (@drift + allowance)
+  z = (@slab.top - @slab.bottom) / 2.0 + lean.sign * 1e-6
+  Spot { x: @slab.width / 2.0 + margin, y: @slab.depth / 2.0 + margin, z }
+}
+
+// The rules clip a line to a box. This looks for a plane between the two, of which six will do.
+fn Block.is_crossed(self, from: Spot, to: Spot, lean: Lean, allowance: F64) -> Bool {
+  (a, b, half) = (@offset(from), @offset(to), @half(lean, allowance))
+  middle = Spot { x: (a.x + b.x) / 2.0, y: (a.y + b.y) / 2.0, z: (a.z + b.z) / 2.0 }
+  run = Spot { x: (b.x - a.x) / 2.0, y: (b.y - a.y) / 2.0, z: (b.z - a.z) / 2.0 }
+  (x, y, z) = (run.x.abs(), run.y.abs(), run.z.abs())
+  half.x > 0.0
+    and half.y > 0.0
+    and half.z > 0.0
+    and middle.x.abs() <= half.x + x
+    and middle.y.abs() <= half.y + y
+    and middle.z.abs() <= half.z + z
+    and (middle.x * run.y - middle.y * run.x).abs() <= half.x * y + half.y * x
+    and (middle.y * run.z - middle.z * run.y).abs() <= half.y * z + half.z * y
+    and (middle.z * run.x - middle.x * run.z).abs() <= half.z * x + half.x * z
+}
+
+fn Block.corners(self, lean: Lean, z: F64) -> List<Spot> {
+  half = @half(lean, rounding)
+  [(1.0, 1.0), (1.0, -1.0), (-1.0, -1.0), (-1.0, 1.0)].map(
+    ((x, y)) => @pose.spot(@slab.right + x * half.x, @slab.ahead + y * half.y, z)
+  )
+}
+
+// Two blocks share some room if, at a height that they both have, an edge of one is in the other.
+fn Block.shares_room(self, other: Block, lean: Lean) -> Bool {
+  (bottom, top) = (max(@slab.bottom, other.slab.bottom), min(@slab.top, other.slab.top))
+  bottom < top and [(self, other), (other, self)].any(((first, second)) => {
+    corners = first.corners(lean, (bottom + top) / 2.0)
+    [0, 1, 2, 3].any(at => second.is_crossed(corners[at], corners[(at + 1) % 4], lean, rounding))
+  })
+}
+
+// The chosen points that each of these things hides from the sitter.
+fn hidden(sitter: Sitter, plan: Plan, things: [(Source, Block)], lean: Lean) -> List<Blockage> {
+  (eye, allowance) = (sitter.eye(), drift(sitter.right, sitter.back) + rounding)
+  var found = List<Blockage>()
+  for point in plan.points {
+    spot = spot_of(point)
+    for (by, thing) in things {
+      if thing.is_crossed(eye, spot, lean, allowance) and by != :spectator(sitter.id) {
+        found.push(Blockage { point, by })
+      }
+    }
+  }
+
+  found
+}
+
+// How many questions were asked, and how many were too close to call.
+pub data Score { asked: Int = 0, close: Int = 0 }
+
+fn Score.check(edit self, surely: Bool, said: Bool, maybe: Bool) {
+  expect said or not surely
+  expect maybe or not said
+  @asked += 1
+  if surely != maybe { @close += 1 }
+}
+
+fn Score.check_list<T: Equal + Copy>(edit self, surely: [T], said: [T], maybe: [T]) {
+  expect surely.filter(it => not said.has(it)) == []
+  expect said.filter(it => not maybe.has(it)) == []
+  @asked += 1
+  if surely.is_empty() != maybe.is_empty() { @close += 1 }
+}
+
+data Arena { plan: Plan, kept: List<(ItemId, Block)>, built: List<(Source, Block)> }
+
+fn arena_of(plan: Plan) -> Arena {
+  var arena = Arena { plan, kept: [], built: [] }
+  for item in plan.items {
+    pose = pose_of(item)
+    for it in kept_by(item.shape) { arena.kept.push((item.id, block(pose, it))) }
+    for it in slabs_of(item.shape) { arena.built.push((:item(item.id), block(pose, it))) }
+  }
+
+  arena.built.push((:net_post(:north), block(site, slab((0.0, 490.0), (12, 12), 0, 255))))
+  arena.built.push((:net_post(:south), block(site, slab((0.0, -490.0), (12, 12), 0, 255))))
+  arena
+}
+
+fn Arena.is_off_site(self, room: Block, lean: Lean) -> Bool {
+  room.corners(lean, 0.0).any(
+    it => it.x.abs() > F64(@plan.site.length) * 50.0 or it.y.abs() > F64(@plan.site.width) * 50.0
+  )
+}
+
+fn Arena.intruders(self, sitter: Sitter, room: Block, lean: Lean) -> List<ItemId> {
+  @kept
+    .filter(((id, kept)) => id != sitter.id.stand and room.shares_room(kept, lean))
+    .map(it => it.0)
+}
+
+fn Arena.hides_most(self, blockages: [Blockage]) -> Bool {
+  seen = @plan.points.count(point => blockages.all(it => it.point != point))
+  seen < @plan.points.size - seen
+}
+
+// The reasons for a seat to be unusable are tried in the order that README.md lists them.
+fn Score.check_seat(
+  edit self,
+  sitter: Sitter,
+  verdict: Verdict,
+  arena: Arena,
+  crowd: [(Source, Block)],
+) {
+  room = block(sitter.pose, sitter.room())
+  is_off_site = verdict == :unusable(:off_site)
+  @check(arena.is_off_site(room, :thinner), is_off_site, arena.is_off_site(room, :fatter))
+  if is_off_site { return }
+
+  zone = block(site, slab((0.0, 0.0), (2600, 1800), 0, 9999))
+  is_in_zone = verdict == :unusable(:in_free_zone)
+  @check(room.shares_room(zone, :thinner), is_in_zone, room.shares_room(zone, :fatter))
+  if is_in_zone { return }
+
+  intruders: List<ItemId> = if verdict is :unusable(:built_over(ids)) { ids } else { [] }
+  @check_list(
+    arena.intruders(sitter, room, :thinner),
+    intruders,
+    arena.intruders(sitter, room, :fatter),
+  )
+  if not intruders.is_empty() { return }
+
+  surely = hidden(sitter, arena.plan, arena.built, :thinner)
+  maybe = hidden(sitter, arena.plan, arena.built, :fatter)
+  @check(arena.hides_most(surely), verdict is :unusable(_), arena.hides_most(maybe))
+  if verdict is :unusable(:walled_off(named)) { return @check_list(surely, named, maybe) }
+
+  named: List<Blockage> = if verdict is :restricted(blockages) { blockages } else { [] }
+  expect (verdict == :clear) == named.is_empty()
+  @check_list(
+    surely + hidden(sitter, arena.plan, crowd, :thinner),
+    named,
+    maybe + hidden(sitter, arena.plan, crowd, :fatter),
+  )
+}
+
+// Checks the verdict on one seat in every `stride`.
+pub fn Score.check_survey(edit self, plan: Plan, survey: Survey, stride: Int = 1) {
+  sitters = plan.items.flat_map(sitters_of)
+  expect survey.findings.map(finding => finding.seat.id) == sitters.map(sitter => sitter.id)
+
+  // A seat that's too close to call is filled or not as the survey chose.
+  var crowd = List<(Source, Block)>()
+  for at, sitter in sitters {
+    if survey.findings[at].verdict is :unusable(_) { continue }
+    for it in sitter.slabs(plan.headwear) {
+      crowd.push((:spectator(sitter.id), block(sitter.pose, it)))
+    }
+  }
+
+  arena = arena_of(plan)
+  for at in 0..sitters.size by stride {
+    @check_seat(sitters[at], survey.findings[at].verdict, arena, crowd)
+  }
+}
