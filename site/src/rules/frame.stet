@@ -20,10 +20,20 @@ pub type Frame {
   pub readonly sin: Slope,
 }
 
-pub fn Frame.new(x: Offset, y: Offset, facing: Bearing) -> Frame {
+fn slopes_at(facing: Int) -> (Slope, Slope) {
   angle = F64(facing) * pi / 180.0
   scale = F64(steps_per_cm)
-  Frame { x, y, cos: nearest(angle.cos() * scale), sin: nearest(angle.sin() * scale) }
+  (nearest(angle.cos() * scale), nearest(angle.sin() * scale))
+}
+
+// The build works these out, so that making a frame takes no floats and a proof can follow it.
+const slopes: List<(Slope, Slope)> = List.filled_by(360, slopes_at)
+
+pub fn Frame.new(x: Offset, y: Offset, facing: Bearing) -> Frame {
+  claim never panics
+
+  (cos, sin) = slopes[facing]
+  Frame { x, y, cos, sin }
 }
 
 pub const site_frame = Frame(0, 0, 0)

@@ -30,6 +30,7 @@ pub type Group { pub readonly parts: List<Part>, bounds: Box }
 
 pub fn Group.new(take parts: List<Part>) -> Group {
   require not parts.is_empty()
+  claim result.parts == old parts
 
   var bounds = parts[0].box
   for part in parts { bounds = bounds.joined(part.box) }
@@ -47,11 +48,21 @@ pub type Body {
 
 pub fn Body.new(frame: Frame, take groups: List<Group>) -> Body {
   require not groups.is_empty()
+  claim result.frame == frame and result.groups == old groups
 
   var bounds = groups[0].bounds
   for group in groups { bounds = bounds.joined(group.bounds) }
 
   Body { frame, groups, bounds }
+}
+
+// Whether the scene has this part in this frame, however it's bundled.
+pub spec fn is_in_scene(part: Part, frame: Frame, scene: [Body]) -> Bool {
+  any body in scene { body.frame == frame and body.has(part) }
+}
+
+pub spec fn Body.has(self, part: Part) -> Bool {
+  any group in @groups { group.parts.has(part) }
 }
 
 // This is what it means for something to be in the way: the line touches one of its boxes.

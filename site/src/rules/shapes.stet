@@ -1,11 +1,11 @@
 // The boxes that each thing is made of. The survey and the pictures both use these, so what's drawn
 // in the way of a view is what was counted. Lengths are in centimetres.
 import ./court { Post }
-import ./frame { Solid, box_cm, site_frame }
+import ./frame { Frame, Solid, box_cm, site_frame }
 import ./geometry { Box }
-import ./item { Board, Chair, Item, Stand, Tower }
+import ./item { Board, Chair, Item, Shape, Stand, Tower }
 import ./plan { Headwear, Plan }
-import ./scene { Body, Group, Material, Part, Source }
+import ./scene { Body, Group, Material, Part, Source, is_in_scene }
 import ./seating { Seat, back_of, eye_height, floor_of, headroom, width_of }
 
 // The top of a bare head is this far above the eyes, as the usual guides to sightlines have it.
@@ -15,6 +15,10 @@ const cabin_height = 110
 type Piece = (Material, Box)
 
 fn parts_of(source: Source, pieces: [Piece]) -> List<Part> {
+  claim every part: Part {
+    result.has(part) == (part.source == source and pieces.has((part.material, part.box)))
+  }
+
   pieces.map(((material, box)) => Part { source, material, box })
 }
 
@@ -73,30 +77,67 @@ fn chair_pieces(chair: Chair) -> List<Piece> {
   pieces
 }
 
-pub fn body_of(item: Item) -> Body {
-  bundles: List<List<Piece>> = match item.shape {
+spec fn is_piece_of(piece: Piece, shape: Shape) -> Bool {
+  opaque
+
+  match shape {
+    :stand(stand) => any row in 1..=stand.rows { row_pieces(stand, row).has(piece) }
+    :board(board) => board_pieces(board).has(piece)
+    :tower(tower) => tower_pieces(tower).has(piece)
+    :chair(chair) => chair_pieces(chair).has(piece)
+  }
+}
+
+pub spec fn is_part_of(part: Part, item: Item) -> Bool {
+  part.source == :item(item.id) and is_piece_of((part.material, part.box), item.shape)
+}
+
+// A stand has a bundle for each row, and anything else has just one.
+fn bundles_of(shape: Shape) -> List<List<Piece>> {
+  claim every piece: Piece {
+    result.any(bundle => bundle.has(piece)) == is_piece_of(piece, shape)
+  }
+
+  match shape {
     :stand(stand) => List.filled_by(stand.rows, at => row_pieces(stand, at + 1))
     :board(board) => [board_pieces(board)]
     :tower(tower) => [tower_pieces(tower)]
     :chair(chair) => [chair_pieces(chair)]
   }
+}
 
-  Body(item.frame(), bundles.map(pieces => Group(parts_of(:item(item.id), pieces))))
+pub fn body_of(item: Item) -> Body {
+  claim result.frame == item.frame()
+  claim every part: Part { result.has(part) == is_part_of(part, item) }
+
+  groups = bundles_of(item.shape).map(pieces => Group(parts_of(:item(item.id), pieces)))
+  Body(item.frame(), groups)
 }
 
 // The net itself is mesh, and hides nothing.
-fn net_posts() -> Body {
-  parts = Post.all.map(post => Part {
-    source: :net_post(post),
-    material: :padding,
-    box: box_cm((-6, 6), around(post.y, 12), (0, 255)),
-  })
+fn post_part(post: Post) -> Part {
+  box = box_cm((-6, 6), around(post.y, 12), (0, 255))
+  Part { source: :net_post(post), material: :padding, box }
+}
 
-  Body(site_frame, [Group(parts)])
+fn net_posts() -> Body { Body(site_frame, [Group(Post.all.map(post_part))]) }
+
+// Whether the part belongs to a net post or to an item of the plan, and is in that thing's frame.
+pub spec fn is_built(part: Part, frame: Frame, plan: Plan) -> Bool {
+  opaque
+
+  (frame == site_frame and (part == post_part(:north) or part == post_part(:south)))
+    or any item in plan.items { frame == item.frame() and is_part_of(part, item) }
 }
 
 // Everything but the crowd.
-pub fn structures_of(plan: Plan) -> List<Body> { plan.items.map(body_of) + [net_posts()] }
+pub fn structures_of(plan: Plan) -> List<Body> {
+  claim every part: Part, frame: Frame {
+    is_in_scene(part, frame, result) == is_built(part, frame, plan)
+  }
+
+  plan.items.map(body_of) + [net_posts()]
+}
 
 // The room that an item keeps to itself, which for a stand includes the room above each row.
 pub fn room_of(item: Item) -> List<Solid> {

@@ -1,10 +1,11 @@
 // Looks from every seat of a plan, and gives each one verdict.
 import ./court { CourtPoint }
 import ./faults { Fault, faults_of }
+import ./frame { Frame }
 import ./plan { Plan }
-import ./scene { Body, Source }
+import ./scene { Body, Part, Source, is_in_scene }
 import ./seating { Seat, SeatId, all_seats, has_seat }
-import ./shapes { crowd_in, structures_of }
+import ./shapes { crowd_in, is_built, structures_of }
 import ./sight { Blockage, blockages_of, blocks }
 
 pub type Verdict = clear | restricted(List<Blockage>) | unusable(Fault)
@@ -49,8 +50,13 @@ pub fn Survey.new(plan: Plan) -> Survey {
   // Each seat of each stand has exactly one finding, and there are no others.
   claim result.findings.size == plan.seat_count()
   claim every id: SeatId {
-    is_built = plan.items.any(item => has_seat(item, id))
-    result.findings.count(finding => finding.seat.id == id) == if is_built { 1 } else { 0 }
+    exists = plan.items.any(item => has_seat(item, id))
+    result.findings.count(finding => finding.seat.id == id) == if exists { 1 } else { 0 }
+  }
+
+  // The scene has every part of every item, and both net posts.
+  claim every part: Part, frame: Frame {
+    if is_built(part, frame, plan) { is_in_scene(part, frame, result.scene) }
   }
 
   seats = all_seats(plan)
