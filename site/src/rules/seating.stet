@@ -1,5 +1,5 @@
 // Where each seat is. Lengths are in centimetres, and positions in a stand are in its own frame.
-import ./frame { Frame, Solid, box_cm, point_cm }
+import ./frame { Frame, Offset, Solid, box_cm, point_cm }
 import ./geometry { Point }
 import ./item { Item, ItemId, Stand }
 import ./plan { Plan }
@@ -16,7 +16,7 @@ const eye_offset = 35
 pub data SeatId { stand: ItemId, row: Int, number: Int }
 
 // The seat's middle is `across` to the right of the stand's, and its row ends at `back`.
-pub data Seat { id: SeatId, frame: Frame, across: Int, back: Int, floor: Int }
+pub data Seat { id: SeatId, frame: Frame, across: Offset, back: Offset, floor: Offset }
 
 pub fn width_of(stand: Stand) -> Int {
   stand.row_length * seat_width + if stand.is_staggered { seat_width / 2 } else { 0 }
@@ -52,11 +52,26 @@ pub spec fn has_seat(item: Item, id: SeatId) -> Bool {
     and 1 <= id.number <= stand.row_length
 }
 
+// Whether the item has this seat, and has it in just this place.
+pub spec fn is_seat_of(seat: Seat, item: Item) -> Bool {
+  item.shape is :stand(stand)
+    and has_seat(item, seat.id)
+    and seat == place_seat(seat.id, stand, item.frame())
+}
+
 // How many times the list has this seat.
 pub spec fn times_listed(seats: [Seat], id: SeatId) -> Int { seats.count(seat => seat.id == id) }
 
+// Whether the seats of each stand all have the same frame.
+pub spec fn is_framed_by_stand(seats: [Seat]) -> Bool {
+  every seat in seats {
+    every other in seats { seat.id.stand != other.id.stand or seat.frame == other.frame }
+  }
+}
+
 pub fn seats_of(item: Item) -> List<Seat> {
   claim result.size == item.seat_count()
+  claim every seat in result { is_seat_of(seat, item) }
   claim every id: SeatId {
     times_listed(result, id) == if has_seat(item, id) { 1 } else { 0 }
   }
@@ -90,6 +105,11 @@ pub fn seats_of(item: Item) -> List<Seat> {
 
 pub fn all_seats(plan: Plan) -> List<Seat> {
   claim result.size == plan.seat_count()
+  claim every seat in result {
+    any item in plan.items { is_seat_of(seat, item) }
+  }
+
+  claim is_framed_by_stand(result)
   claim every id: SeatId {
     times_listed(result, id) == if plan.items.any(item => has_seat(item, id)) { 1 } else { 0 }
   }

@@ -6,7 +6,7 @@ import ./geometry { Box }
 import ./item { Board, Chair, Item, Shape, Stand, Tower }
 import ./plan { Headwear, Plan }
 import ./scene { Body, Group, Material, Part, Source, is_in_scene }
-import ./seating { Seat, back_of, eye_height, floor_of, headroom, width_of }
+import ./seating { Seat, back_of, eye_height, floor_of, headroom, is_framed_by_stand, width_of }
 
 // The top of a bare head is this far above the eyes, as the usual guides to sightlines have it.
 const crown_height = 12
@@ -171,10 +171,33 @@ pub fn spectator_parts(seat: Seat, headwear: Headwear) -> List<Part> {
   parts_of(:spectator(seat.id), pieces)
 }
 
+// Whether the part belongs to the spectator in this seat, and is in the seat's frame.
+pub spec fn is_seated_in(part: Part, frame: Frame, seat: Seat, headwear: Headwear) -> Bool {
+  opaque
+
+  frame == seat.frame and spectator_parts(seat, headwear).has(part)
+}
+
 // Someone in each of these seats, which come a stand at a time and a row at a time.
 pub fn crowd_in(seats: [Seat], headwear: Headwear) -> List<Body> {
+  proved require is_framed_by_stand(seats)
+  claim every part: Part, frame: Frame {
+    is_in_scene(part, frame, result)
+      == any seat in seats { is_seated_in(part, frame, seat, headwear) }
+  }
+
   var crowd = List<Body>(), rows = List<Group>(), parts = List<Part>()
   for at, seat in seats {
+    // What's not yet in the crowd is waiting in `rows` or `parts`, and is in the next seat's frame.
+    invariant at < seats.size or (rows.is_empty() and parts.is_empty())
+    invariant every part: Part, frame: Frame {
+      is_waiting = at < seats.size
+        and frame == seats[at].frame
+        and (parts.has(part) or any row in rows { row.parts.has(part) })
+      (is_in_scene(part, frame, crowd) or is_waiting)
+        == any done in seats[..at] { is_seated_in(part, frame, done, headwear) }
+    }
+
     parts.append(spectator_parts(seat, headwear))
     next = seats.get(at + 1)?.id
     ends_stand = next?.stand != seat.id.stand

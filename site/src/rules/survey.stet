@@ -4,8 +4,8 @@ import ./faults { Fault, faults_of }
 import ./frame { Frame }
 import ./plan { Plan }
 import ./scene { Body, Part, Source, is_in_scene }
-import ./seating { Seat, SeatId, all_seats, has_seat }
-import ./shapes { crowd_in, is_built, structures_of }
+import ./seating { Seat, SeatId, all_seats, has_seat, is_seat_of }
+import ./shapes { crowd_in, is_built, is_seated_in, structures_of }
 import ./sight { Blockage, blockages_of, blocks }
 
 pub type Verdict = clear | restricted(List<Blockage>) | unusable(Fault)
@@ -54,9 +54,18 @@ pub fn Survey.new(plan: Plan) -> Survey {
     result.findings.count(finding => finding.seat.id == id) == if exists { 1 } else { 0 }
   }
 
-  // The scene has every part of every item, and both net posts.
+  // Each seat is looked from in the place where its stand has it.
+  claim every finding in result.findings {
+    any item in plan.items { is_seat_of(finding.seat, item) }
+  }
+
+  // The scene is every item, the net posts and a spectator in every usable seat, and nothing else.
   claim every part: Part, frame: Frame {
-    if is_built(part, frame, plan) { is_in_scene(part, frame, result.scene) }
+    is_in_crowd = any finding in result.findings {
+      finding.verdict is not :unusable(_) and is_seated_in(part, frame, finding.seat, plan.headwear)
+    }
+
+    is_in_scene(part, frame, result.scene) == (is_built(part, frame, plan) or is_in_crowd)
   }
 
   seats = all_seats(plan)
@@ -66,6 +75,11 @@ pub fn Survey.new(plan: Plan) -> Survey {
   var findings = List<Finding>()
   for at, seat in seats {
     invariant findings.size == at
+    invariant every done, finding in findings {
+      finding.seat == seats[done]
+        and (finding.verdict is :unusable(_)) == (faults[done] is not none)
+    }
+
     invariant every finding in findings { is_honest(finding, scene, plan.points) }
     invariant every id: SeatId {
       findings.count(finding => finding.seat.id == id) == seats[..at].count(done => done.id == id)
@@ -78,6 +92,12 @@ pub fn Survey.new(plan: Plan) -> Survey {
 }
 
 fn without_faults(seats: [Seat], faults: [Fault?]) -> List<Seat> {
+  proved require faults.size == seats.size
+  claim every at, seat in seats { faults[at] is not none or result.has(seat) }
+  claim every seat in result {
+    any at in 0..seats.size { seats[at] == seat and faults[at] is none }
+  }
+
   var usable = List<Seat>()
   for at, seat in seats {
     if faults[at] is none { usable.push(seat) }
