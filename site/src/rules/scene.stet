@@ -65,9 +65,13 @@ pub spec fn Body.has(self, part: Part) -> Bool {
   any group in @groups { group.parts.has(part) }
 }
 
-// This is what it means for something to be in the way: the line touches one of its boxes.
+// This is what it means for something to be in the way: the line touches one of its boxes. Here
+// and elsewhere, `returns _` leaves out a call that would overflow, which stops the survey anyway.
+// Without it the proofs that use this are slow, and are lost at the smallest edit.
 pub spec fn is_in_the_way(source: Source, scene: [Body], line: Line) -> Bool {
-  any body in scene { body.meets(source, body.frame.local_line(line)) }
+  any body in scene {
+    body.frame.local_line(line) returns _ and body.meets(source, body.frame.local_line(line))
+  }
 }
 
 pub spec fn Body.meets(self, source: Source, line: Line) -> Bool {

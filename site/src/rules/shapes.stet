@@ -141,6 +141,8 @@ pub fn structures_of(plan: Plan) -> List<Body> {
 
 // The room that an item keeps to itself, which for a stand includes the room above each row.
 pub fn room_of(item: Item) -> List<Solid> {
+  claim every solid in result { solid.frame == item.frame() }
+
   frame = item.frame()
   :stand(stand) = item.shape else return [Solid { frame, box: taken_by(item) }]
   List.filled_by(stand.rows, at => {

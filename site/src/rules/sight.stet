@@ -11,7 +11,15 @@ pub data Blockage { point: CourtPoint, by: Source }
 // Nobody is in their own way.
 pub spec fn blocks(blockage: Blockage, seat: Seat, scene: [Body]) -> Bool {
   blockage.by != :spectator(seat.id)
+    and seat.eye() returns _
     and is_in_the_way(blockage.by, scene, Line { from: seat.eye(), to: blockage.point.position() })
+}
+
+// All that the list names is really in the way of one of the points, and it leaves nothing out.
+pub spec fn names_all(named: [Blockage], seat: Seat, scene: [Body], points: [CourtPoint]) -> Bool {
+  every blockage: Blockage {
+    named.has(blockage) == (points.has(blockage.point) and blocks(blockage, seat, scene))
+  }
 }
 
 // Everything that hides any of these points from the seat.

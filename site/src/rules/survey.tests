@@ -144,6 +144,14 @@ test "a seat needs 23 cm on each side of its middle" {
   }
 }
 
+// The second stand is 61 × cos 30 + 90 × sin 30 = 97.8 cm to the right of the first, so its seat 1
+// takes from 49.8 cm, and the first stand reaches to 50. A quick first test once missed this.
+test "a seat that's only just in the middle row of another stand is unusable" {
+  first = Item { ..placed("First", 0, -1500, :stand(Stand { ..pair, rows: 3 })), facing: 30 }
+  second = Item { ..first, x: 61, y: -1590, shape: :stand(pair) }
+  expect verdicts([:net], [first, second])[6] == :unusable(:built_over([1]))
+}
+
 test "a seat is unusable once what's built hides more than half of the points" {
   items = [south_stand(pair), placed("Wall", 400, -900, :board(Board { width: 900, height: 205 }))]
   expect verdicts([:east_half, :net], items)[1] is :restricted(_)
