@@ -143,18 +143,37 @@ pub fn structures_of(plan: Plan) -> List<Body> {
 pub fn room_of(item: Item) -> List<Solid> {
   claim every solid in result { solid.frame == item.frame() }
 
+  // Nothing of the item sticks out of its room, where it could be in a usable seat.
+  claim every part: Part {
+    if is_part_of(part, item) {
+      any solid in result { solid.box.contains(part.box) }
+    }
+  }
+
   frame = item.frame()
   :stand(stand) = item.shape else return [Solid { frame, box: taken_by(item) }]
-  List.filled_by(stand.rows, at => {
-    (back, top) = (back_of(stand, at + 1), floor_of(stand, at + 1) + headroom)
-    Solid { frame, box: box_cm(around(0, width_of(stand)), (back, back + stand.tread), (0, top)) }
-  })
+  rooms = List.filled_by(stand.rows, at => Solid { frame, box: row_room(stand, at + 1) })
+  prove every row in 1..=stand.rows {
+    every piece in row_pieces(stand, row) { rooms[row - 1].box.contains(piece.1) }
+  }
+
+  rooms
+}
+
+fn row_room(stand: Stand, row: Int) -> Box {
+  (back, top) = (back_of(stand, row), floor_of(stand, row) + headroom)
+  box_cm(around(0, width_of(stand)), (back, back + stand.tread), (0, top))
 }
 
 // Nobody may sit between the legs of a tower, or under a board.
 fn taken_by(item: Item) -> Box { body_of(item).bounds }
 
 pub fn spectator_parts(seat: Seat, headwear: Headwear) -> List<Part> {
+  claim every part in result { part.source == :spectator(seat.id) }
+
+  // The room that a usable seat is sure of is enough for its spectator, whatever their hat.
+  claim every part in result { seat.room().box.contains(part.box) }
+
   (x, y, eye) = (seat.across, seat.middle(), seat.floor + eye_height)
   (chin, crown) = (eye - 14, eye + crown_height)
   var pieces: List<Piece> = [

@@ -2,10 +2,11 @@
 import ./court { CourtPoint }
 import ./faults { Fault, faults_of, is_true_of, is_usable }
 import ./frame { Frame }
+import ./geometry { Line, has_contact }
 import ./plan { Plan }
 import ./scene { Body, Part, Source, is_in_scene }
 import ./seating { Seat, SeatId, all_seats, has_seat, is_seat_of }
-import ./shapes { crowd_in, is_built, is_seated_in, structures_of }
+import ./shapes { crowd_in, is_built, is_part_of, is_seated_in, spectator_parts, structures_of }
 import ./sight { Blockage, blockages_of, blocks, names_all }
 
 pub type Verdict = clear | restricted(List<Blockage>) | unusable(Fault)
@@ -109,6 +110,46 @@ pub fn Survey.new(plan: Plan) -> Survey {
   }
 
   Survey { plan: proof_only(plan), structures: built, scene, points: plan.points, findings }
+}
+
+// Whether the line from the seat's eyes to the point touches this part.
+spec fn is_hidden_by(part: Part, frame: Frame, seat: Seat, point: CourtPoint) -> Bool {
+  seat.eye() returns _
+    and frame.local_line(Line { from: seat.eye(), to: point.position() }) returns _
+    and has_contact(frame.local_line(Line { from: seat.eye(), to: point.position() }), part.box)
+}
+
+// The second rule as a buyer would put it, with no word of the scene.
+pub proof fn nobody_buys_a_blocked_view(
+  survey: Survey,
+  sold: Finding,
+  point: CourtPoint,
+  part: Part,
+) {
+  require survey.findings.has(sold), sold.verdict == :clear, survey.plan.points.has(point)
+  claim every item in survey.plan.items {
+    if is_part_of(part, item) { not is_hidden_by(part, item.frame(), sold.seat, point) }
+  } by {
+    prove is_built(part, item.frame(), survey.plan)
+    sees_past(part, item.frame(), survey.scene, sold.seat, point)
+  }
+
+  claim every other in survey.findings {
+    if other.seat.id != sold.seat.id
+        and other.verdict is not :unusable(_)
+        and spectator_parts(other.seat, survey.plan.headwear).has(part) {
+      not is_hidden_by(part, other.seat.frame, sold.seat, point)
+    }
+  } by {
+    prove is_seated_in(part, other.seat.frame, other.seat, survey.plan.headwear)
+    sees_past(part, other.seat.frame, survey.scene, sold.seat, point)
+  }
+}
+
+proof fn sees_past(part: Part, frame: Frame, scene: [Body], seat: Seat, point: CourtPoint) {
+  require is_in_scene(part, frame, scene), part.source != :spectator(seat.id)
+  require not blocks(Blockage { point, by: part.source }, seat, scene)
+  claim not is_hidden_by(part, frame, seat, point)
 }
 
 fn without_faults(seats: [Seat], faults: [Fault?]) -> List<Seat> {
