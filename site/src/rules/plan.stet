@@ -70,6 +70,10 @@ pub fn Plan.add(edit self, item: Item) -> ItemId {
 
 // Puts the item in place of the one that has its id.
 pub fn Plan.update(edit self, item: Item) {
+  claim if succeeds {
+    @items == (old @items).map(other => if other.id == item.id { item } else { other })
+  }
+
   claim if fails { identical(self, old self) }
 
   at = @items.find_where(other => other.id == item.id) else fail Refusal.no_such_item
@@ -80,12 +84,18 @@ pub fn Plan.update(edit self, item: Item) {
 
 pub fn Plan.remove(edit self, id: ItemId) {
   claim every item in @items { item.id != id }
+  claim every item in old @items { item.id == id or @items.has(item) }
 
   at = @items.find_where(item => item.id == id) else return
   _ = @items.remove(at)
 }
 
 pub fn Plan.toggle_point(edit self, point: CourtPoint) {
+  claim fails == (old @points == [point])
+  claim every other: CourtPoint {
+    @points.has(other) == ((old @points).has(other) != (succeeds and other == point))
+  }
+
   at = @points.find(point) else return @points.push(point)
   if @points.size == 1 { fail Refusal.last_point }
   _ = @points.remove(at)

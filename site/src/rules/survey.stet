@@ -168,5 +168,8 @@ fn without_faults(seats: [Seat], faults: [Fault?]) -> List<Seat> {
 }
 
 pub fn Survey.finding(self, id: SeatId) -> Finding? {
+  claim if result is some(found) { found.seat.id == id and @findings.has(found) }
+  claim (result is none) == not @plan.items.any(item => has_seat(item, id))
+
   @findings.first_where(finding => finding.seat.id == id)
 }

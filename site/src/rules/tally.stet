@@ -35,6 +35,12 @@ pub fn count_seats(findings: [Finding]) -> Counts {
   claim result.restricted == findings.count(finding => finding.verdict is :restricted(_))
   claim result.unusable == findings.count(finding => finding.verdict is :unusable(_))
 
+  // The page reads the counts and labels the seats through these, so they have to agree too.
+  claim result.total() == findings.size
+  claim every status: Status {
+    result.of_status(status) == findings.count(finding => status_of(finding) == status)
+  }
+
   var counts = Counts { clear: 0, restricted: 0, unusable: 0 }
   for finding in findings {
     match finding.verdict {
@@ -61,9 +67,15 @@ pub fn culprit_of(source: Source) -> Culprit {
 // What keeps this seat from being clear. A culprit may be listed more than once.
 pub fn culprits_of(finding: Finding) -> List<Culprit> {
   claim if finding.verdict is :clear { result.is_empty() }
-  claim if finding.verdict is :restricted(named) {
+  claim if finding.verdict is :restricted(named) | :unusable(:walled_off(named)) {
     every culprit: Culprit {
       result.has(culprit) == named.any(it => culprit_of(it.by) == culprit)
+    }
+  }
+
+  claim if finding.verdict is :unusable(:built_over(ids)) {
+    every culprit: Culprit {
+      result.has(culprit) == (culprit is :item(id) and ids.has(id))
     }
   }
 
@@ -95,6 +107,12 @@ pub fn rank_spoilers(blame: [List<Culprit>]) -> List<Spoiler> {
       == blame.count(named => not named.is_empty() and named.all(other => other == spoiler.culprit))
   }
 
+  // Nothing is listed twice, and nothing is listed that spoils no seat.
+  claim every later in 0..result.size {
+    every earlier in 0..later { result[earlier].culprit != result[later].culprit }
+  }
+
+  claim every spoiler in result { spoiler.seats > 0 }
   claim every at in 1..result.size { result[at - 1].seats >= result[at].seats }
 
   var spoilers = List<Spoiler>()
