@@ -53,13 +53,14 @@ fn ringside(shape: Shape, bearing: Bearing, distance: Int) -> Item {
 pub fn draw_plan(edit rng: Rng, item_count: Int) -> Plan {
   var items = List<Item>()
   side = rng.below(360)
-  for _ in 0..item_count {
+  for number in 1..=item_count {
     shape = draw_shape(edit rng)
     bearing = (side + rng.below(item_count * 10)) % 360
     distance = if shape is :stand(_) { rng.between(1000, 2000) } else { rng.between(500, 2000) }
     turn = if rng.chance(0.6) { rng.between(-40, 40) } else { rng.below(360) }
     items.push(Item {
       ..ringside(shape, bearing, distance),
+      name: "Thing {number}",
       facing: (bearing + turn).floor_mod(360),
     })
   }
