@@ -3,11 +3,11 @@ import ./court { CourtPoint }
 import ./frame { steps_per_cm }
 import ./geometry { Box }
 import ./item { Item, Stand }
-import ./plan { Headwear }
-import ./reference { Slab, centring, drift, kept_by, rounding, sitters_of, slabs_of, spot_of }
+import ./plan { Headwear, Plan }
+import ./reference { Slab, centring, drift, kept_by, rounding, sitters_of, slab, slabs_of, spot_of }
 import ./samples { placed }
 import ./seating { seats_of }
-import ./shapes { body_of, room_of, spectator_parts }
+import ./shapes { body_of, room_of, spectator_parts, structures_of }
 
 fn is_alike(box: Box, slab: Slab) -> Bool {
   faces = [
@@ -56,6 +56,13 @@ test "at every bearing, the eyes in the largest stand are where trigonometry put
       expect error <= drift(sitter.right, sitter.back) + rounding and F64(eye.z) == sitter.eye().z
     }
   }
+}
+
+test "the net posts have the size and the places that README.md gives them" {
+  [posts] = structures_of(Plan("Empty")) else panic("only the posts are on empty sand")
+  expect (posts.frame.x, posts.frame.y, posts.frame.sin, posts.frame.cos) == (0, 0, 0, steps_per_cm)
+  boxes = posts.groups.flat_map(group => group.parts).map(part => part.box)
+  expect are_alike(boxes, [490.0, -490.0].map(north => slab((0.0, north), (12, 12), 0, 255)))
 }
 
 test "the court points are where their names say" {

@@ -99,6 +99,28 @@ test "a seat in the free zone or off the sand is unusable" {
   }
 }
 
+// The free zone ends 13 m east and west, and the sand 26 m. To the north, they're as to the south.
+test "the free zone and the sand end at the very centimetre on the other three sides" {
+  (east, north, facing, zone, sand) =
+    each((1, 0, 270, 1300, 2600), (-1, 0, 90, 1300, 2600), (0, 1, 180, 900, 2200))
+  for (out, verdict) in [
+    (zone - 16, Verdict.unusable(:in_free_zone)),
+    (zone - 15, Verdict.clear),
+    (sand - 77, Verdict.clear),
+    (sand - 76, Verdict.unusable(:off_site)),
+  ] {
+    stand = Item { ..placed("Stand", east * out, north * out, :stand(pair)), facing }
+    expect verdicts([:east_half], [stand]) == [verdict, verdict]
+  }
+}
+
+test "the highest seat that can be built is usable" {
+  highest = Stand { ..pair, rows: 24, base: 600, rise: 60, tread: 70 }
+  var plan = plan_with([:net], [south_stand(highest)])
+  plan.site.width = 60
+  expect Survey(plan).findings[47].verdict == :clear
+}
+
 test "a seat with a tower in it is unusable, and leaves no head in the way" {
   stand = south_stand(Stand { ..pair, rows: 2, rise: 10 })
   tower = placed("Tower", 410, -1040, :tower(Tower { width: 50 }))

@@ -1,6 +1,8 @@
 import ./item { Stand, Tower }
 import ./samples { placed, plan_with, south_stand }
-import ./survey { Survey }
+import ./seating { SeatId, seats_of }
+import ./sight { Blockage }
+import ./survey { Survey, Verdict }
 
 test "a seat counts once for each thing that spoils it, however many points that hides" {
   blame: List<List<Culprit>> = [
@@ -16,6 +18,23 @@ test "a seat counts once for each thing that spoils it, however many points that
     Spoiler { culprit: :net_posts, seats: 1, alone: 1 },
   ]
   expect rank_spoilers([]).is_empty()
+}
+
+fn blame_for(verdict: Verdict) -> List<Culprit> {
+  culprits_of(Finding { seat: seats_of(south_stand(Stand {}))[0], verdict })
+}
+
+test "each reason is blamed on its own culprit, and a head on the stand that it's in" {
+  named = [
+    Blockage { point: :net, by: :spectator(SeatId { stand: 7, row: 2, number: 3 }) },
+    Blockage { point: :net, by: :net_post(:north) },
+    Blockage { point: :west_end, by: :item(5) },
+  ]
+  expect blame_for(:restricted(named)) == [Culprit.heads(7), :net_posts, :item(5)]
+  expect blame_for(:unusable(:walled_off(named[1..]))) == [Culprit.net_posts, :item(5)]
+  expect blame_for(:unusable(:built_over([4, 9]))) == [Culprit.item(4), :item(9)]
+  expect blame_for(:unusable(:in_free_zone)) == [Culprit.free_zone]
+  expect blame_for(:unusable(:off_site)) == [Culprit.site_edge]
 }
 
 test "a tower takes one seat and walls off another, and a head spoils a third" {
