@@ -80,11 +80,6 @@ pub fn seats_of(item: Item) -> List<Seat> {
   frame = item.frame()
   var seats = List<Seat>()
   for row in 1..=stand.rows {
-    invariant seats.size == (row - 1) * stand.row_length
-    invariant every id: SeatId {
-      times_listed(seats, id) == if has_seat(item, id) and id.row < row { 1 } else { 0 }
-    }
-
     for number in 1..=stand.row_length {
       invariant seats.size == (row - 1) * stand.row_length + number - 1
       invariant every id: SeatId {

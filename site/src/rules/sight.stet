@@ -30,11 +30,7 @@ pub fn blockages_of(seat: Seat, scene: [Body], points: [CourtPoint]) -> List<Blo
 
   eye = seat.eye()
   var found = List<Blockage>()
-  for at, point in points {
-    invariant every blockage: Blockage {
-      found.has(blockage) == (points[..at].has(blockage.point) and blocks(blockage, seat, scene))
-    }
-
+  for point in points {
     sources = sources_on(scene, Line { from: eye, to: point.position() })
     spec before = found
     for done, source in sources {

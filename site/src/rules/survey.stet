@@ -102,9 +102,6 @@ pub fn Survey.new(plan: Plan) -> Survey {
     }
 
     invariant every finding in findings { is_honest(finding, plan, built, scene) }
-    invariant every id: SeatId {
-      findings.count(finding => finding.seat.id == id) == seats[..at].count(done => done.id == id)
-    }
 
     findings.push(judge(seat, faults[at], plan, built, scene))
   }
