@@ -55,40 +55,61 @@ The sizes are in centimetres, as width by depth. A stand's heights are above eac
 
 ## The rules, and what's proved
 
-The claims are in site/src/rules. They hold for every plan, and say nothing of a call that panics.
+The claims are in site/src/rules, and the main ones are on the type `Survey`. They hold for every
+plan, and say nothing of a call that panics. No rule relies on a check at run time, except that a
+plan's own limits are checked when one is read from a file or from the browser's storage.
 
 1. **Every seat is counted exactly once.** It's proved that the survey has one verdict for each
    seat of each stand and no others, and that the three counts are the numbers of those verdicts
    and add up to all of them (seating, survey, tally).
 2. **A seat is clear only if every chosen point is visible.** It's proved that no line from a clear
-   seat's eyes to a chosen point touches any box in the scene, apart from the sitter's own
-   (survey, sight, scene). The test of a line against a box is in whole numbers, and is proved
-   exact (geometry).
+   seat's eyes to a chosen point touches any box of any item in the plan, of a net post, or of the
+   spectator in any other usable seat, wearing the plan's hat (survey, sight, scene, shapes). The
+   test of a line against a box is in whole numbers, and is proved exact (geometry).
 3. **Every restricted seat names something that really blocks it.** It's proved that it names at
-   least one thing, that each thing touches the line to the point that it's named for, and that
-   nothing which does is left out (survey).
+   least one thing, that each is one of those same things and touches the line to the point that
+   it's named for, and that nothing which does is left out (survey).
+4. **A seat is unusable just when one of the four reasons holds.** It's proved that the reason which
+   is given does hold, that it names all the things that make it so and no others, and that none of
+   the four holds for a clear or restricted seat (faults, survey).
 
-It's also proved that, given what each seat blames, the ranking has every obstacle, with the right
-figures, worst first (tally), and that a plan has a court point, no two items with one id, and no
-more than 8,000 seats (plan).
+It's also proved that a spectator in any hat fits in the seat's room, and an item in the room that it
+keeps (shapes); that, given what each seat blames, the ranking has every obstacle once and nothing
+else, with the right figures, worst first (tally); and that a plan has a court point, no two items
+with one id, and no more than 8,000 seats (plan).
 
-**Only tested:**
+**Where the proofs stop.** The claims share these with the code, so they're only tested:
 
-- Where the eyes and the court points are, which boxes make up each thing, that the scene has every
-  item and spectator in it, and turning a line into a turned item's frame. The proofs take those as
-  given. Eyes are placed to the nearest centimetre, and angles to a twentieth of a degree.
-- Which seats are unusable. The three rules would still hold if too many were.
+- The sizes in the table above, and where the seats, the eyes and the court points are. Tests
+  compare every box with a reference that's written from that table and shares no code with the
+  rules, and check the limits of the site and the free zone to the centimetre.
+- Turning a line into a turned item's frame, and whether a seat's room is on the site or overlaps
+  something. Eyes and the corners of rooms are placed to the nearest centimetre, and angles to a
+  twentieth of a degree, which is up to 0.7 mm for each metre from an item's position.
+- Which obstacle in the ranking stands for which blocker or reason.
+
+An audit tests the first two as a whole. It works out verdicts again by brute force, with true angles
+and the reference's boxes, for every seat of hundreds of drawn arenas, turned at any angle and with
+up to 60 things, and for a sample of the seats in the examples and in a plan of 8,000. It allows for
+the rounding, so it accepts either answer within a few centimetres of a side. That's under one
+question in fifty in the hundred arenas where it's counted. Answers that were worked out by hand
+cover some such edges.
+
+**Also only tested:**
+
 - The pictures. They're painted from the survey's own boxes by a different method, and a test checks
   on two arenas that a point is covered in the picture just when the survey calls it hidden.
-- The wording, the search for heights, finding room for a new item, saving, and all that the page
-  shows and does. The page tests read its figures, tables and drawings back, mostly on small arenas
-  whose answers were worked out by hand.
+- The wording, the seat list, the search for heights, finding room for a new item, saving, and all
+  that the page shows and does, including that its survey is of the current plan. The page tests read
+  its figures, tables and drawings back, mostly on small arenas whose answers were worked out by
+  hand, and on one audited arena of 60 things.
 
 ## The code
 
 | In site/src | |
 |-|-|
 | rules/ | The plan, the geometry and the survey, as plain functions |
+| rules/reference.tests, audit.tests | The second account of an arena. It must never call the code that it checks |
 | picture/ | A small software renderer, also plain functions |
 | state/ | The saved plan, undo, the selection, and drags |
 | views/ | The markup, with a style sheet beside each file |
