@@ -73,10 +73,10 @@ plan's own limits are checked when one is read from a file or from the browser's
    is given does hold, that it names all the things that make it so and no others, and that none of
    the four holds for a clear or restricted seat (faults, survey).
 
-It's also proved that a spectator in any hat fits in the seat's room, and an item in the room that it
-keeps (shapes); that, given what each seat blames, the ranking has every obstacle once and nothing
-else, with the right figures, worst first (tally); and that a plan has a court point, no two items
-with one id, and no more than 8,000 seats (plan).
+It's also proved that a spectator in any hat fits in the seat's room, and an item in the room that
+it keeps (shapes); that, given what each seat blames, the ranking has every obstacle once and
+nothing else, with the right figures, worst first (tally); and that a plan has a court point, no two
+items with one id, and no more than 8,000 seats (plan).
 
 **Where the proofs stop.** The claims share these with the code, so they're only tested:
 
@@ -88,21 +88,21 @@ with one id, and no more than 8,000 seats (plan).
   twentieth of a degree, which is up to 0.7 mm for each metre from an item's position.
 - Which obstacle in the ranking stands for which blocker or reason.
 
-An audit tests the first two as a whole. It works out verdicts again by brute force, with true angles
-and the reference's boxes, for every seat of hundreds of drawn arenas, turned at any angle and with
-up to 60 things, and for a sample of the seats in the examples and in a plan of 8,000. It allows for
-the rounding, so it accepts either answer within a few centimetres of a side. That's under one
-question in fifty in the hundred arenas where it's counted. Answers that were worked out by hand
-cover some such edges.
+An audit tests the first two as a whole. It works out verdicts again by brute force, with true
+angles and the reference's boxes, for every seat of over a hundred drawn arenas, turned at any angle
+and with up to 60 things, and for a sample of the seats in the examples and in a plan of 8,000. It
+allows for the rounding, so it accepts either answer within a few centimetres of a side. That's
+under one question in fifty in the hundred arenas where it's counted. Answers that were worked out
+by hand cover some such edges.
 
 **Also only tested:**
 
 - The pictures. They're painted from the survey's own boxes by a different method, and a test checks
   on two arenas that a point is covered in the picture just when the survey calls it hidden.
 - The wording, the seat list, the search for heights, finding room for a new item, saving, and all
-  that the page shows and does, including that its survey is of the current plan. The page tests read
-  its figures, tables and drawings back, mostly on small arenas whose answers were worked out by
-  hand, and on one audited arena of 60 things.
+  that the page shows and does, including that its survey is of the current plan. The page tests
+  read its figures, tables and drawings back, mostly on small arenas whose answers were worked out
+  by hand, and on one audited arena of 60 things.
 
 ## The code
 
