@@ -135,6 +135,14 @@ test "a number that's left half entered goes to its own item, and no other" {
   expect items.map(item => item.x) == [200, 400] and tab.value("East of centre") == "4"
 }
 
+test "a height that's left half entered is kept when a finger taps a seat" {
+  tab = open_plan(small_plan())
+  tab.click("Edit Board")
+  tab.type("Height", "2")
+  tab.tap(css(".item[aria-label=South] .deck"))
+  expect figures(tab) == [3, 3, 0, 6] and tab.value("Name") == "South"
+}
+
 test "a slider that's held is shown at once, and saved as one step when it's let go" {
   tab = open_plan(small_plan())
   tab.click("Edit South")
