@@ -15,6 +15,19 @@ test "starting from an example can be undone" {
   expect saved_plan(tab) == small_plan()
 }
 
+// An arrow key that's held for seven seconds makes this many changes.
+test "Undo still gets back to the plan before, after hundreds of changes" {
+  set_time_limit(240s)
+  tab = open_plan(small_plan())
+  tab.click("New")
+  tab.click("Empty sand")
+  tab.focus(css(".item"))
+  for _ in 0..210 { tab.press("right") }
+  expect saved_plan(tab).items[0].x == 2100
+  for _ in 0..211 { tab.press("ctrl+z") }
+  expect saved_plan(tab) == small_plan() and tab.is_disabled("Undo")
+}
+
 test "a downloaded plan opens again as it was" {
   tab = open_plan(small_plan(rise: 20))
   enter(tab, "Plan name", "Week 3")
