@@ -15,7 +15,10 @@ live store = storage.slot("plan", Example.centre_court.plan(), on.outside_change
 // The plan as it is in the middle of a drag. It's shown, but it isn't saved until the drag ends.
 var draft: Plan? = none
 var paused_draft: Plan? = none
-var history = undo.History<Plan>.new(max_steps: 200)
+
+// A plan that's been replaced is only here, and a held key makes 30 steps a second. So this is more
+// steps than a day's work could make.
+var history = undo.History<Plan>.new(max_steps: 1_000_000)
 
 // The counts from before the latest change, to show what that gained or cost.
 pub var earlier_counts: Counts? = none
