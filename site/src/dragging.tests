@@ -1,7 +1,7 @@
 // Working on the plan with a pointer and the keys.
 import test_tabs { BrowserTab, css, open_tab, wait }
 import ./rules/examples { Example }
-import ./helpers { click_on_site, figures, open_plan, point_on_site, saved_plan, small_plan }
+import ./helpers { click_on_site, enter, figures, open_plan, point_on_site, saved_plan, small_plan }
 
 with test_tabs
 
@@ -89,6 +89,15 @@ test "the keys move and turn the item that has the focus" {
   click_on_site(tab, 500, -900)
   for key in ["left", "left", "shift+up", "right", "down", "r", "r", "shift+r"] { tab.press(key) }
   expect place_of(tab, 2) == (390, -810, 15)
+}
+
+test "the up arrow moves an item only north, though it's off the grid or beyond the site" {
+  tab = open_plan(small_plan())
+  (typed, east) = each(("3.54", 354), ("35", 3500))
+  tab.click("Edit Board")
+  enter(tab, "East of centre", typed)
+  tab.press_in(css(".item[aria-label=Board]"), "up")
+  expect place_of(tab, 2) == (east, -890, 0)
 }
 
 test "Escape or Undo in the middle of a drag calls it off" {
