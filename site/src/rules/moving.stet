@@ -1,6 +1,6 @@
 // Moving and turning things on the plan. Positions are centimetres east and north of the middle.
 import math { pi }
-import ./frame { nearest }
+import ./frame { Offset, nearest }
 import ./item { Item, ItemId }
 import ./plan { Site }
 import ./seating { SeatId }
@@ -15,6 +15,22 @@ fn snapped(value: F64, step: Int) -> Int { nearest(value / F64(step)) * step }
 pub fn moved_to(item: Item, x: F64, y: F64, site: Site) -> Item {
   (east, north) = (site.length * 50, site.width * 50)
   Item { ..item, x: snapped(x, grid).clamp(-east, east), y: snapped(y, grid).clamp(-north, north) }
+}
+
+// It goes no further than the step, and no other way. It goes the whole step unless that would take
+// it off the site, or further off.
+spec fn is_step(from: Int, to: Int, step: Int, edge: Int) -> Bool {
+  is_allowed = (from + step).abs() <= edge or (from + step).abs() <= from.abs()
+  (from <= to <= from + step or from + step <= to <= from)
+    and if is_allowed { to == from + step } else { to.abs() == edge or to == from }
+}
+
+pub fn nudged(item: Item, east: Offset, north: Offset, site: Site) -> Item {
+  claim is_step(item.x, result.x, east, site.length * 50)
+  claim is_step(item.y, result.y, north, site.width * 50)
+  claim result == Item { ..item, x: result.x, y: result.y }
+
+  moved_to(item, F64(item.x + east), F64(item.y + north), site)
 }
 
 pub fn turned_toward(item: Item, x: F64, y: F64) -> Item {

@@ -3,7 +3,7 @@ import extra/zoomable { Zoom, Zoomable }
 import ../rules/court { free_zone, half_length, half_width }
 import ../rules/frame { steps_per_cm }
 import ../rules/item { Item, ItemId }
-import ../rules/moving { moved_to, turned_by }
+import ../rules/moving { nudged, turned_by }
 import ../rules/plan { Plan, Site }
 import ../rules/shapes { body_of }
 import ../state/arena
@@ -102,13 +102,13 @@ view Piece(item: Item, on.press) {
 
 fn nudge(item: Item, event: KeyEvent) {
   if event.ctrl or event.meta or event.alt or dragging.is_holding { return }
-  (x, y, site) = (F64(item.x), F64(item.y), arena.plan.site)
-  step = if event.shift { 100.0 } else { 10.0 }
+  site = arena.plan.site
+  step = if event.shift { 100 } else { 10 }
   editing.save_item(match event.key {
-    "ArrowLeft" => moved_to(item, x - step, y, site)
-    "ArrowRight" => moved_to(item, x + step, y, site)
-    "ArrowUp" => moved_to(item, x, y + step, site)
-    "ArrowDown" => moved_to(item, x, y - step, site)
+    "ArrowLeft" => nudged(item, -step, 0, site)
+    "ArrowRight" => nudged(item, step, 0, site)
+    "ArrowUp" => nudged(item, 0, step, site)
+    "ArrowDown" => nudged(item, 0, -step, site)
     "r" | "R" => turned_by(item, if event.shift { -15 } else { 15 })
     else => return
   })
