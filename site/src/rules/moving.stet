@@ -22,7 +22,7 @@ pub fn moved_to(item: Item, x: F64, y: F64, site: Site) -> Item {
 spec fn is_step(from: Int, to: Int, step: Int, edge: Int) -> Bool {
   is_allowed = (from + step).abs() <= edge or (from + step).abs() <= from.abs()
   (from <= to <= from + step or from + step <= to <= from)
-    and if is_allowed { to == from + step } else { to.abs() == edge or to == from }
+    and if is_allowed { to == from + step } else { to.abs() == edge or to.abs() == from.abs() }
 }
 
 pub fn nudged(item: Item, east: Offset, north: Offset, site: Site) -> Item {
@@ -30,7 +30,14 @@ pub fn nudged(item: Item, east: Offset, north: Offset, site: Site) -> Item {
   claim is_step(item.y, result.y, north, site.width * 50)
   claim result == Item { ..item, x: result.x, y: result.y }
 
-  moved_to(item, F64(item.x + east), F64(item.y + north), site)
+  x = stepped(item.x, east, site.length * 50)
+  y = stepped(item.y, north, site.width * 50)
+  Item { ..item, x, y }
+}
+
+fn stepped(from: Offset, step: Offset, edge: Offset) -> Offset {
+  limit = max(edge, from.abs())
+  (from + step).clamp(-limit, limit)
 }
 
 pub fn turned_toward(item: Item, x: F64, y: F64) -> Item {
