@@ -1,6 +1,8 @@
 // Working on the plan with a pointer and the keys.
 import test_tabs { BrowserTab, css, open_tab, wait }
 import ./rules/examples { Example }
+import ./rules/item { Board, Stand }
+import ./rules/samples { placed, plan_with }
 import ./helpers { click_on_site, enter, figures, open_plan, point_on_site, saved_plan, small_plan }
 
 with test_tabs
@@ -44,6 +46,23 @@ test "a seat can be clicked while zoomed in, and in a turned stand" {
   // That's 45 cm behind the front of a stand that faces south-east, and 275 cm to its right.
   click_on_site(tab, -1450 - 32 - 194, 1000 + 32 - 194)
   expect tab.texts(css(".seat-panel h2")) == ["Sunset corner, row 1, seat 12"]
+}
+
+test "a seat can be clicked just behind a board, or where another stand's name is" {
+  tab = open_plan(
+    plan_with(
+      [:net],
+      [
+        placed("Lower tier", 0, -1000, :stand(Stand { rows: 3 })),
+        placed("Upper tier", 0, -1240, :stand(Stand { rows: 6, base: 260 })),
+        placed("Board", 0, -990, :board(Board {})),
+      ],
+    )
+  )
+  click_on_site(tab, 25, -1363)
+  expect tab.texts(css(".seat-panel h2")) == ["Upper tier, row 2, seat 9"]
+  click_on_site(tab, 225, -1035)
+  expect tab.texts(css(".seat-panel h2")) == ["Lower tier, row 1, seat 13"]
 }
 
 test "the counts follow a drag, which is one step to undo" {
