@@ -1,7 +1,9 @@
 // Working on the plan with a pointer and the keys.
 import test_tabs { BrowserTab, css, open_tab, wait }
 import ./rules/examples { Example }
-import ./rules/item { Board, Stand }
+import ./rules/frame { nearest }
+import ./rules/item { Board, Chair, Item, Shape, Stand, Tower }
+import ./rules/reference { pose_of, sitters_of }
 import ./rules/samples { placed, plan_with }
 import ./helpers { click_on_site, enter, figures, open_plan, point_on_site, saved_plan, small_plan }
 
@@ -63,6 +65,47 @@ test "a seat can be clicked just behind a board, or where another stand's name i
   expect tab.texts(css(".seat-panel h2")) == ["Upper tier, row 2, seat 9"]
   click_on_site(tab, 225, -1035)
   expect tab.texts(css(".seat-panel h2")) == ["Lower tier, row 1, seat 13"]
+}
+
+// Something that faces as the stand does, so far to its right and ahead of it.
+fn beside(stand: Item, right: F64, ahead: F64, shape: Shape) -> Item {
+  spot = pose_of(stand).spot(right, ahead, 0.0)
+  Item { ..stand, name: "A neighbour", x: nearest(spot.x), y: nearest(spot.y), shape }
+}
+
+test "each seat shows when it's clicked, with one of everything hard against its stand" {
+  set_time_limit(240s)
+  shape = Shape.stand(Stand { rows: 3, row_length: 4, is_staggered: true })
+  stand = Item { ..placed("Hemmed in", 0, -1500, shape), facing: each(0, 135) }
+  tab = open_plan(
+    plan_with(
+      [:net],
+      [
+        stand,
+        beside(stand, 0.0, 80.0, :stand(Stand { rows: 1, row_length: 4 })),
+        beside(stand, 0.0, -248.0, :board(Board {})),
+        beside(stand, -138.0, -45.0, :tower(Tower { width: 50 })),
+        beside(stand, 153.0, -125.0, :chair(Chair {})),
+      ],
+    )
+  )
+  for sitter in sitters_of(stand) {
+    click_on_site(tab, nearest(sitter.eye().x), nearest(sitter.eye().y))
+    expect tab.texts(css(".seat-panel h2"))
+      == ["Hemmed in, row {sitter.id.row}, seat {sitter.id.number}"]
+  }
+}
+
+test "the sand beside a board, or a stand's name, picks it up and gives it the keys" {
+  tab = open_plan(small_plan())
+  (id, x, y) = each((2, 500, -860), (1, 350, -1250))
+  (east, north, _) = place_of(tab, id)
+  point_on_site(tab, x, y)
+  tab.pointer_down()
+  point_on_site(tab, x + 1000, y)
+  tab.pointer_up()
+  tab.press("up")
+  expect place_of(tab, id) == (east + 1000, north + 10, 0)
 }
 
 test "the counts follow a drag, which is one step to undo" {
