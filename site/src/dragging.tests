@@ -121,7 +121,7 @@ test "the counts follow a drag, which is one step to undo" {
 test "a touch that's taken away puts the item back" {
   tab = open_plan(small_plan(board_height: 200))
   board = css(".item[aria-label=Board]")
-  tab.finger_down(board, 5.0, 8.0)
+  tab.finger_down(board, 5.0, 2.0)
   tab.finger_move(css(".drawing"), 100.0, 300.0)
   expect figures(tab) == [6, 0, 0, 6]
   tab.cancel_touch()
@@ -197,7 +197,7 @@ test "a large arena is surveyed when a drag pauses, and when it ends" {
 
 test "a second finger calls a drag off" {
   tab = open_plan(small_plan(board_height: 200))
-  tab.finger_down(css(".item[aria-label=Board]"), 5.0, 8.0)
+  tab.finger_down(css(".item[aria-label=Board]"), 5.0, 2.0)
   tab.finger_move(css(".drawing"), 100.0, 300.0)
   tab.finger_down(css(".drawing"), 500.0, 300.0, finger: 2)
   tab.finger_up(finger: 2)

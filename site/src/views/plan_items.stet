@@ -40,10 +40,8 @@ pub view ItemShape(item: Item) {
         rx="12"
       />
       <Seats stand={item.id}/>
-      <StandLabel item={item} stand={stand}/>
     }
     :board(board) => {
-      <rect class="reach" x={-board.width / 2} y="-55" width={board.width} height="110"/>
       <rect
         class="board"
         class.raised={board.lift > 0}
@@ -56,7 +54,6 @@ pub view ItemShape(item: Item) {
     }
     :tower(tower) => {
       half = tower.width / 2
-      <rect class="reach" x="-70" y="-70" width="140" height="140"/>
       <path
         class="tower"
         class.wrapped={tower.is_wrapped}
@@ -64,10 +61,18 @@ pub view ItemShape(item: Item) {
       />
     }
     :chair(_) => {
-      <rect class="reach" x="-70" y="-70" width="140" height="140"/>
       <rect class="chair" x="-40" y="-40" width="80" height="80" rx="14"/>
       <circle class="referee" r="20"/>
     }
+  }
+}
+
+// What's drawn for an item outside its own ground.
+pub view ItemFringe(item: Item) {
+  match item.shape {
+    :stand(stand) => <StandLabel item={item} stand={stand}/>
+    :board(board) => <rect class="reach" x={-board.width / 2} y="-55" width={board.width} height="110"/>
+    :tower(_) | :chair(_) => <rect class="reach" x="-70" y="-70" width="140" height="140"/>
   }
 }
 

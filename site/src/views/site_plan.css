@@ -3,8 +3,8 @@ svg :global(text) { fill: var(--plan-ink); font-size: 80px; font-weight: 600; te
 .sand { fill: var(--sand) }
 .free-zone { fill: var(--court-sand); fill-opacity: 0.45; stroke: var(--plan-ink); stroke-opacity: 0.35; stroke-width: 6; stroke-dasharray: 40 30 }
 .ruler { fill: none; stroke: var(--plan-ink); stroke-width: 10 }
-.item { cursor: pointer; outline: none }
-.item:active { cursor: grabbing }
+.item, .fringe { cursor: pointer; outline: none }
+.item:active, .fringe:active { cursor: grabbing }
 .outline { fill: none; stroke: var(--primary-text); stroke-width: 12; pointer-events: none }
 .handle { cursor: grab }
 .handle circle { fill: var(--primary) }

@@ -11,7 +11,7 @@ import ../state/dragging { Hold, Touch }
 import ../state/editing
 import ../state/selection
 import ./court_marks { CourtMarks }
-import ./plan_items { ItemShape, placement_of }
+import ./plan_items { ItemFringe, ItemShape, placement_of }
 import ./sightlines { Sightlines }
 
 const margin = 80
@@ -70,6 +70,9 @@ pub view SitePlan() {
       on.pointercancel={dragging.cancel()}
     >
       <Ground site={arena.plan.site}/>
+      for item in arena.plan.items {
+        <Fringe item={item} on.press={@pressed = (item.id, :body)}/>
+      }
       for item in stands_first(arena.plan.items) {
         <Piece item={item} on.press={@pressed = (item.id, :body)}/>
       }
@@ -84,8 +87,24 @@ pub view SitePlan() {
 // A stand is large enough to cover anything else, which then couldn't be picked up.
 fn stands_first(items: [Item]) -> List<Item> { items.sorted_by(item => -item.seat_count()) }
 
+// This picks its item up too. It goes under all the items, so that it takes no click from a seat.
+view Fringe(item: Item, on.press) {
+  <g
+    class="fringe"
+    aria-hidden="true"
+    tabindex="-1"
+    transform={placement_of(item)}
+    on.pointerdown={on.press()}
+    on.focus={Window.focus("item-{item.id}")}
+  >
+    <title>{item.name}</title>
+    <ItemFringe item={item}/>
+  </g>
+}
+
 view Piece(item: Item, on.press) {
   <g
+    id="item-{item.id}"
     class="item"
     role="button"
     tabindex="0"
