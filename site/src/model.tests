@@ -1,6 +1,8 @@
 // The model in three dimensions.
 import test_tabs { BrowserTab, css, wait }
 import ./helpers { open_plan, small_plan }
+import ./rules/item { Item, Stand }
+import ./rules/samples { placed, plan_with }
 
 with test_tabs
 
@@ -27,6 +29,21 @@ test "clicking a spectator takes their seat, and dragging only turns the model" 
   tab.pointer_up()
   expect ring(tab).0 > x + 20.0
   expect tab.texts(css(".seat-panel h2")) == ["South, row 1, seat 1"]
+}
+
+test "clicking a spectator's chest takes their seat, and not the one in front" {
+  stand = Item { ..placed("North", 400, 1100, :stand(Stand { rise: 25 })), facing: 200 }
+  tab = open_plan(plan_with([:net], [stand]))
+  tab.click("3D")
+  tab.click("Row behind")
+  (x, y) = ring(tab)
+  tab.click("Row behind")
+
+  // A pixel is about 9 cm of a spectator's height here.
+  tab.point_at(css(".model"), x, y + 6.0)
+  tab.pointer_down()
+  tab.pointer_up()
+  expect tab.texts(css(".seat-panel h2")) == ["North, row 2, seat 1"]
 }
 
 test "a spectator has the colour of their status, which follows a change" {
