@@ -31,15 +31,15 @@ test "clicking a spectator takes their seat, and dragging only turns the model" 
   expect tab.texts(css(".seat-panel h2")) == ["South, row 1, seat 1"]
 }
 
-test "clicking a spectator's chest takes their seat, and not the one in front" {
-  stand = Item { ..placed("North", 400, 1100, :stand(Stand { rise: 25 })), facing: 200 }
+test "clicking a spectator's body takes their seat, and not the one in front" {
+  stand = Item { ..placed("North", 400, 1100, :stand(Stand { rise: 50 })), facing: 200 }
   tab = open_plan(plan_with([:net], [stand]))
   tab.click("3D")
   tab.click("Row behind")
   (x, y) = ring(tab)
   tab.click("Row behind")
 
-  // A pixel is about 9 cm of a spectator's height here.
+  // Below their eyes, the head in front starts at 7 pixels, and its eyes are at 10.
   tab.point_at(css(".model"), x, y + 6.0)
   tab.pointer_down()
   tab.pointer_up()
