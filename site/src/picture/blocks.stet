@@ -31,6 +31,15 @@ pub fn Block.may_show(self, raster: Raster) -> Bool {
   raster.may_show(@corner.plus(half), half.length())
 }
 
+pub fn Block.distance_to(self, point: Vector) -> F64 {
+  var rest = point.minus(@corner)
+  for edge in [@right, @ahead, @up] {
+    rest = rest.minus(edge.times((rest.dot(edge) / edge.dot(edge)).clamp(0.0, 1.0)))
+  }
+
+  rest.length()
+}
+
 // Seen from outside, `first` is to the right and `second` is up.
 pub data Face { corner: Vector, first: Vector, second: Vector }
 

@@ -34,7 +34,7 @@ pub fn Vector.cross(self, other: Vector) -> Vector {
 // `yaw` is clockwise from north, and `pitch` is up from level.
 pub data Direction { yaw: F64 = 0.0, pitch: F64 = 0.0 }
 
-fn Vector.direction(self) -> Direction {
+pub fn Vector.direction(self) -> Direction {
   Direction { yaw: @x.atan2(@y), pitch: @z.atan2(@x.hypot(@y)) }
 }
 
@@ -70,6 +70,14 @@ pub fn Camera.project(self, point: Vector, width: F64, height: F64) -> (F64, F64
   if seen.z < nearest_depth { return none }
   scale = width / 2.0 / @spread / seen.z
   (width / 2.0 + seen.x * scale, height / 2.0 - seen.y * scale)
+}
+
+// Undoes `project`: a step of 1 cm from the eye, toward whatever is at this place in the picture.
+pub fn Camera.step_toward(self, x: F64, y: F64, width: F64, height: F64) -> Vector {
+  ray = @ahead.times(width / 2.0 / @spread)
+    .plus(@right.times(x - width / 2.0))
+    .plus(@up.times(height / 2.0 - y))
+  ray.times(1.0 / ray.length())
 }
 
 // A camera that takes in all the targets, as far as a wide lens can. `shape` is width over height.

@@ -3,8 +3,7 @@ import ../rules/arenas { draw_plan }
 import ../rules/frame { point_cm }
 import ../rules/geometry { Line, Point }
 import ../rules/scene { Source, sources_on }
-import ../rules/survey { Survey }
-import ./camera { framing }
+import ./camera { framing, vector }
 
 // Somewhere in the spectator's head or body, or in the cushion if the seat is empty.
 fn draw_spot(edit rng: Rng, finding: Finding) -> Point {
@@ -43,7 +42,7 @@ test "a click on any spectator or cushion that's in sight takes that seat, from 
       if touched_by(Line { from: eye, to: spot }, survey) != [:spectator(id)] { continue }
       camera = framing(vector(eye), [vector(spot), vector(Point { x: 0, y: 0, z: 0 })], 1.0)
       (x, y) = camera.project(vector(spot), 1400.0, 1400.0) else panic("behind the camera")
-      expect seat_at(survey.findings, camera, x, y, 1400.0) == id
+      expect seat_at(plan, survey, camera, x, y, 1400.0) == id
       clicks += 1
     }
   }

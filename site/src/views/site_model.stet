@@ -33,7 +33,7 @@ pub view SiteModel() {
     (middle, scale) = (F64(side) / 2.0, F64(side) / max(event.width, event.height))
     x = middle + (event.x - event.width / 2.0) * scale
     y = middle + (event.y - event.height / 2.0) * scale
-    seat = seat_at(arena.survey.findings, @camera, x, y, F64(side)) else return
+    seat = seat_at(arena.surveyed_plan, arena.survey, @camera, x, y, F64(side)) else return
     selection.choose_seat(seat)
     selection.choose_item(seat.stand)
   }
