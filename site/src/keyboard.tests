@@ -1,7 +1,8 @@
 // Finding out about seats with no pointer.
-import test_tabs { css }
+import test_tabs { BrowserTab, css }
 import ./helpers { open_plan, small_plan }
-import ./rules/samples { plan_with }
+import ./rules/item { Item, Stand }
+import ./rules/samples { placed, plan_with }
 
 with test_tabs
 
@@ -23,4 +24,35 @@ test "the arrow keys look around from a seat" {
   expect tab.bounding_box(net).y > before.y + 10.0
   tab.press_in("Face the court", "enter")
   expect tab.bounding_box(net) == before
+}
+
+// Goes to a control as a person would, so that one which Tab can't reach fails the test.
+fn use_by_keys(tab: BrowserTab, target: Str, key: Str) {
+  for _ in 0..20 {
+    if tab.is_focused(target) { return tab.press("enter") }
+    tab.press(key)
+  }
+
+  panic("Tab doesn't reach it")
+}
+
+test "the keys alone show every seat, whether it's clear, in a turned stand or unusable" {
+  set_time_limit(120s)
+  pair = Stand { rows: 1, row_length: 2 }
+  plan = plan_with(
+    [:net],
+    [
+      placed("Clear", 300, -1000, :stand(pair)),
+      Item { ..placed("Turned", 1500, 0, :stand(pair)), facing: 270 },
+      placed("Unusable", -1000, 600, :stand(pair)),
+    ],
+  )
+  tab = open_plan(plan)
+  tab.focus("Enlarge the view")
+  for stand in plan.items {
+    use_by_keys(tab, css(".item[aria-label={stand.name}]"), "shift+tab")
+    expect tab.texts(css(".seat-panel h2")) == ["{stand.name}, row 1, seat 1"]
+    use_by_keys(tab, css("[aria-label='Next seat to the right']"), "tab")
+    expect tab.texts(css(".seat-panel h2")) == ["{stand.name}, row 1, seat 2"]
+  }
 }
