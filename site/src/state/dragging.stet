@@ -1,6 +1,6 @@
 // A press on something in the plan, which turns out to be either a click or a drag.
 import ../rules/item { Item, ItemId }
-import ../rules/moving { moved_to, seat_nearest, turned_toward }
+import ../rules/moving { moved_to, turned_toward }
 import ./arena
 import ./editing
 import ./selection
@@ -43,10 +43,7 @@ pub fn move(touch: Touch) {
 pub fn release() {
   held = @grip.take() else return
   if held.has_moved { return arena.keep_preview() }
-  if held.hold != :body { return }
-  selection.choose_seat(
-    seat_nearest(arena.survey.findings, held.item.id, held.start.x, held.start.y) else return
-  )
+  if held.hold == :body { selection.choose_seat_near(held.item.id, held.start.x, held.start.y) }
 }
 
 // Puts the item back where it was picked up.

@@ -1,5 +1,6 @@
 // What the site manager is looking at. None of this is saved, or undone.
 import ../rules/item { ItemId }
+import ../rules/moving { seat_nearest }
 import ../rules/seating { SeatId }
 import ../rules/sight { blockages_of }
 import ../rules/survey { Finding, Survey }
@@ -39,6 +40,11 @@ pub fn start_over() {
 
 pub fn choose_item(id: ItemId?) { @item_id = id }
 pub fn choose_seat(id: SeatId) { @seat = id }
+
+// This does nothing if the item isn't a stand.
+pub fn choose_seat_near(id: ItemId, x: F64, y: F64) {
+  choose_seat(seat_nearest(arena.survey.findings, id, x, y) else return)
+}
 
 // Picks out an obstacle's seats, sits in one of them, and opens the settings that could mend it.
 pub fn shine_on(chosen: Culprit) {

@@ -25,7 +25,7 @@ pub view Help(on.close) {
     <h3>"Keys"</h3>
     <shortcuts.Sheet commands={commands.all}/>
     <p>
-      "Once you've clicked something on the plan, the arrow keys move it by 10 cm, or by a metre with Shift, and R turns it."
+      "Once you've clicked or tabbed to something on the plan, the arrow keys move it by 10 cm, or by a metre with Shift, and R turns it. Enter takes a seat in a stand, and in the view from a seat the arrow keys look around."
     </p>
     <footer><button class="primary" on.click={on.close()}>"Close"</button></footer>
   </dialog.Dialog>

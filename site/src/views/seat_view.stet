@@ -1,5 +1,5 @@
 // What's seen from one seat, with the court points marked on it.
-import extra/gestures
+import extra/gestures { Motion }
 import ../picture/camera { Camera, Direction, framing, vector }
 import ../picture/painter { Styling }
 import ../picture/raster { Side, rgb }
@@ -31,9 +31,8 @@ pub view SeatView(finding: Finding, width: Side) {
     marked: Map.of(selection.blockages, it => (it.by, in_the_way)),
   }
 
-  fn look_around(event: PointerEvent) {
-    motion = @pointers.move(event) else return
-    per_pixel = 2.0 * @camera.spread.atan() / event.width
+  fn look_around(motion: Motion, frame_width: F64) {
+    per_pixel = 2.0 * @camera.spread.atan() / frame_width
     @turn.yaw -= motion.dx * per_pixel
     @turn.pitch = (@turn.pitch + motion.dy * per_pixel).clamp(-0.9, 0.9)
   }
@@ -43,15 +42,17 @@ pub view SeatView(finding: Finding, width: Side) {
       class="seat-view"
       role="group"
       aria-label="The view from this seat"
+      tabindex="0"
       camera={@camera}
       styling={@styling}
       width={width}
       height={@height}
       is_moving={@pointers.count() > 0 or arena.is_previewing}
       on.pointerdown={@pointers.press(event)}
-      on.pointermove={look_around(event)}
+      on.pointermove={look_around(@pointers.move(event) else return, event.width)}
       on.pointerup={@pointers.lift(event)}
       on.pointercancel={@pointers.cancel(event)}
+      on.keydown={look_around(gestures.key(event, F64(width), F64(@height)) else return, F64(width))}
     >
       for point in arena.survey.points {
         (x, y) = @camera.project(vector(point.position()), F64(width), F64(@height)) else continue

@@ -113,11 +113,15 @@ view Piece(item: Item, on.press) {
     on.pointerdown={on.press()}
     on.focus={selection.choose_item(item.id)}
     on.keydown={nudge(item, event)}
+    on.keydown.enter={sit_in(item)}
+    on.keydown.space.prevent={sit_in(item)}
   >
     <title>{item.name}</title>
     <ItemShape item={item}/>
   </g>
 }
+
+fn sit_in(item: Item) { selection.choose_seat_near(item.id, F64(item.x), F64(item.y)) }
 
 fn nudge(item: Item, event: KeyEvent) {
   if event.ctrl or event.meta or event.alt or dragging.is_holding { return }
