@@ -29,3 +29,20 @@ test "a board's new name is painted at once" {
   enter(tab, "Name", "Bank")
   expect colors(tab) != before
 }
+
+test "after a change of any name, size or place, the view is what a reload would paint" {
+  set_time_limit(240s)
+  (is_of_board, field, typed) = each(
+    (false, "North to south", "30"),
+    (true, "Name", "Bank"),
+    (true, "Height", "1"),
+    (true, "North of centre", "20"),
+  )
+  tab = open_with_large_board()
+  before = colors(tab)
+  if is_of_board { tab.click("Edit Cola") }
+  enter(tab, field, typed)
+  changed = colors(tab)
+  tab.reload()
+  expect changed == colors(tab) and changed != before
+}
