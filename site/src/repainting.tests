@@ -17,7 +17,7 @@ fn colors(tab: BrowserTab) -> List<TestColor> {
   wait(100ms)
   List.filled_by(
     60,
-    at => tab.color_at(css("canvas"), if at < 30 { 215.0 } else { 440.0 }, F64(at % 30 * 4)),
+    at => tab.color_at(css("canvas"), if at < 30 { 200.0 } else { 440.0 }, F64(at % 30 * 4)),
   )
 }
 

@@ -19,7 +19,7 @@ pub view Picture(
   var canvas: HTMLCanvasElement? = none
 
   task paint {
-    restart on @canvas, camera, styling, width, is_moving, arena.survey
+    restart on @canvas, camera, styling, width, is_moving, arena.surveyed_plan
 
     _ = await Window.next_frame()
     target = @canvas else return
