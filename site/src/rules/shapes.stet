@@ -1,7 +1,7 @@
 // The boxes that each thing is made of. The survey and the pictures both use these, so what's drawn
 // in the way of a view is what was counted. Lengths are in centimetres.
 import ./court { Post }
-import ./frame { Frame, Solid, box_cm, site_frame }
+import ./frame { Frame, Solid, box_cm, point_cm, site_frame }
 import ./geometry { Box }
 import ./item { Board, Chair, Item, Shape, Stand, Tower }
 import ./plan { Headwear, Plan }
@@ -173,6 +173,12 @@ pub fn spectator_parts(seat: Seat, headwear: Headwear) -> List<Part> {
 
   // The room that a usable seat is sure of is enough for its spectator, whatever their hat.
   claim every part in result { seat.room().box.contains(part.box) }
+
+  // Nobody can be seen through: there's a head over the seat, at the height of the eyes.
+  claim any part in result {
+    middle = point_cm(seat.across, seat.middle(), seat.floor + eye_height)
+    part.box.contains(Box { low: middle, high: middle })
+  }
 
   (x, y, eye) = (seat.across, seat.middle(), seat.floor + eye_height)
   (chin, crown) = (eye - 14, eye + crown_height)
