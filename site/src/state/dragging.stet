@@ -43,7 +43,9 @@ pub fn move(touch: Touch) {
 pub fn release() {
   held = @grip.take() else return
   if held.has_moved { return arena.keep_preview() }
-  if held.hold == :body { selection.choose_seat_near(held.item.id, held.start.x, held.start.y) }
+  if held.hold == :body {
+    selection.choose_seat_near(held.item.id, held.start.x, held.start.y)
+  }
 }
 
 // Puts the item back where it was picked up.

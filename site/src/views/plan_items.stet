@@ -71,7 +71,13 @@ pub view ItemShape(item: Item) {
 pub view ItemFringe(item: Item) {
   match item.shape {
     :stand(stand) => <StandLabel item={item} stand={stand}/>
-    :board(board) => <rect class="reach" x={-board.width / 2} y="-55" width={board.width} height="110"/>
+    :board(board) => <rect
+      class="reach"
+      x={-board.width / 2}
+      y="-55"
+      width={board.width}
+      height="110"
+    />
     :tower(_) | :chair(_) => <rect class="reach" x="-70" y="-70" width="140" height="140"/>
   }
 }

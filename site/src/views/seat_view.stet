@@ -52,7 +52,10 @@ pub view SeatView(finding: Finding, width: Side) {
       on.pointermove={look_around(@pointers.move(event) else return, event.width)}
       on.pointerup={@pointers.lift(event)}
       on.pointercancel={@pointers.cancel(event)}
-      on.keydown={look_around(gestures.key(event, F64(width), F64(@height)) else return, F64(width))}
+      on.keydown={look_around(
+        gestures.key(event, F64(width), F64(@height)) else return,
+        F64(width),
+      )}
     >
       for point in arena.survey.points {
         (x, y) = @camera.project(vector(point.position()), F64(width), F64(@height)) else continue

@@ -121,7 +121,9 @@ view Piece(item: Item, on.press) {
   </g>
 }
 
-fn sit_in(item: Item) { selection.choose_seat_near(item.id, F64(item.x), F64(item.y)) }
+fn sit_in(item: Item) {
+  selection.choose_seat_near(item.id, F64(item.x), F64(item.y))
+}
 
 fn nudge(item: Item, event: KeyEvent) {
   if event.ctrl or event.meta or event.alt or dragging.is_holding { return }
