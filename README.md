@@ -14,6 +14,7 @@ It's written in Stet, whose pages are experimental, and it has only been tried i
 ## Using it
 
 - **Click a seat**, on the plan or in 3D, to see its view. Whatever hides a court point is orange.
+  With the keyboard, Enter on a stand in the plan takes a seat, and the arrows turn the view.
 - **Add things** on the left, and drag or turn them on the plan. Sliders set their heights and
   sizes, and **Find better heights** tries up to 42 pairs of heights for a stand.
 - **Click an obstacle** in the table to pick out the seats that it spoils.
@@ -39,6 +40,27 @@ These were decided here, and the owner may want to decide them otherwise.
   seats, the counts catch up when a drag pauses or ends.
 - The search for heights tries no slope over 35°, and makes no change that adds to the number of
   unusable seats. Nothing here checks that a stand is safe to build.
+
+### Questions for the owner
+
+Each of these can hurt a user, and the brief doesn't settle it.
+
+1. **Should New and Open keep the plan that they replace?** The browser holds one plan, for all its
+   tabs. After a reload, a replaced plan is gone unless it was downloaded. The page could keep a
+   list of plans, or ask first.
+2. **May two things have one name?** They can, so the seat list may have "North, 1, 1" once as
+   clear and once as unusable. The page could refuse the name, or number it.
+3. **Should a seat that faces away from the court be sold?** Only the lines from its eyes count, so
+   it can be clear. It could be a fifth reason to be unusable.
+4. **May people sit under a raised board or an open tower?** They can't, even if the board is 6 m
+   up. Only its real parts could count.
+5. **Should a board or a tower in the free zone, or on the court, bring a warning?** It brings none.
+6. **May the search for heights make a usable seat unusable?** It may if it frees as many others,
+   and it doesn't say so. It could keep every usable seat.
+7. **Should a clear seat have some room to spare?** A line that misses a head by a millimetre is
+   clear, though eyes are only placed to the nearest centimetre. There could be a margin.
+
+### Sizes
 
 The sizes are in centimetres, as width by depth. A stand's heights are above each row's floor.
 
@@ -73,10 +95,15 @@ plan's own limits are checked when one is read from a file or from the browser's
    is given does hold, that it names all the things that make it so and no others, and that none of
    the four holds for a clear or restricted seat (faults, survey).
 
-It's also proved that a spectator in any hat fits in the seat's room, and an item in the room that
-it keeps (shapes); that, given what each seat blames, the ranking has every obstacle once and
-nothing else, with the right figures, worst first (tally); and that a plan has a court point, no two
-items with one id, and no more than 8,000 seats (plan).
+These are proved too:
+
+- A spectator has a head at eye height and, in any hat, fits in the seat's room. An item fits in the
+  room that it keeps (shapes).
+- Given what each seat blames, the ranking has every obstacle once and nothing else, with the right
+  figures, worst first (tally).
+- A plan has a court point, no two items with one id, and no more than 8,000 seats (plan).
+- A nudge moves an item by its step and no other way, and only the site's edge can cut it short
+  (moving). Which key asks for which step is only tested.
 
 **Where the proofs stop.** The claims share these with the code, so they're only tested:
 
@@ -98,7 +125,9 @@ by hand cover some such edges.
 **Also only tested:**
 
 - The pictures. They're painted from the survey's own boxes by a different method, and a test checks
-  on two arenas that a point is covered in the picture just when the survey calls it hidden.
+  from a sample of the seats in two arenas that a point is covered in the picture just when the
+  survey calls it hidden.
+- That a click takes the seat that's under it, on the plan or in 3D.
 - The wording, the seat list, the search for heights, finding room for a new item, saving, and all
   that the page shows and does, including that its survey is of the current plan. The page tests
   read its figures, tables and drawings back, mostly on small arenas whose answers were worked out
