@@ -1,6 +1,6 @@
 // What the page tests share.
 import json
-import test_tabs { BrowserTab, css, open_blank_tab }
+import test_tabs { BrowserTab, css, open_blank_tab, wait }
 import ./rules/item { Board, Stand }
 import ./rules/plan { Plan }
 import ./rules/samples { placed, plan_with, south_stand }
@@ -55,4 +55,10 @@ pub fn click_on_site(tab: BrowserTab, x: Int, y: Int) {
   point_on_site(tab, x, y)
   tab.pointer_down()
   tab.pointer_up()
+}
+
+pub fn open_file(tab: BrowserTab, name: Str, text: Str) {
+  tab.add_file(name, "application/json", text.bytes)
+  tab.type(css("input[type=file]"), name)
+  wait(1s)
 }
