@@ -37,6 +37,12 @@ pub type Plan {
     every earlier in 0..later { @items[earlier].id != @items[later].id }
   },
     "has two items with the same id"
+  // People, and the box office's list, know an item only by its name.
+  // allow(slow-guard): the claim above has already limited the list to 60.
+  claim every later in 0..@items.size {
+    every earlier in 0..later { @items[earlier].name != @items[later].name }
+  },
+    "has two items with the same name"
   claim @items.sum(item => item.seat_count()) <= max_seats, "has too many seats"
 
 pub Plan is Json
