@@ -22,16 +22,14 @@ It's written in Stet, whose pages are experimental, and it has only been tried i
 - The plan is saved in the browser, and changes to it can be undone until the page is reloaded.
   **Download** gives the plan as a file to open another week, or a list of seats for the box office.
 
-## Where the brief is silent
-
-These were decided here, and the owner may want to decide them otherwise.
+## Rules that the brief doesn't give
 
 - **Unusable** means that the seat is off the site, is in the players' 5 m free zone or has
   something built in its room, or that more than half of the points would be hidden even with no
   crowd. Heads alone never make a seat unusable.
 - **The arena is full,** apart from the unusable seats. Everyone is the same size and sits still,
   with eyes 1.2 m above the floor and the top of the head 12 cm higher. A cap adds 3 cm, and a sun
-  hat 6 cm and a brim. Seeing between two heads counts as seeing.
+  hat 6 cm and a brim. Seeing between two heads counts as seeing, and a clear seat needs no margin.
 - **Everything is made of boxes,** and a line that only grazes one is blocked. The net can be seen
   through, but its posts can't. There are no players, rails or aisles.
 - **A seat counts against each thing that spoils it,** so the obstacles' figures can add up to more
@@ -41,24 +39,12 @@ These were decided here, and the owner may want to decide them otherwise.
 - The search for heights tries no slope over 35°, and makes no change that adds to the number of
   unusable seats. Nothing here checks that a stand is safe to build.
 
-### Questions for the owner
+### Names
 
-Each of these can hurt a user, and the brief doesn't settle it.
-
-1. **Should New and Open keep the plan that they replace?** The browser holds one plan, for all its
-   tabs. After a reload, a replaced plan is gone unless it was downloaded. The page could keep a
-   list of plans, or ask first.
-2. **May two things have one name?** They can, so the seat list may have "North, 1, 1" once as
-   clear and once as unusable. The page could refuse the name, or number it.
-3. **Should a seat that faces away from the court be sold?** Only the lines from its eyes count, so
-   it can be clear. It could be a fifth reason to be unusable.
-4. **May people sit under a raised board or an open tower?** They can't, even if the board is 6 m
-   up. Only its real parts could count.
-5. **Should a board or a tower in the free zone, or on the court, bring a warning?** It brings none.
-6. **May the search for heights make a usable seat unusable?** It may if it frees as many others,
-   and it doesn't say so. It could keep every usable seat.
-7. **Should a clear seat have some room to spare?** A line that misses a head by a millimetre is
-   clear, though eyes are only placed to the nearest centimetre. There could be a margin.
+No two things in a plan have the same name. Renaming a thing to exactly another's name is refused.
+A file or a saved plan with repeated names still opens: the first of each name keeps it, and each
+later one gets a space and the lowest number from 2 that gives a name nothing else in the plan has.
+A name holds 120 bytes, and is shortened if its number wouldn't fit.
 
 ### Sizes
 
@@ -101,7 +87,10 @@ These are proved too:
   room that it keeps (shapes).
 - Given what each seat blames, the ranking has every obstacle once and nothing else, with the right
   figures, worst first (tally).
-- A plan has a court point, no two items with one id, and no more than 8,000 seats (plan).
+- A plan has a court point, no two items with one id or one name, and no more than 8,000 seats
+  (plan).
+- Numbering repeated names leaves them all different, and changes just the later ones, and nothing
+  but their names (reading). Which number each gets is only tested.
 - A nudge moves an item by its step and no other way, and only the site's edge can cut it short
   (moving). Which key asks for which step is only tested.
 

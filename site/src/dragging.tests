@@ -3,6 +3,7 @@ import test_tabs { BrowserTab, css, open_tab, wait }
 import ./rules/examples { Example }
 import ./rules/frame { nearest }
 import ./rules/item { Board, Chair, Item, Shape, Stand, Tower }
+import ./rules/placing { kind_of }
 import ./rules/reference { pose_of, sitters_of }
 import ./rules/samples { placed, plan_with }
 import ./helpers { click_on_site, enter, figures, open_plan, point_on_site, saved_plan, small_plan }
@@ -70,7 +71,13 @@ test "a seat can be clicked just behind a board, or where another stand's name i
 // Something that faces as the stand does, so far to its right and ahead of it.
 fn beside(stand: Item, right: F64, ahead: F64, shape: Shape) -> Item {
   spot = pose_of(stand).spot(right, ahead, 0.0)
-  Item { ..stand, name: "A neighbour", x: nearest(spot.x), y: nearest(spot.y), shape }
+  Item {
+    ..stand,
+    name: "A neighbouring {kind_of(shape).name}",
+    x: nearest(spot.x),
+    y: nearest(spot.y),
+    shape,
+  }
 }
 
 test "each seat shows when it's clicked, with one of everything hard against its stand" {

@@ -116,8 +116,10 @@ test "Delete removes the chosen item, but not while its name is being typed" {
 }
 
 test "a plan that's full of seats says so" {
-  largest = placed("Huge", 0, -1100, :stand(Stand { rows: 24, row_length: 60 }))
-  tab = open_plan(plan_with([:net], List.filled(5, largest)))
+  largest = Stand { rows: 24, row_length: 60 }
+  tab = open_plan(
+    plan_with([:net], List.filled_by(5, at => placed("Huge {at}", 0, -1100, :stand(largest))))
+  )
   tab.click(css(".build li:first-child button"))
   tab.press("ctrl+d")
   expect tab.is_visible("A plan can hold up to 8,000 seats.") and figures(tab)[3] == 7200

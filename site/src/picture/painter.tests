@@ -1,6 +1,7 @@
 import ../rules/examples { Example }
 import ../rules/item { Item }
 import ../rules/plan { Headwear }
+import ../rules/reading { named_apart }
 import ../rules/samples { plan_with }
 import ../rules/sight { is_hidden }
 import ../rules/survey { Finding, Survey }
@@ -43,7 +44,7 @@ test "any arena at all can be surveyed, and painted from its seats" (
   headwear: Headwear,
 ) {
   set_time_limit(120s)
-  var plan = plan_with([:net, :west_serve], [first, second, third])
+  var plan = plan_with([:net, :west_serve], named_apart([first, second, third]))
   plan.headwear = headwear
   survey = Survey(plan)
   expect survey.findings.size == first.seat_count() + second.seat_count() + third.seat_count()

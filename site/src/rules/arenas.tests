@@ -118,7 +118,7 @@ test "the audit agrees with the survey of a plan that's full of seats" {
   var rng = random.new(8000), score = Score {}, items = List<Item>()
   for at in 0..6 {
     shape = if at == 0 { draw_stand(edit rng, 20, 40) } else { draw_stand(edit rng, 24, 60) }
-    items.push(ringside(shape, 7 + 60 * at, 2000))
+    items.push(Item { ..ringside(shape, 7 + 60 * at, 2000), name: "Stand {at}" })
   }
 
   var plan = plan_with([:north_west, :east_end, :net], items)

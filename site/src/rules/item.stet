@@ -2,9 +2,12 @@
 import ./frame { Bearing, Frame, Offset }
 
 pub const max_items = 60
+pub const max_name_size = 120
 
 pub type ItemId = Int where 1 <= it <= max_items
-pub type Name = Text where 1 <= it.size <= 120 and not it.is_blank(), "must be 1 to 120 bytes"
+
+pub type Name = Text
+  where 1 <= it.size <= max_name_size and not it.is_blank(), "must be 1 to 120 bytes"
 
 pub type RowCount = Int where 1 <= it <= 24, "must be from 1 to 24"
 pub type RowLength = Int where 2 <= it <= 60, "must be from 2 to 60"

@@ -16,7 +16,7 @@ pub table Headwear | label: Str {
   sun_hats         | "Sun hats"
 }
 
-pub type Refusal = too_many_items | too_many_seats | no_such_item | last_point
+pub type Refusal = too_many_items | too_many_seats | no_such_item | last_point | name_taken
 
 pub type Plan {
   pub name: Name,
@@ -63,6 +63,7 @@ pub fn Plan.add(edit self, item: Item) -> ItemId {
   claim if succeeds { @items == old @items + [Item { ..item, id: result }] }
   claim if fails { identical(self, old self) }
 
+  if @items.any(other => other.name == item.name) { fail Refusal.name_taken }
   if @seat_count() + item.seat_count() > max_seats { fail Refusal.too_many_seats }
   for id in 1..=max_items {
     if @items.all(other => other.id != id) {
@@ -83,6 +84,10 @@ pub fn Plan.update(edit self, item: Item) {
   claim if fails { identical(self, old self) }
 
   at = @items.find_where(other => other.id == item.id) else fail Refusal.no_such_item
+  if @items.any(other => other.id != item.id and other.name == item.name) {
+    fail Refusal.name_taken
+  }
+
   seats = @seat_count() - @items[at].seat_count() + item.seat_count()
   if seats > max_seats { fail Refusal.too_many_seats }
   @items[at] = item

@@ -130,12 +130,12 @@ test "a seat with a tower in it is unusable, and leaves no head in the way" {
 }
 
 test "two stands in the same place both lose their seats" {
-  found = verdicts([:net], [south_stand(pair), south_stand(pair)])
+  found = verdicts([:net], [south_stand(pair), Item { ..south_stand(pair), name: "Twin" }])
   expect found == [2, 2, 1, 1].map(other => Verdict.unusable(:built_over([other])))
 }
 
 test "a seat is unusable if another stand leaves it less than 190 cm of headroom" {
-  below = south_stand(Stand { ..pair, base: 0 })
+  below = Item { ..south_stand(Stand { ..pair, base: 0 }), name: "Below" }
   expect verdicts([:net], [below, south_stand(Stand { ..pair, base: 189 })])[2]
     == :unusable(:built_over([1]))
   expect verdicts([:net], [below, south_stand(Stand { ..pair, base: 190 })])[2] == :clear
@@ -170,7 +170,7 @@ test "a seat needs 23 cm on each side of its middle" {
 // takes from 49.8 cm, and the first stand reaches to 50. A quick first test once missed this.
 test "a seat that's only just in the middle row of another stand is unusable" {
   first = Item { ..placed("First", 0, -1500, :stand(Stand { ..pair, rows: 3 })), facing: 30 }
-  second = Item { ..first, x: 61, y: -1590, shape: :stand(pair) }
+  second = Item { ..first, name: "Second", x: 61, y: -1590, shape: :stand(pair) }
   expect verdicts([:net], [first, second])[6] == :unusable(:built_over([1]))
 }
 

@@ -75,5 +75,6 @@ pub fn explain_refusal(refusal: Refusal) -> Text {
     :too_many_seats => "A plan can hold up to {max_seats.with_commas()} seats."
     :no_such_item => "That's no longer in the plan."
     :last_point => "Keep at least one court point to look at."
+    :name_taken => "That name is taken by something else in this plan."
   }
 }

@@ -3,6 +3,7 @@ import storage
 import extra/undo
 import ../rules/examples { Example }
 import ../rules/plan { Plan }
+import ../rules/reading { read_plan }
 import ../rules/survey { Survey }
 import ../rules/tally { Counts, count_seats, culprits_of, rank_spoilers }
 
@@ -10,7 +11,12 @@ import ../rules/tally { Counts, count_seats, culprits_of, rank_spoilers }
 // pauses.
 const quick_seats = 2000
 
-live store = storage.slot("plan", Example.centre_court.plan(), on.outside_change: forget_changes())
+live store = storage.slot(
+  "plan",
+  Example.centre_court.plan(),
+  from_text: read_plan,
+  on.outside_change: forget_changes(),
+)
 
 // The plan as it is in the middle of a drag. It's shown, but it isn't saved until the drag ends.
 var draft: Plan? = none

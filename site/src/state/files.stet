@@ -4,6 +4,7 @@ import json
 import text_search
 import widgets/toasts
 import ../rules/plan { Plan }
+import ../rules/reading { read_plan }
 import ../rules/seat_list { seat_list }
 import ./arena
 import ./selection
@@ -21,7 +22,7 @@ pub action open(file: File) {
   restart if running
 
   text = if Files.size(file) <= largest_file { await Files.read_text(file) } else { none }
-  match json.try_decode<Plan>(text else "") {
+  match read_plan(text else "") {
     some(plan) => start_from(plan)
     none => toasts.show("{Files.name(file)} isn't a plan that this page can open.", kind: :error)
   }
