@@ -1,0 +1,99 @@
+// The browser keeps the plans that New and Open replace.
+import json
+import test_tabs { BrowserTab, css, open_tab }
+import ./helpers { enter, figures, open_file, open_plan, saved_plan, small_plan }
+import ./rules/plan { Plan }
+
+with test_tabs
+
+// The name and the number of seats of each earlier plan.
+fn earlier(tab: BrowserTab, part: Str = "span") -> List<Text> {
+  tab.click("New")
+  texts = tab.texts(css("[aria-label='Earlier plans'] [role=menuitem] {part}"))
+  tab.press("escape")
+  texts
+}
+
+fn choose(tab: BrowserTab, name: Str) {
+  tab.click("New")
+  tab.click(css("[aria-label='Earlier plans'] span", text: name))
+}
+
+fn start_empty(tab: BrowserTab) {
+  tab.click("New")
+  tab.click("Empty sand")
+}
+
+fn week(number: Int) -> Plan {
+  var plan = small_plan()
+  plan.name = "W{number}"
+  plan
+}
+
+fn open_week(tab: BrowserTab, number: Int) {
+  open_file(tab, "w{number}.json", json.encode(week(number)))
+}
+
+test "a plan that New replaced is still there after a reload" {
+  tab = open_tab("/")
+  enter(tab, "Plan name", "Week 1")
+  start_empty(tab)
+  tab.reload()
+  expect earlier(tab) == ["Week 1"] and earlier(tab, part: "small") == ["1,448 seats"]
+  tab.click("New")
+  expect tab.is_visible("Earlier plans")
+  tab.press("escape")
+  choose(tab, "Week 1")
+  expect figures(tab) == [969, 463, 16, 1448]
+  tab.click("New")
+  expect tab.is_visible("Empty sand") and not tab.is_visible("Earlier plans")
+}
+
+test "the last ten are kept, newest first, and choosing one makes room for the plan on screen" {
+  set_time_limit(120s)
+  tab = open_tab("/")
+  for number in 1..=12 { open_week(tab, number) }
+  tab.reload()
+  expect tab.value("Plan name") == "W12"
+  expect earlier(tab) == List.filled_by(10, at => "W{11 - at}")
+  choose(tab, "W2")
+  expect saved_plan(tab) == week(2) and earlier(tab) == List.filled_by(10, at => "W{12 - at}")
+  choose(tab, "W12")
+  expect earlier(tab) == ["W2"] + List.filled_by(9, at => "W{11 - at}")
+}
+
+test "a plan that's listed already moves to the top, but a changed one is listed beside it" {
+  tab = open_plan(week(1))
+  for number in [2, 1, 3] { open_week(tab, number) }
+  expect earlier(tab) == ["W1", "W2"]
+  open_week(tab, 2)
+  tab.click("Add a stand")
+  start_empty(tab)
+  expect earlier(tab) == ["W2", "W3", "W1", "W2"]
+  expect earlier(tab, part: "small") == ["134 seats", "6 seats", "6 seats", "6 seats"]
+}
+
+test "a plan that the browser can't keep stays on screen" {
+  tab = open_plan(week(1))
+  open_week(tab, 2)
+  tab.set_storage_full(true)
+  match each(0, 1, 2) {
+    0 => start_empty(tab)
+    1 => open_week(tab, 3)
+    else => choose(tab, "W1")
+  }
+
+  expect tab.is_visible(
+    "W2 is still open, because the browser's storage is full or turned off, and it would be lost."
+  )
+  expect tab.value("Plan name") == "W2" and earlier(tab) == ["W1"]
+  tab.reload()
+  expect tab.value("Plan name") == "W2" and earlier(tab) == ["W1"]
+}
+
+test "an unchanged example can be replaced though the browser can store nothing" {
+  tab = open_tab("/")
+  tab.set_storage_full(true)
+  open_week(tab, 1)
+  expect tab.value("Plan name") == "W1"
+}
