@@ -1,5 +1,6 @@
 // The browser keeps the plans that New and Open replace.
 import json
+import random
 import test_tabs { BrowserTab, css, open_tab }
 import ./helpers { enter, figures, open_file, open_plan, saved_plan, small_plan }
 import ./rules/plan { Plan }
@@ -96,4 +97,39 @@ test "an unchanged example can be replaced though the browser can store nothing"
   tab.set_storage_full(true)
   open_week(tab, 1)
   expect tab.value("Plan name") == "W1"
+}
+
+type Step = open | example | choose | undo | redo | reload | fill_storage
+
+// Four weeks never fill the list, so none may ever go. Two tabs take turns at random.
+test "whatever is done next, a plan that was once replaced is still in the browser" {
+  set_time_limit(240s)
+  var rng = random.new(each(0..4)), replaced = Set<Text>()
+  tabs = [open_plan(week(1)), open_tab("/")]
+  var tab = tabs[0]
+  for _ in 0..30 {
+    if rng.chance(0.2) { tab = tabs[rng.below(2)] }
+    (before, listed) = (tab.value("Plan name"), earlier(tab))
+    step = Step.all[rng.below(Step.all.size)]
+    match step {
+      :open => open_week(tab, rng.between(1, 4))
+      :example => start_empty(tab)
+      :choose => if not listed.is_empty() { choose(tab, listed[rng.below(listed.size)]) }
+      :undo => tab.press("ctrl+z")
+      :redo => tab.press("ctrl+shift+z")
+      :reload => tab.reload()
+      :fill_storage => {
+        tab.set_storage_full(true)
+        if listed.is_empty() { start_empty(tab) } else { choose(tab, listed[0]) }
+        tab.set_storage_full(false)
+      }
+    }
+
+    is_replaced = step is :open | :example | :choose and tab.value("Plan name") != before
+    if is_replaced and before != "Empty sand" { replaced.add(before) }
+    fresh = open_tab("/")
+    kept = earlier(fresh) + [fresh.value("Plan name")]
+    fresh.close()
+    for name in replaced { expect kept.has(name) }
+  }
 }
