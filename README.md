@@ -21,6 +21,7 @@ It's written in Stet, whose pages are experimental, and it has only been tried i
 - **Points and crowd** chooses which of 13 court points must be seen, and what hats the crowd wears.
 - The plan is saved in the browser, and changes to it can be undone until the page is reloaded.
   **Download** gives the plan as a file to open another week, or a list of seats for the box office.
+  **New** has the examples, and the last ten plans that were replaced.
 
 ## Rules that the brief doesn't give
 
@@ -38,6 +39,17 @@ It's written in Stet, whose pages are experimental, and it has only been tried i
   seats, the counts catch up when a drag pauses or ends.
 - The search for heights tries no slope over 35°, and makes no change that adds to the number of
   unusable seats. Nothing here checks that a stand is safe to build.
+
+### Earlier plans
+
+The browser keeps the last ten plans that New or Open replaced, and New lists them, newest first.
+
+- Choosing one takes it off the list and opens it, and the plan that it replaces is kept in turn.
+- An unchanged example isn't kept, and a plan that's already listed just moves to the top.
+- If the browser can't store the plan being replaced, that plan stays on screen, and the page says
+  why.
+- Undo goes back to the plan before, and takes nothing off the list. Undoing the choice of an
+  earlier plan lists that plan again, since a reload would otherwise lose it.
 
 ### Names
 
@@ -91,6 +103,9 @@ These are proved too:
   (plan).
 - Numbering repeated names leaves them all different, and changes just the later ones, and nothing
   but their names (reading). Which number each gets is only tested.
+- A plan that's put on the list of earlier plans comes first and is there once, and the others keep
+  their order and go only from beyond the tenth place (earlier). Which plans are put there, and
+  storing them, are only tested.
 - A nudge moves an item by its step and no other way, and only the site's edge can cut it short
   (moving). Which key asks for which step is only tested.
 
@@ -129,7 +144,7 @@ by hand cover some such edges.
 | rules/ | The plan, the geometry and the survey, as plain functions |
 | rules/reference.tests, audit.tests | The second account of an arena. It must never call the code that it checks |
 | picture/ | A small software renderer, also plain functions |
-| state/ | The saved plan, undo, the selection, and drags |
+| state/ | The saved plan, the earlier plans, undo, the selection, and drags |
 | views/ | The markup, with a style sheet beside each file |
 
 The page uses Stet's look, data_table, zoomable, gestures, undo, uploads, icons, dialog, menus,

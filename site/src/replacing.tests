@@ -99,6 +99,51 @@ test "an unchanged example can be replaced though the browser can store nothing"
   expect tab.value("Plan name") == "W1"
 }
 
+test "undoing the choice of an earlier plan puts it back on the list" {
+  tab = open_plan(week(1))
+  open_week(tab, 2)
+  choose(tab, "W1")
+  tab.click("Undo")
+  tab.reload()
+  expect saved_plan(tab) == week(2) and earlier(tab) == ["W1", "W2"]
+}
+
+test "a change that couldn't be saved at the time is in the plan that's kept" {
+  tab = open_plan(week(1))
+  tab.set_storage_full(true)
+  enter(tab, "Plan name", "Unsaved")
+  start_empty(tab)
+  expect tab.value("Plan name") == "Unsaved"
+  tab.set_storage_full(false)
+  start_empty(tab)
+  for _ in 0..2 { tab.click("Undo") }
+  tab.reload()
+  expect saved_plan(tab) == week(1) and earlier(tab) == ["Unsaved"]
+}
+
+test "a tab that missed another's work keeps that work" {
+  tab = open_plan(week(1))
+  tab.store(:local, "earlier-plans", json.encode([week(1)]), is_heard: false)
+  tab.store(:local, "plan", json.encode(week(2)), is_heard: false)
+  start_empty(tab)
+  expect earlier(tab) == ["W2", "W1"]
+}
+
+test "an earlier plan that's chosen isn't lost if the browser can't save it" {
+  tab = open_plan(week(1))
+  start_empty(tab)
+  tab.set_storage_full(true)
+  choose(tab, "W1")
+  expect tab.value("Plan name") == "W1"
+  tab.reload()
+  expect tab.value("Plan name") == "Empty sand" and earlier(tab) == ["W1"]
+}
+
+fn stored_names(tab: BrowserTab) -> List<Text> {
+  plans = json.try_decode<List<Plan>>(tab.stored(:local, "earlier-plans") else "[]")
+  (plans else panic("the list is damaged")).map(plan => plan.name)
+}
+
 type Step = open | example | choose | undo | redo | reload | fill_storage
 
 // Four weeks never fill the list, so none may ever go. Two tabs take turns at random.
@@ -109,7 +154,7 @@ test "whatever is done next, a plan that was once replaced is still in the brows
   var tab = tabs[0]
   for _ in 0..30 {
     if rng.chance(0.2) { tab = tabs[rng.below(2)] }
-    (before, listed) = (tab.value("Plan name"), earlier(tab))
+    (before, listed) = (tab.value("Plan name"), stored_names(tab))
     step = Step.all[rng.below(Step.all.size)]
     match step {
       :open => open_week(tab, rng.between(1, 4))
@@ -127,9 +172,7 @@ test "whatever is done next, a plan that was once replaced is still in the brows
 
     is_replaced = step is :open | :example | :choose and tab.value("Plan name") != before
     if is_replaced and before != "Empty sand" { replaced.add(before) }
-    fresh = open_tab("/")
-    kept = earlier(fresh) + [fresh.value("Plan name")]
-    fresh.close()
+    kept = stored_names(tab) + [saved_plan(tab).name]
     for name in replaced { expect kept.has(name) }
   }
 }

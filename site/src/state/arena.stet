@@ -6,6 +6,7 @@ import ../rules/plan { Plan }
 import ../rules/reading { read_plan }
 import ../rules/survey { Survey }
 import ../rules/tally { Counts, count_seats, culprits_of, rank_spoilers }
+import ./earlier_plans
 
 // A plan with more seats than this would make a drag stutter, so it's surveyed when the drag
 // pauses.
@@ -22,9 +23,11 @@ live store = storage.slot(
 var draft: Plan? = none
 var paused_draft: Plan? = none
 
-// A plan that's been replaced is only here, and a held key makes 30 steps a second. So this is more
-// steps than a day's work could make.
+// A held key makes 30 steps a second, so this is more steps than a day's work could make.
 var history = undo.History<Plan>.new(max_steps: 1_000_000)
+
+// The steps in which an earlier plan was chosen, as the plan before and the plan after.
+var choices = List<(Plan, Plan)>()
 
 // The counts from before the latest change, to show what that gained or cost.
 pub var earlier_counts: Counts? = none
@@ -56,6 +59,7 @@ task notice_pause {
 // Undoing past another tab's change would erase it.
 fn forget_changes() {
   @history.clear()
+  @choices.clear()
   @draft = none
   @earlier_counts = none
 }
@@ -75,11 +79,18 @@ pub fn keep_preview() {
   @store.set(next)
 }
 
-// Another arena's counts aren't worth comparing with.
-pub fn replace_plan(take next: Plan) {
+// Returns false, and changes nothing, if the browser can't keep the plan that would be replaced.
+pub fn replace_plan(take next: Plan, is_earlier: Bool) -> Bool {
+  // A tab that was asleep may not have heard of another's work.
+  @store.read_again()
+  if not earlier_plans.keep(@saved_plan, chosen: if is_earlier { next } else { none }) { return false }
+  if is_earlier { @choices.push((@saved_plan, next)) }
   preview(next)
   keep_preview()
+
+  // Another arena's counts aren't worth comparing with.
   @earlier_counts = none
+  true
 }
 
 pub fn undo() { travel(is_forward: false) }
@@ -90,6 +101,10 @@ fn travel(is_forward: Bool) {
   var next = copy @saved_plan
   has_moved = if is_forward { @history.redo(edit next) } else { @history.undo(edit next) }
   if not has_moved { return }
+
+  // Choosing this plan took it off the list, so only Redo would have it now.
+  was_chosen = @choices.any(((before, after)) => before == next and after == @saved_plan)
+  if was_chosen and not is_forward { _ = earlier_plans.keep(@saved_plan) }
   @earlier_counts = @counts
   @store.set(next)
 }

@@ -12,8 +12,14 @@ import ./selection
 // The largest plan takes about 20 KB, so this only stops a video from being read into memory.
 const largest_file = 1_000_000
 
-pub fn start_from(plan: Plan) {
-  arena.replace_plan(plan)
+pub fn start_from(plan: Plan, is_earlier: Bool = false) {
+  if not arena.replace_plan(plan, is_earlier) {
+    return toasts.show(
+      "{arena.plan.name} is still open, because the browser's storage is full or turned off, and it would be lost.",
+      kind: :error,
+    )
+  }
+
   selection.start_over()
   toasts.show("Opened {plan.name}. Undo goes back to the plan before.")
 }

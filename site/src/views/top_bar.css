@@ -4,6 +4,10 @@ h1 { display: flex; align-items: center; gap: 0.45rem; margin: 0; color: var(--p
 .top > :global(.name) { flex: 1 1 8rem; width: 0; max-width: 24rem; font-weight: 500 }
 .top > :global(.name:not(:hover, :focus)) { border-color: transparent; background: none; box-shadow: none }
 .alert { flex-basis: 100%; margin: 0 }
+.earlier { max-width: min(24rem, 85vw); margin-top: 0.3rem; border-top: 1px solid var(--border) }
+.earlier h3 { padding: 0.6rem 0.5rem 0.25rem }
+.earlier span { overflow: hidden; text-overflow: ellipsis; white-space: nowrap }
+.earlier small { margin-inline-start: auto; color: var(--muted-foreground); white-space: nowrap }
 
 @media (max-width: 760px) {
   .top { column-gap: 0.5rem }

@@ -4,6 +4,7 @@ import uploads
 import widgets/menus
 import ../rules/examples { Example }
 import ../state/arena
+import ../state/earlier_plans
 import ../state/editing
 import ../state/files
 import ./controls { IconButton, NameField }
@@ -54,6 +55,7 @@ view FileCommands() {
     for example in Example.all {
       <menus.MenuItem on.click={files.start_from(example.plan())}>{example.title}</menus.MenuItem>
     }
+    if not earlier_plans.all.is_empty() { <EarlierPlans/> }
   </menus.Menu>
   <uploads.FileButton
     class="ghost"
@@ -70,4 +72,16 @@ view FileCommands() {
       "Seat list, as a spreadsheet"
     </menus.MenuItem>
   </menus.Menu>
+}
+
+view EarlierPlans() {
+  <div class="earlier" role="group" aria-label="Earlier plans">
+    <h3 aria-hidden="true">"Earlier plans"</h3>
+    for at, plan in earlier_plans.all key at {
+      <menus.MenuItem on.click={files.start_from(plan, is_earlier: true)}>
+        <span>{plan.name}</span>
+        <small>{plan.seat_count().with_noun("seat", "seats")}</small>
+      </menus.MenuItem>
+    }
+  </div>
 }
