@@ -1,6 +1,8 @@
 // Asking the page to find better heights for a stand.
 import test_tabs { becomes_true, wait }
 import ./helpers { figures, open_plan, saved_plan, small_plan }
+import ./rules/item { Board, Stand }
+import ./rules/samples { on_north_side, usual_plan }
 
 with test_tabs
 
@@ -36,4 +38,19 @@ test "a change during the search stops it, and isn't overwritten" {
   wait(2s)
   expect tab.is_visible("The plan changed, so the search was stopped.")
   expect saved_plan(tab).items[0].shape is :stand(stand) and stand.is_staggered and stand.rise == 10
+}
+
+// A rise of 50 would clear all of Front, but wall off Back.
+test "the search doesn't free one stand's seats by taking another's off sale" {
+  tab = open_plan(usual_plan([
+    on_north_side("Front", 1100, :stand(Stand { rows: 2, row_length: 10, base: 20, rise: 25 })),
+    on_north_side("Back", 1300, :stand(Stand { rows: 1, row_length: 4, base: 180 })),
+    on_north_side("Board", 920, :board(Board { width: 2000, height: 180 })),
+  ]))
+  expect figures(tab) == [0, 4, 20, 24]
+  tab.click("Edit Front")
+  tab.click("Find better heights")
+  expect becomes_true(5s, () => not tab.is_disabled("Undo"))
+  expect figures(tab) == [16, 8, 0, 24]
+  expect tab.value("Front row height") == "1.8" and tab.value("Rise per row") == "45"
 }

@@ -33,3 +33,11 @@ pub fn placed(name: Str, x: Int, y: Int, shape: Shape) -> Item {
 pub fn south_stand(stand: Stand) -> Item {
   placed("South", 425 - stand.row_length * 25, -1000, :stand(stand))
 }
+
+// Something on the north side that faces the court.
+pub fn on_north_side(name: Str, y: Int, shape: Shape) -> Item {
+  Item { ..placed(name, 0, y, shape), facing: 180 }
+}
+
+// A plan with the seven usual points.
+pub fn usual_plan(items: [Item]) -> Plan { plan_with(Plan("Sample").points, items) }
