@@ -1,7 +1,8 @@
 // Looks for better heights for a stand.
 import ./item { Stand }
 import ./seating { floor_of }
-import ./tally { Counts }
+import ./survey { Finding }
+import ./tally { count_seats }
 
 // Guides to safety at sports grounds allow a slope of about 35 degrees, which is 7 in 10.
 fn is_safe_slope(stand: Stand) -> Bool { stand.rise * 10 <= stand.tread * 7 }
@@ -16,7 +17,19 @@ pub fn trials_for(stand: Stand) -> List<Stand> {
   trials.filter(is_safe_slope).sorted_by(trial => floor_of(trial, trial.rows))
 }
 
+// Whether some seat that was usable no longer is.
+spec fn loses_a_seat(before: [Finding], after: [Finding]) -> Bool {
+  any was in before {
+    was.verdict is not :unusable(_)
+      and any now in after { now.seat.id == was.seat.id and now.verdict is :unusable(_) }
+  }
+}
+
 // An unusable seat is left empty, which clears the view from behind it. That's no way to win.
-pub fn is_better(counts: Counts, best: Counts, original: Counts) -> Bool {
-  counts.clear > best.clear and counts.unusable <= original.unusable
+pub fn is_better(trial: [Finding], most_clear: Int, original: [Finding]) -> Bool {
+  claim result
+    == (trial.count(it => it.verdict is :clear) > most_clear and not loses_a_seat(original, trial))
+
+  counts = count_seats(trial)
+  counts.clear > most_clear and counts.unusable <= count_seats(original).unusable
 }

@@ -13,8 +13,8 @@ pub action search(item: Item, stand: Stand) {
   skip if running
 
   start = copy arena.plan
-  original = copy arena.counts
-  var best = copy item, best_counts = copy original
+  original = copy arena.survey.findings
+  var best = copy item, most_clear = count_seats(original).clear
   trials = trials_for(stand)
   for done, trial in trials {
     @percent_done = 100 * done / trials.size
@@ -26,11 +26,13 @@ pub action search(item: Item, stand: Stand) {
     candidate = Item { ..item, shape: :stand(trial) }
     var plan = copy start
     plan.update(candidate) catch _ { panic("a change of height adds no seats") }
-    counts = count_seats(Survey(plan).findings)
-    if is_better(counts, best_counts, original) { (best, best_counts) = (candidate, counts) }
+    findings = Survey(plan).findings
+    if is_better(findings, most_clear, original) {
+      (best, most_clear) = (candidate, count_seats(findings).clear)
+    }
   }
 
-  gain = best_counts.clear - original.clear
+  gain = most_clear - count_seats(original).clear
   if gain == 0 {
     return toasts.show("None of the {trials.size} heights tried does better.")
   }
