@@ -37,8 +37,8 @@ It's written in Stet, whose pages are experimental, and it has only been tried i
   than the seats that are spoiled. The spectators of one stand count as one obstacle.
 - A plan holds up to 60 things and 8,000 seats, and always has at least one court point. Above 2,000
   seats, the counts catch up when a drag pauses or ends.
-- The search for heights tries no slope over 35°, and makes no change that adds to the number of
-  unusable seats. Nothing here checks that a stand is safe to build.
+- The search for heights tries no slope over 35°, and passes over any heights that would make a
+  usable seat unusable, in any stand. Nothing here checks that a stand is safe to build.
 
 ### Earlier plans
 
@@ -106,6 +106,9 @@ These are proved too:
 - A plan that's put on the list of earlier plans comes first and is there once, and the others keep
   their order and go only from beyond the tenth place (earlier). Which plans are put there, and
   storing them, are only tested.
+- The search counts heights as better just when they clear more seats than the best so far and make
+  no usable seat unusable (heights). That it compares the right surveys, and saves the best, is only
+  tested.
 - A nudge moves an item by its step and no other way, and only the site's edge can cut it short
   (moving). Which key asks for which step is only tested.
 
@@ -132,7 +135,7 @@ by hand cover some such edges.
   from a sample of the seats in two arenas that a point is covered in the picture just when the
   survey calls it hidden.
 - That a click takes the seat that's under it, on the plan or in 3D.
-- The wording, the seat list, the search for heights, finding room for a new item, saving, and all
+- The wording, the seat list, the heights that are tried, finding room for a new item, saving, and all
   that the page shows and does, including that its survey is of the current plan. The page tests
   read its figures, tables and drawings back, mostly on small arenas whose answers were worked out
   by hand, and on one audited arena of 60 things.

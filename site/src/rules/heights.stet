@@ -30,6 +30,7 @@ pub fn is_better(trial: [Finding], most_clear: Int, original: [Finding]) -> Bool
   claim result
     == (trial.count(it => it.verdict is :clear) > most_clear and not loses_a_seat(original, trial))
 
-  counts = count_seats(trial)
-  counts.clear > most_clear and counts.unusable <= count_seats(original).unusable
+  if count_seats(trial).clear <= most_clear { return false }
+  unusable = Set.of(trial.filter(it => it.verdict is :unusable(_)).map(it => it.seat.id))
+  original.all(was => was.verdict is :unusable(_) or not unusable.has(was.seat.id))
 }

@@ -13,7 +13,9 @@ pub action search(item: Item, stand: Stand) {
   skip if running
 
   start = copy arena.plan
-  original = copy arena.survey.findings
+
+  // In the middle of a drag, the page's own survey may be of an older plan.
+  original = Survey(start).findings
   var best = copy item, most_clear = count_seats(original).clear
   trials = trials_for(stand)
   for done, trial in trials {
