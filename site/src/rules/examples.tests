@@ -1,6 +1,6 @@
 import ./scene { Source }
 import ./survey { Survey }
-import ./tally { count_seats }
+import ./tally { Counts, count_seats }
 
 test "in every example, just the usable seats have someone in them" {
   for example in Example.all {
@@ -26,4 +26,13 @@ test "turning a whole arena half way round changes no count" {
   }
 
   expect count_seats(Survey(turned).findings) == count_seats(Survey(plan).findings)
+}
+
+test "the examples have the figures that the owner knows" {
+  expect Example.all.map(example => count_seats(Survey(example.plan()).findings)) == [
+    Counts { clear: 969, restricted: 463, unusable: 16 },
+    Counts { clear: 60, restricted: 210, unusable: 0 },
+    Counts { clear: 1980, restricted: 1630, unusable: 54 },
+    Counts { clear: 0, restricted: 0, unusable: 0 },
+  ]
 }
