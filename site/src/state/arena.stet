@@ -83,7 +83,10 @@ pub fn keep_preview() {
 pub fn replace_plan(take next: Plan, is_earlier: Bool) -> Bool {
   // A tab that was asleep may not have heard of another's work.
   @store.read_again()
-  if not earlier_plans.keep(@saved_plan, chosen: if is_earlier { next } else { none }) { return false }
+  if not earlier_plans.keep(@saved_plan, chosen: if is_earlier { next } else { none }) {
+    return false
+  }
+
   if is_earlier { @choices.push((@saved_plan, next)) }
   preview(next)
   keep_preview()
