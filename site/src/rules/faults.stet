@@ -2,6 +2,7 @@
 // the crowd sits in.
 import ./court { CourtPoint }
 import ./frame { Solid, box_cm, site_frame }
+import ./geometry { Point }
 import ./item { Item, ItemId }
 import ./plan { Plan, Site }
 import ./scene { Body }
@@ -42,6 +43,11 @@ spec fn intrudes(item: Item, seat: Seat) -> Bool {
     and any piece in room_of(item) { collides(seat.room(), piece) }
 }
 
+// The middle of the court is behind the line that runs through the eyes, along the row.
+fn faces_away(seat: Seat) -> Bool {
+  seat.frame.local_point(Point { x: 0, y: 0, z: 0 }).y < seat.local_eye().y
+}
+
 spec fn hide_most(blockages: [Blockage], points: [CourtPoint]) -> Bool {
   points.count(point => blockages.any(blockage => blockage.point == point)) * 2 > points.size
 }
@@ -68,11 +74,11 @@ pub spec fn is_true_of(fault: Fault, seat: Seat, plan: Plan, structures: [Body])
   }
 }
 
-// None of the four reasons is so.
+// None of the five reasons is so.
 pub spec fn is_usable(seat: Seat, plan: Plan, structures: [Body]) -> Bool {
   opaque
 
-  has_room(seat, plan) and has_view(seat, plan.points, structures)
+  has_room(seat, plan) and not faces_away(seat) and has_view(seat, plan.points, structures)
 }
 
 spec fn has_room(seat: Seat, plan: Plan) -> Bool {

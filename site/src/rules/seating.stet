@@ -34,9 +34,9 @@ fn place_seat(id: SeatId, stand: Stand, frame: Frame) -> Seat {
 
 pub fn Seat.middle(self) -> Int { @back + sitting_offset }
 
-pub fn Seat.eye(self) -> Point {
-  @frame.site_point(point_cm(@across, @back + eye_offset, @floor + eye_height))
-}
+pub fn Seat.local_eye(self) -> Point { point_cm(@across, @back + eye_offset, @floor + eye_height) }
+
+pub fn Seat.eye(self) -> Point { @frame.site_point(@local_eye()) }
 
 // The room that someone needs to sit here, knees and all.
 pub fn Seat.room(self) -> Solid {
