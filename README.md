@@ -25,9 +25,12 @@ It's written in Stet, whose pages are experimental, and it has only been tried i
 
 ## Rules that the brief doesn't give
 
-- **Unusable** means that the seat is off the site, is in the players' 5 m free zone or has
-  something built in its room, or that more than half of the points would be hidden even with no
-  crowd. Heads alone never make a seat unusable.
+- **Unusable** means that the seat is off the site, is in the players' 5 m free zone, has something
+  built in its room or faces away from the court, or that more than half of the points would be
+  hidden even with no crowd. It gives the first of those five reasons that holds. Heads alone never
+  make a seat unusable.
+- **A seat faces away** when the middle of the court is behind the line that runs through its eyes,
+  along its row. Exactly on that line isn't behind.
 - **The arena is full,** apart from the unusable seats. Everyone is the same size and sits still,
   with eyes 1.2 m above the floor and the top of the head 12 cm higher. A cap adds 3 cm, and a sun
   hat 6 cm and a brim. Seeing between two heads counts as seeing, and a clear seat needs no margin.
@@ -89,9 +92,9 @@ plan's own limits are checked when one is read from a file or from the browser's
 3. **Every restricted seat names something that really blocks it.** It's proved that it names at
    least one thing, that each is one of those same things and touches the line to the point that
    it's named for, and that nothing which does is left out (survey).
-4. **A seat is unusable just when one of the four reasons holds.** It's proved that the reason which
+4. **A seat is unusable just when one of the five reasons holds.** It's proved that the reason which
    is given does hold, that it names all the things that make it so and no others, and that none of
-   the four holds for a clear or restricted seat (faults, survey).
+   the five holds for a clear or restricted seat (faults, survey). Their order is only tested.
 
 These are proved too:
 
@@ -117,9 +120,10 @@ These are proved too:
 - The sizes in the table above, and where the seats, the eyes and the court points are. Tests
   compare every box with a reference that's written from that table and shares no code with the
   rules, and check the limits of the site and the free zone to the centimetre.
-- Turning a line into a turned item's frame, and whether a seat's room is on the site or overlaps
-  something. Eyes and the corners of rooms are placed to the nearest centimetre, and angles to a
-  twentieth of a degree, which is up to 0.7 mm for each metre from an item's position.
+- Turning a line into a turned item's frame, whether a seat faces away, and whether its room is on
+  the site or overlaps something. Eyes and the corners of rooms are placed to the nearest
+  centimetre, and angles to a twentieth of a degree, which is up to 0.7 mm for each metre from an
+  item's position.
 - Which obstacle in the ranking stands for which blocker or reason.
 
 An audit tests the first two as a whole. It works out verdicts again by brute force, with true

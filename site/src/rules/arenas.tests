@@ -88,6 +88,7 @@ table kind_of(verdict: Verdict) -> Str {
   :unusable(:off_site)      => "off site"
   :unusable(:in_free_zone)  => "in free zone"
   :unusable(:built_over(_)) => "built over"
+  :unusable(:facing_away)   => "facing away"
   :unusable(:walled_off(_)) => "walled off"
 }
 
@@ -102,7 +103,7 @@ test "drawn arenas have many seats with each verdict, and few are too close to c
     for finding in survey.findings { seen.get_or_insert(kind_of(finding.verdict), 0) += 1 }
   }
 
-  expect seen.size == 6 and seen.all((_, seats) => seats >= 100)
+  expect seen.size == 7 and seen.all((_, seats) => seats >= 100)
   expect score.close * 50 < score.asked
 }
 

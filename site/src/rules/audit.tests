@@ -135,6 +135,12 @@ fn Arena.intruders(self, sitter: Sitter, room: Block, lean: Lean) -> List<ItemId
     .map(it => it.0)
 }
 
+// Whether a step ahead would take the sitter's eyes further from the middle of the court.
+fn faces_away(sitter: Sitter, lean: Lean) -> Bool {
+  (eye, pose) = (sitter.eye(), sitter.pose)
+  eye.x * pose.east + eye.y * pose.north + lean.sign * drift(pose.x, pose.y) > 0.0
+}
+
 fn Arena.hides_most(self, blockages: [Blockage]) -> Bool {
   seen = @plan.points.count(point => blockages.all(it => it.point != point))
   seen < @plan.points.size - seen
@@ -165,6 +171,10 @@ fn Score.check_seat(
     arena.intruders(sitter, room, :fatter),
   )
   if not intruders.is_empty() { return }
+
+  is_facing_away = verdict == :unusable(:facing_away)
+  @check(faces_away(sitter, :thinner), is_facing_away, faces_away(sitter, :fatter))
+  if is_facing_away { return }
 
   surely = hidden(sitter, arena.plan, arena.built, :thinner)
   maybe = hidden(sitter, arena.plan, arena.built, :fatter)

@@ -10,7 +10,12 @@ import ./seating { Seat }
 import ./shapes { room_of }
 import ./sight { Blockage, blockages_of, blocks, is_hidden, names_all }
 
-pub type Fault = off_site | in_free_zone | built_over(List<ItemId>) | walled_off(List<Blockage>)
+pub type Fault =
+  | off_site
+  | in_free_zone
+  | built_over(List<ItemId>)
+  | facing_away
+  | walled_off(List<Blockage>)
 
 // This is higher than anything can be built.
 const sky = 5000
@@ -69,6 +74,7 @@ pub spec fn is_true_of(fault: Fault, seat: Seat, plan: Plan, structures: [Body])
     :built_over(named) => not named.is_empty() and every id: ItemId {
       named.has(id) == any item in plan.items { item.id == id and intrudes(item, seat) }
     }
+    :facing_away => faces_away(seat)
     :walled_off(named) =>
       hide_most(named, plan.points) and names_all(named, seat, structures, plan.points)
   }
@@ -136,7 +142,7 @@ fn fault_of_place(seat: Seat, plan: Plan, plots: [Plot]) -> Fault? {
 
   claim match result {
     some(fault) => fault is not :walled_off(_) and is_true_of(fault, seat, plan, [])
-    none => has_room(seat, plan)
+    none => has_room(seat, plan) and not faces_away(seat)
   }
 
   room = seat.room()
@@ -151,7 +157,8 @@ fn fault_of_place(seat: Seat, plan: Plan, plots: [Plot]) -> Fault? {
     if plot.id != seat.id.stand and plot.overlaps(room) { intruders.push(plot.id) }
   }
 
-  if intruders.is_empty() { none } else { :built_over(intruders) }
+  if not intruders.is_empty() { return :built_over(intruders) }
+  if faces_away(seat) { :facing_away } else { none }
 }
 
 // A seat isn't worth selling if it would miss most of the points even in an empty arena.

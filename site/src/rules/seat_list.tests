@@ -52,6 +52,7 @@ fn check_seat_list(plan: Plan) {
         expect reasons == ids.map(id => "{name_of(plan, id)} takes up this seat's room.").join(" ")
       :unusable(:off_site) => expect reasons == "This seat is beyond the edge of the site."
       :unusable(:in_free_zone) => expect reasons == "This seat is in the players' free zone."
+      :unusable(:facing_away) => expect reasons == "This seat faces away from the court."
     }
   }
 }

@@ -180,6 +180,28 @@ test "a seat is unusable once what's built hides more than half of the points" {
   expect verdicts([:east_half, :west_half, :net], items)[1] is :unusable(:walled_off(_))
 }
 
+// The stand is side on, and its rows' eyes are 45, 125 and 205 cm behind its edge.
+test "each row faces away from the very centimetre at which its eyes pass the court's middle" {
+  (east, north, facing) = each((0, 1, 0), (1, 0, 90), (0, -1, 180), (-1, 0, 270))
+  for (past, rows) in [(45, 0), (46, 1), (125, 1), (126, 2), (205, 2), (206, 3)] {
+    (x, y) = (east * past + north * 1500, north * past + east * 1500)
+    stand = Item { ..placed("Side on", x, y, :stand(Stand { ..pair, rows: 3 })), facing }
+    expect verdicts([:net], [stand]).map(verdict => verdict == :unusable(:facing_away))
+      == List.filled_by(6, at => at < rows * 2)
+  }
+}
+
+test "facing away comes after the site, the free zone and being built over, and before a wall" {
+  stand = placed("North", 0, 1500, :stand(pair))
+  tower = placed("Tower", 0, 1450, :tower(Tower {}))
+  wall = placed("Wall", 0, 1000, :board(Board { height: 500 }))
+  expect verdicts([:net], [Item { ..stand, y: 2300 }])[0] == :unusable(:off_site)
+  expect verdicts([:net], [Item { ..stand, y: 800 }])[0] == :unusable(:in_free_zone)
+  expect verdicts([:net], [stand, tower])[0] == :unusable(:built_over([2]))
+  expect verdicts([:net], [stand, wall])[0] == :unusable(:facing_away)
+  expect verdicts([:net], [Item { ..stand, facing: 180 }, wall])[0] is :unusable(:walled_off(_))
+}
+
 test "a net post can hide a point" {
   stand = placed("South", -25, -1000, :stand(pair))
   expect verdicts([:north_side, :east_half], [stand])[1]

@@ -54,7 +54,13 @@ pub fn count_seats(findings: [Finding]) -> Counts {
 }
 
 // Something that the site manager could act on. All the spectators of one stand count as one.
-pub type Culprit = item(ItemId) | heads(stand: ItemId) | net_posts | free_zone | site_edge
+pub type Culprit =
+  | item(ItemId)
+  | heads(stand: ItemId)
+  | net_posts
+  | free_zone
+  | site_edge
+  | facing_away
 
 pub fn culprit_of(source: Source) -> Culprit {
   match source {
@@ -86,6 +92,7 @@ pub fn culprits_of(finding: Finding) -> List<Culprit> {
     :unusable(:built_over(ids)) => ids.map(id => Culprit.item(id))
     :unusable(:in_free_zone) => [:free_zone]
     :unusable(:off_site) => [:site_edge]
+    :unusable(:facing_away) => [:facing_away]
   }
 }
 

@@ -35,6 +35,7 @@ test "each reason is blamed on its own culprit, and a head on the stand that it'
   expect blame_for(:unusable(:built_over([4, 9]))) == [Culprit.item(4), :item(9)]
   expect blame_for(:unusable(:in_free_zone)) == [Culprit.free_zone]
   expect blame_for(:unusable(:off_site)) == [Culprit.site_edge]
+  expect blame_for(:unusable(:facing_away)) == [Culprit.facing_away]
 }
 
 test "a tower takes one seat and walls off another, and a head spoils a third" {

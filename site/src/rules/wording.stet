@@ -21,6 +21,7 @@ pub fn culprit_name(plan: Plan, culprit: Culprit) -> Text {
     :net_posts => "Net posts"
     :free_zone => "Players' free zone"
     :site_edge => "Edge of the site"
+    :facing_away => "Facing away from the court"
   }
 }
 
@@ -62,6 +63,7 @@ pub fn explain(plan: Plan, finding: Finding) -> List<Text> {
     :unusable(:off_site) => ["This seat is beyond the edge of the site."]
     :unusable(:in_free_zone) => ["This seat is in the players' free zone."]
     :unusable(:built_over(ids)) => ids.map(id => "{item_name(plan, id)} takes up this seat's room.")
+    :unusable(:facing_away) => ["This seat faces away from the court."]
     :unusable(:walled_off(blockages)) => {
       ["Most of the points are hidden, even with no crowd."]
         + explain_blockages(plan, blockages, finding.seat.id)

@@ -16,7 +16,7 @@ pub view Help(on.close) {
       </li>
       <li data-status="unusable">
         <b>"Unusable. "</b>
-        "The seat is off the site, in the players' 5 m free zone or built over, or more than half of the points would be hidden even with no crowd. It's left empty."
+        "The seat is off the site, in the players' 5 m free zone, built over or facing away from the court, or more than half of the points would be hidden even with no crowd. It's left empty."
       </li>
     </ul>
     <p>

@@ -24,6 +24,7 @@ fn id_of(culprit: Culprit) -> Text {
     :net_posts => "net posts"
     :free_zone => "free zone"
     :site_edge => "site edge"
+    :facing_away => "facing away"
   }
 }
 
