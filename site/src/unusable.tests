@@ -1,8 +1,8 @@
 // Which seats the page takes off sale, and what it says of them.
 import test_tabs { css }
 import ./helpers { enter, figures, open_plan }
-import ./rules/item { Item, Stand }
-import ./rules/samples { placed, usual_plan }
+import ./rules/item { Board, Item, Stand }
+import ./rules/samples { on_north_side, placed, usual_plan }
 
 with test_tabs
 
@@ -24,4 +24,27 @@ test "a seat that's exactly side on to the middle of the court doesn't face away
   tab.click("Edit North")
   enter(tab, "East of centre", "0.46")
   expect figures(tab) == [0, 0, 2, 2]
+}
+
+// The back row's floor is 2.38 m up, so its room ends at 4.28 m.
+test "a board overhead takes only the seats whose room its face or its legs are in" {
+  tab = open_plan(usual_plan([
+    on_north_side("North", 1100, :stand(Stand { rows: 4, row_length: 20, base: 100, rise: 46 })),
+    on_north_side("Banner", 1380, :board(Board { width: 1200, height: 100, lift: 600 })),
+  ]))
+  expect figures(tab) == [80, 0, 0, 80]
+  tab.click("Edit Banner")
+  enter(tab, "Off the ground", "4.28")
+  expect figures(tab) == [80, 0, 0, 80]
+  enter(tab, "Off the ground", "4.27")
+  expect figures(tab) == [60, 0, 20, 80]
+  enter(tab, "Off the ground", "6")
+  enter(tab, "Width", "6")
+  expect figures(tab) == [78, 0, 2, 80]
+  tab.click("Download")
+  tab.click("Seat list, as a spreadsheet")
+  expect tab.downloads()[0].text().lines().filter(line => line.contains("Unusable")) == [
+    "North,4,5,Unusable,Banner takes up this seat's room.",
+    "North,4,16,Unusable,Banner takes up this seat's room.",
+  ]
 }
