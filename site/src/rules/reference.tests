@@ -100,7 +100,7 @@ pub fn slabs_of(shape: Shape) -> List<Slab> {
 pub fn kept_by(shape: Shape) -> List<Slab> {
   match shape {
     :stand(_) => rows_of(shape, 190)
-    :board(board) => [slab(centred, (board.width, 12), 0, board.lift + board.height)]
+    :board(_) => slabs_of(shape)
     :tower(tower) => [slab(centred, (tower.width, tower.width), 0, tower.height)]
     :chair(chair) => [slab(centred, (80, 80), 0, chair.height + 176)]
   }

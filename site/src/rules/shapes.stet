@@ -150,6 +150,13 @@ pub fn room_of(item: Item) -> List<Solid> {
     }
   }
 
+  // A board keeps no empty air, so it can't take a seat that it isn't in.
+  claim if item.shape is :board(_) {
+    every solid in result {
+      any material: Material { is_piece_of((material, solid.box), item.shape) }
+    }
+  }
+
   frame = item.frame()
   :stand(stand) = item.shape else return [Solid { frame, box: taken_by(item) }]
   rooms = List.filled_by(stand.rows, at => Solid { frame, box: row_room(stand, at + 1) })
