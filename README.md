@@ -38,6 +38,7 @@ It's written in Stet, whose pages are experimental, and it has only been tried i
   through, but its posts can't. There are no players, rails or aisles.
 - **A seat counts against each thing that spoils it,** so the obstacles' figures can add up to more
   than the seats that are spoiled. The spectators of one stand count as one obstacle.
+- A new thing is placed on empty sand, if there is any, and so not under a raised board.
 - A plan holds up to 60 things and 8,000 seats, and always has at least one court point. Above 2,000
   seats, the counts catch up when a drag pauses or ends.
 - The search for heights tries no slope over 35°, and passes over any heights that would make a
@@ -68,7 +69,7 @@ The sizes are in centimetres, as width by depth. A stand's heights are above eac
 | | |
 |-|-|
 | A row | Solid down to the sand, with 50 for each seat and 25 more if the stand is staggered. Its bench is 37 deep and 42 high, and 5 from the back. |
-| A seat's room | 46 by 62 and 190 high, and 3 from the back of the row. No other item may be in it. For this, a board, a tower or the chair counts as solid from the sand to its top, and a stand up to 190 above each row. |
+| A seat's room | 46 by 62 and 190 high, and 3 from the back of the row. No other item may be in it, but one may touch it. For this, a board is only its face and legs. A tower or the chair counts as solid from the sand to its top, and a stand up to 190 above each row. |
 | A spectator | Sits 25 from the back of the row, with the eyes 10 further forward. The body is 42 by 24, from 42 to 106 high, and the head 18 by 20, from there to 132. |
 | Hats | A cap is 20 by 27 with its peak, from 126 to 135. A sun hat has a brim of 40 by 40 from 126 to 128, and a crown of 20 by 22 from there to 138. |
 | A board | 12 thick. If it's raised, it has two legs of 10 by 10, each 5 in from an end. |
@@ -99,7 +100,7 @@ plan's own limits are checked when one is read from a file or from the browser's
 These are proved too:
 
 - A spectator has a head at eye height and, in any hat, fits in the seat's room. An item fits in the
-  room that it keeps (shapes).
+  room that it keeps, and a board keeps no more than its face and legs (shapes).
 - Given what each seat blames, the ranking has every obstacle once and nothing else, with the right
   figures, worst first (tally).
 - A plan has a court point, no two items with one id or one name, and no more than 8,000 seats

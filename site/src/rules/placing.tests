@@ -23,6 +23,14 @@ test "nothing new takes a seat's room in a busy arena" (kind: Kind) {
   }
 }
 
+test "nothing new is put under a raised board" (kind: Kind) {
+  var plan = Plan("Week 1")
+  first = new_item(kind, plan)
+  banner = Board { width: 3000, lift: 600 }
+  _ = plan.add(Item { ..first, name: "Banner", y: first.y + 5, shape: :board(banner) })
+  expect place_of(new_item(kind, plan)) != place_of(first)
+}
+
 test "a copy goes opposite its original, unless something is there" {
   var plan = Example.centre_court.plan()
   corner = plan.item(6) else panic("there's a Sunrise corner")

@@ -158,6 +158,10 @@ pub fn room_of(item: Item) -> List<Solid> {
   }
 
   frame = item.frame()
+  if item.shape is :board(board) {
+    return board_pieces(board).map(piece => Solid { frame, box: piece.1 })
+  }
+
   :stand(stand) = item.shape else return [Solid { frame, box: taken_by(item) }]
   rooms = List.filled_by(stand.rows, at => Solid { frame, box: row_room(stand, at + 1) })
   prove every row in 1..=stand.rows {
@@ -172,7 +176,7 @@ fn row_room(stand: Stand, row: Int) -> Box {
   box_cm(around(0, width_of(stand)), (back, back + stand.tread), (0, top))
 }
 
-// Nobody may sit between the legs of a tower, or under a board.
+// Nobody may sit between the legs of a tower or a chair.
 fn taken_by(item: Item) -> Box { body_of(item).bounds }
 
 pub fn spectator_parts(seat: Seat, headwear: Headwear) -> List<Part> {

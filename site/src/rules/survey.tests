@@ -141,15 +141,31 @@ test "a seat is unusable if another stand leaves it less than 190 cm of headroom
   expect verdicts([:net], [below, south_stand(Stand { ..pair, base: 190 })])[2] == :clear
 }
 
-// The floor is 100 cm up, so these boards are at the sitter's feet, chest and head, and far above.
-test "a seat with a board in it or over it is unusable, but not one with a board under its floor" {
-  for lift in [71, 160, 210, 600] {
+// The floor is 100 cm up, so these boards are at the sitter's feet, chest and head, and just in the
+// top of the room, which ends at 290.
+test "a seat with a board in it is unusable, but not one with a board over it or under its floor" {
+  for lift in [71, 160, 210, 289] {
     board = placed("Board", 400, -1055, :board(Board { height: 30, lift }))
     expect verdicts([:net], [south_stand(pair), board])[1] == :unusable(:built_over([2]))
   }
 
-  under = placed("Board", 400, -1055, :board(Board { height: 30, lift: 70 }))
-  expect verdicts([:net], [south_stand(pair), under])[1] == :clear
+  for lift in [70, 290, 600] {
+    board = placed("Board", 400, -1055, :board(Board { height: 30, lift }))
+    expect verdicts([:net], [south_stand(pair), board])[1] == :clear
+  }
+}
+
+// The board's left leg is from 285 to 295 cm west of its middle, and seat 2 reaches to x = 423.
+test "a raised board's leg may touch a seat's room, but not be in it" {
+  for (x, verdict) in [(717, Verdict.unusable(:built_over([2]))), (718, :clear)] {
+    board = placed("Board", x, -1055, :board(Board { lift: 600 }))
+    expect verdicts([:net], [south_stand(pair), board]) == [:clear, verdict]
+  }
+}
+
+test "nobody sits under an open tower, however wide and high it is" {
+  tower = placed("Tower", 400, -1055, :tower(Tower { width: 500, height: 1500 }))
+  expect verdicts([:net], [south_stand(pair), tower])[1] == :unusable(:built_over([2]))
 }
 
 // The seats are at x = 3.5 and 4 m, and the tower reaches 25 cm from its middle.
