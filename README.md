@@ -62,6 +62,13 @@ A file or a saved plan with repeated names still opens: the first of each name k
 later one gets a space and the lowest number from 2 that gives a name nothing else in the plan has.
 A name holds 120 bytes, and is shortened if its number wouldn't fit.
 
+### The free zone
+
+A warning under the counts names each stand, board or tower whose outline on the plan reaches into
+the free zone or the court. Touching the edge isn't reaching in, and the chair gets no warning. The
+outline has the thing's true size, though a board is drawn thicker so that it can be seen. The
+warning refuses nothing and changes no count.
+
 ### Sizes
 
 The sizes are in centimetres, as width by depth. A stand's heights are above each row's floor.
@@ -139,6 +146,8 @@ by hand cover some such edges.
 - The pictures. They're painted from the survey's own boxes by a different method, and a test checks
   from a sample of the seats in two arenas that a point is covered in the picture just when the
   survey calls it hidden.
+- Which things the free zone's warning names. That's checked to the centimetre on each side, and by
+  the audit at any angle, with the same rounding as for a seat's room.
 - That a click takes the seat that's under it, on the plan or in 3D.
 - The wording, the seat list, the heights that are tried, finding room for a new item, saving, and all
   that the page shows and does, including that its survey is of the current plan. The page tests

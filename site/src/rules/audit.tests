@@ -24,6 +24,7 @@ fn block(pose: Pose, slab: Slab) -> Block {
 }
 
 const site = Pose { x: 0.0, y: 0.0, east: 0.0, north: 1.0 }
+const zone = block(site, slab((0.0, 0.0), (2600, 1800), 0, 9999))
 
 // Where the spot is from the block's middle, to its right, ahead of it and above it.
 fn Block.offset(self, spot: Spot) -> Spot {
@@ -159,7 +160,6 @@ fn Score.check_seat(
   @check(arena.is_off_site(room, :thinner), is_off_site, arena.is_off_site(room, :fatter))
   if is_off_site { return }
 
-  zone = block(site, slab((0.0, 0.0), (2600, 1800), 0, 9999))
   is_in_zone = verdict == :unusable(:in_free_zone)
   @check(room.shares_room(zone, :thinner), is_in_zone, room.shares_room(zone, :fatter))
   if is_in_zone { return }
@@ -207,5 +207,18 @@ pub fn Score.check_survey(edit self, plan: Plan, survey: Survey, stride: Int = 1
   arena = arena_of(plan)
   for at in 0..sitters.size by stride {
     @check_seat(sitters[at], survey.findings[at].verdict, arena, crowd)
+  }
+}
+
+// Checks which items are said to reach into the free zone, however high they are.
+pub fn Score.check_trespassers(edit self, plan: Plan, said: [Item]) {
+  for item in plan.items {
+    blocks = slabs_of(item.shape).map(it => block(pose_of(item), Slab { ..it, bottom: 0.0 }))
+    is_watched = item.shape is not :chair(_)
+    @check(
+      is_watched and blocks.any(it => it.shares_room(zone, :thinner)),
+      said.has(item),
+      is_watched and blocks.any(it => it.shares_room(zone, :fatter)),
+    )
   }
 }

@@ -4,7 +4,7 @@ import ./faults { playing_area, sand_of }
 import ./frame { Bearing, Frame, Solid, site_frame }
 import ./item { Board, Chair, Item, Shape, Stand, Tower }
 import ./plan { Plan, Site }
-import ./shapes { body_of }
+import ./shapes { bulk_of }
 
 pub table Kind | noun: Str {
   stand        | "Stand"
@@ -47,8 +47,8 @@ pub fn copy_of(item: Item, plan: Plan) -> Item {
 // If there's no room anywhere, the item goes at the first spot, for the site manager to sort out.
 fn settle(shape: Shape, preferred: [Spot], plan: Plan) -> Item {
   item = Item { id: 1, name: unused_name(kind_of(shape), plan), x: 0, y: 0, facing: 0, shape }
-  box = body_of(item).bounds
-  var taken = plan.items.map(other => Solid { frame: other.frame(), box: body_of(other).bounds })
+  box = bulk_of(item).box
+  var taken = plan.items.map(bulk_of)
   if shape is not :chair(_) { taken.push(playing_area) }
   free = (preferred + grid_spots(plan.site)).first_where(spot => {
     room = Solid { frame: Frame(spot.x, spot.y, spot.facing), box }

@@ -162,7 +162,8 @@ pub fn room_of(item: Item) -> List<Solid> {
     return board_pieces(board).map(piece => Solid { frame, box: piece.1 })
   }
 
-  :stand(stand) = item.shape else return [Solid { frame, box: taken_by(item) }]
+  // Nobody may sit between the legs of a tower or a chair.
+  :stand(stand) = item.shape else return [bulk_of(item)]
   rooms = List.filled_by(stand.rows, at => Solid { frame, box: row_room(stand, at + 1) })
   prove every row in 1..=stand.rows {
     every piece in row_pieces(stand, row) { rooms[row - 1].box.contains(piece.1) }
@@ -176,8 +177,8 @@ fn row_room(stand: Stand, row: Int) -> Box {
   box_cm(around(0, width_of(stand)), (back, back + stand.tread), (0, top))
 }
 
-// Nobody may sit between the legs of a tower or a chair.
-fn taken_by(item: Item) -> Box { body_of(item).bounds }
+// The item's outline on the plan, made solid from the sand to its top.
+pub fn bulk_of(item: Item) -> Solid { Solid { frame: item.frame(), box: body_of(item).bounds } }
 
 pub fn spectator_parts(seat: Seat, headwear: Headwear) -> List<Part> {
   claim every part in result { part.source == :spectator(seat.id) }

@@ -1,6 +1,6 @@
 // Puts a survey into words.
 import ./court { CourtPoint }
-import ./item { ItemId, max_items }
+import ./item { Item, ItemId, max_items }
 import ./plan { Plan, Refusal, max_seats }
 import ./scene { Source }
 import ./seating { SeatId }
@@ -69,6 +69,11 @@ pub fn explain(plan: Plan, finding: Finding) -> List<Text> {
         + explain_blockages(plan, blockages, finding.seat.id)
     }
   }
+}
+
+pub fn warn_of(trespassers: [Item]) -> Text {
+  verb = if trespassers.size == 1 { "reaches" } else { "reach" }
+  "{listed(trespassers.map(item => item.name))} {verb} into the players' free zone or the court."
 }
 
 pub fn explain_refusal(refusal: Refusal) -> Text {

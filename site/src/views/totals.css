@@ -5,6 +5,11 @@ dd { display: inline-block; margin: 0 }
 .change.good { color: light-dark(#0b7a64, #5fe0c4) }
 .figure { font-size: 1.6rem; font-weight: 700; line-height: 1.15; font-variant-numeric: tabular-nums }
 
+.trespass { position: relative }
+.trespass p { max-height: 6rem; margin: 0; padding-block: 0.4rem; overflow: auto; overflow-wrap: anywhere; border-radius: 0 }
+.stand-in { visibility: hidden }
+.held [role=status] { position: absolute; z-index: 1; top: 0; inset-inline: 0; pointer-events: none }
+
 /* These are the plan's marks, so the totals are its legend too. */
 [data-status] dt::before { content: ""; width: 0.75rem; height: 0.75rem; background: var(--status) }
 [data-status=restricted] dt::before { clip-path: polygon(50% 0, 100% 100%, 0 100%) }

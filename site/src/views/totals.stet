@@ -1,5 +1,9 @@
-// How many seats have each status.
+// How many seats have each status, and a warning of anything in the free zone.
+import icons { Icon }
+import ../rules/plan { Plan }
 import ../rules/tally { Counts, Status }
+import ../rules/trespass { trespassers }
+import ../rules/wording { warn_of }
 import ../state/arena
 
 pub view Totals() {
@@ -15,7 +19,24 @@ pub view Totals() {
       <div><dt>"All seats"</dt><dd class="figure">{arena.counts.total().with_commas()}</dd></div>
     </dl>
     <StatusBar counts={arena.counts}/>
+    <Trespass/>
   </section>
+}
+
+// During a drag, the warning takes the space that it had before, so the plan doesn't jump.
+view Trespass() {
+  <div class="trespass" class.held={arena.is_previewing}>
+    if arena.is_previewing { <div class="stand-in"><Warning plan={arena.saved_plan}/></div> }
+    <div role="status"><Warning plan={arena.plan}/></div>
+  </div>
+}
+
+view Warning(plan: Plan) {
+  items = trespassers(plan)
+
+  if not items.is_empty() {
+    <p class="alert warning"><Icon name={icons.triangle_alert}/>{warn_of(items)}</p>
+  }
 }
 
 // What the latest change did to one count.
