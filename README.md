@@ -149,8 +149,8 @@ by hand cover some such edges.
 - Which things the free zone's warning names. That's checked to the centimetre on each side, and by
   the audit at any angle, with the same rounding as for a seat's room.
 - That a click takes the seat that's under it, on the plan or in 3D.
-- The wording, the seat list, the heights that are tried, finding room for a new item, saving, and all
-  that the page shows and does, including that its survey is of the current plan. The page tests
+- The wording, the seat list, the heights that are tried, finding room for a new item, saving, and
+  all that the page shows and does, including that its survey is of the current plan. The page tests
   read its figures, tables and drawings back, mostly on small arenas whose answers were worked out
   by hand, and on one audited arena of 60 things.
 

@@ -26,7 +26,9 @@ pub view Totals() {
 // During a drag, the warning takes the space that it had before, so the plan doesn't jump.
 view Trespass() {
   <div class="trespass" class.held={arena.is_previewing}>
-    if arena.is_previewing { <div class="stand-in"><Warning plan={arena.saved_plan}/></div> }
+    if arena.is_previewing {
+      <div class="stand-in"><Warning plan={arena.saved_plan}/></div>
+    }
     <div role="status"><Warning plan={arena.plan}/></div>
   </div>
 }
