@@ -27,22 +27,57 @@ It's written in Stet, whose pages are experimental, and it has only been tried i
 
 - **Unusable** means that the seat is off the site, is in the players' 5 m free zone, has something
   built in its room or faces away from the court, or that more than half of the points would be
-  hidden even with no crowd. It gives the first of those five reasons that holds. Heads alone never
-  make a seat unusable.
+  hidden even with no crowd, or that it has no way out in a plan that requires one. It gives the
+  first of those six reasons that holds. Heads alone never make a seat unusable.
 - **A seat faces away** when the middle of the court is behind the line that runs through its eyes,
   along its row. Exactly on that line isn't behind.
 - **The arena is full,** apart from the unusable seats. Everyone is the same size and sits still,
   with eyes 1.2 m above the floor and the top of the head 12 cm higher. A cap adds 3 cm, and a sun
   hat 6 cm and a brim. Seeing between two heads counts as seeing, and a clear seat needs no margin.
 - **Everything is made of boxes,** and a line that only grazes one is blocked. The net can be seen
-  through, but its posts can't. There are no players, rails or aisles.
+  through, but its posts can't. There are no players, and stairs and back barriers are left out.
 - **A seat counts against each thing that spoils it,** so the obstacles' figures can add up to more
-  than the seats that are spoiled. The spectators of one stand count as one obstacle.
+  than the seats that are spoiled. The spectators of one stand count as one obstacle, and its
+  barriers as another, apart from the stand itself.
 - A new thing is placed on empty sand, if there is any, and so not under a raised board.
 - A plan holds up to 60 things and 8,000 seats, and always has at least one court point. Above 2,000
   seats, the counts catch up when a drag pauses or ends.
 - The search for heights tries no slope over 35°, and passes over any heights that would make a
-  usable seat unusable, in any stand. Nothing here checks that a stand is safe to build.
+  usable seat unusable, in any stand. It leaves gangways, barriers and the switch alone, and judges
+  with them, so with the switch off it may shut a gangway. Nothing here checks that a stand is safe
+  to build.
+- New stands and old plans have no gangways or barriers, and don't require a way out. An old plan
+  opens with the same answer for every seat.
+
+### Gangways
+
+A stand has 0 to 4, and needs two seats in a row for each. A change or a file that breaks this is
+refused with a message. With G gangways and N seats in a row, gangway k comes after seat
+N × (2k − 1) ÷ 2G, rounded down. It runs through every row, and divides the rows into blocks. Seats
+keep their numbers, and the stand widens about its position. Its settings show its whole width.
+
+A gangway is **shut**, all of it, if another thing is in its room in any row, judged as for a seat's
+room. Touching doesn't shut it, and nor does the free zone or the site's edge. It's marked on the
+plan, and a warning under the counts names it, its stand and all that shuts it.
+
+### Barriers
+
+A stand has None, Rails or Panels, at both ends of every row and across the front of row 1. They
+block any stand's view, like anything built, and count toward the points hidden with no crowd. The
+front barrier is from 0.8 m (the default) to 1.1 m high, and a stand remembers that height while it
+has None.
+
+### A way out
+
+A seat has a way out when, for a gangway at either end of its block, all of these hold:
+
+- The gangway isn't shut.
+- The seat is at most the 14th from it.
+- Nothing is built in the room of any seat on the way. A seat that's only unusable for some other
+  reason can be walked past.
+
+A row's end is never a way out. With **Require a way out** on, a seat that has none is unusable. With
+it off, a shut gangway only warns.
 
 ### Earlier plans
 
@@ -75,7 +110,9 @@ The sizes are in centimetres, as width by depth. A stand's heights are above eac
 
 | | |
 |-|-|
-| A row | Solid down to the sand, with 50 for each seat and 25 more if the stand is staggered. Its bench is 37 deep and 42 high, and 5 from the back. |
+| A row | Solid down to the sand, with 50 for each seat, and 25 more for each block if the stand is staggered. Each block's bench is 37 deep and 42 high, and 5 from the back. |
+| A gangway | 120 wide, with floor but no bench. Its room is its floor in each row, up to 190 above. |
+| Barriers | 5 thick. They make the floor 5 wider at each end, and stand on that strip, 110 high. The front one is on the front 5 of row 1, across the whole width, at the height that's set, but at 110 instead across a gangway. A panel is solid from the floor up, and a rail is only a panel's top 5, with no posts. |
 | A seat's room | 46 by 62 and 190 high, and 3 from the back of the row. No other item may be in it, but one may touch it. For this, a board is only its face and legs. A tower or the chair counts as solid from the sand to its top, and a stand up to 190 above each row. |
 | A spectator | Sits 25 from the back of the row, with the eyes 10 further forward. The body is 42 by 24, from 42 to 106 high, and the head 18 by 20, from there to 132. |
 | Hats | A cap is 20 by 27 with its peak, from 126 to 135. A sun hat has a brim of 40 by 40 from 126 to 128, and a crown of 20 by 22 from there to 138. |
