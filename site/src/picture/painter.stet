@@ -95,6 +95,7 @@ fn pick(colors: [Int], source: Source, salt: Int) -> Color {
 fn color_of(part: Part) -> Color {
   match part.material {
     :deck => rgb(0xd9dee4)
+    :gangway => rgb(0xfff3a3)
     :bench => rgb(0x5c9fc4)
     :banner => pick(banners, part.source, 0)
     :steel => rgb(0x5b6570)

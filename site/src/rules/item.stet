@@ -14,6 +14,7 @@ pub type RowLength = Int where 2 <= it <= 60, "must be from 2 to 60"
 pub type Elevation = Int where 0 <= it <= 600, "must be from 0 to 6 m"
 pub type Rise = Int where 10 <= it <= 60, "must be from 10 to 60 cm"
 pub type Tread = Int where 70 <= it <= 120, "must be from 70 to 120 cm"
+pub type GangwayCount = Int where 0 <= it <= 4, "must be from 0 to 4"
 pub type BoardWidth = Int where 50 <= it <= 3000, "must be from 0.5 to 30 m"
 pub type BoardHeight = Int where 30 <= it <= 500, "must be from 0.3 to 5 m"
 pub type TowerWidth = Int where 50 <= it <= 500, "must be from 0.5 to 5 m"
@@ -29,7 +30,8 @@ pub data Stand {
   rise: Rise = 40,
   tread: Tread = 80,
   is_staggered: Bool = false,
-}
+  gangways: GangwayCount = 0,
+} where row_length >= 2 * gangways, "needs two seats in a row for each gangway"
 
 // A board with some `lift` stands on two legs, as a scoreboard does.
 pub data Board { width: BoardWidth = 600, height: BoardHeight = 100, lift: Elevation = 0 }

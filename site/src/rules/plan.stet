@@ -16,7 +16,13 @@ pub table Headwear | label: Str {
   sun_hats         | "Sun hats"
 }
 
-pub type Refusal = too_many_items | too_many_seats | no_such_item | last_point | name_taken
+pub type Refusal =
+  | too_many_items
+  | too_many_seats
+  | no_such_item
+  | last_point
+  | name_taken
+  | too_many_gangways
 
 pub type Plan {
   pub name: Name,

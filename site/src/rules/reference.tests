@@ -2,7 +2,7 @@
 // angles, and takes only types from the rules, so that no slip there is repeated here.
 import math { pi }
 import ./court { CourtPoint }
-import ./item { Item, Shape }
+import ./item { Item, Shape, Stand }
 import ./plan { Headwear }
 import ./seating { SeatId }
 
@@ -53,10 +53,44 @@ fn four_legs(square: Int, thickness: Int, top: Int) -> List<Slab> {
   corners.map(corner => slab(corner, (thickness, thickness), 0, top))
 }
 
+// What's met along a row, from left to right: a block of so many seats, or a gangway.
+pub type Stretch = block(seats: Int) | gangway
+
+pub fn stretches_of(stand: Stand) -> List<Stretch> {
+  var stretches = List<Stretch>(), seats = 0, next = 1
+  for number in 1..=stand.row_length {
+    seats += 1
+    share = F64(stand.row_length * (2 * next - 1)) / F64(2 * stand.gangways)
+    if next <= stand.gangways and share.floor() == F64(number) {
+      stretches.append([:block(seats), :gangway])
+      (seats, next) = (0, next + 1)
+    }
+  }
+
+  stretches + [:block(seats)]
+}
+
+fn length_of(stretch: Stretch, stand: Stand) -> Int {
+  :block(seats) = stretch else return 120
+  50 * seats + if stand.is_staggered { 25 } else { 0 }
+}
+
+// The part of the row that each stretch takes.
+fn divided(row: Slab, stand: Stand) -> List<(Stretch, Slab)> {
+  var parts = List<(Stretch, Slab)>(), left = -row.width / 2.0
+  for stretch in stretches_of(stand) {
+    width = F64(length_of(stretch, stand))
+    parts.push((stretch, Slab { ..row, right: left + width / 2.0, width }))
+    left += width
+  }
+
+  parts
+}
+
 // The ground that each row covers, up to `above` its floor.
 fn rows_of(shape: Shape, above: Int) -> List<Slab> {
   :stand(stand) = shape else return []
-  width = 50 * stand.row_length + if stand.is_staggered { 25 } else { 0 }
+  width = stretches_of(stand).sum(stretch => length_of(stretch, stand))
   List.filled_by(stand.rows, at => {
     middle = (0.0, -(F64(at) + 0.5) * F64(stand.tread))
     slab(middle, (width, stand.tread), 0, stand.base + at * stand.rise + above)
@@ -71,7 +105,10 @@ fn bench_on(row: Slab) -> Slab {
 // What can't be seen through.
 pub fn slabs_of(shape: Shape) -> List<Slab> {
   match shape {
-    :stand(_) => rows_of(shape, 0) + rows_of(shape, 0).map(bench_on)
+    :stand(stand) => {
+      floors = rows_of(shape, 0).flat_map(row => divided(row, stand))
+      floors.map(it => it.1) + floors.filter(it => it.0 is :block(_)).map(it => bench_on(it.1))
+    }
     :board(board) => {
       face = slab(centred, (board.width, 12), board.lift, board.lift + board.height)
       out = F64(board.width) / 2.0 - 10.0
@@ -113,12 +150,18 @@ pub fn sitters_of(item: Item) -> List<Sitter> {
   :stand(stand) = item.shape else return []
   var sitters = List<Sitter>()
   for at, row in rows_of(item.shape, 0) {
-    var right = -row.width / 2.0 + if stand.is_staggered and at % 2 == 1 { 50.0 } else { 25.0 }
-    for number in 1..=stand.row_length {
-      id = SeatId { stand: item.id, row: at + 1, number }
-      (back, floor) = (row.ahead - row.depth / 2.0, stand.base + at * stand.rise)
-      sitters.push(Sitter { id, pose: pose_of(item), right, back, floor })
-      right += 50.0
+    (back, floor) = (row.ahead - row.depth / 2.0, stand.base + at * stand.rise)
+    var id = SeatId { stand: item.id, row: at + 1, number: 0 }
+    for (stretch, part) in divided(row, stand) {
+      :block(seats) = stretch else continue
+      var right = part.right
+        - part.width / 2.0
+        + if stand.is_staggered and at % 2 == 1 { 50.0 } else { 25.0 }
+      for _ in 0..seats {
+        id.number += 1
+        sitters.push(Sitter { id, pose: pose_of(item), right, back, floor })
+        right += 50.0
+      }
     }
   }
 

@@ -41,3 +41,8 @@ pub fn on_north_side(name: Str, y: Int, shape: Shape) -> Item {
 
 // A plan with the seven usual points.
 pub fn usual_plan(items: [Item]) -> Plan { plan_with(Plan("Sample").points, items) }
+
+// The stand that most of the owner's cases start from.
+pub fn main_stand(stand: Stand) -> Item {
+  on_north_side("Main", 1100, :stand(Stand { ..stand, rise: 46 }))
+}

@@ -12,6 +12,7 @@ pub type Source = item(ItemId) | net_post(Post) | spectator(SeatId)
 // This only decides how a box is painted. Nothing can be seen through.
 pub type Material =
   | deck
+  | gangway
   | bench
   | banner
   | steel

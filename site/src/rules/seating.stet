@@ -5,6 +5,7 @@ import ./item { Item, ItemId, Stand }
 import ./plan { Plan }
 
 pub const seat_width = 50
+pub const gangway_width = 120
 pub const eye_height = 120
 pub const headroom = 190
 
@@ -18,8 +19,48 @@ pub data SeatId { stand: ItemId, row: Int, number: Int }
 // The seat's middle is `across` to the right of the stand's, and its row ends at `back`.
 pub data Seat { id: SeatId, frame: Frame, across: Offset, back: Offset, floor: Offset }
 
+// How much wider each block is than its seats.
+fn stagger_of(stand: Stand) -> Int {
+  if stand.is_staggered { seat_width / 2 } else { 0 }
+}
+
+// What each gangway adds to a row, since it also makes one more block.
+fn gap_of(stand: Stand) -> Int { gangway_width + stagger_of(stand) }
+
 pub fn width_of(stand: Stand) -> Int {
-  stand.row_length * seat_width + if stand.is_staggered { seat_width / 2 } else { 0 }
+  stand.row_length * seat_width + stagger_of(stand) + stand.gangways * gap_of(stand)
+}
+
+// How many seats of each row come before this gangway. Gangways are numbered as seats are.
+pub fn seats_before(stand: Stand, gangway: Int) -> Int {
+  require 1 <= gangway <= stand.gangways
+
+  // No block is empty, so no gangway is at a row's end.
+  claim 1 <= result < stand.row_length
+
+  stand.row_length * (2 * gangway - 1) / (2 * stand.gangways)
+}
+
+// Where a gangway starts and ends, from left to right.
+pub fn gangway_span(stand: Stand, gangway: Int) -> (Int, Int) {
+  end = -width_of(stand) / 2 + seats_before(stand, gangway) * seat_width + gangway * gap_of(stand)
+  (end - gangway_width, end)
+}
+
+// The same for the block that has so many gangways to its left.
+pub fn block_span(stand: Stand, block: Int) -> (Int, Int) {
+  left = -width_of(stand) / 2
+  (
+    if block == 0 { left } else { gangway_span(stand, block).1 },
+    if block == stand.gangways { left + width_of(stand) } else { gangway_span(stand, block + 1).0 },
+  )
+}
+
+// How many gangways are to the left of the seat with this number.
+pub fn block_of(stand: Stand, number: Int) -> Int {
+  var passed = 0
+  while passed < stand.gangways and seats_before(stand, passed + 1) < number { passed += 1 }
+  passed
 }
 
 pub fn floor_of(stand: Stand, row: Int) -> Int { stand.base + (row - 1) * stand.rise }
@@ -27,7 +68,8 @@ pub fn floor_of(stand: Stand, row: Int) -> Int { stand.base + (row - 1) * stand.
 pub fn back_of(stand: Stand, row: Int) -> Int { -row * stand.tread }
 
 fn place_seat(id: SeatId, stand: Stand, frame: Frame) -> Seat {
-  shift = if stand.is_staggered and id.row % 2 == 0 { seat_width / 2 } else { 0 }
+  stagger = if id.row % 2 == 0 { stagger_of(stand) } else { 0 }
+  shift = stagger + block_of(stand, id.number) * gap_of(stand)
   across = -width_of(stand) / 2 + shift + (id.number - 1) * seat_width + seat_width / 2
   Seat { id, frame, across, back: back_of(stand, id.row), floor: floor_of(stand, id.row) }
 }

@@ -25,3 +25,23 @@ test "no two seats of a stand share any room" (stand: Stand) {
     if at >= stand.row_length { expect not rooms[at].overlaps(rooms[at - stand.row_length]) }
   }
 }
+
+fn gangways_after(row_length: Int, gangways: Int) -> List<Int> {
+  List.filled_by(gangways, at => seats_before(Stand { row_length, gangways }, at + 1))
+}
+
+test gangways_after {
+  2, 1  => [1]
+  5, 1  => [2]
+  10, 2 => [2, 7]
+  8, 4  => [1, 3, 5, 7]
+  60, 4 => [7, 22, 37, 52]
+}
+
+// The stand is 4 × 50 + 2 × 25 + 120 = 370 cm wide.
+test "a staggered stand's gangway runs straight, between blocks that are each 25 cm wider" {
+  stand = Stand { rows: 2, row_length: 4, is_staggered: true, gangways: 1 }
+  expect gangway_span(stand, 1) == (-60, 60)
+  expect seats_of(facing_south(stand)).map(seat => seat.across)
+    == [-160, -110, 85, 135, -135, -85, 110, 160]
+}

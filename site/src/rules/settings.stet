@@ -1,5 +1,6 @@
 // The numbers that can be set on an item, so that one kind of control serves them all.
 import ./item { Item, Shape }
+import ./plan { Refusal }
 
 // A value is kept as a whole number, and shown divided by `scale`.
 pub table Unit | symbol: Str | scale: Int {
@@ -21,6 +22,7 @@ pub table Setting | label: Str         | unit: Unit   | least: Int | most: Int |
   base            | "Front row height" | :metres      | 0          | 600       | 5
   rise            | "Rise per row"     | :centimetres | 10         | 60        | 1
   tread           | "Row depth"        | :centimetres | 70         | 120       | 1
+  gangways        | "Gangways"         | :count       | 0          | 4         | 1
   board_width     | "Width"            | :metres      | 50         | 3000      | 10
   board_height    | "Height"           | :metres      | 30         | 500       | 5
   lift            | "Off the ground"   | :metres      | 0          | 600       | 5
@@ -50,6 +52,7 @@ pub fn sizes_of(shape: Shape) -> List<(Setting, Int)> {
       (:rows, it.rows),
       (:row_length, it.row_length),
       (:tread, it.tread),
+      (:gangways, it.gangways),
     ]
     :board(it) => [(:board_height, it.height), (:board_width, it.width), (:lift, it.lift)]
     :tower(it) => [(:tower_height, it.height), (:tower_width, it.width)]
@@ -70,10 +73,17 @@ pub fn with_setting(take item: Item, setting: Setting, value: Int) -> Item {
     :north => item.y = value
     :facing => item.facing = value
     :rows => if edit item.shape is :stand(stand) { stand.rows = value }
-    :row_length => if edit item.shape is :stand(stand) { stand.row_length = value }
+    :row_length => if edit item.shape is :stand(stand) {
+      if value < 2 * stand.gangways { fail Refusal.too_many_gangways }
+      stand.row_length = value
+    }
     :base => if edit item.shape is :stand(stand) { stand.base = value }
     :rise => if edit item.shape is :stand(stand) { stand.rise = value }
     :tread => if edit item.shape is :stand(stand) { stand.tread = value }
+    :gangways => if edit item.shape is :stand(stand) {
+      if stand.row_length < 2 * value { fail Refusal.too_many_gangways }
+      stand.gangways = value
+    }
     :board_width => if edit item.shape is :board(board) { board.width = value }
     :board_height => if edit item.shape is :board(board) { board.height = value }
     :lift => if edit item.shape is :board(board) { board.lift = value }

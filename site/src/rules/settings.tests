@@ -1,12 +1,25 @@
 fn settings_of(item: Item) -> List<(Setting, Int)> { sizes_of(item.shape) + position_of(item) }
 
-test "each setting takes its whole range, and changes nothing else" (item: Item) {
+fn has_too_many_gangways(settings: [(Setting, Int)]) -> Bool {
+  values = Map.of(settings, pair => pair)
+  values.get(:gangways) is some(gangways)
+    and values.get(:row_length) is some(seats)
+    and seats / 2 < gangways
+}
+
+test "each setting takes its whole range, if the gangways allow, and changes nothing else" (
+  item: Item,
+) {
   before = settings_of(item)
   for (setting, now) in before {
     expect setting.least <= now <= setting.most
     for value in [setting.least, setting.most] {
       expected = before.map(pair => if pair.0 == setting { (setting, value) } else { pair })
-      expect settings_of(with_setting(item, setting, value)) == expected
+      if has_too_many_gangways(expected) {
+        expect with_setting(item, setting, value) fails Refusal.too_many_gangways
+      } else {
+        expect settings_of(with_setting(item, setting, value)) == expected
+      }
     }
   }
 }

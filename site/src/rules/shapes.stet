@@ -6,7 +6,10 @@ import ./geometry { Box }
 import ./item { Board, Chair, Item, Shape, Stand, Tower }
 import ./plan { Headwear, Plan }
 import ./scene { Body, Group, Material, Part, Source, is_in_scene }
-import ./seating { Seat, back_of, eye_height, floor_of, headroom, is_framed_by_stand, width_of }
+import ./seating {
+  Seat, back_of, block_span, eye_height, floor_of, gangway_span, headroom, is_framed_by_stand,
+  width_of,
+}
 
 // The top of a bare head is this far above the eyes, as the usual guides to sightlines have it.
 const crown_height = 12
@@ -28,11 +31,20 @@ fn around(middle: Int, width: Int) -> (Int, Int) {
 }
 
 fn row_pieces(stand: Stand, row: Int) -> List<Piece> {
-  (across, back, floor) = (around(0, width_of(stand)), back_of(stand, row), floor_of(stand, row))
-  [
-    (:deck, box_cm(across, (back, back + stand.tread), (0, floor))),
-    (:bench, box_cm(across, (back + 5, back + 42), (floor, floor + 42))),
-  ]
+  (back, floor) = (back_of(stand, row), floor_of(stand, row))
+  ahead = (back, back + stand.tread)
+  var pieces = List<Piece>()
+  for block in 0..=stand.gangways {
+    across = block_span(stand, block)
+    pieces.push((:deck, box_cm(across, ahead, (0, floor))))
+    pieces.push((:bench, box_cm(across, (back + 5, back + 42), (floor, floor + 42))))
+  }
+
+  for gangway in 1..=stand.gangways {
+    pieces.push((:gangway, box_cm(gangway_span(stand, gangway), ahead, (0, floor))))
+  }
+
+  pieces
 }
 
 fn board_pieces(board: Board) -> List<Piece> {

@@ -46,7 +46,16 @@ test "each seat has the room and the spectator that README.md gives it" (
 }
 
 test "at every bearing, the eyes in the largest stand are where trigonometry puts them" {
-  largest = Stand { rows: 24, row_length: 60, base: 600, rise: 60, tread: 120, is_staggered: true }
+  largest = Stand {
+    rows: 24,
+    row_length: 60,
+    base: 600,
+    rise: 60,
+    tread: 120,
+    is_staggered: true,
+    gangways: each(0, 4),
+  }
+
   for facing in 0..360 {
     item = Item { ..placed("Largest", 5000, -4321, :stand(largest)), facing }
     (seats, sitters) = (seats_of(item), sitters_of(item))

@@ -83,5 +83,6 @@ pub fn explain_refusal(refusal: Refusal) -> Text {
     :no_such_item => "That's no longer in the plan."
     :last_point => "Keep at least one court point to look at."
     :name_taken => "That name is taken by something else in this plan."
+    :too_many_gangways => "A stand needs two seats in a row for each gangway."
   }
 }

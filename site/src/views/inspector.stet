@@ -1,9 +1,10 @@
 // The settings of the chosen item.
 import icons { Icon }
 import ../rules/item { Item, Stand, Tower }
+import ../rules/seating { width_of }
 import ../rules/settings { Setting, position_of, sizes_of, with_setting }
 import ../state/arena
-import ../state/editing { preview_item, save_item }
+import ../state/editing { preview, save_item }
 import ../state/height_search
 import ./controls { NameField }
 import ./dial { Dial }
@@ -32,7 +33,7 @@ view Dials(item: Item, settings: [(Setting, Int)]) {
       label={setting.label}
       range={setting.range()}
       amount={amount}
-      on.slide={preview_item(with_setting(item, setting, value))}
+      on.slide={preview(plan => plan.update(with_setting(item, setting, value)))}
       on.settle={arena.keep_preview()}
     />
   }
@@ -44,6 +45,7 @@ view StandOptions(item: Item, stand: Stand) {
     is_on={stand.is_staggered}
     on.flip={save_item(Item { ..item, shape: :stand(Stand { ..stand, is_staggered: value }) })}
   />
+  <p class="width">"Whole width " <b>"{F64(width_of(stand)) / 100.0} m"</b></p>
   <button
     class="primary"
     disabled={height_search.search.running}
