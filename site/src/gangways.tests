@@ -17,6 +17,8 @@ test "gangways widen a stand, and its settings say how wide it is" {
   expect tab.texts(css(".width b")) == ["7.4 m"] and figures(tab)[3] == 10
   tab.click("Stagger the rows")
   expect tab.texts(css(".width b")) == ["8.15 m"]
+  tab.click("Rails")
+  expect tab.texts(css(".width b")) == ["8.25 m"]
   enter(tab, "Gangways", "5")
   expect tab.is_visible("Enter a number from 0 to 4.") and tab.value("Gangways") == "2"
 }

@@ -37,6 +37,14 @@ pub fn figures(tab: BrowserTab) -> List<Int> {
     .map(text => text.replace(",", "").to_int() else panic("not a number"))
 }
 
+// The cells of the obstacles' table: each name, the seats spoiled, and those by it alone.
+pub fn obstacles(tab: BrowserTab) -> List<Text> { tab.texts(css(".reports td")) }
+
+// The chosen seat's name, status and reasons.
+pub fn chosen_seat(tab: BrowserTab) -> List<Text> {
+  tab.texts(css(".seat-panel h2, .verdict, .reasons li"))
+}
+
 pub fn enter(tab: BrowserTab, field: Str, text: Str) {
   tab.type(field, text)
   tab.press("enter")

@@ -85,7 +85,7 @@ const banners = [0x1971c2, 0x0c8599, 0x9c36b5, 0x2f9e44, 0x364fc7, 0xc2255c]
 fn pick(colors: [Int], source: Source, salt: Int) -> Color {
   number = match source {
     :spectator(seat) => (seat.stand * 7919 + seat.row * 613 + seat.number * 89 + salt).pow(2) % 1009
-    :item(id) => id
+    :item(id) | :barrier(id) => id
     :net_post(_) => 0
   }
 
@@ -97,6 +97,7 @@ fn color_of(part: Part) -> Color {
     :deck => rgb(0xd9dee4)
     :gangway => rgb(0xfff3a3)
     :bench => rgb(0x5c9fc4)
+    :barrier => rgb(0x46586b)
     :banner => pick(banners, part.source, 0)
     :steel => rgb(0x5b6570)
     :canvas => rgb(0x8a6df0)

@@ -4,7 +4,7 @@ import ./audit { Score }
 import ./court { CourtPoint }
 import ./examples { Example }
 import ./frame { Bearing }
-import ./item { Board, Chair, Item, Shape, Stand, Tower, max_items }
+import ./item { Barriers, Board, Chair, Item, Shape, Stand, Tower, max_items }
 import ./plan { Headwear, Plan, Site, max_seats }
 import ./reference { pose_of }
 import ./samples { placed, plan_with }
@@ -73,6 +73,33 @@ pub fn draw_plan(edit rng: Rng, item_count: Int) -> Plan {
   // With one item gone, the ids of the rest no longer match their places in the list.
   if item_count < max_items { plan.remove(rng.between(1, item_count)) }
   plan
+}
+
+// A drawn plan whose stands are then given gangways and barriers.
+pub fn draw_fitted_plan(edit rng: Rng, item_count: Int) -> Plan {
+  var plan = draw_plan(edit rng, item_count)
+  for item in copy plan.items {
+    :stand(stand) = item.shape else continue
+    fitted = Stand {
+      ..stand,
+      gangways: rng.between(0, min(4, stand.row_length / 2)),
+      barriers: Barriers.all[rng.below(3)],
+      front_barrier: rng.between(80, 110),
+    }
+
+    plan.update(Item { ..item, shape: :stand(fitted) }) catch _ { panic("too many seats") }
+  }
+
+  plan
+}
+
+test "the audit agrees with the survey of a drawn arena that has gangways and barriers" (
+  seed: u32,
+) {
+  set_time_limit(120s)
+  var rng = random.new(seed), score = Score {}
+  plan = draw_fitted_plan(edit rng, 9)
+  score.check_survey(plan, Survey(plan))
 }
 
 test "the audit agrees with the survey of a drawn arena" (seed: u32) {

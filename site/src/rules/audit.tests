@@ -5,7 +5,8 @@
 import ./item { Item, ItemId }
 import ./plan { Plan }
 import ./reference {
-  Pose, Sitter, Slab, Spot, drift, kept_by, pose_of, rounding, sitters_of, slab, slabs_of, spot_of,
+  Pose, Sitter, Slab, Spot, barriers_of, drift, kept_by, pose_of, rounding, sitters_of, slab,
+  slabs_of, spot_of,
 }
 import ./scene { Source }
 import ./sight { Blockage }
@@ -117,6 +118,7 @@ fn arena_of(plan: Plan) -> Arena {
     pose = pose_of(item)
     for it in kept_by(item.shape) { arena.kept.push((item.id, block(pose, it))) }
     for it in slabs_of(item.shape) { arena.built.push((:item(item.id), block(pose, it))) }
+    for it in barriers_of(item.shape) { arena.built.push((:barrier(item.id), block(pose, it))) }
   }
 
   arena.built.push((:net_post(:north), block(site, slab((0.0, 490.0), (12, 12), 0, 255))))

@@ -15,11 +15,18 @@ pub type Elevation = Int where 0 <= it <= 600, "must be from 0 to 6 m"
 pub type Rise = Int where 10 <= it <= 60, "must be from 10 to 60 cm"
 pub type Tread = Int where 70 <= it <= 120, "must be from 70 to 120 cm"
 pub type GangwayCount = Int where 0 <= it <= 4, "must be from 0 to 4"
+pub type BarrierHeight = Int where 80 <= it <= 110, "must be from 0.8 to 1.1 m"
 pub type BoardWidth = Int where 50 <= it <= 3000, "must be from 0.5 to 30 m"
 pub type BoardHeight = Int where 30 <= it <= 500, "must be from 0.3 to 5 m"
 pub type TowerWidth = Int where 50 <= it <= 500, "must be from 0.5 to 5 m"
 pub type TowerHeight = Int where 200 <= it <= 1500, "must be from 2 to 15 m"
 pub type ChairHeight = Int where 80 <= it <= 220, "must be from 0.8 to 2.2 m"
+
+pub table Barriers | label: Str {
+  absent           | "None"
+  rails            | "Rails"
+  panels           | "Panels"
+}
 
 // `base` is the height of the front row's floor. Each row is `rise` above the one in front, and
 // `tread` behind it. If it's staggered, every second row is half a seat to the right.
@@ -31,6 +38,8 @@ pub data Stand {
   tread: Tread = 80,
   is_staggered: Bool = false,
   gangways: GangwayCount = 0,
+  barriers: Barriers = :absent,
+  front_barrier: BarrierHeight = 80,
 } where row_length >= 2 * gangways, "needs two seats in a row for each gangway"
 
 // A board with some `lift` stands on two legs, as a scoreboard does.

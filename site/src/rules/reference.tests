@@ -2,7 +2,7 @@
 // angles, and takes only types from the rules, so that no slip there is repeated here.
 import math { pi }
 import ./court { CourtPoint }
-import ./item { Item, Shape, Stand }
+import ./item { Barriers, Item, Shape, Stand }
 import ./plan { Headwear }
 import ./seating { SeatId }
 
@@ -75,11 +75,20 @@ fn length_of(stretch: Stretch, stand: Stand) -> Int {
   50 * seats + if stand.is_staggered { 25 } else { 0 }
 }
 
-// The part of the row that each stretch takes.
-fn divided(row: Slab, stand: Stand) -> List<(Stretch, Slab)> {
-  var parts = List<(Stretch, Slab)>(), left = -row.width / 2.0
-  for stretch in stretches_of(stand) {
-    width = F64(length_of(stretch, stand))
+table strip_of(barriers: Barriers) -> Int {
+  :absent           => 0
+  :rails or :panels => 5
+}
+
+// The part of the row that each stretch takes. The strips under the barriers either go with the
+// first and last blocks, or are left out.
+fn divided(row: Slab, stand: Stand, has_strips: Bool = true) -> List<(Stretch, Slab)> {
+  (stretches, strip) = (stretches_of(stand), F64(strip_of(stand.barriers)))
+  var parts = List<(Stretch, Slab)>()
+  var left = -row.width / 2.0 + if has_strips { 0.0 } else { strip }
+  for at, stretch in stretches {
+    ends = [0, stretches.size - 1].count(end => has_strips and end == at)
+    width = F64(length_of(stretch, stand)) + F64(ends) * strip
     parts.push((stretch, Slab { ..row, right: left + width / 2.0, width }))
     left += width
   }
@@ -90,7 +99,8 @@ fn divided(row: Slab, stand: Stand) -> List<(Stretch, Slab)> {
 // The ground that each row covers, up to `above` its floor.
 fn rows_of(shape: Shape, above: Int) -> List<Slab> {
   :stand(stand) = shape else return []
-  width = stretches_of(stand).sum(stretch => length_of(stretch, stand))
+  width =
+    stretches_of(stand).sum(stretch => length_of(stretch, stand)) + 2 * strip_of(stand.barriers)
   List.filled_by(stand.rows, at => {
     middle = (0.0, -(F64(at) + 0.5) * F64(stand.tread))
     slab(middle, (width, stand.tread), 0, stand.base + at * stand.rise + above)
@@ -102,12 +112,13 @@ fn bench_on(row: Slab) -> Slab {
   Slab { ..row, ahead, depth: 37.0, bottom: row.top, top: row.top + 42.0 }
 }
 
-// What can't be seen through.
+// What can't be seen through, apart from barriers.
 pub fn slabs_of(shape: Shape) -> List<Slab> {
   match shape {
     :stand(stand) => {
-      floors = rows_of(shape, 0).flat_map(row => divided(row, stand))
-      floors.map(it => it.1) + floors.filter(it => it.0 is :block(_)).map(it => bench_on(it.1))
+      floors = rows_of(shape, 0).flat_map(row => divided(row, stand, has_strips: true))
+      seating = rows_of(shape, 0).flat_map(row => divided(row, stand, has_strips: false))
+      floors.map(it => it.1) + seating.filter(it => it.0 is :block(_)).map(it => bench_on(it.1))
     }
     :board(board) => {
       face = slab(centred, (board.width, 12), board.lift, board.lift + board.height)
@@ -133,6 +144,35 @@ pub fn slabs_of(shape: Shape) -> List<Slab> {
   }
 }
 
+pub fn barriers_of(shape: Shape) -> List<Slab> {
+  :stand(stand) = shape else return []
+  rows = rows_of(shape, 0)
+  var panels = List<Slab>()
+  for row in rows {
+    for side in [-1.0, 1.0] {
+      right = side * (row.width / 2.0 - 2.5)
+      panels.push(Slab { ..row, right, width: 5.0, bottom: row.top, top: row.top + 110.0 })
+    }
+  }
+
+  for (stretch, floor) in divided(rows[0], stand) {
+    height = if stretch == :gangway { 110.0 } else { F64(stand.front_barrier) }
+    panels.push(Slab {
+      ..floor,
+      ahead: -2.5,
+      depth: 5.0,
+      bottom: floor.top,
+      top: floor.top + height,
+    })
+  }
+
+  match stand.barriers {
+    :absent => []
+    :rails => panels.map(panel => Slab { ..panel, bottom: panel.top - 5.0 })
+    :panels => panels
+  }
+}
+
 // Where no other stand may have a seat.
 pub fn kept_by(shape: Shape) -> List<Slab> {
   match shape {
@@ -152,7 +192,7 @@ pub fn sitters_of(item: Item) -> List<Sitter> {
   for at, row in rows_of(item.shape, 0) {
     (back, floor) = (row.ahead - row.depth / 2.0, stand.base + at * stand.rise)
     var id = SeatId { stand: item.id, row: at + 1, number: 0 }
-    for (stretch, part) in divided(row, stand) {
+    for (stretch, part) in divided(row, stand, has_strips: false) {
       :block(seats) = stretch else continue
       var right = part.right
         - part.width / 2.0

@@ -7,13 +7,14 @@ import ./item { ItemId }
 import ./seating { SeatId }
 
 // What a box is a part of.
-pub type Source = item(ItemId) | net_post(Post) | spectator(SeatId)
+pub type Source = item(ItemId) | barrier(stand: ItemId) | net_post(Post) | spectator(SeatId)
 
 // This only decides how a box is painted. Nothing can be seen through.
 pub type Material =
   | deck
   | gangway
   | bench
+  | barrier
   | banner
   | steel
   | canvas

@@ -1,5 +1,5 @@
 import random
-import ./arenas { draw_plan }
+import ./arenas { draw_fitted_plan, draw_plan }
 import ./examples { Example }
 import ./item { ItemId, max_items }
 import ./sight { Blockage }
@@ -12,6 +12,7 @@ fn tells_of(blockage: Blockage, reasons: Str, plan: Plan, finding: Finding) -> B
   own = finding.seat.id.stand
   subject: Text = match blockage.by {
     :item(id) => if id == own { "This stand itself" } else { name_of(plan, id) }
+    :barrier(id) => "The barrier of {name_of(plan, id)}"
     :net_post(post) => "The {post.name} net post"
     :spectator(seat) => {
       stand = if seat.stand == own { "" } else { "{name_of(plan, seat.stand)}, " }
@@ -60,6 +61,7 @@ fn check_seat_list(plan: Plan) {
 test "the box office gets every seat of a drawn arena, with its status and all its reasons" {
   var rng = random.new(each(0..8))
   check_seat_list(draw_plan(edit rng, max_items))
+  check_seat_list(draw_fitted_plan(edit rng, max_items))
 }
 
 test "the box office gets every seat of the largest example" {

@@ -6,6 +6,7 @@ import ./plan { Plan }
 
 pub const seat_width = 50
 pub const gangway_width = 120
+pub const barrier_thickness = 5
 pub const eye_height = 120
 pub const headroom = 190
 
@@ -27,9 +28,20 @@ fn stagger_of(stand: Stand) -> Int {
 // What each gangway adds to a row, since it also makes one more block.
 fn gap_of(stand: Stand) -> Int { gangway_width + stagger_of(stand) }
 
-pub fn width_of(stand: Stand) -> Int {
-  stand.row_length * seat_width + stagger_of(stand) + stand.gangways * gap_of(stand)
+// The floor that's added at each end of a row, for a barrier to stand on.
+pub fn strip_of(stand: Stand) -> Int {
+  if stand.barriers == :absent { 0 } else { barrier_thickness }
 }
+
+pub fn width_of(stand: Stand) -> Int {
+  stand.row_length * seat_width
+    + stagger_of(stand)
+    + stand.gangways * gap_of(stand)
+    + 2 * strip_of(stand)
+}
+
+// Where the first block starts.
+fn start_of(stand: Stand) -> Int { -width_of(stand) / 2 + strip_of(stand) }
 
 // How many seats of each row come before this gangway. Gangways are numbered as seats are.
 pub fn seats_before(stand: Stand, gangway: Int) -> Int {
@@ -43,16 +55,20 @@ pub fn seats_before(stand: Stand, gangway: Int) -> Int {
 
 // Where a gangway starts and ends, from left to right.
 pub fn gangway_span(stand: Stand, gangway: Int) -> (Int, Int) {
-  end = -width_of(stand) / 2 + seats_before(stand, gangway) * seat_width + gangway * gap_of(stand)
+  end = start_of(stand) + seats_before(stand, gangway) * seat_width + gangway * gap_of(stand)
   (end - gangway_width, end)
 }
 
-// The same for the block that has so many gangways to its left.
-pub fn block_span(stand: Stand, block: Int) -> (Int, Int) {
+// The same for the block that has so many gangways to its left, up to `inset` from the row's ends.
+pub fn block_span(stand: Stand, block: Int, inset: Int = 0) -> (Int, Int) {
   left = -width_of(stand) / 2
   (
-    if block == 0 { left } else { gangway_span(stand, block).1 },
-    if block == stand.gangways { left + width_of(stand) } else { gangway_span(stand, block + 1).0 },
+    if block == 0 { left + inset } else { gangway_span(stand, block).1 },
+    if block == stand.gangways {
+      left + width_of(stand) - inset
+    } else {
+      gangway_span(stand, block + 1).0
+    },
   )
 }
 
@@ -70,7 +86,7 @@ pub fn back_of(stand: Stand, row: Int) -> Int { -row * stand.tread }
 fn place_seat(id: SeatId, stand: Stand, frame: Frame) -> Seat {
   stagger = if id.row % 2 == 0 { stagger_of(stand) } else { 0 }
   shift = stagger + block_of(stand, id.number) * gap_of(stand)
-  across = -width_of(stand) / 2 + shift + (id.number - 1) * seat_width + seat_width / 2
+  across = start_of(stand) + shift + (id.number - 1) * seat_width + seat_width / 2
   Seat { id, frame, across, back: back_of(stand, id.row), floor: floor_of(stand, id.row) }
 }
 

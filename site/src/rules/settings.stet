@@ -13,22 +13,23 @@ pub table Unit | symbol: Str | scale: Int {
 
 pub data Range { least: Int, most: Int, step: Int, unit: Unit }
 
-pub table Setting | label: Str         | unit: Unit   | least: Int | most: Int | step: Int {
-  east            | "East of centre"   | :metres      | -5000      | 5000      | 10
-  north           | "North of centre"  | :metres      | -5000      | 5000      | 10
-  facing          | "Facing"           | :degrees     | 0          | 359       | 1
-  rows            | "Rows"             | :count       | 1          | 24        | 1
-  row_length      | "Seats in a row"   | :count       | 2          | 60        | 1
-  base            | "Front row height" | :metres      | 0          | 600       | 5
-  rise            | "Rise per row"     | :centimetres | 10         | 60        | 1
-  tread           | "Row depth"        | :centimetres | 70         | 120       | 1
-  gangways        | "Gangways"         | :count       | 0          | 4         | 1
-  board_width     | "Width"            | :metres      | 50         | 3000      | 10
-  board_height    | "Height"           | :metres      | 30         | 500       | 5
-  lift            | "Off the ground"   | :metres      | 0          | 600       | 5
-  tower_width     | "Width"            | :metres      | 50         | 500       | 10
-  tower_height    | "Height"           | :metres      | 200        | 1500      | 10
-  chair_height    | "Platform height"  | :metres      | 80         | 220       | 5
+pub table Setting | label: Str             | unit: Unit   | least: Int | most: Int | step: Int {
+  east            | "East of centre"       | :metres      | -5000      | 5000      | 10
+  north           | "North of centre"      | :metres      | -5000      | 5000      | 10
+  facing          | "Facing"               | :degrees     | 0          | 359       | 1
+  rows            | "Rows"                 | :count       | 1          | 24        | 1
+  row_length      | "Seats in a row"       | :count       | 2          | 60        | 1
+  base            | "Front row height"     | :metres      | 0          | 600       | 5
+  rise            | "Rise per row"         | :centimetres | 10         | 60        | 1
+  tread           | "Row depth"            | :centimetres | 70         | 120       | 1
+  gangways        | "Gangways"             | :count       | 0          | 4         | 1
+  front_barrier   | "Front barrier height" | :metres      | 80         | 110       | 5
+  board_width     | "Width"                | :metres      | 50         | 3000      | 10
+  board_height    | "Height"               | :metres      | 30         | 500       | 5
+  lift            | "Off the ground"       | :metres      | 0          | 600       | 5
+  tower_width     | "Width"                | :metres      | 50         | 500       | 10
+  tower_height    | "Height"               | :metres      | 200        | 1500      | 10
+  chair_height    | "Platform height"      | :metres      | 80         | 220       | 5
 }
 
 pub fn Setting.range(self) -> Range {
@@ -60,6 +61,15 @@ pub fn sizes_of(shape: Shape) -> List<(Setting, Int)> {
   }
 }
 
+// The settings that only a stand with barriers has.
+pub fn barrier_sizes_of(shape: Shape) -> List<(Setting, Int)> {
+  if shape is :stand(it) and it.barriers != :absent {
+    [(:front_barrier, it.front_barrier)]
+  } else {
+    []
+  }
+}
+
 pub fn position_of(item: Item) -> List<(Setting, Int)> {
   [(:east, item.x), (:north, item.y), (:facing, item.facing)]
 }
@@ -84,6 +94,7 @@ pub fn with_setting(take item: Item, setting: Setting, value: Int) -> Item {
       if stand.row_length < 2 * value { fail Refusal.too_many_gangways }
       stand.gangways = value
     }
+    :front_barrier => if edit item.shape is :stand(stand) { stand.front_barrier = value }
     :board_width => if edit item.shape is :board(board) { board.width = value }
     :board_height => if edit item.shape is :board(board) { board.height = value }
     :lift => if edit item.shape is :board(board) { board.lift = value }

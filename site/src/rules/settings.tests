@@ -1,4 +1,6 @@
-fn settings_of(item: Item) -> List<(Setting, Int)> { sizes_of(item.shape) + position_of(item) }
+fn settings_of(item: Item) -> List<(Setting, Int)> {
+  sizes_of(item.shape) + barrier_sizes_of(item.shape) + position_of(item)
+}
 
 fn has_too_many_gangways(settings: [(Setting, Int)]) -> Bool {
   values = Map.of(settings, pair => pair)

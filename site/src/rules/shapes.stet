@@ -7,13 +7,15 @@ import ./item { Board, Chair, Item, Shape, Stand, Tower }
 import ./plan { Headwear, Plan }
 import ./scene { Body, Group, Material, Part, Source, is_in_scene }
 import ./seating {
-  Seat, back_of, block_span, eye_height, floor_of, gangway_span, headroom, is_framed_by_stand,
-  width_of,
+  Seat, back_of, barrier_thickness, block_span, eye_height, floor_of, gangway_span, headroom,
+  is_framed_by_stand, strip_of, width_of,
 }
 
 // The top of a bare head is this far above the eyes, as the usual guides to sightlines have it.
 const crown_height = 12
 const cabin_height = 110
+const full_barrier = 110
+const rail_height = 5
 
 type Piece = (Material, Box)
 
@@ -35,9 +37,9 @@ fn row_pieces(stand: Stand, row: Int) -> List<Piece> {
   ahead = (back, back + stand.tread)
   var pieces = List<Piece>()
   for block in 0..=stand.gangways {
-    across = block_span(stand, block)
-    pieces.push((:deck, box_cm(across, ahead, (0, floor))))
-    pieces.push((:bench, box_cm(across, (back + 5, back + 42), (floor, floor + 42))))
+    bench = block_span(stand, block, inset: strip_of(stand))
+    pieces.push((:deck, box_cm(block_span(stand, block), ahead, (0, floor))))
+    pieces.push((:bench, box_cm(bench, (back + 5, back + 42), (floor, floor + 42))))
   }
 
   for gangway in 1..=stand.gangways {
@@ -45,6 +47,46 @@ fn row_pieces(stand: Stand, row: Int) -> List<Piece> {
   }
 
   pieces
+}
+
+fn barrier(stand: Stand, across: (Int, Int), ahead: (Int, Int), row: Int, height: Int) -> Piece {
+  floor = floor_of(stand, row)
+  bottom = if stand.barriers == :rails { floor + height - rail_height } else { floor }
+  (:barrier, box_cm(across, ahead, (bottom, floor + height)))
+}
+
+// The barrier at one end of every row, whose left side is at `left`.
+fn end_barrier(stand: Stand, left: Int) -> List<Piece> {
+  List.filled_by(stand.rows, at => {
+    back = back_of(stand, at + 1)
+    barrier(
+      stand,
+      (left, left + barrier_thickness),
+      (back, back + stand.tread),
+      at + 1,
+      full_barrier,
+    )
+  })
+}
+
+fn front_barrier(stand: Stand) -> List<Piece> {
+  edge = (-barrier_thickness, 0)
+  List.filled_by(
+    stand.gangways + 1,
+    block => barrier(stand, block_span(stand, block), edge, 1, stand.front_barrier),
+  )
+    + List.filled_by(
+      stand.gangways,
+      at => barrier(stand, gangway_span(stand, at + 1), edge, 1, full_barrier),
+    )
+}
+
+// Each side is a thin bundle of its own, which most lines miss.
+fn barrier_bundles(shape: Shape) -> List<List<Piece>> {
+  :stand(stand) = shape else return []
+  if stand.barriers == :absent { return [] }
+  (left, right) = around(0, width_of(stand))
+  [end_barrier(stand, left), end_barrier(stand, right - barrier_thickness), front_barrier(stand)]
 }
 
 fn board_pieces(board: Board) -> List<Piece> {
@@ -100,8 +142,16 @@ spec fn is_piece_of(piece: Piece, shape: Shape) -> Bool {
   }
 }
 
+spec fn is_barrier_of(piece: Piece, shape: Shape) -> Bool {
+  opaque
+
+  barrier_bundles(shape).any(bundle => bundle.has(piece))
+}
+
 pub spec fn is_part_of(part: Part, item: Item) -> Bool {
-  part.source == :item(item.id) and is_piece_of((part.material, part.box), item.shape)
+  piece = (part.material, part.box)
+  (part.source == :item(item.id) and is_piece_of(piece, item.shape))
+    or (part.source == :barrier(item.id) and is_barrier_of(piece, item.shape))
 }
 
 // A stand has a bundle for each row, and anything else has just one.
@@ -123,7 +173,8 @@ pub fn body_of(item: Item) -> Body {
   claim every part: Part { result.has(part) == is_part_of(part, item) }
 
   groups = bundles_of(item.shape).map(pieces => Group(parts_of(:item(item.id), pieces)))
-  Body(item.frame(), groups)
+  barriers = barrier_bundles(item.shape).map(pieces => Group(parts_of(:barrier(item.id), pieces)))
+  Body(item.frame(), groups + barriers)
 }
 
 // The net itself is mesh, and hides nothing.

@@ -4,7 +4,9 @@ import ./frame { steps_per_cm }
 import ./geometry { Box }
 import ./item { Item, Stand }
 import ./plan { Headwear, Plan }
-import ./reference { Slab, centring, drift, kept_by, rounding, sitters_of, slab, slabs_of, spot_of }
+import ./reference {
+  Slab, barriers_of, centring, drift, kept_by, rounding, sitters_of, slab, slabs_of, spot_of,
+}
 import ./samples { placed }
 import ./seating { seats_of }
 import ./shapes { body_of, room_of, spectator_parts, structures_of }
@@ -27,7 +29,11 @@ fn are_alike(boxes: [Box], slabs: [Slab]) -> Bool {
 
 test "each item has the boxes, and keeps the room, that README.md gives it" (item: Item) {
   parts = body_of(item).groups.flat_map(group => group.parts)
-  expect are_alike(parts.map(part => part.box), slabs_of(item.shape))
+  own = parts.filter(part => part.source == :item(item.id))
+  barriers = parts.filter(part => part.source == :barrier(item.id))
+  expect own.size + barriers.size == parts.size
+  expect are_alike(own.map(part => part.box), slabs_of(item.shape))
+  expect are_alike(barriers.map(part => part.box), barriers_of(item.shape))
   expect are_alike(room_of(item).map(solid => solid.box), kept_by(item.shape))
 }
 

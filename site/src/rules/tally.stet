@@ -56,6 +56,7 @@ pub fn count_seats(findings: [Finding]) -> Counts {
 // Something that the site manager could act on. All the spectators of one stand count as one.
 pub type Culprit =
   | item(ItemId)
+  | barriers(stand: ItemId)
   | heads(stand: ItemId)
   | net_posts
   | free_zone
@@ -65,6 +66,7 @@ pub type Culprit =
 pub fn culprit_of(source: Source) -> Culprit {
   match source {
     :item(id) => :item(id)
+    :barrier(stand) => :barriers(stand)
     :net_post(_) => :net_posts
     :spectator(seat) => :heads(seat.stand)
   }

@@ -24,6 +24,15 @@ test "an outline may touch the free zone's edge, but not cross it by a centimetr
   }
 }
 
+// Side on, the stand reaches 50 cm north of its position, 60 more with a gangway, and 5 with rails.
+test "a stand's outline includes its gangways and the strips under its barriers" {
+  stand = Stand { rows: 1, row_length: 2, gangways: 1, barriers: :rails }
+  for (y, count) in [(-1015, 0), (-1014, 1)] {
+    item = Item { ..placed("Stand", 0, y, :stand(stand)), facing: 90 }
+    expect trespassers(usual_plan([item])).size == count
+  }
+}
+
 test "a raised board trespasses even if both its legs are outside the free zone" {
   banner = placed("Banner", 0, 0, :board(Board { width: 3000, lift: 600 }))
   expect trespassers(usual_plan([banner])) == [banner]

@@ -17,6 +17,7 @@ pub fn seat_name(plan: Plan, seat: SeatId) -> Text {
 pub fn culprit_name(plan: Plan, culprit: Culprit) -> Text {
   match culprit {
     :item(id) => item_name(plan, id)
+    :barriers(stand) => "Barriers of {item_name(plan, stand)}"
     :heads(stand) => "Heads in {item_name(plan, stand)}"
     :net_posts => "Net posts"
     :free_zone => "Players' free zone"
@@ -29,6 +30,7 @@ fn source_name(plan: Plan, source: Source, viewer: SeatId) -> Text {
   match source {
     :item(id) if id == viewer.stand => "This stand itself"
     :item(id) => item_name(plan, id)
+    :barrier(stand) => "The barrier of {item_name(plan, stand)}"
     :net_post(post) => "The {post.name} net post"
     :spectator(seat) if seat.stand == viewer.stand =>
       "The spectator in row {seat.row}, seat {seat.number}"

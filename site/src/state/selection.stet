@@ -53,7 +53,7 @@ pub fn shine_on(chosen: Culprit) {
   restricted = spoiled.filter(it => it.verdict is :restricted(_))
   seats = (if restricted.is_empty() { spoiled } else { restricted }).map(it => it.seat.id)
   @seat = seats.get(seats.size / 2)
-  @item_id = if chosen is :item(id) | :heads(id) { id } else { none }
+  @item_id = if chosen is :item(id) | :barriers(id) | :heads(id) { id } else { none }
 }
 
 pub fn end_spotlight() { @culprit = none }

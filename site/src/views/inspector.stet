@@ -1,8 +1,8 @@
 // The settings of the chosen item.
 import icons { Icon }
-import ../rules/item { Item, Stand, Tower }
+import ../rules/item { Barriers, Item, Stand, Tower }
 import ../rules/seating { width_of }
-import ../rules/settings { Setting, position_of, sizes_of, with_setting }
+import ../rules/settings { Setting, barrier_sizes_of, position_of, sizes_of, with_setting }
 import ../state/arena
 import ../state/editing { preview, save_item }
 import ../state/height_search
@@ -45,6 +45,20 @@ view StandOptions(item: Item, stand: Stand) {
     is_on={stand.is_staggered}
     on.flip={save_item(Item { ..item, shape: :stand(Stand { ..stand, is_staggered: value }) })}
   />
+  <div class="barriers">
+    <span id="barriers">"Barriers"</span>
+    <div class="segmented" role="group" aria-labelledby="barriers">
+      for barriers in Barriers.all {
+        <button
+          aria-pressed={stand.barriers == barriers}
+          on.click={save_item(Item { ..item, shape: :stand(Stand { ..stand, barriers }) })}
+        >
+          {barriers.label}
+        </button>
+      }
+    </div>
+  </div>
+  <Dials item={item} settings={barrier_sizes_of(item.shape)}/>
   <p class="width">"Whole width " <b>"{F64(width_of(stand)) / 100.0} m"</b></p>
   <button
     class="primary"

@@ -20,6 +20,7 @@ const columns = [
 fn id_of(culprit: Culprit) -> Text {
   match culprit {
     :item(id) => "item {id}"
+    :barriers(stand) => "barriers {stand}"
     :heads(stand) => "heads {stand}"
     :net_posts => "net posts"
     :free_zone => "free zone"
