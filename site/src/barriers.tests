@@ -70,6 +70,16 @@ test "one stand's barrier blocks another stand's view" {
   expect chosen_seat(tab).any(line => line.starts_with("The barrier of Main hides "))
 }
 
+test "barriers are drawn round three sides of the stand on the plan" {
+  tab = open_plan(usual_plan([main_stand(Stand { rows: 2, row_length: 10 })]))
+  expect tab.count(css("#plan .barrier")) == 0
+  tab.click("Edit Main")
+  for (label, line) in [("Rails", css(".barrier.rails")), ("Panels", css(".barrier.panels"))] {
+    tab.click(label)
+    expect tab.attribute(line, "d") == "M-255 160V0h510V160"
+  }
+}
+
 test "a copy has the same gangways and barriers, and each change to them can be undone" {
   tab = open_plan(usual_plan([main_stand(Stand {})]))
   tab.click("Edit Main")

@@ -1,7 +1,7 @@
 // Giving a stand gangways.
 import json
 import test_tabs { css }
-import ./helpers { enter, figures, open_file, open_plan, saved_plan }
+import ./helpers { click_on_site, enter, figures, open_file, open_plan, saved_plan }
 import ./rules/item { Stand }
 import ./rules/samples { main_stand, usual_plan }
 
@@ -21,6 +21,21 @@ test "gangways widen a stand, and its settings say how wide it is" {
   expect tab.texts(css(".width b")) == ["8.25 m"]
   enter(tab, "Gangways", "5")
   expect tab.is_visible("Enter a number from 0 to 4.") and tab.value("Gangways") == "2"
+}
+
+// From the east, there are 2 seats, a gangway, 5 seats, a gangway and 3 seats.
+test "gangways are drawn on the plan, and the seats beside them keep their numbers" {
+  tab = open_plan(usual_plan([main_stand(Stand { rows: 3, row_length: 10, gangways: 2 })]))
+  for at, left in ["-270", "100"] {
+    gangway = css(".item rect:nth-of-type({at + 2}).gangway")
+    expect ["x", "width", "height"].map(name => tab.attribute(gangway, name) else "")
+      == [left, "120", "240"]
+  }
+
+  for (east, number) in [(295, 2), (125, 3), (-75, 7), (-245, 8)] {
+    click_on_site(tab, east, 1145)
+    expect tab.texts(css(".seat-panel h2")) == ["Main, row 1, seat {number}"]
+  }
 }
 
 test "a change that leaves a gangway fewer than two seats is refused" {

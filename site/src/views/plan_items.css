@@ -2,6 +2,11 @@
 [data-status] { fill: var(--status) }
 .faded { opacity: 0.16 }
 [data-status=unusable] { fill: none; stroke: var(--status); stroke-width: 13 }
+.gangway { fill: light-dark(#f5e58c, #7d7134) }
+
+/* A barrier is drawn thicker than it is, so that it can be seen, and takes no click. */
+.barrier { fill: none; stroke: light-dark(#34465a, #c3d0de); stroke-width: 16; pointer-events: none }
+.barrier.rails { stroke-width: 12; stroke-dasharray: 36 16 }
 
 /* This makes a thin or small item easier to pick up. */
 .reach { fill: transparent }

@@ -1,6 +1,6 @@
 // How each item looks from above. It's drawn in its own frame, facing up the screen.
 import ../rules/item { Item, ItemId, Stand }
-import ../rules/seating { Seat, back_of, width_of }
+import ../rules/seating { Seat, back_of, gangway_span, gangway_width, width_of }
 import ../rules/survey { Finding }
 import ../rules/tally { Status, culprits_of, status_of }
 import ../state/arena
@@ -39,6 +39,8 @@ pub view ItemShape(item: Item) {
         height={-back_of(stand, stand.rows)}
         rx="12"
       />
+      for gangway in 1..=stand.gangways { <Gangway stand={stand} number={gangway}/> }
+      if stand.barriers != :absent { <BarrierLine stand={stand}/> }
       <Seats stand={item.id}/>
     }
     :board(board) => {
@@ -65,6 +67,19 @@ pub view ItemShape(item: Item) {
       <circle class="referee" r="20"/>
     }
   }
+}
+
+view Gangway(stand: Stand, number: Int) {
+  (left, depth) = (gangway_span(stand, number).0, -back_of(stand, stand.rows))
+
+  <rect class="gangway" x={left} y="0" width={gangway_width} height={depth}/>
+}
+
+// It runs up one end, along the front and down the other end.
+view BarrierLine(stand: Stand) {
+  (left, depth) = (-width_of(stand) / 2, -back_of(stand, stand.rows))
+
+  <path class="barrier {stand.barriers.name}" d="M{left} {depth}V0h{width_of(stand)}V{depth}"/>
 }
 
 // What's drawn for an item outside its own ground.
