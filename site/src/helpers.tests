@@ -45,6 +45,8 @@ pub fn chosen_seat(tab: BrowserTab) -> List<Text> {
   tab.texts(css(".seat-panel h2, .verdict, .reasons li"))
 }
 
+pub fn warnings(tab: BrowserTab) -> List<Text> { tab.texts(css(".totals [role=status] .alert")) }
+
 pub fn enter(tab: BrowserTab, field: Str, text: Str) {
   tab.type(field, text)
   tab.press("enter")

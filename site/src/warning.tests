@@ -1,12 +1,10 @@
-// The warning about what stands in the free zone or on the court.
-import test_tabs { BrowserTab, css }
-import ./helpers { enter, figures, open_plan, point_on_site, small_plan }
-import ./rules/item { Chair, Stand, Tower, max_items }
-import ./rules/samples { on_north_side, placed, usual_plan }
+// The warnings about what stands in the free zone, on the court or in a gangway.
+import test_tabs { css }
+import ./helpers { enter, figures, open_plan, point_on_site, small_plan, warnings }
+import ./rules/item { Chair, Item, Stand, Tower, max_items }
+import ./rules/samples { main_stand, mast, on_north_side, placed, usual_plan }
 
 with test_tabs
-
-fn warnings(tab: BrowserTab) -> List<Text> { tab.texts(css(".totals [role=status] .alert")) }
 
 test "a tower on the court or in the free zone is named, and the chair isn't" {
   tab = open_plan(usual_plan([
@@ -53,4 +51,30 @@ test "a warning about a whole plan of long names fits a phone, and covers none o
   warning = tab.bounding_box(css(".totals .alert"))
   expect warning.height < 100.0 and not tab.overflows_horizontally(css(".totals .alert"))
   expect warning.y + warning.height <= tab.bounding_box(css(".drawing")).y
+}
+
+test "a shut gangway is marked and named with all that shuts it, beside the other warning" {
+  tab = open_plan(usual_plan([
+    main_stand(Stand { rows: 4, row_length: 20, gangways: 2 }),
+    mast(-285, 1380),
+    placed("Chair", -310, 1150, :chair(Chair {})),
+    Item { ..mast(0, 0), name: "Camera" },
+  ]))
+  expect warnings(tab) == [
+    "Camera reaches into the players' free zone or the court.",
+    "Gangway 2 of Main is shut by Mast and Chair.",
+  ]
+  expect tab.count(css(".gangway")) == 2 and tab.count(css(".no-entry")) == 1
+  expect tab.attribute(css(".gangway.shut"), "x") == "250"
+}
+
+test "the warning of a shut gangway follows a drag without moving the plan" {
+  tab = open_plan(usual_plan([main_stand(Stand { gangways: 1 }), mast(0, 1300)]))
+  expect warnings(tab) == ["Gangway 1 of Main is shut by Mast."]
+  court = tab.bounding_box(css("#plan .court rect"))
+  point_on_site(tab, 0, 1300)
+  tab.pointer_down()
+  point_on_site(tab, 1000, 1300)
+  expect warnings(tab).is_empty() and tab.count(css(".gangway.shut")) == 0
+  expect tab.bounding_box(css("#plan .court rect")) == court
 }

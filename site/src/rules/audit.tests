@@ -2,11 +2,12 @@
 // reference doesn't, so each question is asked twice, with everything a centimetre or two thinner
 // and then that much fatter. The survey's answer has to lie between those two. No height is
 // rounded, so heights get no such allowance.
+import ./closures { Closure }
 import ./item { Item, ItemId }
 import ./plan { Plan }
 import ./reference {
-  Pose, Sitter, Slab, Spot, barriers_of, drift, kept_by, pose_of, rounding, sitters_of, slab,
-  slabs_of, spot_of,
+  Pose, Sitter, Slab, Spot, barriers_of, drift, gangway_rooms, kept_by, pose_of, rounding,
+  sitters_of, slab, slabs_of, spot_of,
 }
 import ./scene { Source }
 import ./sight { Blockage }
@@ -132,10 +133,14 @@ fn Arena.is_off_site(self, room: Block, lean: Lean) -> Bool {
   )
 }
 
-fn Arena.intruders(self, sitter: Sitter, room: Block, lean: Lean) -> List<ItemId> {
-  @kept
-    .filter(((id, kept)) => id != sitter.id.stand and room.shares_room(kept, lean))
-    .map(it => it.0)
+fn Arena.intruders(self, stand: ItemId, room: Block, lean: Lean) -> List<ItemId> {
+  @kept.filter(((id, kept)) => id != stand and room.shares_room(kept, lean)).map(it => it.0)
+}
+
+// What's in the room of each of the item's gangways.
+fn Arena.in_gangways(self, item: Item, lean: Lean) -> List<List<ItemId>> {
+  gangway_rooms(item.shape)
+    .map(rooms => rooms.flat_map(room => @intruders(item.id, block(pose_of(item), room), lean)))
 }
 
 // Whether a step ahead would take the sitter's eyes further from the middle of the court.
@@ -168,9 +173,9 @@ fn Score.check_seat(
 
   intruders: List<ItemId> = if verdict is :unusable(:built_over(ids)) { ids } else { [] }
   @check_list(
-    arena.intruders(sitter, room, :thinner),
+    arena.intruders(sitter.id.stand, room, :thinner),
     intruders,
-    arena.intruders(sitter, room, :fatter),
+    arena.intruders(sitter.id.stand, room, :fatter),
   )
   if not intruders.is_empty() { return }
 
@@ -222,5 +227,18 @@ pub fn Score.check_trespassers(edit self, plan: Plan, said: [Item]) {
       said.has(item),
       is_watched and blocks.any(it => it.shares_room(zone, :fatter)),
     )
+  }
+}
+
+// Checks which gangways are said to be shut, and by what.
+pub fn Score.check_closures(edit self, plan: Plan, said: [Closure]) {
+  arena = arena_of(plan)
+  for item in plan.items {
+    (surely, maybe) = (arena.in_gangways(item, :thinner), arena.in_gangways(item, :fatter))
+    for at in 0..surely.size {
+      found = said.filter(closure => closure.stand == item.id and closure.gangway == at + 1)
+      expect found.size <= 1
+      @check_list(surely[at], found.flat_map(closure => closure.by), maybe[at])
+    }
   }
 }

@@ -3,11 +3,11 @@
 import ./court { CourtPoint }
 import ./frame { Solid, box_cm, site_frame }
 import ./geometry { Point }
-import ./item { Item, ItemId }
+import ./item { ItemId }
 import ./plan { Plan, Site }
+import ./plots { Plot, are_plots_of, collides, intruders_in, intrudes, plots_of }
 import ./scene { Body }
 import ./seating { Seat }
-import ./shapes { room_of }
 import ./sight { Blockage, blockages_of, blocks, is_hidden, names_all }
 
 pub type Fault =
@@ -35,18 +35,7 @@ spec fn is_off_site(seat: Seat, site: Site) -> Bool {
     and not sand_of(site).box.contains(seat.room().bounds_in(site_frame))
 }
 
-spec fn collides(room: Solid, other: Solid) -> Bool {
-  room.overlaps(other) returns _ and room.overlaps(other)
-}
-
 spec fn is_in_free_zone(seat: Seat) -> Bool { collides(seat.room(), playing_area) }
-
-// Whether the item is in the seat's room, and isn't the seat's own stand.
-spec fn intrudes(item: Item, seat: Seat) -> Bool {
-  item.id != seat.id.stand
-    and room_of(item) returns _
-    and any piece in room_of(item) { collides(seat.room(), piece) }
-}
 
 // The middle of the court is behind the line that runs through the eyes, along the row.
 fn faces_away(seat: Seat) -> Bool {
@@ -93,33 +82,6 @@ spec fn has_room(seat: Seat, plan: Plan) -> Bool {
     and every item in plan.items { not intrudes(item, seat) }
 }
 
-// The room that one item takes, with one solid round it all for a quick first test.
-type Plot { id: ItemId, whole: Solid, pieces: List<Solid> }
-  claim every piece in @pieces {
-    piece.frame == @whole.frame and @whole.box.contains(piece.box)
-  }
-
-spec fn is_plot_of(plot: Plot, item: Item) -> Bool {
-  plot.id == item.id and room_of(item) returns _ and plot.pieces == room_of(item)
-}
-
-fn plot_of(item: Item) -> Plot {
-  claim is_plot_of(result, item)
-
-  pieces = room_of(item)
-  var whole = pieces[0]
-  for piece in pieces { whole.box = whole.box.joined(piece.box) }
-  Plot { id: item.id, whole, pieces }
-}
-
-fn Plot.overlaps(self, room: Solid) -> Bool {
-  claim result == any piece in @pieces { collides(room, piece) }
-
-  // The other half of `room.overlaps(@whole)` rounds the whole's corners, which can cut off a
-  // piece's.
-  room.bounds_in(@whole.frame).overlaps(@whole.box) and @pieces.any(piece => room.overlaps(piece))
-}
-
 // Says for each seat why it can't be used, if it can't.
 pub fn faults_of(seats: [Seat], plan: Plan, structures: [Body]) -> List<Fault?> {
   claim result.size == seats.size
@@ -130,15 +92,14 @@ pub fn faults_of(seats: [Seat], plan: Plan, structures: [Body]) -> List<Fault?> 
     }
   }
 
-  plots = plan.items.map(plot_of)
+  plots = plots_of(plan)
   seats.map(
     seat => fault_of_place(seat, plan, plots) else fault_of_view(seat, plan.points, structures)
   )
 }
 
 fn fault_of_place(seat: Seat, plan: Plan, plots: [Plot]) -> Fault? {
-  proved require plots.size == plan.items.size
-    and every at, item in plan.items { is_plot_of(plots[at], item) }
+  proved require are_plots_of(plots, plan)
 
   claim match result {
     some(fault) => fault is not :walled_off(_) and is_true_of(fault, seat, plan, [])
@@ -148,15 +109,7 @@ fn fault_of_place(seat: Seat, plan: Plan, plots: [Plot]) -> Fault? {
   room = seat.room()
   if not sand_of(plan.site).box.contains(room.bounds_in(site_frame)) { return :off_site }
   if room.overlaps(playing_area) { return :in_free_zone }
-  var intruders = List<ItemId>()
-  for at, plot in plots {
-    invariant every id: ItemId {
-      intruders.has(id) == any item in plan.items[..at] { item.id == id and intrudes(item, seat) }
-    }
-
-    if plot.id != seat.id.stand and plot.overlaps(room) { intruders.push(plot.id) }
-  }
-
+  intruders = intruders_in([room], seat.id.stand, plots, proof_only(plan))
   if not intruders.is_empty() { return :built_over(intruders) }
   if faces_away(seat) { :facing_away } else { none }
 }

@@ -183,6 +183,15 @@ pub fn kept_by(shape: Shape) -> List<Slab> {
   }
 }
 
+// The room of each gangway, a row at a time.
+pub fn gangway_rooms(shape: Shape) -> List<List<Slab>> {
+  :stand(stand) = shape else return []
+  List.filled_by(stand.gangways, at => rows_of(shape, 0).map(row => {
+    floor = divided(row, stand).filter(it => it.0 == :gangway)[at].1
+    Slab { ..floor, bottom: floor.top, top: floor.top + 190.0 }
+  }))
+}
+
 // A seat, whose row ends at `back`.
 pub data Sitter { id: SeatId, pose: Pose, right: F64, back: F64, floor: Int }
 

@@ -1,6 +1,6 @@
 // Small arenas whose answers can be worked out by hand.
 import ./court { CourtPoint }
-import ./item { Item, Shape, Stand }
+import ./item { Item, Shape, Stand, Tower }
 import ./plan { Plan }
 
 pub fn plan_with(points: [CourtPoint], items: [Item]) -> Plan {
@@ -45,4 +45,8 @@ pub fn usual_plan(items: [Item]) -> Plan { plan_with(Plan("Sample").points, item
 // The stand that most of the owner's cases start from.
 pub fn main_stand(stand: Stand) -> Item {
   on_north_side("Main", 1100, :stand(Stand { ..stand, rise: 46 }))
+}
+
+pub fn mast(x: Int, y: Int) -> Item {
+  placed("Mast", x, y, :tower(Tower { width: 50, height: 600 }))
 }

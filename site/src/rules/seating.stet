@@ -102,6 +102,13 @@ pub fn Seat.room(self) -> Solid {
   Solid { frame: @frame, box }
 }
 
+// The room that a gangway needs in one row.
+pub fn gangway_room(stand: Stand, frame: Frame, gangway: Int, row: Int) -> Solid {
+  (back, floor) = (back_of(stand, row), floor_of(stand, row))
+  box = box_cm(gangway_span(stand, gangway), (back, back + stand.tread), (floor, floor + headroom))
+  Solid { frame, box }
+}
+
 // Whether the item is a stand that has this seat.
 pub spec fn has_seat(item: Item, id: SeatId) -> Bool {
   item.shape is :stand(stand)

@@ -5,10 +5,11 @@ import ./geometry { Box }
 import ./item { Item, Stand }
 import ./plan { Headwear, Plan }
 import ./reference {
-  Slab, barriers_of, centring, drift, kept_by, rounding, sitters_of, slab, slabs_of, spot_of,
+  Slab, barriers_of, centring, drift, gangway_rooms, kept_by, rounding, sitters_of, slab, slabs_of,
+  spot_of,
 }
 import ./samples { placed }
-import ./seating { seats_of }
+import ./seating { gangway_room, seats_of }
 import ./shapes { body_of, room_of, spectator_parts, structures_of }
 
 fn is_alike(box: Box, slab: Slab) -> Bool {
@@ -48,6 +49,15 @@ test "each seat has the room and the spectator that README.md gives it" (
     boxes = spectator_parts(seat, headwear).map(part => part.box)
     expect are_alike(boxes, sitters[at].slabs(headwear))
     expect is_alike(seat.room().box, sitters[at].room())
+  }
+}
+
+test "each gangway has the room that README.md gives it" (stand: Stand) {
+  item = placed("Stand", 0, 0, :stand(stand))
+  for gangway, rooms in gangway_rooms(item.shape) {
+    for row, room in rooms {
+      expect is_alike(gangway_room(stand, item.frame(), gangway + 1, row + 1).box, room)
+    }
   }
 }
 

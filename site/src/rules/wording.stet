@@ -1,4 +1,5 @@
 // Puts a survey into words.
+import ./closures { Closure }
 import ./court { CourtPoint }
 import ./item { Item, ItemId, max_items }
 import ./plan { Plan, Refusal, max_seats }
@@ -76,6 +77,11 @@ pub fn explain(plan: Plan, finding: Finding) -> List<Text> {
 pub fn warn_of(trespassers: [Item]) -> Text {
   verb = if trespassers.size == 1 { "reaches" } else { "reach" }
   "{listed(trespassers.map(item => item.name))} {verb} into the players' free zone or the court."
+}
+
+pub fn warn_of_closure(plan: Plan, closure: Closure) -> Text {
+  names = closure.by.map(id => item_name(plan, id))
+  "Gangway {closure.gangway} of {item_name(plan, closure.stand)} is shut by {listed(names)}."
 }
 
 pub fn explain_refusal(refusal: Refusal) -> Text {

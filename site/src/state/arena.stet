@@ -1,6 +1,7 @@
 // The plan that's being worked on, which is saved in the browser, and the survey of it.
 import storage
 import extra/undo
+import ../rules/closures { closures_of }
 import ../rules/examples { Example }
 import ../rules/plan { Plan }
 import ../rules/reading { read_plan }
@@ -44,6 +45,7 @@ pub live surveyed_plan = if @plan.seat_count() <= quick_seats {
 pub live survey = Survey(@surveyed_plan)
 pub live counts = count_seats(@survey.findings)
 pub live spoilers = rank_spoilers(@survey.findings.map(culprits_of))
+pub live closures = closures_of(@surveyed_plan)
 pub live is_previewing = @draft is not none
 pub live is_unreadable = @store.is_unreadable
 pub live can_undo = @history.can_undo()

@@ -3,6 +3,9 @@
 .faded { opacity: 0.16 }
 [data-status=unusable] { fill: none; stroke: var(--status); stroke-width: 13 }
 .gangway { fill: light-dark(#f5e58c, #7d7134) }
+.gangway.shut { fill: var(--unusable); fill-opacity: 0.45 }
+.no-entry { fill: var(--unusable); stroke: white; stroke-width: 8; pointer-events: none }
+.no-entry path { stroke-width: 18 }
 
 /* A barrier is drawn thicker than it is, so that it can be seen, and takes no click. */
 .barrier { fill: none; stroke: light-dark(#34465a, #c3d0de); stroke-width: 16; pointer-events: none }

@@ -5,8 +5,8 @@ dd { display: inline-block; margin: 0 }
 .change.good { color: light-dark(#0b7a64, #5fe0c4) }
 .figure { font-size: 1.6rem; font-weight: 700; line-height: 1.15; font-variant-numeric: tabular-nums }
 
-.trespass { position: relative }
-.trespass p { max-height: 6rem; margin: 0; padding-block: 0.4rem; overflow: auto; overflow-wrap: anywhere; border-radius: 0 }
+.warnings { position: relative }
+.warnings p { max-height: 6rem; margin: 0; padding-block: 0.4rem; overflow: auto; overflow-wrap: anywhere; border-radius: 0 }
 .stand-in { visibility: hidden }
 .held [role=status] { position: absolute; z-index: 1; top: 0; inset-inline: 0; pointer-events: none }
 

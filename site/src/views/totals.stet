@@ -1,9 +1,10 @@
-// How many seats have each status, and a warning of anything in the free zone.
+// How many seats have each status, and warnings of anything in the free zone or a gangway.
 import icons { Icon }
+import ../rules/closures { Closure, closures_of }
 import ../rules/plan { Plan }
 import ../rules/tally { Counts, Status }
 import ../rules/trespass { trespassers }
-import ../rules/wording { warn_of }
+import ../rules/wording { warn_of, warn_of_closure }
 import ../state/arena
 
 pub view Totals() {
@@ -19,25 +20,33 @@ pub view Totals() {
       <div><dt>"All seats"</dt><dd class="figure">{arena.counts.total().with_commas()}</dd></div>
     </dl>
     <StatusBar counts={arena.counts}/>
-    <Trespass/>
+    <Warnings/>
   </section>
 }
 
-// During a drag, the warning takes the space that it had before, so the plan doesn't jump.
-view Trespass() {
-  <div class="trespass" class.held={arena.is_previewing}>
+// During a drag, the warnings take the space that they had before, so the plan doesn't jump.
+view Warnings() {
+  <div class="warnings" class.held={arena.is_previewing}>
     if arena.is_previewing {
-      <div class="stand-in"><Warning plan={arena.saved_plan}/></div>
+      <div class="stand-in">
+        <Alerts plan={arena.saved_plan} closures={closures_of(arena.saved_plan)}/>
+      </div>
     }
-    <div role="status"><Warning plan={arena.plan}/></div>
+    <div role="status"><Alerts plan={arena.plan} closures={arena.closures}/></div>
   </div>
 }
 
-view Warning(plan: Plan) {
+view Alerts(plan: Plan, closures: [Closure]) {
   items = trespassers(plan)
 
   if not items.is_empty() {
     <p class="alert warning"><Icon name={icons.triangle_alert}/>{warn_of(items)}</p>
+  }
+  if not closures.is_empty() {
+    <p class="alert warning">
+      <Icon name={icons.triangle_alert}/>
+      {closures.map(closure => warn_of_closure(plan, closure)).join(" ")}
+    </p>
   }
 }
 

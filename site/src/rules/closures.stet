@@ -1,0 +1,66 @@
+// The gangways that something is built in.
+import ./item { Item, ItemId, Stand }
+import ./plan { Plan }
+import ./plots { Plot, are_plots_of, intruders_in, is_in_room, plots_of }
+import ./seating { gangway_room }
+
+// A gangway that's shut, and all that shuts it.
+pub data Closure { stand: ItemId, gangway: Int, by: List<ItemId> }
+
+// Whether the item is a stand with this gangway, and the other is in its room in any row.
+pub spec fn shuts(other: Item, item: Item, gangway: Int) -> Bool {
+  item.shape is :stand(stand) and 1 <= gangway <= stand.gangways and any row in 1..=stand.rows {
+    is_in_room(other, gangway_room(stand, item.frame(), gangway, row), item.id)
+  }
+}
+
+pub fn shutters_of(
+  item: Item,
+  stand: Stand,
+  gangway: Int,
+  plots: [Plot],
+  plan: ProofOnly<Plan>,
+) -> List<ItemId> {
+  proved require are_plots_of(plots, plan)
+  proved require item.shape == :stand(stand) and 1 <= gangway <= stand.gangways
+  claim every id: ItemId {
+    result.has(id) == any other in plan.items { other.id == id and shuts(other, item, gangway) }
+  }
+
+  frame = item.frame()
+  rooms = List.filled_by(stand.rows, at => gangway_room(stand, frame, gangway, at + 1))
+  intruders_in(rooms, item.id, plots, plan)
+}
+
+pub fn closures_of(plan: Plan) -> List<Closure> {
+  // Each is really shut, and names just what shuts it.
+  claim every closure in result {
+    not closure.by.is_empty() and any item in plan.items {
+      item.id == closure.stand and every id: ItemId {
+        closure.by.has(id)
+          == any other in plan.items { other.id == id and shuts(other, item, closure.gangway) }
+      }
+    }
+  }
+
+  // No shut gangway goes without a warning.
+  claim every item in plan.items {
+    every gangway: Int {
+      if any other in plan.items { shuts(other, item, gangway) } {
+        any closure in result { closure.stand == item.id and closure.gangway == gangway }
+      }
+    }
+  }
+
+  plots = plots_of(plan)
+  var closures = List<Closure>()
+  for item in plan.items {
+    :stand(stand) = item.shape else continue
+    for gangway in 1..=stand.gangways {
+      by = shutters_of(item, stand, gangway, plots, proof_only(plan))
+      if not by.is_empty() { closures.push(Closure { stand: item.id, gangway, by }) }
+    }
+  }
+
+  closures
+}
