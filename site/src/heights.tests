@@ -1,7 +1,7 @@
 // Asking the page to find better heights for a stand.
 import test_tabs { becomes_true, wait }
-import ./helpers { figures, open_plan, saved_plan, small_plan }
-import ./rules/item { Board, Stand }
+import ./helpers { figures, open_plan, saved_plan, small_plan, warnings }
+import ./rules/item { Board, Item, Stand }
 import ./rules/samples { on_north_side, usual_plan }
 
 with test_tabs
@@ -53,4 +53,24 @@ test "the search doesn't free one stand's seats by taking another's off sale" {
   expect becomes_true(5s, () => not tab.is_disabled("Undo"))
   expect figures(tab) == [16, 8, 0, 24]
   expect tab.value("Front row height") == "1.8" and tab.value("Rise per row") == "45"
+}
+
+test "the search may shut a gangway, but not if the plan requires a way out" {
+  (is_required, base, rise, after) =
+    each((false, 140, 45, [10, 6, 0, 16]), (true, 100, 40, [6, 10, 0, 16]))
+  stand = Stand { rows: 2, row_length: 8, base: 60, rise: 30, gangways: 1 }
+  var plan = usual_plan([
+    on_north_side("Main", 1100, :stand(stand)),
+    on_north_side("Wall", 920, :board(Board { width: 2000, height: 160 })),
+    Item { ..on_north_side("Banner", 1300, :board(Board { lift: 360 })), facing: 90 },
+  ])
+  plan.requires_way_out = is_required
+  tab = open_plan(plan)
+  expect figures(tab) == [0, 0, 16, 16] and warnings(tab).is_empty()
+  tab.click("Edit Main")
+  tab.click("Find better heights")
+  expect becomes_true(5s, () => not tab.is_disabled("Undo"))
+  expect figures(tab) == after and warnings(tab).is_empty() == is_required
+  expect saved_plan(tab).items[0].shape == :stand(Stand { ..stand, base, rise })
+  expect saved_plan(tab).requires_way_out == is_required
 }

@@ -75,14 +75,17 @@ pub fn draw_plan(edit rng: Rng, item_count: Int) -> Plan {
   plan
 }
 
-// A drawn plan whose stands are then given gangways and barriers.
+// A drawn plan whose stands are then given gangways and barriers, and some of them rows too long to
+// walk along. It usually requires a way out.
 pub fn draw_fitted_plan(edit rng: Rng, item_count: Int) -> Plan {
   var plan = draw_plan(edit rng, item_count)
   for item in copy plan.items {
     :stand(stand) = item.shape else continue
+    row_length = if rng.chance(0.3) { rng.between(9, 60) } else { stand.row_length }
     fitted = Stand {
       ..stand,
-      gangways: rng.between(0, min(4, stand.row_length / 2)),
+      row_length,
+      gangways: rng.between(0, min(4, row_length / 2)),
       barriers: Barriers.all[rng.below(3)],
       front_barrier: rng.between(80, 110),
     }
@@ -90,6 +93,7 @@ pub fn draw_fitted_plan(edit rng: Rng, item_count: Int) -> Plan {
     plan.update(Item { ..item, shape: :stand(fitted) }) catch _ { panic("too many seats") }
   }
 
+  plan.requires_way_out = rng.chance(0.7)
   plan
 }
 
@@ -117,6 +121,7 @@ table kind_of(verdict: Verdict) -> Str {
   :unusable(:built_over(_)) => "built over"
   :unusable(:facing_away)   => "facing away"
   :unusable(:walled_off(_)) => "walled off"
+  :unusable(:no_way_out)    => "no way out"
 }
 
 // Without this, the test above could pass by drawing dull arenas, or by never being sure.
@@ -131,6 +136,25 @@ test "drawn arenas have many seats with each verdict, and few are too close to c
   }
 
   expect seen.size == 7 and seen.all((_, seats) => seats >= 100)
+  expect score.close * 50 < score.asked
+}
+
+test "drawn arenas with gangways and barriers have every verdict, and barriers in many views" {
+  set_time_limit(120s)
+  var rng = random.new(2028), score = Score {}, seen = Map<Text, Int>(), barred = 0
+  for _ in 0..60 {
+    plan = draw_fitted_plan(edit rng, 9)
+    survey = Survey(plan)
+    score.check_survey(plan, survey)
+    for finding in survey.findings {
+      seen.get_or_insert(kind_of(finding.verdict), 0) += 1
+      if finding.verdict is :restricted(named) and named.any(it => it.by is :barrier(_)) {
+        barred += 1
+      }
+    }
+  }
+
+  expect seen.size == 8 and seen.all((_, seats) => seats >= 100) and barred >= 100
   expect score.close * 50 < score.asked
 }
 

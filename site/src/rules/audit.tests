@@ -7,9 +7,10 @@ import ./item { Item, ItemId }
 import ./plan { Plan }
 import ./reference {
   Pose, Sitter, Slab, Spot, barriers_of, drift, gangway_rooms, kept_by, pose_of, rounding,
-  sitters_of, slab, slabs_of, spot_of,
+  sitters_of, slab, slabs_of, spot_of, stretches_of,
 }
 import ./scene { Source }
+import ./seating { SeatId }
 import ./sight { Blockage }
 import ./survey { Survey, Verdict }
 
@@ -154,6 +155,40 @@ fn Arena.hides_most(self, blockages: [Blockage]) -> Bool {
   seen < @plan.points.size - seen
 }
 
+// Walks out of each open gangway both ways along every row, and gives the seats that are reached.
+fn Arena.reachable(self, item: Item, lean: Lean) -> List<SeatId> {
+  :stand(stand) = item.shape else return []
+  in_gangways = @in_gangways(item, lean)
+  var reached = List<SeatId>()
+  for row in sitters_of(item).chunks(stand.row_length) {
+    var blocks = List<List<Sitter>>(), from = 0
+    for stretch in stretches_of(stand) {
+      :block(seats) = stretch else continue
+      blocks.push(row[from..from + seats])
+      from += seats
+    }
+
+    for at, intruders in in_gangways {
+      if not intruders.is_empty() { continue }
+      for walk in [blocks[at].reversed(), blocks[at + 1]] {
+        for passed, sitter in walk {
+          room = block(sitter.pose, sitter.room())
+          if passed == 14 or not @intruders(item.id, room, lean).is_empty() { break }
+          reached.push(sitter.id)
+        }
+      }
+    }
+  }
+
+  reached
+}
+
+fn Arena.trapped(self, lean: Lean) -> Set<SeatId> {
+  if not @plan.requires_way_out { return Set() }
+  reached = Set.of(@plan.items.flat_map(item => @reachable(item, lean)))
+  Set.of(@plan.items.flat_map(sitters_of).map(it => it.id).filter(id => not reached.has(id)))
+}
+
 // The reasons for a seat to be unusable are tried in the order that README.md lists them.
 fn Score.check_seat(
   edit self,
@@ -161,6 +196,7 @@ fn Score.check_seat(
   verdict: Verdict,
   arena: Arena,
   crowd: [(Source, Block)],
+  is_trapped: (Bool, Bool),  // Surely, and maybe.
 ) {
   room = block(sitter.pose, sitter.room())
   is_off_site = verdict == :unusable(:off_site)
@@ -185,8 +221,15 @@ fn Score.check_seat(
 
   surely = hidden(sitter, arena.plan, arena.built, :thinner)
   maybe = hidden(sitter, arena.plan, arena.built, :fatter)
-  @check(arena.hides_most(surely), verdict is :unusable(_), arena.hides_most(maybe))
+  @check(arena.hides_most(surely), verdict is :unusable(:walled_off(_)), arena.hides_most(maybe))
   if verdict is :unusable(:walled_off(named)) { return @check_list(surely, named, maybe) }
+
+  has_no_way_out = verdict == :unusable(:no_way_out)
+  if arena.plan.requires_way_out or has_no_way_out {
+    @check(is_trapped.0, has_no_way_out, is_trapped.1)
+  }
+
+  if has_no_way_out { return }
 
   named: List<Blockage> = if verdict is :restricted(blockages) { blockages } else { [] }
   expect (verdict == :clear) == named.is_empty()
@@ -212,8 +255,10 @@ pub fn Score.check_survey(edit self, plan: Plan, survey: Survey, stride: Int = 1
   }
 
   arena = arena_of(plan)
+  (surely, maybe) = (arena.trapped(:thinner), arena.trapped(:fatter))
   for at in 0..sitters.size by stride {
-    @check_seat(sitters[at], survey.findings[at].verdict, arena, crowd)
+    is_trapped = (surely.has(sitters[at].id), maybe.has(sitters[at].id))
+    @check_seat(sitters[at], survey.findings[at].verdict, arena, crowd, is_trapped)
   }
 }
 

@@ -1,7 +1,7 @@
 // The gangways that something is built in.
 import ./item { Item, ItemId, Stand }
 import ./plan { Plan }
-import ./plots { Plot, are_plots_of, intruders_in, is_in_room, plots_of }
+import ./plots { Plots, is_in_room }
 import ./seating { gangway_room }
 
 // A gangway that's shut, and all that shuts it.
@@ -14,22 +14,16 @@ pub spec fn shuts(other: Item, item: Item, gangway: Int) -> Bool {
   }
 }
 
-pub fn shutters_of(
-  item: Item,
-  stand: Stand,
-  gangway: Int,
-  plots: [Plot],
-  plan: ProofOnly<Plan>,
-) -> List<ItemId> {
-  proved require are_plots_of(plots, plan)
+pub fn shutters_of(item: Item, stand: Stand, gangway: Int, plots: Plots) -> List<ItemId> {
   proved require item.shape == :stand(stand) and 1 <= gangway <= stand.gangways
   claim every id: ItemId {
-    result.has(id) == any other in plan.items { other.id == id and shuts(other, item, gangway) }
+    result.has(id)
+      == any other in plots.plan.items { other.id == id and shuts(other, item, gangway) }
   }
 
   frame = item.frame()
   rooms = List.filled_by(stand.rows, at => gangway_room(stand, frame, gangway, at + 1))
-  intruders_in(rooms, item.id, plots, plan)
+  plots.intruders_in(rooms, item.id)
 }
 
 pub fn closures_of(plan: Plan) -> List<Closure> {
@@ -52,12 +46,12 @@ pub fn closures_of(plan: Plan) -> List<Closure> {
     }
   }
 
-  plots = plots_of(plan)
+  plots = Plots(plan)
   var closures = List<Closure>()
   for item in plan.items {
     :stand(stand) = item.shape else continue
     for gangway in 1..=stand.gangways {
-      by = shutters_of(item, stand, gangway, plots, proof_only(plan))
+      by = shutters_of(item, stand, gangway, plots)
       if not by.is_empty() { closures.push(Closure { stand: item.id, gangway, by }) }
     }
   }

@@ -5,10 +5,11 @@ import ./frame { Solid, box_cm, site_frame }
 import ./geometry { Point }
 import ./item { ItemId }
 import ./plan { Plan, Site }
-import ./plots { Plot, are_plots_of, collides, intruders_in, intrudes, plots_of }
+import ./plots { Plots, collides, intrudes }
 import ./scene { Body }
-import ./seating { Seat }
+import ./seating { Seat, SeatId }
 import ./sight { Blockage, blockages_of, blocks, is_hidden, names_all }
+import ./ways_out { has_way_out, seats_with_way_out }
 
 pub type Fault =
   | off_site
@@ -16,6 +17,7 @@ pub type Fault =
   | built_over(List<ItemId>)
   | facing_away
   | walled_off(List<Blockage>)
+  | no_way_out
 
 // This is higher than anything can be built.
 const sky = 5000
@@ -53,6 +55,10 @@ spec fn has_view(seat: Seat, points: [CourtPoint], structures: [Body]) -> Bool {
   }
 }
 
+spec fn is_trapped(seat: Seat, plan: Plan) -> Bool {
+  plan.requires_way_out and not has_way_out(seat.id, plan)
+}
+
 // The reason is so, and it names just the things that make it so.
 pub spec fn is_true_of(fault: Fault, seat: Seat, plan: Plan, structures: [Body]) -> Bool {
   opaque
@@ -66,14 +72,18 @@ pub spec fn is_true_of(fault: Fault, seat: Seat, plan: Plan, structures: [Body])
     :facing_away => faces_away(seat)
     :walled_off(named) =>
       hide_most(named, plan.points) and names_all(named, seat, structures, plan.points)
+    :no_way_out => is_trapped(seat, plan)
   }
 }
 
-// None of the five reasons is so.
+// None of the six reasons is so.
 pub spec fn is_usable(seat: Seat, plan: Plan, structures: [Body]) -> Bool {
   opaque
 
-  has_room(seat, plan) and not faces_away(seat) and has_view(seat, plan.points, structures)
+  has_room(seat, plan)
+    and not faces_away(seat)
+    and has_view(seat, plan.points, structures)
+    and not is_trapped(seat, plan)
 }
 
 spec fn has_room(seat: Seat, plan: Plan) -> Bool {
@@ -92,14 +102,20 @@ pub fn faults_of(seats: [Seat], plan: Plan, structures: [Body]) -> List<Fault?> 
     }
   }
 
-  plots = plots_of(plan)
-  seats.map(
-    seat => fault_of_place(seat, plan, plots) else fault_of_view(seat, plan.points, structures)
-  )
+  plots = Plots(plan)
+  leavers = if plan.requires_way_out { seats_with_way_out(plan, plots) } else { Set<SeatId>() }
+  seats.map(seat => {
+    fault = fault_of_place(seat, plan, plots) else fault_of_view(seat, plan.points, structures)
+    if fault is none and plan.requires_way_out and not leavers.has(seat.id) {
+      :no_way_out
+    } else {
+      fault
+    }
+  })
 }
 
-fn fault_of_place(seat: Seat, plan: Plan, plots: [Plot]) -> Fault? {
-  proved require are_plots_of(plots, plan)
+fn fault_of_place(seat: Seat, plan: Plan, plots: Plots) -> Fault? {
+  proved require plots.plan == plan
 
   claim match result {
     some(fault) => fault is not :walled_off(_) and is_true_of(fault, seat, plan, [])
@@ -109,7 +125,7 @@ fn fault_of_place(seat: Seat, plan: Plan, plots: [Plot]) -> Fault? {
   room = seat.room()
   if not sand_of(plan.site).box.contains(room.bounds_in(site_frame)) { return :off_site }
   if room.overlaps(playing_area) { return :in_free_zone }
-  intruders = intruders_in([room], seat.id.stand, plots, proof_only(plan))
+  intruders = plots.intruders_in([room], seat.id.stand)
   if not intruders.is_empty() { return :built_over(intruders) }
   if faces_away(seat) { :facing_away } else { none }
 }

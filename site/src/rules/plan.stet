@@ -28,6 +28,7 @@ pub type Plan {
   pub name: Name,
   pub site: Site,
   pub headwear: Headwear,
+  pub requires_way_out: Bool = false,
   pub readonly points: List<CourtPoint>,
   pub readonly items: List<Item>,
 }

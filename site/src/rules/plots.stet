@@ -21,7 +21,7 @@ pub spec fn intrudes(item: Item, seat: Seat) -> Bool {
 }
 
 // The room that one item takes, with one solid round it all for a quick first test.
-pub type Plot { id: ItemId, whole: Solid, pieces: List<Solid> }
+type Plot { id: ItemId, whole: Solid, pieces: List<Solid> }
   claim every piece in @pieces {
     piece.frame == @whole.frame and @whole.box.contains(piece.box)
   }
@@ -47,34 +47,29 @@ fn Plot.overlaps(self, room: Solid) -> Bool {
   room.bounds_in(@whole.frame).overlaps(@whole.box) and @pieces.any(piece => room.overlaps(piece))
 }
 
-pub spec fn are_plots_of(plots: [Plot], plan: Plan) -> Bool {
-  plots.size == plan.items.size and every at, item in plan.items { is_plot_of(plots[at], item) }
-}
+// A plot for each item of a plan.
+pub type Plots { pub readonly plan: ProofOnly<Plan>, all: List<Plot> }
+  claim @all.size == @plan.items.size
+  claim every at, item in @plan.items { is_plot_of(@all[at], item) }
 
-pub fn plots_of(plan: Plan) -> List<Plot> {
-  claim are_plots_of(result, plan)
+pub fn Plots.new(plan: Plan) -> Plots {
+  claim result.plan == plan
 
-  plan.items.map(plot_of)
+  Plots { plan: proof_only(plan), all: plan.items.map(plot_of) }
 }
 
 // The other items that are in any of these rooms of a stand.
-pub fn intruders_in(
-  rooms: [Solid],
-  stand: ItemId,
-  plots: [Plot],
-  plan: ProofOnly<Plan>,
-) -> List<ItemId> {
-  proved require are_plots_of(plots, plan)
+pub fn Plots.intruders_in(self, rooms: [Solid], stand: ItemId) -> List<ItemId> {
   claim every id: ItemId {
-    result.has(id) == any item in plan.items {
+    result.has(id) == any item in @plan.items {
       item.id == id and any room in rooms { is_in_room(item, room, stand) }
     }
   }
 
   var intruders = List<ItemId>()
-  for at, plot in plots {
+  for at, plot in @all {
     invariant every id: ItemId {
-      intruders.has(id) == any item in plan.items[..at] {
+      intruders.has(id) == any item in @plan.items[..at] {
         item.id == id and any room in rooms { is_in_room(item, room, stand) }
       }
     }

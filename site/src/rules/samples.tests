@@ -50,3 +50,9 @@ pub fn main_stand(stand: Stand) -> Item {
 pub fn mast(x: Int, y: Int) -> Item {
   placed("Mast", x, y, :tower(Tower { width: 50, height: 600 }))
 }
+
+pub fn requiring_way_out(items: [Item]) -> Plan {
+  var plan = usual_plan(items)
+  plan.requires_way_out = true
+  plan
+}

@@ -54,6 +54,7 @@ fn check_seat_list(plan: Plan) {
       :unusable(:off_site) => expect reasons == "This seat is beyond the edge of the site."
       :unusable(:in_free_zone) => expect reasons == "This seat is in the players' free zone."
       :unusable(:facing_away) => expect reasons == "This seat faces away from the court."
+      :unusable(:no_way_out) => expect reasons == "This seat has no way out."
     }
   }
 }

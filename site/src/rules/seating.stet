@@ -83,7 +83,7 @@ pub fn floor_of(stand: Stand, row: Int) -> Int { stand.base + (row - 1) * stand.
 
 pub fn back_of(stand: Stand, row: Int) -> Int { -row * stand.tread }
 
-fn place_seat(id: SeatId, stand: Stand, frame: Frame) -> Seat {
+pub fn place_seat(id: SeatId, stand: Stand, frame: Frame) -> Seat {
   stagger = if id.row % 2 == 0 { stagger_of(stand) } else { 0 }
   shift = stagger + block_of(stand, id.number) * gap_of(stand)
   across = start_of(stand) + shift + (id.number - 1) * seat_width + seat_width / 2

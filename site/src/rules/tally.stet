@@ -62,6 +62,7 @@ pub type Culprit =
   | free_zone
   | site_edge
   | facing_away
+  | no_way_out
 
 pub fn culprit_of(source: Source) -> Culprit {
   match source {
@@ -95,6 +96,7 @@ pub fn culprits_of(finding: Finding) -> List<Culprit> {
     :unusable(:in_free_zone) => [:free_zone]
     :unusable(:off_site) => [:site_edge]
     :unusable(:facing_away) => [:facing_away]
+    :unusable(:no_way_out) => [:no_way_out]
   }
 }
 

@@ -36,6 +36,7 @@ test "each reason is blamed on its own culprit, and a head on the stand that it'
   expect blame_for(:unusable(:in_free_zone)) == [Culprit.free_zone]
   expect blame_for(:unusable(:off_site)) == [Culprit.site_edge]
   expect blame_for(:unusable(:facing_away)) == [Culprit.facing_away]
+  expect blame_for(:unusable(:no_way_out)) == [Culprit.no_way_out]
 }
 
 test "a tower takes one seat and walls off another, and a head spoils a third" {

@@ -24,6 +24,7 @@ pub fn culprit_name(plan: Plan, culprit: Culprit) -> Text {
     :free_zone => "Players' free zone"
     :site_edge => "Edge of the site"
     :facing_away => "Facing away from the court"
+    :no_way_out => "No way out"
   }
 }
 
@@ -71,6 +72,7 @@ pub fn explain(plan: Plan, finding: Finding) -> List<Text> {
       ["Most of the points are hidden, even with no crowd."]
         + explain_blockages(plan, blockages, finding.seat.id)
     }
+    :unusable(:no_way_out) => ["This seat has no way out."]
   }
 }
 

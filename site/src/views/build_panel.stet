@@ -5,7 +5,7 @@ import ../rules/placing { Kind, copy_of, kind_of, new_item }
 import ../state/arena
 import ../state/editing
 import ../state/selection
-import ./controls { IconButton }
+import ./controls { IconButton, Switch }
 import ./inspector { Inspector }
 import ./site_settings { SiteSettings }
 
@@ -30,6 +30,11 @@ pub view BuildPanel() {
         for item in arena.plan.items { <ItemRow item={item}/> }
       </ul>
       <SiteSettings site={arena.plan.site}/>
+      <Switch
+        label="Require a way out"
+        is_on={arena.plan.requires_way_out}
+        on.flip={editing.change(plan => plan.requires_way_out = value)}
+      />
     }
   </aside>
 }

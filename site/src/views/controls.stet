@@ -17,3 +17,9 @@ pub view NameField(label: Str, name: Text, on.rename: Name) {
     on.change={if Name.of(unicode.trim(value)) is some(valid) { on.rename(valid) }}
   />
 }
+
+pub view Switch(label: Str, is_on: Bool, on.flip: Bool) {
+  <label>
+    <input type="checkbox" role="switch" checked={is_on} on.change={on.flip(checked)}/>{label}
+  </label>
+}

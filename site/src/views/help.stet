@@ -16,9 +16,12 @@ pub view Help(on.close) {
       </li>
       <li data-status="unusable">
         <b>"Unusable. "</b>
-        "The seat is off the site, in the players' 5 m free zone, built over or facing away from the court, or more than half of the points would be hidden even with no crowd. It's left empty."
+        "The seat is off the site, in the players' 5 m free zone, built over or facing away from the court, or more than half of the points would be hidden even with no crowd, or it has no way out and the plan requires one. It's left empty."
       </li>
     </ul>
+    <p>
+      "A way out is a gangway at either end of the seat's block. The seat has to be at most the 14th from it, with nothing built in the gangway or in any seat on the way."
+    </p>
     <p>
       "All the rest are taken by people who sit still, with their eyes 1.2 m above the floor and the top of their head 12 cm higher. The net can be seen through, but its posts can't."
     </p>

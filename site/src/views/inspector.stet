@@ -6,7 +6,7 @@ import ../rules/settings { Setting, barrier_sizes_of, position_of, sizes_of, wit
 import ../state/arena
 import ../state/editing { preview, save_item }
 import ../state/height_search
-import ./controls { NameField }
+import ./controls { NameField, Switch }
 import ./dial { Dial }
 
 pub view Inspector(item: Item) {
@@ -72,10 +72,4 @@ view StandOptions(item: Item, stand: Stand) {
       "Find better heights"
     }
   </button>
-}
-
-view Switch(label: Str, is_on: Bool, on.flip: Bool) {
-  <label>
-    <input type="checkbox" role="switch" checked={is_on} on.change={on.flip(checked)}/>{label}
-  </label>
 }

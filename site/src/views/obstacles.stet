@@ -26,6 +26,7 @@ fn id_of(culprit: Culprit) -> Text {
     :free_zone => "free zone"
     :site_edge => "site edge"
     :facing_away => "facing away"
+    :no_way_out => "no way out"
   }
 }
 
