@@ -21,10 +21,11 @@ fn is_covered(target: Vector, finding: Finding, plan: Plan, survey: Survey) -> B
 // survey's way of deciding that. So each is a check on the other.
 test "a point is covered in the picture just when the survey calls it hidden" {
   set_time_limit(120s)
-  plan = each(Example.centre_court, Example.qualifier).plan()
+  (example, stride) = each((Example.centre_court, 7), (Example.qualifier, 7), (Example.marina, 3))
+  plan = example.plan()
   survey = Survey(plan)
   var hidden = 0, seen = 0
-  for at in 0..survey.findings.size by 7 {
+  for at in 0..survey.findings.size by stride {
     finding = survey.findings[at]
     if finding.verdict is :unusable(_) { continue }
     for point in survey.points {

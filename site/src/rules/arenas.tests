@@ -182,7 +182,7 @@ test "the audit agrees with the survey of a plan that's full of seats" {
 
 test "the audit agrees with the survey of each example" {
   set_time_limit(120s)
-  plan = each(Example.centre_court, Example.qualifier, Example.finals).plan()
+  plan = each(Example.centre_court, Example.qualifier, Example.finals, Example.marina).plan()
   var score = Score {}
   score.check_survey(plan, Survey(plan), stride: 1 + plan.seat_count() / 300)
 }

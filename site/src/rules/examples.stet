@@ -7,6 +7,7 @@ pub table Example | title: Str {
   centre_court    | "Harbour Beach centre court"
   qualifier       | "Dune Park qualifier"
   finals          | "Tour finals bowl"
+  marina          | "Marina Quay open"
   empty           | "Empty sand"
 }
 
@@ -16,6 +17,7 @@ pub fn Example.plan(self) -> Plan {
     :centre_court => build_centre_court(edit plan)
     :qualifier => build_qualifier(edit plan)
     :finals => build_finals(edit plan)
+    :marina => build_marina(edit plan)
     :empty => {}
   }
 
@@ -92,4 +94,17 @@ fn build_finals(edit plan: Plan) {
     height: 1500,
     is_wrapped: true,
   }))
+}
+
+// This one has gangways and barriers, and a way out for every seat.
+fn build_marina(edit plan: Plan) {
+  plan.requires_way_out = true
+  side = Stand { rows: 9, row_length: 40, rise: 46, gangways: 2, barriers: :rails }
+  end = Stand { rows: 7, row_length: 22, rise: 42, gangways: 1, barriers: :panels }
+  put(edit plan, "Quay stand", (0, 1100, 180), :stand(side))
+  put(edit plan, "Jetty stand", (0, -1100, 0), :stand(Stand { ..side, rows: 7 }))
+  put(edit plan, "Lighthouse stand", (-1500, 0, 90), :stand(end))
+  put(edit plan, "Boathouse stand", (1500, 0, 270), :stand(Stand { ..end, is_staggered: true }))
+  put_boards(edit plan)
+  put(edit plan, "Floodlight", (1450, 1050, 225), :tower(Tower { width: 100, height: 1200 }))
 }

@@ -1,6 +1,9 @@
+import ./closures { closures_of }
+import ./plots { Plots }
 import ./scene { Source }
 import ./survey { Survey }
 import ./tally { Counts, count_seats }
+import ./ways_out { seats_with_way_out }
 
 test "in every example, just the usable seats have someone in them" {
   for example in Example.all {
@@ -33,6 +36,16 @@ test "the examples have the figures that the owner knows" {
     Counts { clear: 969, restricted: 463, unusable: 16 },
     Counts { clear: 60, restricted: 210, unusable: 0 },
     Counts { clear: 1980, restricted: 1630, unusable: 54 },
+    Counts { clear: 785, restricted: 163, unusable: 0 },
     Counts { clear: 0, restricted: 0, unusable: 0 },
   ]
+}
+
+test "the marina has gangways, barriers and the switch, and a way out for every seat" {
+  plan = Example.marina.plan()
+  expect plan.requires_way_out and closures_of(plan).is_empty()
+  expect seats_with_way_out(plan, Plots(plan)).size == plan.seat_count()
+  for item in plan.items {
+    if item.shape is :stand(stand) { expect stand.gangways > 0 and stand.barriers != :absent }
+  }
 }
