@@ -1,8 +1,8 @@
 import ../rules/examples { Example }
-import ../rules/item { Item }
+import ../rules/item { Item, Stand }
 import ../rules/plan { Headwear }
 import ../rules/reading { named_apart }
-import ../rules/samples { plan_with }
+import ../rules/samples { main_stand, plan_with }
 import ../rules/sight { is_hidden }
 import ../rules/survey { Finding, Survey }
 import ./camera { Camera, Vector, framing, vector }
@@ -36,6 +36,28 @@ test "a point is covered in the picture just when the survey calls it hidden" {
   }
 
   expect hidden > 50 and seen > 50
+}
+
+// Looks straight down from 10 m at a place on the site, and gives the height and colour found.
+fn seen_from_above(plan: Plan, x: F64, y: F64) -> (F64, Color) {
+  down = Vector { x: 0.0, y: 0.0, z: -1.0 }
+  var raster = Raster(Camera(Vector { x, y, z: 1000.0 }, down.direction(), 1e-4), 1, 1)
+  paint_arena(edit raster, plan, Survey(plan).scene, Styling {})
+  (
+    (1000.0 - (raster.depth_at(0, 0) else panic("only sand is there"))).round(),
+    raster.color_at(0, 0),
+  )
+}
+
+// The stand is 4 × 50 + 120 + 10 = 330 cm wide, and its floor is 100 cm up.
+test "a gangway is painted as a yellow floor with no bench, and a barrier at each of its heights" {
+  plan =
+    plan_with([:net], [main_stand(Stand { rows: 1, row_length: 4, gangways: 1, barriers: :rails })])
+  (floor, yellow) = seen_from_above(plan, 0.0, 1160.0)
+  expect floor == 100.0 and yellow.red > yellow.blue + 50.0
+  places = [(110.0, 1160.0), (110.0, 1102.0), (0.0, 1102.0), (163.0, 1160.0), (-163.0, 1160.0)]
+  expect places.map(((x, y)) => seen_from_above(plan, x, y).0)
+    == [142.0, 180.0, 210.0, 210.0, 210.0]
 }
 
 test "any arena at all can be surveyed, and painted from its seats" (

@@ -39,8 +39,8 @@ pub view ItemShape(item: Item) {
         height={-back_of(stand, stand.rows)}
         rx="12"
       />
-      if stand.barriers != :absent { <BarrierLine stand={stand}/> }
       for gangway in 1..=stand.gangways { <Gangway id={item.id} stand={stand} number={gangway}/> }
+      if stand.barriers != :absent { <BarrierLine stand={stand}/> }
       <Seats stand={item.id}/>
     }
     :board(board) => {
@@ -69,18 +69,16 @@ pub view ItemShape(item: Item) {
   }
 }
 
-// A shut one has a no-entry sign at each end, so that it can be told apart without its colour.
+// A shut one has a no-entry sign in front, so that it can be told apart without its colour.
 view Gangway(id: ItemId, stand: Stand, number: Int) {
   (left, depth) = (gangway_span(stand, number).0, -back_of(stand, stand.rows))
   is_shut = arena.closures.any(closure => closure.stand == id and closure.gangway == number)
 
   <rect class="gangway" class.shut={is_shut} x={left} y="0" width={gangway_width} height={depth}/>
   if is_shut {
-    <g class="no-entry" transform="translate({left + gangway_width / 2} 0)">
-      for y in [0, depth] {
-        <circle cy={y} r="48"/>
-        <path d="M-30 {y}h60"/>
-      }
+    <g class="no-entry" transform="translate({left + gangway_width / 2} -70)">
+      <circle r="56"/>
+      <path d="M-35 0h70"/>
     </g>
   }
 }
