@@ -91,9 +91,9 @@ view BarrierLine(stand: Stand) {
 }
 
 // What's drawn for an item outside its own ground.
-pub view ItemFringe(item: Item) {
+pub view ItemFringe(item: Item, label_size: Int) {
   match item.shape {
-    :stand(stand) => <StandLabel item={item} stand={stand}/>
+    :stand(stand) => <StandLabel item={item} stand={stand} size={label_size}/>
     :board(board) => <rect
       class="reach"
       x={-board.width / 2}
@@ -130,8 +130,8 @@ view Seats(stand: ItemId) {
 }
 
 // The name goes behind the back row, and is turned over if it would be upside down.
-view StandLabel(item: Item, stand: Stand) {
+view StandLabel(item: Item, stand: Stand, size: Int) {
   turn = if 90 < item.facing <= 270 { 180 } else { 0 }
 
-  <text transform="translate(0 {90 - back_of(stand, stand.rows)}) rotate({turn})">{item.name}</text>
+  <text transform="translate(0 {50 + size / 2 - back_of(stand, stand.rows)}) rotate({turn})">{item.name}</text>
 }

@@ -1,5 +1,5 @@
 svg { display: block; width: 100%; height: 100%; touch-action: none; user-select: none }
-svg :global(text) { fill: var(--plan-ink); font-size: 80px; font-weight: 600; text-anchor: middle; dominant-baseline: central }
+svg :global(text) { fill: var(--plan-ink); font-weight: 600; text-anchor: middle; dominant-baseline: central }
 .sand { fill: var(--sand) }
 .free-zone { fill: var(--court-sand); fill-opacity: 0.45; stroke: var(--plan-ink); stroke-opacity: 0.35; stroke-width: 6; stroke-dasharray: 40 30 }
 .ruler { fill: none; stroke: var(--plan-ink); stroke-width: 10 }

@@ -1,7 +1,8 @@
 // The site from above, where things are chosen, dragged and turned.
+import browser
 import extra/zoomable { Zoom, Zoomable }
 import ../rules/court { free_zone, half_length, half_width }
-import ../rules/frame { steps_per_cm }
+import ../rules/frame { nearest, steps_per_cm }
 import ../rules/item { Item, ItemId }
 import ../rules/moving { nudged, turned_by }
 import ../rules/plan { Plan, Site }
@@ -16,6 +17,10 @@ import ./sightlines { Sightlines }
 
 const margin = 80
 
+// A label is this many centimetres high, unless that would be under this many pixels.
+const label_height = 80
+const least_label_pixels = 12.0
+
 // How far the drawing goes east and north of the middle. An item may be beyond the site's edge.
 fn reach_of(plan: Plan) -> (Int, Int) {
   var east = plan.site.length * 50, north = plan.site.width * 50
@@ -26,16 +31,33 @@ fn reach_of(plan: Plan) -> (Int, Int) {
   (east + margin, north + margin)
 }
 
+// How many centimetres one pixel covers, in a drawing of this size.
+fn pixel_size(reach: (Int, Int), width: F64, height: F64) -> F64 {
+  2.0 * max(F64(reach.0) / width, F64(reach.1) / height)
+}
+
 pub view SitePlan() {
   // An item says that it was pressed, and then the drawing, which knows the scale, says where.
   var pressed: (ItemId, Hold)? = none
   var zoom = Zoom.new()
+  var pixels: (F64, F64)? = none  // The drawing's width and height, before any zoom.
 
   // The scale holds still while something is dragged.
   live reach = reach_of(if dragging.is_holding { arena.saved_plan } else { arena.plan })
 
+  live label_size = match @pixels {
+    some((width, height)) =>
+      max(label_height, nearest(least_label_pixels * pixel_size(@reach, width, height) / @zoom.scale))
+    none => label_height
+  }
+
+  fn measure(drawing: Element) {
+    (width, height) = (F64(drawing.client_width), F64(drawing.client_height))
+    if width > 0.0 and height > 0.0 { @pixels = (width, height) }
+  }
+
   fn touch_of(event: PointerEvent) -> Touch {
-    pixel = 2.0 * max(F64(@reach.0) / event.width, F64(@reach.1) / event.height)
+    pixel = pixel_size(@reach, event.width, event.height)
     Touch {
       pointer: event.id,
       x: (event.x - event.width / 2.0) * pixel,
@@ -64,14 +86,16 @@ pub view SitePlan() {
     <svg
       id="plan"
       viewBox="{-@reach.0} {-@reach.1} {2 * @reach.0} {2 * @reach.1}"
+      style.font-size="{@label_size}px"
+      on.mount={ResizeObserver(_ => measure(element)).observe(element)}
       on.pointerdown={press(event)}
       on.pointermove={dragging.move(touch_of(event))}
       on.pointerup={dragging.release()}
       on.pointercancel={dragging.cancel()}
     >
-      <Ground site={arena.plan.site}/>
+      <Ground site={arena.plan.site} label_size={@label_size}/>
       for item in arena.plan.items {
-        <Fringe item={item} on.press={@pressed = (item.id, :body)}/>
+        <Fringe item={item} label_size={@label_size} on.press={@pressed = (item.id, :body)}/>
       }
       for item in stands_first(arena.plan.items) {
         <Piece item={item} on.press={@pressed = (item.id, :body)}/>
@@ -88,7 +112,7 @@ pub view SitePlan() {
 fn stands_first(items: [Item]) -> List<Item> { items.sorted_by(item => -item.seat_count()) }
 
 // This picks its item up too. It goes under all the items, so that it takes no click from a seat.
-view Fringe(item: Item, on.press) {
+view Fringe(item: Item, label_size: Int, on.press) {
   <g
     class="fringe"
     aria-hidden="true"
@@ -98,7 +122,7 @@ view Fringe(item: Item, on.press) {
     on.focus={Window.focus("item-{item.id}")}
   >
     <title>{item.name}</title>
-    <ItemFringe item={item}/>
+    <ItemFringe item={item} label_size={label_size}/>
   </g>
 }
 
@@ -159,7 +183,7 @@ view Chosen(item: Item, on.press) {
   </g>
 }
 
-view Ground(site: Site) {
+view Ground(site: Site, label_size: Int) {
   (east, south) = (site.length * 50, site.width * 50)
   (zone_east, zone_south) = (half_length + free_zone, half_width + free_zone)
 
@@ -174,8 +198,8 @@ view Ground(site: Site) {
     />
     <CourtMarks/>
     <path class="ruler" d="M{100 - east} {south - 130}v30h500v-30"/>
-    <text x={350 - east} y={south - 170}>"5 m"</text>
-    <path class="ruler" d="M{east - 150} {330 - south}v-140m-35 50l35-50l35 50"/>
-    <text x={east - 150} y={120 - south}>"N"</text>
+    <text x={350 - east} y={south - 130 - label_size / 2}>"5 m"</text>
+    <path class="ruler" d="M{east - 150} {250 + label_size - south}v-140m-35 50l35-50l35 50"/>
+    <text x={east - 150} y={80 + label_size / 2 - south}>"N"</text>
   </g>
 }
