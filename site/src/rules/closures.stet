@@ -14,6 +14,10 @@ pub spec fn shuts(other: Item, item: Item, gangway: Int) -> Bool {
   }
 }
 
+pub spec fn is_open(gangway: Int, item: Item, plan: Plan) -> Bool {
+  every other in plan.items { not shuts(other, item, gangway) }
+}
+
 pub fn shutters_of(item: Item, stand: Stand, gangway: Int, plots: Plots) -> List<ItemId> {
   proved require item.shape == :stand(stand) and 1 <= gangway <= stand.gangways
   claim every id: ItemId {
@@ -21,9 +25,16 @@ pub fn shutters_of(item: Item, stand: Stand, gangway: Int, plots: Plots) -> List
       == any other in plots.plan.items { other.id == id and shuts(other, item, gangway) }
   }
 
+  claim result.is_empty() == is_open(gangway, item, plots.plan)
+
   frame = item.frame()
   rooms = List.filled_by(stand.rows, at => gangway_room(stand, frame, gangway, at + 1))
   plots.intruders_in(rooms, item.id)
+}
+
+spec fn is_listed_if_shut(item: Item, gangway: Int, closures: [Closure], plan: Plan) -> Bool {
+  is_open(gangway, item, plan)
+    or any closure in closures { closure.stand == item.id and closure.gangway == gangway }
 }
 
 pub fn closures_of(plan: Plan) -> List<Closure> {
@@ -39,18 +50,24 @@ pub fn closures_of(plan: Plan) -> List<Closure> {
 
   // No shut gangway goes without a warning.
   claim every item in plan.items {
-    every gangway: Int {
-      if any other in plan.items { shuts(other, item, gangway) } {
-        any closure in result { closure.stand == item.id and closure.gangway == gangway }
-      }
-    }
+    every gangway: Int { is_listed_if_shut(item, gangway, result, plan) }
   }
 
   plots = Plots(plan)
   var closures = List<Closure>()
-  for item in plan.items {
+  for at, item in plan.items {
+    invariant every done in plan.items[..at] {
+      every gangway: Int { is_listed_if_shut(done, gangway, closures, plan) }
+    }
+
     :stand(stand) = item.shape else continue
     for gangway in 1..=stand.gangways {
+      invariant every done in plan.items[..at] {
+        every other: Int { is_listed_if_shut(done, other, closures, plan) }
+      }
+
+      invariant every done in 1..gangway { is_listed_if_shut(item, done, closures, plan) }
+
       by = shutters_of(item, stand, gangway, plots)
       if not by.is_empty() { closures.push(Closure { stand: item.id, gangway, by }) }
     }

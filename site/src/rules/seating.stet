@@ -55,6 +55,8 @@ pub fn seats_before(stand: Stand, gangway: Int) -> Int {
 
 // Where a gangway starts and ends, from left to right.
 pub fn gangway_span(stand: Stand, gangway: Int) -> (Int, Int) {
+  claim start_of(stand) < result.0 < result.1 < -start_of(stand)
+
   end = start_of(stand) + seats_before(stand, gangway) * seat_width + gangway * gap_of(stand)
   (end - gangway_width, end)
 }
@@ -74,6 +76,11 @@ pub fn block_span(stand: Stand, block: Int, inset: Int = 0) -> (Int, Int) {
 
 // How many gangways are to the left of the seat with this number.
 pub fn block_of(stand: Stand, number: Int) -> Int {
+  claim 0 <= result <= stand.gangways
+  claim every gangway in 1..=stand.gangways {
+    (seats_before(stand, gangway) < number) == (gangway <= result)
+  }
+
   var passed = 0
   while passed < stand.gangways and seats_before(stand, passed + 1) < number { passed += 1 }
   passed

@@ -33,20 +33,32 @@ fn around(middle: Int, width: Int) -> (Int, Int) {
 }
 
 fn row_pieces(stand: Stand, row: Int) -> List<Piece> {
+  require 1 <= row <= stand.rows
+  claim every piece in result { row_room(stand, row).contains(piece.1) }
+
   (back, floor) = (back_of(stand, row), floor_of(stand, row))
   ahead = (back, back + stand.tread)
-  var pieces = List<Piece>()
-  for block in 0..=stand.gangways {
-    bench = block_span(stand, block, inset: strip_of(stand))
-    pieces.push((:deck, box_cm(block_span(stand, block), ahead, (0, floor))))
-    pieces.push((:bench, box_cm(bench, (back + 5, back + 42), (floor, floor + 42))))
-  }
+  ground = (0, floor)
+  decks: List<Piece> = List.filled_by(
+    stand.gangways + 1,
+    block => (:deck, box_cm(block_span(stand, block), ahead, ground)),
+  )
+  benches: List<Piece> = List.filled_by(stand.gangways + 1, block => {
+    (
+      :bench,
+      box_cm(
+        block_span(stand, block, inset: strip_of(stand)),
+        (back + 5, back + 42),
+        (floor, floor + 42),
+      ),
+    )
+  })
 
-  for gangway in 1..=stand.gangways {
-    pieces.push((:gangway, box_cm(gangway_span(stand, gangway), ahead, (0, floor))))
-  }
-
-  pieces
+  gangways: List<Piece> = List.filled_by(
+    stand.gangways,
+    at => (:gangway, box_cm(gangway_span(stand, at + 1), ahead, ground)),
+  )
+  decks + benches + gangways
 }
 
 fn barrier(stand: Stand, across: (Int, Int), ahead: (Int, Int), row: Int, height: Int) -> Piece {
@@ -57,6 +69,10 @@ fn barrier(stand: Stand, across: (Int, Int), ahead: (Int, Int), row: Int, height
 
 // The barrier at one end of every row, whose left side is at `left`.
 fn end_barrier(stand: Stand, left: Int) -> List<Piece> {
+  require -width_of(stand) / 2 <= left <= -width_of(stand) / 2 + width_of(stand) - barrier_thickness
+  claim every at, piece in result { row_room(stand, at + 1).contains(piece.1) }
+  claim result.size == stand.rows
+
   List.filled_by(stand.rows, at => {
     back = back_of(stand, at + 1)
     barrier(
@@ -70,6 +86,8 @@ fn end_barrier(stand: Stand, left: Int) -> List<Piece> {
 }
 
 fn front_barrier(stand: Stand) -> List<Piece> {
+  claim every piece in result { row_room(stand, 1).contains(piece.1) }
+
   edge = (-barrier_thickness, 0)
   List.filled_by(
     stand.gangways + 1,

@@ -1,13 +1,16 @@
 // Looks from every seat of a plan, and gives each one verdict.
+import ./closures { is_open }
 import ./court { CourtPoint }
 import ./faults { Fault, faults_of, is_true_of, is_usable }
 import ./frame { Frame }
 import ./geometry { Line, has_contact }
+import ./item { ItemId }
 import ./plan { Plan }
 import ./scene { Body, Part, Source, is_in_scene }
-import ./seating { Seat, SeatId, all_seats, has_seat, is_seat_of }
+import ./seating { Seat, SeatId, all_seats, has_seat, is_seat_of, seats_before }
 import ./shapes { crowd_in, is_built, is_part_of, is_seated_in, spectator_parts, structures_of }
 import ./sight { Blockage, blockages_of, blocks, names_all }
+import ./ways_out { has_way_out }
 
 pub type Verdict = clear | restricted(List<Blockage>) | unusable(Fault)
 
@@ -140,6 +143,60 @@ pub proof fn nobody_buys_a_blocked_view(
   } by {
     prove is_seated_in(part, other.seat.frame, other.seat, survey.plan.headwear)
     sees_past(part, other.seat.frame, survey.scene, sold.seat, point)
+  }
+}
+
+// A barrier that a seat names is one of that stand's own, and the line to the point touches it.
+pub proof fn no_barrier_is_wrongly_blamed(
+  survey: Survey,
+  finding: Finding,
+  point: CourtPoint,
+  stand: ItemId,
+) {
+  require survey.findings.has(finding)
+  require finding.verdict is :restricted(named) | :unusable(:walled_off(named))
+    and named.has(Blockage { point, by: :barrier(stand) })
+  claim any item in survey.plan.items {
+    item.id == stand and any part: Part {
+      part.source == :barrier(stand)
+        and is_part_of(part, item)
+        and is_hidden_by(part, item.frame(), finding.seat, point)
+    }
+  }
+
+  spec blockage = Blockage { point, by: :barrier(stand) }
+  spec scene = if finding.verdict is :restricted(_) { survey.scene } else { survey.structures }
+  prove blocks(blockage, finding.seat, scene)
+  prove every body in scene {
+    every group in body.groups {
+      every part in group.parts { is_in_scene(part, body.frame, scene) }
+    }
+  }
+
+  prove any part: Part, frame: Frame {
+    part.source == :barrier(stand)
+      and is_built(part, frame, survey.plan)
+      and is_hidden_by(part, frame, finding.seat, point)
+  }
+}
+
+pub proof fn nobody_is_trapped(survey: Survey, finding: Finding) {
+  require survey.findings.has(finding)
+
+  spec (seat, plan) = (finding.seat.id, survey.plan)
+  spec is_sold = finding.verdict is not :unusable(_)
+  claim if plan.requires_way_out and is_sold { has_way_out(seat, plan) }
+  claim if finding.verdict == :unusable(:no_way_out) {
+    plan.requires_way_out and not has_way_out(seat, plan)
+  }
+
+  // As a steward would put it: near every seat on sale, its own stand has a gangway that's open.
+  claim if plan.requires_way_out and is_sold {
+    any item in plan.items {
+      item.id == seat.stand and item.shape is :stand(stand) and any gangway in 1..=stand.gangways {
+        is_open(gangway, item, plan) and -14 < seat.number - seats_before(stand, gangway) <= 14
+      }
+    }
   }
 }
 

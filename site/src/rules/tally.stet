@@ -88,6 +88,8 @@ pub fn culprits_of(finding: Finding) -> List<Culprit> {
     }
   }
 
+  claim result.has(:no_way_out) == (finding.verdict == :unusable(:no_way_out))
+
   match finding.verdict {
     :clear => []
     :restricted(blockages) | :unusable(:walled_off(blockages)) =>

@@ -1,5 +1,5 @@
 // Which seats can be left by a gangway.
-import ./closures { shuts, shutters_of }
+import ./closures { is_open, shutters_of }
 import ./item { Item, Stand }
 import ./plan { Plan }
 import ./plots { Plots, intrudes }
@@ -35,11 +35,9 @@ spec fn leads_out(gangway: Int, seat: SeatId, item: Item, stand: Stand, plan: Pl
     and every number in first..=last { is_free(SeatId { ..seat, number }, item, stand, plan) }
 }
 
-spec fn is_open(gangway: Int, item: Item, plan: Plan) -> Bool {
-  every other in plan.items { not shuts(other, item, gangway) }
-}
-
 spec fn is_free(seat: SeatId, item: Item, stand: Stand, plan: Plan) -> Bool {
+  opaque
+
   every other in plan.items { not intrudes(other, place_seat(seat, stand, item.frame())) }
 }
 
@@ -48,23 +46,83 @@ pub fn seats_with_way_out(plan: Plan, plots: Plots) -> Set<SeatId> {
   claim every seat: SeatId { result.has(seat) == has_way_out(seat, plan) }
 
   var seats = Set<SeatId>()
-  for item in plan.items {
-    :stand(stand) = item.shape else continue
-    open = List.filled_by(stand.gangways, at => shutters_of(item, stand, at + 1, plots).is_empty())
-    frame = item.frame()
-    for row in 1..=stand.rows {
-      ids = List.filled_by(stand.row_length, at => SeatId { stand: item.id, row, number: at + 1 })
-
-      // A verdict can't say this, since a seat that's built over may be given an earlier reason.
-      free =
-        ids.map(id => plots.intruders_in([place_seat(id, stand, frame).room()], item.id).is_empty())
-      for id in ids {
-        if reaches_gangway(id.number, stand, open, free) { seats.add(id) }
-      }
+  for at, item in plan.items {
+    invariant every seat: SeatId {
+      seats.has(seat) == any done in plan.items[..at] { can_leave(seat, done, plan) }
     }
+
+    if item.shape is :stand(stand) { add_leavers(edit seats, item, stand, plots) }
   }
 
   seats
+}
+
+fn add_leavers(edit seats: Set<SeatId>, item: Item, stand: Stand, plots: Plots) {
+  proved require item.shape == :stand(stand)
+  claim every seat: SeatId {
+    seats.has(seat) == ((old seats).has(seat) or can_leave(seat, item, plots.plan))
+  }
+
+  open = List.filled_by(stand.gangways, at => shutters_of(item, stand, at + 1, plots).is_empty())
+  if not open.has(true) { return }
+  for row in 1..=stand.rows {
+    invariant every seat: SeatId {
+      seats.has(seat)
+        == ((old seats).has(seat) or (seat.row < row and can_leave(seat, item, plots.plan)))
+    }
+
+    free = free_seats(row, item, stand, plots)
+    for number in 1..=stand.row_length {
+      invariant every seat: SeatId {
+        is_done = seat.row < row or (seat.row == row and seat.number < number)
+        seats.has(seat)
+          == ((old seats).has(seat) or (is_done and can_leave(seat, item, plots.plan)))
+      }
+
+      id = SeatId { stand: item.id, row, number }
+      proof walking_is_leaving(id, item, stand, open, free, plots.plan)
+      if reaches_gangway(number, stand, open, free) { seats.add(id) }
+    }
+  }
+}
+
+// Whether nothing is built in each seat of the row. Their verdicts can't say, since a seat that's
+// built over may be given an earlier reason.
+fn free_seats(row: Int, item: Item, stand: Stand, plots: Plots) -> List<Bool> {
+  claim tells_free(result, row, item, stand, plots.plan)
+
+  List.filled_by(
+    stand.row_length,
+    at => is_unbuilt(SeatId { stand: item.id, row, number: at + 1 }, item, stand, plots),
+  )
+}
+
+fn is_unbuilt(id: SeatId, item: Item, stand: Stand, plots: Plots) -> Bool {
+  claim result == is_free(id, item, stand, plots.plan)
+
+  plots.intruders_in([place_seat(id, stand, item.frame()).room()], id.stand).is_empty()
+}
+
+spec fn tells_free(free: [Bool], row: Int, item: Item, stand: Stand, plan: Plan) -> Bool {
+  free.size == stand.row_length and every number in 1..=stand.row_length {
+    free[number - 1] == is_free(SeatId { stand: item.id, row, number }, item, stand, plan)
+  }
+}
+
+proof fn walking_is_leaving(
+  seat: SeatId,
+  item: Item,
+  stand: Stand,
+  open: [Bool],
+  free: [Bool],
+  plan: Plan,
+) {
+  require item.shape == :stand(stand),
+    has_seat(item, seat),
+    tells_free(free, seat.row, item, stand, plan)
+  require open.size == stand.gangways
+  require every gangway in 1..=stand.gangways { open[gangway - 1] == is_open(gangway, item, plan) }
+  claim reaches_gangway(seat.number, stand, open, free) == can_leave(seat, item, plan)
 }
 
 // `open` has a place for each gangway, and `free` for each seat of the row.

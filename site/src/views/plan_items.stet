@@ -133,5 +133,7 @@ view Seats(stand: ItemId) {
 view StandLabel(item: Item, stand: Stand, size: Int) {
   turn = if 90 < item.facing <= 270 { 180 } else { 0 }
 
-  <text transform="translate(0 {50 + size / 2 - back_of(stand, stand.rows)}) rotate({turn})">{item.name}</text>
+  <text transform="translate(0 {50 + size / 2 - back_of(stand, stand.rows)}) rotate({turn})">
+    {item.name}
+  </text>
 }

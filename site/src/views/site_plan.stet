@@ -46,8 +46,10 @@ pub view SitePlan() {
   live reach = reach_of(if dragging.is_holding { arena.saved_plan } else { arena.plan })
 
   live label_size = match @pixels {
-    some((width, height)) =>
-      max(label_height, nearest(least_label_pixels * pixel_size(@reach, width, height) / @zoom.scale))
+    some((width, height)) => max(
+      label_height,
+      nearest(least_label_pixels * pixel_size(@reach, width, height) / @zoom.scale),
+    )
     none => label_height
   }
 
