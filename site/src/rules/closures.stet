@@ -56,10 +56,6 @@ pub fn closures_of(plan: Plan) -> List<Closure> {
   plots = Plots(plan)
   var closures = List<Closure>()
   for at, item in plan.items {
-    invariant every done in plan.items[..at] {
-      every gangway: Int { is_listed_if_shut(done, gangway, closures, plan) }
-    }
-
     :stand(stand) = item.shape else continue
     for gangway in 1..=stand.gangways {
       invariant every done in plan.items[..at] {

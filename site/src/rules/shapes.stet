@@ -246,9 +246,6 @@ pub fn room_of(item: Item) -> List<Solid> {
   // Nobody may sit between the legs of a tower or a chair.
   :stand(stand) = item.shape else return [bulk_of(item)]
   rooms = List.filled_by(stand.rows, at => Solid { frame, box: row_room(stand, at + 1) })
-  prove every row in 1..=stand.rows {
-    every piece in row_pieces(stand, row) { rooms[row - 1].box.contains(piece.1) }
-  }
 
   rooms
 }

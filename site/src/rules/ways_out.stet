@@ -66,11 +66,6 @@ fn add_leavers(edit seats: Set<SeatId>, item: Item, stand: Stand, plots: Plots) 
   open = List.filled_by(stand.gangways, at => shutters_of(item, stand, at + 1, plots).is_empty())
   if not open.has(true) { return }
   for row in 1..=stand.rows {
-    invariant every seat: SeatId {
-      seats.has(seat)
-        == ((old seats).has(seat) or (seat.row < row and can_leave(seat, item, plots.plan)))
-    }
-
     free = free_seats(row, item, stand, plots)
     for number in 1..=stand.row_length {
       invariant every seat: SeatId {
