@@ -4,7 +4,7 @@
 import random
 import test_tabs { BrowserTab, css, wait }
 import ./helpers { enter, figures, open_plan, saved_plan }
-import ./rules/arenas { draw_plan }
+import ./rules/arenas { draw_fitted_plan, draw_plan }
 import ./rules/audit { Score }
 import ./rules/examples { Example }
 import ./rules/item { max_items }
@@ -33,7 +33,12 @@ fn downloaded_seat_list(tab: BrowserTab) -> Text {
 test "a drawn arena that's full of items has the audited figures, tables and seat list" {
   set_time_limit(120s)
   var rng = random.new(60), score = Score {}
-  plan = draw_plan(edit rng, max_items)
+  var plan = draw_plan(edit rng, max_items)
+  if each(false, true) {
+    plan = draw_fitted_plan(edit rng, max_items / 3)
+    plan.requires_way_out = true
+  }
+
   survey = Survey(plan)
   score.check_survey(plan, survey)
 

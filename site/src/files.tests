@@ -1,6 +1,7 @@
 // Starting afresh, and plans and seat lists as files.
 import test_tabs { css, open_blank_tab, wait }
 import ./helpers { enter, figures, open_plan, saved_plan, small_plan }
+import ./rules/old_plans { old_harbour_file }
 
 with test_tabs
 
@@ -62,6 +63,21 @@ test "the seat list has every seat once, with its reasons" {
   expect lines[1] == "South,1,1,Clear,"
   expect lines[6]
     == `South,2,3,Restricted,"The spectator in row 1, seat 3 hides the middle of the east half."`
+}
+
+test "a plan and an earlier plan that were saved before there were gangways still open" {
+  tab = open_blank_tab()
+  tab.store(:local, "plan", old_harbour_file)
+  tab.store(
+    :local,
+    "earlier-plans",
+    "[{old_harbour_file.replace("Harbour Beach centre court", "Week 1")}]",
+  )
+  tab.visit("/")
+  expect figures(tab) == [969, 463, 16, 1448] and tab.count(css(".top .alert")) == 0
+  tab.click("New")
+  tab.click(css("[aria-label='Earlier plans'] span", text: "Week 1"))
+  expect figures(tab) == [969, 463, 16, 1448] and tab.value("Plan name") == "Week 1"
 }
 
 test "a saved plan that can't be read is reported" {
