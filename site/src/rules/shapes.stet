@@ -36,29 +36,22 @@ fn row_pieces(stand: Stand, row: Int) -> List<Piece> {
   require 1 <= row <= stand.rows
   claim every piece in result { row_room(stand, row).contains(piece.1) }
 
-  (back, floor) = (back_of(stand, row), floor_of(stand, row))
-  ahead = (back, back + stand.tread)
-  ground = (0, floor)
-  decks: List<Piece> = List.filled_by(
-    stand.gangways + 1,
-    block => (:deck, box_cm(block_span(stand, block), ahead, ground)),
-  )
-  benches: List<Piece> = List.filled_by(stand.gangways + 1, block => {
-    (
-      :bench,
-      box_cm(
-        block_span(stand, block, inset: strip_of(stand)),
-        (back + 5, back + 42),
-        (floor, floor + 42),
-      ),
-    )
-  })
+  blocks = List.filled_by(stand.gangways + 1, block => block_span(stand, block))
+  gangways = List.filled_by(stand.gangways, at => gangway_span(stand, at + 1))
+  blocks.map(across => floor_piece(:deck, stand, row, across))
+    + List.filled_by(blocks.size, block => bench(stand, row, block))
+    + gangways.map(across => floor_piece(:gangway, stand, row, across))
+}
 
-  gangways: List<Piece> = List.filled_by(
-    stand.gangways,
-    at => (:gangway, box_cm(gangway_span(stand, at + 1), ahead, ground)),
-  )
-  decks + benches + gangways
+fn floor_piece(material: Material, stand: Stand, row: Int, across: (Int, Int)) -> Piece {
+  back = back_of(stand, row)
+  (material, box_cm(across, (back, back + stand.tread), (0, floor_of(stand, row))))
+}
+
+fn bench(stand: Stand, row: Int, block: Int) -> Piece {
+  (back, floor) = (back_of(stand, row), floor_of(stand, row))
+  across = block_span(stand, block, inset: strip_of(stand))
+  (:bench, box_cm(across, (back + 5, back + 42), (floor, floor + 42)))
 }
 
 fn barrier(stand: Stand, across: (Int, Int), ahead: (Int, Int), row: Int, height: Int) -> Piece {
@@ -73,15 +66,10 @@ fn end_barrier(stand: Stand, left: Int) -> List<Piece> {
   claim every at, piece in result { row_room(stand, at + 1).contains(piece.1) }
   claim result.size == stand.rows
 
+  across = (left, left + barrier_thickness)
   List.filled_by(stand.rows, at => {
     back = back_of(stand, at + 1)
-    barrier(
-      stand,
-      (left, left + barrier_thickness),
-      (back, back + stand.tread),
-      at + 1,
-      full_barrier,
-    )
+    barrier(stand, across, (back, back + stand.tread), at + 1, full_barrier)
   })
 }
 
@@ -89,14 +77,10 @@ fn front_barrier(stand: Stand) -> List<Piece> {
   claim every piece in result { row_room(stand, 1).contains(piece.1) }
 
   edge = (-barrier_thickness, 0)
-  List.filled_by(
-    stand.gangways + 1,
-    block => barrier(stand, block_span(stand, block), edge, 1, stand.front_barrier),
-  )
-    + List.filled_by(
-      stand.gangways,
-      at => barrier(stand, gangway_span(stand, at + 1), edge, 1, full_barrier),
-    )
+  blocks = List.filled_by(stand.gangways + 1, block => block_span(stand, block))
+  gangways = List.filled_by(stand.gangways, at => gangway_span(stand, at + 1))
+  blocks.map(across => barrier(stand, across, edge, 1, stand.front_barrier))
+    + gangways.map(across => barrier(stand, across, edge, 1, full_barrier))
 }
 
 // Each side is a thin bundle of its own, which most lines miss.
@@ -172,7 +156,7 @@ pub spec fn is_part_of(part: Part, item: Item) -> Bool {
     or (part.source == :barrier(item.id) and is_barrier_of(piece, item.shape))
 }
 
-// A stand has a bundle for each row, and anything else has just one.
+// Apart from its barriers, a stand has a bundle for each row. Anything else has just one.
 fn bundles_of(shape: Shape) -> List<List<Piece>> {
   claim every piece: Piece {
     result.any(bundle => bundle.has(piece)) == is_piece_of(piece, shape)
