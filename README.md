@@ -17,6 +17,8 @@ It's written in Stet, whose pages are experimental, and it has only been tried i
   With the keyboard, Enter on a stand in the plan takes a seat, and the arrows turn the view.
 - **Add things** on the left, and drag or turn them on the plan. Sliders set their heights and
   sizes, and **Find better heights** tries up to 42 pairs of heights for a stand.
+- **Give a stand gangways and barriers** in its settings. **Require a way out** is under the list of
+  all items, and the example Marina Quay open has all three.
 - **Click an obstacle** in the table to pick out the seats that it spoils.
 - **Points and crowd** chooses which of 13 court points must be seen, and what hats the crowd wears.
 - The plan is saved in the browser, and changes to it can be undone until the page is reloaded.
@@ -41,7 +43,9 @@ It's written in Stet, whose pages are experimental, and it has only been tried i
   barriers as another, apart from the stand itself.
 - A new thing is placed on empty sand, if there is any, and so not under a raised board.
 - A plan holds up to 60 things and 8,000 seats, and always has at least one court point. Above 2,000
-  seats, the counts catch up when a drag pauses or ends.
+  seats, the counts and the shut gangways catch up when a drag pauses or ends.
+- The plan's labels are never drawn under 12 pixels high, so on a phone, close ones may touch until
+  you zoom in.
 - The search for heights tries no slope over 35°, and passes over any heights that would make a
   usable seat unusable, in any stand. It leaves gangways, barriers and the switch alone, and judges
   with them, so with the switch off it may shut a gangway. Nothing here checks that a stand is safe
@@ -58,7 +62,8 @@ keep their numbers, and the stand widens about its position. Its settings show i
 
 A gangway is **shut**, all of it, if another thing is in its room in any row, judged as for a seat's
 room. Touching doesn't shut it, and nor does the free zone or the site's edge. It's marked on the
-plan, and a warning under the counts names it, its stand and all that shuts it.
+plan, and a warning under the counts names its stand and all that shuts it. The warning numbers
+gangways from the spectators' left, as seats are.
 
 ### Barriers
 
@@ -76,8 +81,8 @@ A seat has a way out when, for a gangway at either end of its block, all of thes
 - Nothing is built in the room of any seat on the way. A seat that's only unusable for some other
   reason can be walked past.
 
-A row's end is never a way out. With **Require a way out** on, a seat that has none is unusable. With
-it off, a shut gangway only warns.
+A row's end is never a way out. With **Require a way out** on, a seat that has none is unusable.
+With it off, a shut gangway only warns.
 
 ### Earlier plans
 
@@ -125,30 +130,37 @@ The sizes are in centimetres, as width by depth. A stand's heights are above eac
 
 The claims are in site/src/rules, and the main ones are on the type `Survey`. They hold for every
 plan, and say nothing of a call that panics. No rule relies on a check at run time, except that a
-plan's own limits are checked when one is read from a file or from the browser's storage.
+plan's own limits are checked when one is read from a file or from the browser's storage, and that
+a stand has two seats in a row for each gangway is checked when either number is changed.
 
 1. **Every seat is counted exactly once.** It's proved that the survey has one verdict for each
    seat of each stand and no others, and that the three counts are the numbers of those verdicts
    and add up to all of them (seating, survey, tally).
 2. **A seat is clear only if every chosen point is visible.** It's proved that no line from a clear
-   seat's eyes to a chosen point touches any box of any item in the plan, of a net post, or of the
-   spectator in any other usable seat, wearing the plan's hat (survey, sight, scene, shapes). The
-   test of a line against a box is in whole numbers, and is proved exact (geometry).
+   seat's eyes to a chosen point touches any box of any item in the plan or its barriers, of a net
+   post, or of the spectator in any other usable seat, wearing the plan's hat (survey, sight, scene,
+   shapes). The test of a line against a box is in whole numbers, and is proved exact (geometry).
 3. **Every restricted seat names something that really blocks it.** It's proved that it names at
    least one thing, that each is one of those same things and touches the line to the point that
-   it's named for, and that nothing which does is left out (survey).
-4. **A seat is unusable just when one of the five reasons holds.** It's proved that the reason which
+   it's named for, and that nothing which does is left out. A barrier that's named belongs to the
+   stand that it's named for (survey).
+4. **A seat is unusable just when one of the six reasons holds.** It's proved that the reason which
    is given does hold, that it names all the things that make it so and no others, and that none of
-   the five holds for a clear or restricted seat (faults, survey). Their order is only tested.
+   the six holds for a clear or restricted seat (faults, survey). Their order is only tested.
+5. **With the switch on, every clear or restricted seat has a way out.** That's proved, and so is
+   that a seat which is said to have none really has none, and that no seat is said to with the
+   switch off (ways_out, survey).
 
 These are proved too:
 
 - A spectator has a head at eye height and, in any hat, fits in the seat's room. An item fits in the
   room that it keeps, and a board keeps no more than its face and legs (shapes).
+- The list of shut gangways has every one that's shut and no other, each with just the things that
+  shut it (closures). Putting that list in the warning and on the plan is only tested.
 - Given what each seat blames, the ranking has every obstacle once and nothing else, with the right
   figures, worst first (tally).
 - A plan has a court point, no two items with one id or one name, and no more than 8,000 seats
-  (plan).
+  (plan). No gangway is at a row's end (seating).
 - Numbering repeated names leaves them all different, and changes just the later ones, and nothing
   but their names (reading). Which number each gets is only tested.
 - A plan that's put on the list of earlier plans comes first and is there once, and the others keep
@@ -162,13 +174,14 @@ These are proved too:
 
 **Where the proofs stop.** The claims share these with the code, so they're only tested:
 
-- The sizes in the table above, and where the seats, the eyes and the court points are. Tests
-  compare every box with a reference that's written from that table and shares no code with the
-  rules, and check the limits of the site and the free zone to the centimetre.
+- The sizes in the table above, and where the seats, the gangways, the barriers, the eyes and the
+  court points are. Tests compare every box with a reference that's written from this page and
+  shares no code with the rules, and check the limits of the site, the free zone and a gangway's
+  room to the centimetre.
 - Turning a line into a turned item's frame, whether a seat faces away, and whether its room is on
-  the site or overlaps something. Eyes and the corners of rooms are placed to the nearest
-  centimetre, and angles to a twentieth of a degree, which is up to 0.7 mm for each metre from an
-  item's position.
+  the site, or a seat's or a gangway's room overlaps something. Eyes and the corners of rooms are
+  placed to the nearest centimetre, and angles to a twentieth of a degree, which is up to 0.7 mm for
+  each metre from an item's position.
 - Which obstacle in the ranking stands for which blocker or reason.
 
 An audit tests the first two as a whole. It works out verdicts again by brute force, with true
@@ -176,12 +189,16 @@ angles and the reference's boxes, for every seat of over a hundred drawn arenas,
 and with up to 60 things, and for a sample of the seats in the examples and in a plan of 8,000. It
 allows for the rounding, so it accepts either answer within a few centimetres of a side. That's
 under one question in fifty in the hundred arenas where it's counted. Answers that were worked out
-by hand cover some such edges.
+by hand cover some such edges. Over sixty more arenas have gangways and barriers, and there the
+audit finds the ways out by walking from each open gangway.
 
 **Also only tested:**
 
+- That an old plan opens with the same answer for every seat. Tests compare every seat's status and
+  reasons with what the page gave before it had gangways, for an old file of Harbour Beach centre
+  court and for 40 drawn arenas.
 - The pictures. They're painted from the survey's own boxes by a different method, and a test checks
-  from a sample of the seats in two arenas that a point is covered in the picture just when the
+  from a sample of the seats in three arenas that a point is covered in the picture just when the
   survey calls it hidden.
 - Which things the free zone's warning names. That's checked to the centimetre on each side, and by
   the audit at any angle, with the same rounding as for a seat's room.
