@@ -19,7 +19,8 @@ It's written in Stet, whose pages are experimental, and it has only been tried i
   sizes, and **Find better heights** tries up to 42 pairs of heights for a stand.
 - **Give a stand gangways and barriers** in its settings. **Require a way out** is under the list of
   all items, and the example Marina Quay open has all three.
-- **Click an obstacle** in the table to pick out the seats that it spoils.
+- **Click an obstacle** in the table to pick out the seats that it spoils. **Only what I can move**,
+  above the table, leaves out the net posts and the chairs.
 - **Points and crowd** chooses which of 13 court points must be seen, and what hats the crowd wears.
 - The plan is saved in the browser, and changes to it can be undone until the page is reloaded.
   **Download** gives the plan as a file to open another week, or a list of seats for the box office.
@@ -47,9 +48,9 @@ It's written in Stet, whose pages are experimental, and it has only been tried i
 - The plan's labels are never drawn under 12 pixels high, so on a phone, close ones may touch until
   you zoom in.
 - The search for heights tries no slope over 35°, and passes over any heights that would make a
-  usable seat unusable, in any stand. It leaves gangways, barriers and the switch alone, and judges
-  with them, so with the switch off it may shut a gangway. Nothing here checks that a stand is safe
-  to build.
+  usable seat unusable, in any stand. It leaves gangways, barriers and Require a way out alone, and
+  judges with them, so with that switch off it may shut a gangway. Nothing here checks that a stand
+  is safe to build.
 - New stands and old plans have no gangways or barriers, and don't require a way out. An old plan
   opens with the same answer for every seat.
 
@@ -83,6 +84,27 @@ A seat has a way out when, for a gangway at either end of its block, all of thes
 
 A row's end is never a way out. With **Require a way out** on, a seat that has none is unusable.
 With it off, a shut gangway only warns.
+
+### Only what I can move
+
+The **fixtures** are the two net posts and every chair, whatever it's called. With this switch on:
+
+- The obstacles' table has no rows for fixtures. The other rows keep their figures and their order,
+  so "By it alone" still leaves out a seat that a fixture spoils too. Their bars are measured
+  against the worst one that's shown.
+- If that takes away every row, the table says "Nothing that you can move spoils any seat." If there
+  were no rows to take away, it still says "Nothing spoils any seat."
+- A fixture's seats are no longer picked out, and turning the switch off doesn't pick them out again.
+- A restricted seat's reasons leave out the fixtures, on the page and in the seat list. The rest keep
+  their words and their order.
+- **But a seat that only fixtures restrict keeps its reasons,** because the brief says that every
+  restricted seat names something that really blocks its view.
+- An unusable seat keeps all of its reasons.
+
+It changes no seat's status and no count, and the pictures, the warnings, the Stands tab and Find
+better heights are the same either way. It's part of the plan, so it's saved, goes into the plan's
+file and can be undone, and flipping it stops a search for heights as any change does. It's off in
+the examples and in old plans.
 
 ### Earlier plans
 
@@ -147,9 +169,9 @@ a stand has two seats in a row for each gangway is checked when either number is
 4. **A seat is unusable just when one of the six reasons holds.** It's proved that the reason which
    is given does hold, that it names all the things that make it so and no others, and that none of
    the six holds for a clear or restricted seat (faults, survey). Their order is only tested.
-5. **With the switch on, every clear or restricted seat has a way out.** That's proved, and so is
-   that a seat which is said to have none really has none, and that no seat is said to with the
-   switch off (ways_out, survey).
+5. **With Require a way out on, every clear or restricted seat has a way out.** That's proved, and
+   so is that a seat which is said to have none really has none, and that no seat is said to with
+   that switch off (ways_out, survey).
 
 These are proved too:
 
