@@ -3,7 +3,8 @@
 import codec
 import random
 import sha256 { sha256 }
-import ./arenas { draw_plan }
+import ./arenas { draw_fitted_plan, draw_plan }
+import ./examples { Example }
 import ./plan { Plan }
 import ./reading { read_plan }
 import ./seat_list { seat_list }
@@ -25,4 +26,14 @@ test "so do drawn arenas that have only the old settings" {
   var rng = random.new(14)
   expect fingerprint(List.filled_by(40, _ => draw_plan(edit rng, 20)))
     == "f157ae18a60ec09c08703437a0c5527a6c4c9221ed7102c8fde21fccd7eee449"
+}
+
+// These two were taken from the page as it was before it had "Only what I can move".
+test "the examples and drawn arenas with gangways and barriers keep their seat lists" {
+  set_time_limit(120s)
+  var rng = random.new(17)
+  expect fingerprint(Example.all.map(example => example.plan()))
+    == "97916079f1bdc9e0caffe8bb0d323dbd417a85db5ab74f7ea230d8638472e108"
+  expect fingerprint(List.filled_by(20, _ => draw_fitted_plan(edit rng, 20)))
+    == "0daeb315bca233eb97f0c11c3a43770c9863d420e2dc02cfaa7e253e7617342e"
 }
