@@ -29,6 +29,7 @@ pub type Plan {
   pub site: Site,
   pub headwear: Headwear,
   pub requires_way_out: Bool = false,
+  pub shows_only_movable: Bool = false,
   pub readonly points: List<CourtPoint>,
   pub readonly items: List<Item>,
 }

@@ -46,7 +46,8 @@ const twins = `{"name":"Week 1","site":{"length":48,"width":40},"headwear":"caps
 test "numbering a name changes nothing else, and excuses no other fault" {
   plan = read_plan(twins) else panic("the plan doesn't open")
   renamed = twins.replace(`"id":2,"name":"Chair"`, `"id":2,"name":"Chair 2"`)
-  expect json.encode(plan) == renamed.replace(`"points"`, `"requires_way_out":false,"points"`)
+  expect json.encode(plan)
+    == renamed.replace(`"points"`, `"requires_way_out":false,"shows_only_movable":false,"points"`)
   expect read_plan(twins.replace(`"id":2`, `"id":4`)) is none
   expect read_plan(twins.replace(`"length":48`, `"length":101`)) is none
   expect read_plan(twins.replace(`["net"]`, "[]")) is none

@@ -56,3 +56,8 @@ pub fn requiring_way_out(items: [Item]) -> Plan {
   plan.requires_way_out = true
   plan
 }
+
+pub fn showing_only_movable(take plan: Plan) -> Plan {
+  plan.shows_only_movable = true
+  plan
+}

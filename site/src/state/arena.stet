@@ -3,6 +3,7 @@ import storage
 import extra/undo
 import ../rules/closures { closures_of }
 import ../rules/examples { Example }
+import ../rules/fixtures { shown_spoilers }
 import ../rules/plan { Plan }
 import ../rules/reading { read_plan }
 import ../rules/survey { Survey }
@@ -44,7 +45,8 @@ pub live surveyed_plan = if @plan.seat_count() <= quick_seats {
 
 pub live survey = Survey(@surveyed_plan)
 pub live counts = count_seats(@survey.findings)
-pub live spoilers = rank_spoilers(@survey.findings.map(culprits_of))
+pub live all_spoilers = rank_spoilers(@survey.findings.map(culprits_of))
+pub live spoilers = shown_spoilers(@surveyed_plan, @all_spoilers)
 pub live closures = closures_of(@surveyed_plan)
 pub live is_previewing = @draft is not none
 pub live is_unreadable = @store.is_unreadable

@@ -1,4 +1,5 @@
 // What the site manager is looking at. None of this is saved, or undone.
+import ../rules/fixtures { is_left_out }
 import ../rules/item { ItemId }
 import ../rules/moving { seat_nearest }
 import ../rules/seating { SeatId }
@@ -22,6 +23,14 @@ pub live spotlight = arena.spoilers.first_where(spoiler => spoiler.culprit == @c
 pub live blockages = match @finding {
   some(found) => blockages_of(found.seat, arena.survey.scene, arena.survey.points)
   none => []
+}
+
+// A fixture that has left the table isn't picked out again when it comes back. This is a task,
+// since Undo, Redo and another tab can turn the switch on too.
+task forget_fixture {
+  run while @culprit is some(chosen) and is_left_out(arena.plan, chosen)
+
+  end_spotlight()
 }
 
 // The seat to show before one has been chosen: the restricted one with the most kinds of trouble.

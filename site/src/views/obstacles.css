@@ -1,3 +1,4 @@
+.only-movable { margin: 0.3rem 0 }
 .obstacle { display: block; width: 100%; padding: 0; text-align: start; font-size: inherit }
 .obstacle:hover, .obstacle[aria-pressed=true] { color: var(--primary-text); background: none }
 .obstacle[aria-pressed=true] { font-weight: 700 }

@@ -5,8 +5,9 @@ import extra/data_table
 import ../rules/tally { Culprit }
 import ../rules/wording { culprit_name }
 import ../state/arena
+import ../state/editing
 import ../state/selection
-import ./controls { IconButton }
+import ./controls { IconButton, Switch }
 
 data Line { id: Text, name: Text, seats: Int, alone: Int }
 pub Line is fields.Fields
@@ -40,11 +41,24 @@ pub view Obstacles() {
 
   live table = data_table.table(@lines, line => line.id, columns, is_paged: false)
 
+  live when_empty = if arena.all_spoilers.is_empty() {
+    "Nothing spoils any seat."
+  } else {
+    "Nothing that you can move spoils any seat."
+  }
+
+  <div class="only-movable">
+    <Switch
+      label="Only what I can move"
+      is_on={arena.plan.shows_only_movable}
+      on.flip={editing.change(plan => plan.shows_only_movable = value)}
+    />
+  </div>
   <data_table.Table
     table={@table}
     class="obstacles"
     label="Obstacles"
-    empty="Nothing spoils any seat."
+    empty={@when_empty}
     cards={false}
   >
     view cell(line, field) {
@@ -57,7 +71,7 @@ pub view Obstacles() {
   </data_table.Table>
 }
 
-// The bar under the name compares the obstacle with the worst one.
+// The bar under the name compares the obstacle with the worst one that's shown.
 view ObstacleName(line: Line) {
   culprit = arena.spoilers.first_where(it => id_of(it.culprit) == line.id)?.culprit else return
   is_lit = selection.spotlight?.culprit == culprit

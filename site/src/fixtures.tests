@@ -1,0 +1,140 @@
+// The switch "Only what I can move".
+import test_tabs { BrowserTab, css }
+import ./helpers { enter, figures, obstacles, open_file, open_plan, saved_plan, small_plan }
+import ./rules/examples { Example }
+import ./rules/item { Board, Chair, Item, Stand }
+import ./rules/old_plans { old_harbour_file }
+import ./rules/plan { Plan }
+import ./rules/samples { placed, showing_only_movable, usual_plan }
+
+with test_tabs
+
+const switch = "Only what I can move"
+
+fn chair(y: Int) -> Item {
+  placed("Referee's chair", 0, y, :chair(Chair { height: 140 }))
+}
+
+// The arena that most of the owner's cases start from.
+fn boarded_plan(rise: Int = 46) -> Plan {
+  usual_plan([
+    placed("Main", 0, -1100, :stand(Stand { rows: 2, row_length: 24, rise })),
+    placed("Board", 0, -920, :board(Board { width: 2000, height: 170 })),
+    chair(-550),
+  ])
+}
+
+// The chair stands in the middle two of four seats.
+fn chair_in_row_plan() -> Plan {
+  usual_plan([
+    placed("Main", 0, -1100, :stand(Stand { rows: 1, row_length: 4, rise: 46 })),
+    chair(-1150),
+  ])
+}
+
+const all_rows: List<Text> = [
+  "Board", "48", "22", "Referee's chair", "26", "0", "Net posts", "6", "0",
+]
+
+fn rename(tab: BrowserTab, name: Str, new_name: Str) {
+  tab.click("Edit {name}")
+  enter(tab, "Name", new_name)
+  tab.click("All items")
+}
+
+fn picked_out(tab: BrowserTab) -> Int {
+  if tab.count(css(".spotlight, .faded, .lit")) == 0 { return 0 }
+  marks = tab.attribute(css(".lit[data-status=restricted]"), "d") else ""
+  crosses = tab.attribute(css(".lit[data-status=unusable]"), "d") else ""
+  (marks + crosses).bytes.count(byte => byte == 'M')
+}
+
+test "the switch takes the fixtures out of the table, and changes no figure" {
+  tab = open_plan(boarded_plan())
+  expect not tab.is_checked(switch)
+  expect figures(tab) == [0, 40, 8, 48] and obstacles(tab) == all_rows
+  tab.click(switch)
+  expect figures(tab) == [0, 40, 8, 48] and obstacles(tab) == ["Board", "48", "22"]
+  tab.click(switch)
+  expect obstacles(tab) == all_rows and saved_plan(tab) == boarded_plan()
+}
+
+test "heads can be moved" {
+  tab = open_plan(boarded_plan(rise: 30))
+  tab.click(switch)
+  expect figures(tab) == [0, 40, 8, 48]
+  expect obstacles(tab) == ["Board", "48", "10", "Heads in Main", "20", "0"]
+}
+
+test "a chair is a fixture whatever it's called, and nothing else is" {
+  tab = open_plan(boarded_plan())
+  rename(tab, "Referee's chair", "Umpire")
+  rename(tab, "Board", "Referee's chair")
+  tab.click(switch)
+  expect obstacles(tab) == ["Referee's chair", "48", "22"]
+}
+
+test "an empty table says whether the switch emptied it" {
+  tab = open_plan(chair_in_row_plan())
+  tab.click(switch)
+  expect figures(tab) == [2, 0, 2, 4] and tab.count(css(".obstacle")) == 0
+  expect tab.is_visible("Nothing that you can move spoils any seat.")
+  tab.click("Edit Referee's chair")
+  tab.click("Remove")
+  expect tab.is_checked(switch) and tab.is_visible("Nothing spoils any seat.")
+}
+
+test "the bars are measured against the worst obstacle that's shown" {
+  set_time_limit(120s)
+  tab = open_plan(Example.marina.plan())
+  before = obstacles(tab)
+  full = tab.bounding_boxes(css(".obstacle"))[0].width
+  expect Set.of([before[0], before[3]]) == Set.of(["Net posts", "Referee's chair"])
+  tab.click(switch)
+  expect obstacles(tab) == before[6..]
+  seats = before[6..].chunks(3).map(row => row[1].to_int() else panic("not a number"))
+  expect tab.bounding_boxes(css(".obstacle .bar")).map(bar => (100.0 * bar.width / full).round())
+    == seats.map(count => F64(100 * count / seats[0]))
+}
+
+test "a fixture's seats are no longer picked out, however the switch is turned on" {
+  (name, seats) = each(("Net posts", 6), ("Referee's chair", 26))
+  tab = open_plan(boarded_plan())
+  for control in [switch, "Redo"] {
+    tab.click(name)
+    expect picked_out(tab) == seats
+    tab.click(control)
+    expect tab.is_checked(switch) and picked_out(tab) == 0
+    tab.click("Undo")
+    expect not tab.is_checked(switch) and obstacles(tab) == all_rows and picked_out(tab) == 0
+  }
+}
+
+test "any other obstacle's seats stay picked out" {
+  tab = open_plan(boarded_plan())
+  tab.click(css(".obstacle", text: "Board"))
+  tab.click(switch)
+  expect picked_out(tab) == 48
+}
+
+test "the switch is still on after a reload, and in a downloaded plan" {
+  tab = open_plan(boarded_plan())
+  tab.click(switch)
+  tab.reload()
+  expect tab.is_checked(switch) and obstacles(tab) == ["Board", "48", "22"]
+  tab.click("Download")
+  tab.click("This plan, to open later")
+  file = tab.downloads()[0]
+  tab.click("New")
+  tab.click("Empty sand")
+  expect not tab.is_checked(switch)
+  open_file(tab, file.name, file.text())
+  expect tab.is_checked(switch) and saved_plan(tab) == showing_only_movable(boarded_plan())
+}
+
+test "the switch is off in an old file and in every example" {
+  tab = open_plan(showing_only_movable(small_plan()))
+  open_file(tab, "harbour.json", old_harbour_file)
+  expect not tab.is_checked(switch) and figures(tab) == [969, 463, 16, 1448]
+  expect Example.all.all(example => not example.plan().shows_only_movable)
+}
