@@ -1,11 +1,14 @@
 // The switch "Only what I can move".
-import test_tabs { BrowserTab, css }
-import ./helpers { enter, figures, obstacles, open_file, open_plan, saved_plan, small_plan }
+import test_tabs { BrowserTab, TestColor, css, wait }
+import ./helpers {
+  chosen_seat, click_on_site, enter, figures, obstacles, open_file, open_plan, saved_plan,
+  small_plan, warnings,
+}
 import ./rules/examples { Example }
 import ./rules/item { Board, Chair, Item, Stand }
 import ./rules/old_plans { old_harbour_file }
 import ./rules/plan { Plan }
-import ./rules/samples { placed, showing_only_movable, usual_plan }
+import ./rules/samples { mast, placed, showing_only_movable, usual_plan }
 
 with test_tabs
 
@@ -42,6 +45,21 @@ fn rename(tab: BrowserTab, name: Str, new_name: Str) {
   tab.click("All items")
 }
 
+// The chosen seat's status and reasons, once it's this seat of Main.
+fn sit_in(tab: BrowserTab, row: Int, number: Int) -> List<Text> {
+  click_on_site(tab, 50 * number - 625, -1063 - 80 * row)
+  shown = chosen_seat(tab)
+  expect shown[0] == "Main, row {row}, seat {number}"
+  shown[1..]
+}
+
+fn downloaded_seat_list(tab: BrowserTab) -> List<Text> {
+  tab.click("Download")
+  tab.click("Seat list, as a spreadsheet")
+  file = tab.downloads().last() else panic("nothing was downloaded")
+  file.text().lines()[1..].map(line => "{line}")
+}
+
 fn picked_out(tab: BrowserTab) -> Int {
   if tab.count(css(".spotlight, .faded, .lit")) == 0 { return 0 }
   marks = tab.attribute(css(".lit[data-status=restricted]"), "d") else ""
@@ -59,11 +77,61 @@ test "the switch takes the fixtures out of the table, and changes no figure" {
   expect obstacles(tab) == all_rows and saved_plan(tab) == boarded_plan()
 }
 
+const behind_board = "Board hides the south-west corner and the south-east corner."
+
+test "a restricted seat gives just the reasons that can be acted on, here and in the seat list" {
+  tab = open_plan(boarded_plan())
+  expect sit_in(tab, 1, 1) == [
+    "Restricted",
+    "Referee's chair hides the north-east corner.",
+    "The south net post hides the north-east corner.",
+    behind_board,
+  ]
+  tab.click(switch)
+  expect chosen_seat(tab) == ["Main, row 1, seat 1", "Restricted", behind_board]
+  lines = downloaded_seat_list(tab)
+  expect lines.size == 48 and lines[0] == "Main,1,1,Restricted,{behind_board}"
+}
+
+test "an unusable seat keeps all of its reasons" {
+  tab = open_plan(boarded_plan())
+  if each(false, true) { tab.click(switch) }
+  reasons: List<Text> = [
+    "Most of the points are hidden, even with no crowd.",
+    "Referee's chair hides the north-east corner.",
+    behind_board,
+    "The south net post hides the middle of the east half.",
+  ]
+  expect sit_in(tab, 1, 2) == ["Unusable"] + reasons
+  expect downloaded_seat_list(tab)[1] == "Main,1,2,Unusable,\"{reasons.join(" ")}\""
+}
+
+test "a seat that only fixtures restrict still names them" {
+  tab = open_plan(boarded_plan())
+  tab.click("Edit Board")
+  tab.click("Remove")
+  tab.click(switch)
+  reasons: List<Text> = [
+    "Referee's chair hides the north-east corner.",
+    "The south net post hides the north-east corner.",
+  ]
+  expect sit_in(tab, 1, 1) == ["Restricted"] + reasons
+  expect downloaded_seat_list(tab)[0] == "Main,1,1,Restricted,{reasons.join(" ")}"
+}
+
 test "heads can be moved" {
   tab = open_plan(boarded_plan(rise: 30))
   tab.click(switch)
   expect figures(tab) == [0, 40, 8, 48]
   expect obstacles(tab) == ["Board", "48", "10", "Heads in Main", "20", "0"]
+  shown: List<Text> = [
+    "Restricted",
+    behind_board,
+    "The spectator in row 1, seat 11 hides the south-west corner.",
+  ]
+  expect sit_in(tab, 2, 12) == shown
+  tab.click(switch)
+  expect chosen_seat(tab)[1..] == shown + ["Referee's chair hides the top of the net."]
 }
 
 test "a chair is a fixture whatever it's called, and nothing else is" {
@@ -72,6 +140,8 @@ test "a chair is a fixture whatever it's called, and nothing else is" {
   rename(tab, "Board", "Referee's chair")
   tab.click(switch)
   expect obstacles(tab) == ["Referee's chair", "48", "22"]
+  expect sit_in(tab, 1, 1)
+    == ["Restricted", "Referee's chair hides the south-west corner and the south-east corner."]
 }
 
 test "an empty table says whether the switch emptied it" {
@@ -79,6 +149,8 @@ test "an empty table says whether the switch emptied it" {
   tab.click(switch)
   expect figures(tab) == [2, 0, 2, 4] and tab.count(css(".obstacle")) == 0
   expect tab.is_visible("Nothing that you can move spoils any seat.")
+  expect downloaded_seat_list(tab)[1..3]
+    == [2, 3].map(seat => "Main,1,{seat},Unusable,Referee's chair takes up this seat's room.")
   tab.click("Edit Referee's chair")
   tab.click("Remove")
   expect tab.is_checked(switch) and tab.is_visible("Nothing spoils any seat.")
@@ -115,6 +187,27 @@ test "any other obstacle's seats stay picked out" {
   tab.click(css(".obstacle", text: "Board"))
   tab.click(switch)
   expect picked_out(tab) == 48
+}
+
+// The seat's picture and marks, the warnings, and the Stands tab.
+fn the_rest(tab: BrowserTab) -> (List<TestColor>, Int, List<Text>) {
+  wait(100ms)
+  colors = List.filled_by(80, at => tab.color_at(css("canvas"), F64(at * 5), 110.0))
+  tab.click("Stands")
+  texts = warnings(tab) + tab.texts(css(".reports td"))
+  tab.click("Worst obstacles")
+  (colors, tab.count(css(".mark.hidden")), texts)
+}
+
+test "the view from a seat, the warnings and the Stands tab are the same either way" {
+  set_time_limit(120s)
+  var plan = boarded_plan()
+  _ = plan.add(mast(0, 700))
+  tab = open_plan(plan)
+  _ = sit_in(tab, 1, 1)
+  before = the_rest(tab)
+  tab.click(switch)
+  expect the_rest(tab) == before and before.1 == 3 and warnings(tab).size == 1
 }
 
 test "the switch is still on after a reload, and in a downloaded plan" {

@@ -1,6 +1,7 @@
 // Puts a survey into words.
 import ./closures { Closure }
 import ./court { CourtPoint }
+import ./fixtures { shown_blockages }
 import ./item { Item, ItemId, max_items }
 import ./plan { Plan, Refusal, max_seats }
 import ./scene { Source }
@@ -63,7 +64,8 @@ fn explain_blockages(plan: Plan, blockages: [Blockage], viewer: SeatId) -> List<
 pub fn explain(plan: Plan, finding: Finding) -> List<Text> {
   match finding.verdict {
     :clear => ["Every chosen court point can be seen from here."]
-    :restricted(blockages) => explain_blockages(plan, blockages, finding.seat.id)
+    :restricted(blockages) =>
+      explain_blockages(plan, shown_blockages(plan, blockages), finding.seat.id)
     :unusable(:off_site) => ["This seat is beyond the edge of the site."]
     :unusable(:in_free_zone) => ["This seat is in the players' free zone."]
     :unusable(:built_over(ids)) => ids.map(id => "{item_name(plan, id)} takes up this seat's room.")
