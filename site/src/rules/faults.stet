@@ -4,12 +4,12 @@ import ./court { CourtPoint }
 import ./frame { Solid, box_cm, site_frame }
 import ./geometry { Point }
 import ./item { ItemId }
-import ./plan { Plan, Site }
+import ./plan { Plan, Site, is_same_arena }
 import ./plots { Plots, collides, intrudes }
 import ./scene { Body }
 import ./seating { Seat, SeatId }
 import ./sight { Blockage, blockages_of, blocks, is_hidden, names_all }
-import ./ways_out { has_way_out, seats_with_way_out }
+import ./ways_out { has_way_out, same_items_same_ways_out, seats_with_way_out }
 
 pub type Fault =
   | off_site
@@ -147,4 +147,34 @@ fn fault_of_view(seat: Seat, points: [CourtPoint], structures: [Body]) -> Fault?
   blockages = blockages_of(seat, structures, points)
   hidden = points.count(point => is_hidden(point, blockages))
   if hidden * 2 > points.size { :walled_off(blockages) } else { none }
+}
+
+pub proof fn fault_carries_over(
+  fault: Fault,
+  seat: Seat,
+  plan: Plan,
+  structures: [Body],
+  other: Plan,
+  other_structures: [Body],
+) {
+  require is_same_arena(plan, other), is_true_of(fault, seat, plan, structures)
+  require every blockage: Blockage {
+    blocks(blockage, seat, structures) == blocks(blockage, seat, other_structures)
+  }
+
+  claim not is_usable(seat, other, other_structures)
+
+  same_items_same_ways_out(seat.id, plan, other)
+  if fault is :walled_off(named) {
+    prove names_all(named, seat, other_structures, plan.points)
+    prove every all: List<Blockage> {
+      if names_all(all, seat, other_structures, plan.points) { hide_most(all, plan.points) }
+    } by {
+      if names_all(all, seat, other_structures, plan.points) {
+        prove every point in plan.points {
+          all.any(it => it.point == point) == named.any(it => it.point == point)
+        }
+      }
+    }
+  }
 }

@@ -62,6 +62,15 @@ pub fn Plan.new(name: Name) -> Plan {
   Plan { name, site: Site {}, headwear: :bare, points, items: [] }
 }
 
+// The plans differ at most in their names, and in what they show.
+pub spec fn is_same_arena(one: Plan, other: Plan) -> Bool {
+  one.site == other.site
+    and one.headwear == other.headwear
+    and one.requires_way_out == other.requires_way_out
+    and one.points == other.points
+    and one.items == other.items
+}
+
 pub fn Plan.item(self, id: ItemId) -> Item? { @items.first_where(item => item.id == id) }
 
 pub fn Plan.seat_count(self) -> Int { @items.sum(item => item.seat_count()) }

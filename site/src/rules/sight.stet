@@ -1,7 +1,8 @@
 // What stands between a seat and the court.
 import ./court { CourtPoint }
+import ./frame { Frame }
 import ./geometry { Line }
-import ./scene { Body, Source, is_in_the_way, sources_on }
+import ./scene { Body, Part, Source, is_in_scene, is_in_the_way, sources_on }
 import ./seating { Seat }
 
 // One thing that hides one point.
@@ -51,4 +52,24 @@ pub fn blockages_of(seat: Seat, scene: [Body], points: [CourtPoint]) -> List<Blo
 
 pub fn is_hidden(point: CourtPoint, blockages: [Blockage]) -> Bool {
   blockages.any(blockage => blockage.point == point)
+}
+
+pub proof fn same_parts_block_alike(one: [Body], other: [Body], seat: Seat) {
+  require every part: Part, frame: Frame {
+    is_in_scene(part, frame, one) == is_in_scene(part, frame, other)
+  }
+
+  claim every blockage: Blockage { blocks(blockage, seat, one) == blocks(blockage, seat, other) }
+
+  prove every body in one {
+    every group in body.groups {
+      every part in group.parts { is_in_scene(part, body.frame, one) }
+    }
+  }
+
+  prove every body in other {
+    every group in body.groups {
+      every part in group.parts { is_in_scene(part, body.frame, other) }
+    }
+  }
 }

@@ -1,15 +1,15 @@
 // Looks from every seat of a plan, and gives each one verdict.
 import ./closures { is_open }
 import ./court { CourtPoint }
-import ./faults { Fault, faults_of, is_true_of, is_usable }
+import ./faults { Fault, fault_carries_over, faults_of, is_true_of, is_usable }
 import ./frame { Frame }
 import ./geometry { Line, has_contact }
 import ./item { ItemId }
-import ./plan { Plan }
+import ./plan { Plan, is_same_arena }
 import ./scene { Body, Part, Source, is_in_scene }
 import ./seating { Seat, SeatId, all_seats, has_seat, is_seat_of, seats_before }
 import ./shapes { crowd_in, is_built, is_part_of, is_seated_in, spectator_parts, structures_of }
-import ./sight { Blockage, blockages_of, blocks, names_all }
+import ./sight { Blockage, blockages_of, blocks, names_all, same_parts_block_alike }
 import ./ways_out { has_way_out }
 
 pub type Verdict = clear | restricted(List<Blockage>) | unusable(Fault)
@@ -226,4 +226,68 @@ pub fn Survey.finding(self, id: SeatId) -> Finding? {
   claim (result is none) == not @plan.items.any(item => has_seat(item, id))
 
   @findings.first_where(finding => finding.seat.id == id)
+}
+
+// "Only what I can move" is no part of the arena, so flipping it changes no seat's status.
+pub proof fn one_arena_gives_one_status(one: Survey, other: Survey, was: Finding, now: Finding) {
+  require is_same_arena(one.plan, other.plan)
+  require one.findings.has(was), other.findings.has(now), was.seat.id == now.seat.id
+  claim (was.verdict is :clear) == (now.verdict is :clear)
+  claim (was.verdict is :unusable(_)) == (now.verdict is :unusable(_))
+
+  same_seats_are_usable(one, other, was, now)
+  clear_stays_clear(one, other, was, now)
+  clear_stays_clear(other, one, now, was)
+}
+
+proof fn clear_stays_clear(one: Survey, other: Survey, was: Finding, now: Finding) {
+  require is_same_arena(one.plan, other.plan)
+  require one.findings.has(was), other.findings.has(now), was.seat == now.seat
+  claim not (was.verdict is :clear and now.verdict is :restricted(_))
+
+  if was.verdict is :clear and now.verdict is :restricted(named) {
+    spec first = named[0]
+    prove is_honest(now, other.plan, other.structures, other.scene)
+    prove named.has(first)
+    prove one.plan.points.has(first.point) and blocks(first, was.seat, other.scene)
+    prove is_honest(was, one.plan, one.structures, one.scene)
+    prove not blocks(Blockage { point: first.point, by: first.by }, was.seat, one.scene)
+    same_crowd(one, other)
+    same_crowd(other, one)
+    same_parts_block_alike(one.scene, other.scene, was.seat)
+  }
+}
+
+proof fn same_seats_are_usable(one: Survey, other: Survey, was: Finding, now: Finding) {
+  require is_same_arena(one.plan, other.plan)
+  require one.findings.has(was), other.findings.has(now), was.seat.id == now.seat.id
+  claim was.seat == now.seat
+  claim (was.verdict is :unusable(_)) == (now.verdict is :unusable(_))
+
+  same_parts_block_alike(one.structures, other.structures, was.seat)
+  if was.verdict is :unusable(fault) {
+    fault_carries_over(fault, was.seat, one.plan, one.structures, other.plan, other.structures)
+  }
+
+  if now.verdict is :unusable(fault) {
+    fault_carries_over(fault, was.seat, other.plan, other.structures, one.plan, one.structures)
+  }
+}
+
+proof fn same_crowd(one: Survey, other: Survey) {
+  require is_same_arena(one.plan, other.plan)
+  claim every part: Part, frame: Frame {
+    if is_in_scene(part, frame, one.scene) { is_in_scene(part, frame, other.scene) }
+  }
+
+  prove every was in one.findings { other.findings.count(now => now.seat.id == was.seat.id) == 1 }
+  prove every was in one.findings {
+    every now in other.findings {
+      if was.seat.id == now.seat.id {
+        was.seat == now.seat and (was.verdict is :unusable(_)) == (now.verdict is :unusable(_))
+      }
+    }
+  } by {
+    if was.seat.id == now.seat.id { same_seats_are_usable(one, other, was, now) }
+  }
 }

@@ -130,3 +130,8 @@ fn reaches_gangway(number: Int, stand: Stand, open: [Bool], free: [Bool]) -> Boo
 }
 
 fn can_walk(free: [Bool]) -> Bool { free.size <= longest_walk and not free.has(false) }
+
+pub proof fn same_items_same_ways_out(seat: SeatId, one: Plan, other: Plan) {
+  require one.items == other.items
+  claim has_way_out(seat, one) == has_way_out(seat, other)
+}

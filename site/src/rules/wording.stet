@@ -62,6 +62,8 @@ fn explain_blockages(plan: Plan, blockages: [Blockage], viewer: SeatId) -> List<
 
 // Why a seat has its status, in sentences.
 pub fn explain(plan: Plan, finding: Finding) -> List<Text> {
+  claim if finding.verdict is :restricted(named) and not named.is_empty() { not result.is_empty() }
+
   match finding.verdict {
     :clear => ["Every chosen court point can be seen from here."]
     :restricted(blockages) =>
