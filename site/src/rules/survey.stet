@@ -130,6 +130,7 @@ pub proof fn nobody_buys_a_blocked_view(
   claim every item in survey.plan.items {
     if is_part_of(part, item) { not is_hidden_by(part, item.frame(), sold.seat, point) }
   } by {
+    // An item's parts are in the scene, which a clear seat sees past.
     prove is_built(part, item.frame(), survey.plan)
     sees_past(part, item.frame(), survey.scene, sold.seat, point)
   }
@@ -247,11 +248,8 @@ proof fn clear_stays_clear(one: Survey, other: Survey, was: Finding, now: Findin
 
   if was.verdict is :clear and now.verdict is :restricted(named) {
     spec first = named[0]
-    prove is_honest(now, other.plan, other.structures, other.scene)
-    prove named.has(first)
     prove one.plan.points.has(first.point) and blocks(first, was.seat, other.scene)
     prove is_honest(was, one.plan, one.structures, one.scene)
-    prove not blocks(Blockage { point: first.point, by: first.by }, was.seat, one.scene)
     same_crowd(one, other)
     same_crowd(other, one)
     same_parts_block_alike(one.scene, other.scene, was.seat)
