@@ -1,5 +1,5 @@
 // The switch "Only what I can move".
-import test_tabs { BrowserTab, TestColor, css, wait }
+import test_tabs { BrowserTab, TestColor, becomes_true, css, wait }
 import ./helpers {
   chosen_seat, click_on_site, enter, figures, obstacles, open_file, open_plan, saved_plan,
   small_plan, warnings,
@@ -208,6 +208,22 @@ test "the view from a seat, the warnings and the Stands tab are the same either 
   before = the_rest(tab)
   tab.click(switch)
   expect the_rest(tab) == before and before.1 == 3 and warnings(tab).size == 1
+}
+
+fn with_better_heights(plan: Plan) -> Plan {
+  tab = open_plan(plan)
+  tab.click("Edit Main")
+  tab.click("Find better heights")
+  expect becomes_true(5s, () => not tab.is_disabled("Undo"))
+  found = saved_plan(tab)
+  tab.close()
+  found
+}
+
+test "the search finds the same heights either way" {
+  set_time_limit(120s)
+  expect with_better_heights(showing_only_movable(boarded_plan()))
+    == showing_only_movable(with_better_heights(boarded_plan()))
 }
 
 test "the switch is still on after a reload, and in a downloaded plan" {
