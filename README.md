@@ -94,11 +94,13 @@ The **fixtures** are the two net posts and every chair, whatever it's called. Wi
   against the worst one that's shown.
 - If that takes away every row, the table says "Nothing that you can move spoils any seat." If there
   were no rows to take away, it still says "Nothing spoils any seat."
-- A fixture's seats are no longer picked out, and turning the switch off doesn't pick them out again.
-- A restricted seat's reasons leave out the fixtures, on the page and in the seat list. The rest keep
-  their words and their order.
+- A fixture's seats are no longer picked out, and turning the switch off doesn't pick them out
+  again.
+- A restricted seat's reasons leave out the fixtures, on the page and in the seat list. The rest
+  keep their words and their order.
 - **But a seat that only fixtures restrict keeps its reasons,** because the brief says that every
-  restricted seat names something that really blocks its view.
+  restricted seat names something that really blocks its view. In Marina Quay open, that's all 116
+  of the seats that a fixture spoils.
 - An unusable seat keeps all of its reasons.
 
 It changes no seat's status and no count, and the pictures, the warnings, the Stands tab and Find
@@ -164,14 +166,17 @@ a stand has two seats in a row for each gangway is checked when either number is
    shapes). The test of a line against a box is in whole numbers, and is proved exact (geometry).
 3. **Every restricted seat names something that really blocks it.** It's proved that it names at
    least one thing, that each is one of those same things and touches the line to the point that
-   it's named for, and that nothing which does is left out. A barrier that's named belongs to the
-   stand that it's named for (survey).
+   it's named for, and that the survey leaves out nothing which does. A barrier that's named belongs
+   to the stand that it's named for (survey). With Only what I can move on, the reasons that are
+   kept still have at least one, and each really blocks the seat (fixtures).
 4. **A seat is unusable just when one of the six reasons holds.** It's proved that the reason which
    is given does hold, that it names all the things that make it so and no others, and that none of
    the six holds for a clear or restricted seat (faults, survey). Their order is only tested.
 5. **With Require a way out on, every clear or restricted seat has a way out.** That's proved, and
    so is that a seat which is said to have none really has none, and that no seat is said to with
    that switch off (ways_out, survey).
+6. **Only what I can move changes no seat's status.** It's proved that each seat has the same status
+   with it on and off (survey), and by the first rule the counts are of those statuses.
 
 These are proved too:
 
@@ -181,6 +186,10 @@ These are proved too:
   shut it (closures). Putting that list in the warning and on the plan is only tested.
 - Given what each seat blames, the ranking has every obstacle once and nothing else, with the right
   figures, worst first (tally).
+- With Only what I can move off, nothing is taken out of the ranking or a restricted seat's
+  blockers. With it on, just the fixtures are, unless that would leave a seat with none, and the
+  rest are unchanged and in order (fixtures). Putting those in the table and into sentences, and
+  that an unusable seat keeps its reasons, are only tested.
 - A plan has a court point, no two items with one id or one name, and no more than 8,000 seats
   (plan). No gangway is at a row's end (seating).
 - Numbering repeated names leaves them all different, and changes just the later ones, and nothing
@@ -218,7 +227,8 @@ audit finds the ways out by walking from each open gangway.
 
 - That an old plan opens with the same answer for every seat. Tests compare every seat's status and
   reasons with what the page gave before it had gangways, for an old file of Harbour Beach centre
-  court and for 40 drawn arenas.
+  court and for 40 drawn arenas. They do the same with what it gave before it had Only what I can
+  move, for the examples and for 20 drawn arenas with gangways and barriers.
 - The pictures. They're painted from the survey's own boxes by a different method, and a test checks
   from a sample of the seats in three arenas that a point is covered in the picture just when the
   survey calls it hidden.
