@@ -171,10 +171,13 @@ a stand has two seats in a row for each gangway is checked when either number is
    kept still have at least one, and each really blocks the seat (fixtures).
 4. **A seat is unusable just when one of the six reasons holds.** It's proved that the reason which
    is given does hold, that it names all the things that make it so and no others, and that none of
-   the six holds for a clear or restricted seat (faults, survey). Their order is only tested.
+   the six holds for a clear or restricted seat (faults, survey). Which reason is given when several
+   hold is only tested.
 5. **With Require a way out on, every clear or restricted seat has a way out.** That's proved, and
    so is that a seat which is said to have none really has none, and that no seat is said to with
-   that switch off (ways_out, survey).
+   that switch off (ways_out, survey). This only gets a spectator as far as a gangway. Nothing
+   checks that the gangway leads anywhere, or looks for a board in the gap that staggered rows leave
+   beside it.
 6. **Only what I can move changes no seat's status.** It's proved that each seat has the same status
    with it on and off (survey), and by the first rule the counts are of those statuses.
 
@@ -184,26 +187,28 @@ These are proved too:
   room that it keeps, and a board keeps no more than its face and legs (shapes).
 - The list of shut gangways has every one that's shut and no other, each with just the things that
   shut it (closures). Putting that list in the warning and on the plan is only tested.
-- Given what each seat blames, the ranking has every obstacle once and nothing else, with the right
-  figures, worst first (tally).
-- With Only what I can move off, nothing is taken out of the ranking or a restricted seat's
-  blockers. With it on, just the fixtures are, unless that would leave a seat with none, and the
-  rest are unchanged and in order (fixtures). Putting those in the table and into sentences, and
-  that an unusable seat keeps its reasons, are only tested.
+- The ranking of obstacles has each one that spoils a seat once, and nothing else, with the right
+  figures, worst first (tally). Which obstacle a seat's reason counts against is only tested.
+- Only what I can move takes just the fixtures out of that ranking and out of a restricted seat's
+  reasons, and leaves the rest unchanged and in order. A seat that only fixtures restrict keeps its
+  reasons, and with the switch off nothing is taken out (fixtures). The table and the sentences
+  themselves are only tested, and so is that an unusable seat keeps its reasons.
 - A plan has a court point, no two items with one id or one name, and no more than 8,000 seats
   (plan). No gangway is at a row's end (seating).
 - Numbering repeated names leaves them all different, and changes just the later ones, and nothing
   but their names (reading). Which number each gets is only tested.
 - A plan that's put on the list of earlier plans comes first and is there once, and the others keep
-  their order and go only from beyond the tenth place (earlier). Which plans are put there, and
-  storing them, are only tested.
-- The search counts heights as better just when they clear more seats than the best so far and make
-  no usable seat unusable (heights). That it compares the right surveys, and saves the best, is only
-  tested.
+  their order and go only from beyond the tenth place (earlier). That doesn't prove that no plan is
+  lost. Which plans are put there, storing them and what Undo does are only tested, and Undo can
+  lose a plan when the list or the browser's storage is full (REVIEWS.md).
+- The search counts heights as better just when the whole arena has more clear seats than with the
+  best so far, and no usable seat becomes unusable (heights). A clear seat may still become
+  restricted. That the search compares the right surveys, and saves the best, is only tested.
 - A nudge moves an item by its step and no other way, and only the site's edge can cut it short
   (moving). Which key asks for which step is only tested.
 
-**Where the proofs stop.** The claims share these with the code, so they're only tested:
+**Where the proofs stop.** The proofs take two things on trust from the code, so these are only
+tested:
 
 - The sizes in the table above, and where the seats, the gangways, the barriers, the eyes and the
   court points are. Tests compare every box with a reference that's written from this page and
@@ -212,16 +217,18 @@ These are proved too:
 - Turning a line into a turned item's frame, whether a seat faces away, and whether its room is on
   the site, or a seat's or a gangway's room overlaps something. Eyes and the corners of rooms are
   placed to the nearest centimetre, and angles to a twentieth of a degree, which is up to 0.7 mm for
-  each metre from an item's position.
-- Which obstacle in the ranking stands for which blocker or reason.
+  each metre from an item's position. So where things are turned, a line of sight that passes within
+  a few centimetres of an edge may be judged either way.
 
-An audit tests the first two as a whole. It works out verdicts again by brute force, with true
-angles and the reference's boxes, for every seat of over a hundred drawn arenas, turned at any angle
-and with up to 60 things, and for a sample of the seats in the examples and in a plan of 8,000. It
-allows for the rounding, so it accepts either answer within a few centimetres of a side. That's
-under one question in fifty in the hundred arenas where it's counted. Answers that were worked out
-by hand cover some such edges. Over sixty more arenas have gangways and barriers, and there the
-audit finds the ways out by walking from each open gangway.
+An audit tests those two together. It works out verdicts again by brute force, with true angles and
+the reference's boxes. It does that for every seat of over a hundred random arenas, with up to 60
+things at any angle, and for a sample of the seats in the examples and in a plan of 8,000. Over
+sixty more arenas have gangways and barriers, and there it finds the ways out by walking from each
+open gangway.
+
+The audit allows for the rounding, so it accepts either answer within a few centimetres of an edge.
+In the hundred arenas where that's counted, it's under one check in fifty. Answers that were worked
+out by hand cover some of those edges.
 
 **Also only tested:**
 
