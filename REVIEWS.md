@@ -77,3 +77,98 @@ deep.
 - The largest stands at the farthest corners, odd text in number fields, taken and blank names,
   drags while zoomed and out of the drawing, Backspace in a dialog, two tabs, a phone's width, and
   600 random steps gave no panic and no wrong answer.
+
+## 2027-01-09, a second review, at 43fb8da
+
+This one looked where the first didn't: tablets and touch, entries that aren't finished, the
+pictures, the meaning of the obstacles' table, and more ways for storage to fail. It found four more
+bugs. None gives a seat the wrong status for its plan. All that follows was seen in Chromium, on the
+page that `stet run` serves, with touch emulated. Each case starts in a fresh browser, which shows
+Harbour Beach centre court, at 1440 by 900 unless it says otherwise. A place is metres east, then
+north.
+
+### Bugs, worst first
+
+**1. On a tablet or in a narrow window, a tap can throw a thing across the arena.**
+
+- Input: on a screen of 820 by 1180, scroll to the bottom of the page, where the plan still shows.
+  Tap TV tower on the plan, with the finger slipping one pixel sideways before it lifts.
+- Right answer: the tower is chosen, and stays at −10.2, −11.8, for 969 clear, 463 restricted and 16
+  unusable. That's what the same tap does when the page isn't scrolled.
+- What it did: the page jumped, and the tower went 24 m north, to −10.1, 12.4, in North stand. The
+  figures became 952, 476 and 20, and the move was saved. There's no message, and the counts are
+  scrolled out of sight. Undo puts it back, for someone who notices.
+- It also happens after choosing South stand and scrolling just far enough to see Find better
+  heights, at 768 by 1024 and 1024 by 1366, and with a mouse in a window of 960 by 1000. The tower
+  moved by 10 to 34 m. A tap with no slip at all leaves it in place.
+
+**2. With the browser's storage nearly full, choosing an earlier plan can lose that plan.**
+
+- Input: rename the plan Week 1. Choose New and Empty sand, and rename that Week 2. Reload, and fill
+  the site's local storage under another key until 300 characters are left. Press + Stand three
+  times, and the page says that the changes couldn't be saved. Choose Week 1 under New, and reload.
+- Right answer: Week 1 was safely stored, so after the reload it's either on screen or still listed.
+  README.md says that the browser keeps the last ten plans that were replaced.
+- What it did: it said "Opened Week 1", and showed only the same notice about changes as before.
+  After the reload, Week 2 is on screen and is the only earlier plan. Week 1 and its 1,448 seats are
+  gone. Unlike the first review's bug 2, this takes no Undo.
+
+**3. A seat that's inside a solid tower is shown an open view of the court.**
+
+- Input: the first seat shown is South stand, row 8, seat 3. Press Row in front seven times and Next
+  seat to the left once, to reach row 1, seat 2. Its eyes are inside TV tower, which is wrapped.
+- Right answer: the picture shows the tower in the way. README.md says that a wrapped tower is
+  solid, and that "Whatever hides a court point is orange".
+- What it did: it painted the whole court in plain view, with no tower and nothing orange, and put a
+  "hidden" cross on all seven points. The status, Unusable, and its reason are right.
+
+**4. A click takes the wrong seat if it also finishes an entry that moves the plan.**
+
+- Input: type 60 in West to east, and don't press Enter. Click North stand, row 6, seat 6.
+- Right answer: the site becomes 60 m long, and the view is from row 6, seat 6, which was under the
+  pointer when it was pressed.
+- What it did: it took row 11, seat 2. With −9 typed in TV tower's North of centre instead, which
+  brings up a warning, the same click took row 7, seat 6, and a tap took row 8, seat 6.
+
+### For the owner to decide
+
+1. **Should "By it alone" count a seat that would be spoiled anyway?** An unusable seat counts only
+   against its first reason, though README.md says that a seat "counts against each thing that
+   spoils it". Put a stand of 8 rows of 16 at 0, 11, facing 180, with a front row height of 1 m and
+   a rise of 20, and a board 20 m wide and 4 m high at 0, 9.2. The table has only the board, with
+   128 by it alone, but removing it clears just 16 seats. With a rise of 46 and Require a way out
+   on, it has 128 by it alone and removing it clears none. The ticket's cases count this way too.
+2. **Should the seat list have a byte order mark?** It's UTF-8 without one, and Stet's guide to csv
+   says that Excel then shows accented letters wrongly, as in "TribÃ¼ne" for a stand named Tribüne.
+   The bytes were checked, but there's no Excel here to try.
+3. **Should opening the plan that's already on screen count as replacing it?** Remove TV tower,
+   download the plan and open that file. The page says "Undo goes back to the plan before", but Undo
+   brings back the tower. With ten earlier plans listed, opening such a file also drops the oldest,
+   to list a copy of what's on screen.
+4. **Should there be a warning for what's beyond the site's edge?** Only seats are checked. A tower
+   at 24, 0 gets no warning when the site shrinks to 30 m. On a site of 52 m, a stand of 8 rows of
+   20 at 26.6, 11, facing 180, has its only gangway wholly off the site, and 80 seats are still
+   on sale with Require a way out on.
+5. **Is it all right for a crash to undo recent work?** When Chromium was killed 2, 10 or 30 s after
+   a rename, the plan came back with its old name. Stet's guide to storage says that a minute of
+   saves can go this way, and README.md doesn't mention it.
+6. **Should the page say when the earlier plans can't be read?** With one number in one of them set
+   out of range by hand, the good plan beside it left the list too, with no message.
+7. **Should these two slips be mended?** Ctrl+D, in a field with an unfinished entry, drops the
+   entry and copies the thing as it was. A refused change gets no message of its own within 2 s of
+   another, so 3 seats in a row of Quay stand was refused under "That name is taken".
+
+### What else was tried, and held
+
+- 36 clicks and taps on spectators in 3D, on three screens and at two zooms, each took the right
+  seat.
+- Find better heights stopped, and overwrote nothing, on Remove, New, Undo and another tab's change.
+  Choosing another stand didn't disturb it, and the gain that it reported matched the counts.
+- An unfinished entry was kept, by mouse and by touch, when the next press was on a switch, a
+  barrier, a slider, Copy, All items or Find better heights.
+- A slider that was dragged past 8,000 seats stopped short, and was one step to undo. The seat list
+  of those 7,920 seats matched the counts.
+- A pinch that began as a drag moved nothing. Both tables sorted by number, and a sorted obstacle
+  picked out its own seats. Ctrl+Z worked straight after Delete and Remove.
+- A decimal comma was refused with a message, and Arabic and full-width digits were read. With
+  storage turned off, the page opened, said that it couldn't save, and kept the plan on screen.
