@@ -42,6 +42,9 @@ It's written in Stet, whose pages are experimental, and it has only been tried i
 - **A seat counts against each thing that spoils it,** so the obstacles' figures can add up to more
   than the seats that are spoiled. The spectators of one stand count as one obstacle, and its
   barriers as another, apart from the stand itself.
+- **A click or a tap that isn't a drag** chooses what was under it, and moves nothing, even if the
+  page scrolls or an entry that it finishes moves the plan. On the plan, a press becomes a drag once
+  the pointer has gone 4 pixels in the window, and the thing goes just as far as the pointer does.
 - A new thing is placed on empty sand, if there is any, and so not under a raised board.
 - A plan holds up to 60 things and 8,000 seats, and always has at least one court point. Above 2,000
   seats, the counts and the shut gangways catch up when a drag pauses or ends.
@@ -241,7 +244,8 @@ out by hand cover some of those edges.
   survey calls it hidden.
 - Which things the free zone's warning names. That's checked to the centimetre on each side, and by
   the audit at any angle, with the same rounding as for a seat's room.
-- That a click takes the seat that's under it, on the plan or in 3D.
+- That a click or a tap takes what's under it, on the plan or in 3D, and moves nothing. That's tried
+  with a mouse and an emulated finger, on a page that's scrolled and with entries left unfinished.
 - The wording, the seat list, the heights that are tried, finding room for a new item, saving, and
   all that the page shows and does, including that its survey is of the current plan. The page tests
   read its figures, tables and drawings back, mostly on small arenas whose answers were worked out

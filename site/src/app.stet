@@ -1,7 +1,9 @@
 // A planner for a beach volleyball arena, which checks the view from every seat.
+import browser
 import widgets/toasts
 import widgets/tooltips
 import ./state/commands
+import ./state/dragging
 import ./views/build_panel { BuildPanel }
 import ./views/reports { Reports }
 import ./views/seat_panel { SeatPanel }
@@ -9,7 +11,15 @@ import ./views/stage { Stage }
 import ./views/top_bar { TopBar }
 
 view Page() {
-  <div class="app" on.keydown={commands.press(event)}>
+  // A page that got shorter would scroll, and take what's being dragged from under the pointer.
+  var pressed_height = 0
+
+  <div
+    class="app"
+    style.min-height={if dragging.is_holding { "{@pressed_height}px" } else { none }}
+    on.mount={element.on_pointerdown(_ => @pressed_height = element.offset_height, capture: true)}
+    on.keydown={commands.press(event)}
+  >
     <TopBar/>
     <BuildPanel/>
     <Stage/>

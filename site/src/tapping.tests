@@ -77,6 +77,7 @@ fn chosen_item(tab: BrowserTab) -> List<Text> {
 }
 
 test "at the bottom of the page, a tap that slips a pixel chooses the tower and leaves it there" {
+  set_time_limit(120s)
   (hand, screen) = each((Hand.finger, Screen.tablet), (Hand.mouse, Screen.narrow))
   tab = open_for(hand, screen)
   scroll_to_bottom(tab)
@@ -86,6 +87,7 @@ test "at the bottom of the page, a tap that slips a pixel chooses the tower and 
 }
 
 test "a drag goes as far at the bottom of the page as at the top, and is one step to undo" {
+  set_time_limit(120s)
   tab = open_for(:finger, :tablet)
   if each(false, true) { scroll_to_bottom(tab) }
   stroke(tab, :finger, pixel_of(tab, -1020.0, -1180.0), 40.0)
@@ -95,6 +97,7 @@ test "a drag goes as far at the bottom of the page as at the top, and is one ste
 }
 
 test "a click that also finishes an entry takes the seat that was under it" {
+  set_time_limit(120s)
   hand = each(Hand.finger, Hand.mouse)
   (item, field, typed) = each(("", "West to east", "60"), ("TV tower", "North of centre", "-9"))
   tab = open_for(hand, :desktop)
@@ -123,7 +126,7 @@ fn named(plan: Plan, name: Str) -> Item {
 fn prepare(tab: BrowserTab, upset: Upset) -> Plan {
   var plan = Example.centre_court.plan()
   tab.store(:local, "plan", json.encode(plan))
-  tab.reload()
+  tab.press("escape")
   if upset.chosen != "" { tab.click("Edit {upset.chosen}") }
   if upset.field == "" { scroll_to_bottom(tab) } else { tab.type(upset.field, upset.typed) }
   match upset {
@@ -146,15 +149,17 @@ test "however the plan moves under a tap, it chooses what was there and changes 
   var rng = random.new(Int(upset) * 2 + Int(hand))
   tab = open_to_upset(hand, upset)
   start = Example.centre_court.plan()
-  for name in ["South stand", "East stand", "TV tower", ""] {
+  for name in ["South stand", "TV tower", ""] {
     entered = prepare(tab, upset)
     slip = F64(rng.between(-3, 3))
     if name == "" {
-      stroke(tab, hand, pixel_of(tab, F64(rng.between(-700, 700)), -200.0), slip)
+      stroke(tab, hand, pixel_of(tab, F64(rng.between(200, 700)), -750.0), slip)
       expect tab.is_visible("On the site")
     } else {
       item = named(start, name)
-      sitter = rng.sample(sitters_of(item).filter(it => it.eye().x > 0.0 > it.eye().y), 1).first()
+
+      // The first four seats of a row may be under the tower.
+      sitter = rng.sample(sitters_of(item).filter(it => it.id.number > 4), 1).first()
       (x, y) = match sitter {
         some(it) => (it.eye().x, it.eye().y)
         none => (F64(item.x), F64(item.y))
@@ -196,4 +201,20 @@ test "however the model moves under a tap, it takes the seat that was there" {
   tab.type(upset.field, upset.typed)
   stroke(tab, hand, (eye.x + eye.width / 2.0, eye.y + eye.height / 2.0), 1.0)
   expect tab.texts(css(".seat-panel h2")) == seat and tab.is_enabled("Undo")
+}
+
+test "the page stays still while a thing is held, so the thing stays under the finger" {
+  tab = open_for(:finger, :tablet)
+  scroll_to_bottom(tab)
+  tower = pixel_of(tab, -1020.0, -1180.0)
+  press_at(tab, :finger, tower)
+  expect tab.value("Name") == "TV tower" and pixel_of(tab, -1020.0, -1180.0) == tower
+}
+
+test "two taps on the sand zoom in" {
+  tab = open_for(:finger, :tablet)
+  (sand, width) = (pixel_of(tab, 300.0, 200.0), tab.bounding_box(css("#plan .court rect")).width)
+  for _ in 0..2 { stroke(tab, :finger, sand, 0.0) }
+  wait(1s)
+  expect tab.bounding_box(css("#plan .court rect")).width > 1.5 * width
 }

@@ -1,16 +1,22 @@
 // A press on something in the plan, which turns out to be either a click or a drag.
 import ../rules/item { Item, ItemId }
 import ../rules/moving { moved_to, turned_toward }
+import ../rules/seating { SeatId }
 import ./arena
 import ./editing
 import ./selection
 
 pub type Hold = body | turning_handle
 
-// A pointer's place on the site in centimetres, and how many of those one pixel covers.
-pub data Touch { pointer: Int, x: F64, y: F64, pixel: F64 }
+// A pointer's place in the window, and how many centimetres of the site one pixel covers. Its place
+// in the drawing won't do, since that changes when the drawing moves and the hand doesn't.
+pub data Touch { pointer: Int, left: F64, top: F64, pixel: F64 }
 
-data Grip { item: Item, hold: Hold, start: Touch, has_moved: Bool = false }
+// Where a press was, in centimetres east and north of the court's middle, and the seat there.
+pub data Aim { x: F64, y: F64, seat: SeatId? }
+
+// `travel` is how far east and north the pointer has gone, once the press has become a drag.
+data Grip { item: Item, hold: Hold, aim: Aim, last: Touch, travel: (F64, F64)? = none }
 
 // A hand that's clicking may wander by this many pixels.
 const wobble = 4.0
@@ -19,33 +25,33 @@ var grip: Grip? = none
 
 pub live is_holding = @grip is not none
 
-pub fn press(id: ItemId, hold: Hold, touch: Touch) {
+pub fn press(id: ItemId, hold: Hold, aim: Aim, touch: Touch) {
   cancel()
-  @grip = Grip { item: arena.plan.item(id) else return, hold, start: touch }
+  @grip = Grip { item: arena.plan.item(id) else return, hold, aim, last: touch }
   selection.choose_item(id)
 }
 
 pub fn move(touch: Touch) {
   held = copy @grip else return
-  if touch.pointer != held.start.pointer { return }
-  (east, north) = (touch.x - held.start.x, touch.y - held.start.y)
-  if not held.has_moved and east.hypot(north) < wobble * touch.pixel { return }
-  @grip = Grip { ..held, has_moved: true }
+  if touch.pointer != held.last.pointer { return }
+  (right, up) = (touch.left - held.last.left, held.last.top - touch.top)
+  if held.travel is none and right.hypot(up) < wobble { return }
+  so_far = held.travel else (0.0, 0.0)
+  (east, north) = (so_far.0 + right * touch.pixel, so_far.1 + up * touch.pixel)
+  @grip = Grip { ..held, last: touch, travel: (east, north) }
 
   // Another tab may have changed or removed the item since it was picked up.
   item = arena.plan.item(held.item.id) else return cancel()
   editing.preview_item(match held.hold {
     :body => moved_to(item, F64(held.item.x) + east, F64(held.item.y) + north, arena.plan.site)
-    :turning_handle => turned_toward(item, touch.x, touch.y)
+    :turning_handle => turned_toward(item, held.aim.x + east, held.aim.y + north)
   })
 }
 
 pub fn release() {
   held = @grip.take() else return
-  if held.has_moved { return arena.keep_preview() }
-  if held.hold == :body {
-    selection.choose_seat_near(held.item.id, held.start.x, held.start.y)
-  }
+  if held.travel is not none { return arena.keep_preview() }
+  if held.hold == :body and held.aim.seat is some(seat) { selection.choose_seat(seat) }
 }
 
 // Puts the item back where it was picked up.

@@ -3,22 +3,29 @@ import extra/gestures { Motion }
 import extra/zoomable/buttons
 import ../picture/camera { Camera, Direction, orbiting, vector }
 import ../picture/model { model_styling, seat_at }
+import ../rules/plan { Site }
+import ../rules/seating { SeatId }
 import ../rules/sight { is_hidden }
 import ../state/arena
 import ../state/selection
 import ./picture { Picture }
+import ./pressing { drawing_under, take_focus }
 
 // The picture is square, and is cropped to fill its frame.
 const side = 1400
 const closest_zoom = 4.0
 
+fn camera_over(site: Site, direction: Direction, zoom: F64) -> Camera {
+  orbiting(direction, 100.0 * F64(max(site.length, site.width)) * 1.5 / zoom)
+}
+
 pub view SiteModel() {
   var direction = Direction { yaw: 0.36, pitch: -0.7 }
   var zoom = 1.0
   var pointers = gestures.Pointers.new()
+  var pressed: SeatId? = none
 
-  live distance = 100.0 * F64(max(arena.plan.site.length, arena.plan.site.width)) * 1.5 / @zoom
-  live camera = orbiting(@direction, @distance)
+  live camera = camera_over(arena.plan.site, @direction, @zoom)
   live styling = model_styling(arena.survey.findings, selection.spotlight?.culprit)
 
   fn zoom_by(factor: F64) { @zoom = (@zoom * factor).clamp(1.0, closest_zoom) }
@@ -29,16 +36,25 @@ pub view SiteModel() {
     zoom_by(motion.scale)
   }
 
-  fn pick(event: PointerEvent) {
-    (middle, scale) = (F64(side) / 2.0, F64(side) / max(event.width, event.height))
-    x = middle + (event.x - event.width / 2.0) * scale
-    y = middle + (event.y - event.height / 2.0) * scale
-    seat = seat_at(arena.surveyed_plan, arena.survey, @camera, x, y, F64(side)) else return
+  fn press(event: PointerEvent) {
+    drawing = drawing_under(event)
+    (middle, scale) = (F64(side) / 2.0, F64(side) / max(drawing.box.width, drawing.box.height))
+    (right, down) = drawing.offset_of(event)
+    (x, y) = (middle + right * scale, middle + down * scale)
+    seen_by = camera_over(drawing.plan.site, @direction, @zoom)
+    @pressed = seat_at(drawing.plan, drawing.survey, seen_by, x, y, F64(side))
+    @pointers.press(in_window(event))
+    take_focus(event)
+  }
+
+  fn choose_pressed() {
+    seat = @pressed else return
     selection.choose_seat(seat)
     selection.choose_item(seat.stand)
   }
 
   <Picture
+    id="model"
     class="model"
     role="img"
     aria-label="Model of the site"
@@ -48,10 +64,11 @@ pub view SiteModel() {
     width={side}
     height={side}
     is_moving={@pointers.count() > 0 or arena.is_previewing}
-    on.pointerdown={@pointers.press(event)}
-    on.pointermove={if @pointers.move(event) is some(motion) { follow(motion) }}
-    on.pointerup={if @pointers.lift(event) { pick(event) }}
+    on.pointerdown={press(event)}
+    on.pointermove={if @pointers.move(in_window(event)) is some(motion) { follow(motion) }}
+    on.pointerup={if @pointers.lift(in_window(event)) { choose_pressed() }}
     on.pointercancel={@pointers.cancel(event)}
+    on.touchend.prevent={}
     on.wheel.prevent={follow(gestures.wheel(event, always_zooms: true))}
     on.keydown={if gestures.key(event, 600.0, 600.0) is some(motion) { follow(motion) }}
   >
@@ -63,6 +80,11 @@ pub view SiteModel() {
     can_zoom_out={@zoom > 1.0}
     on.zoom={zoom_by(value)}
   />
+}
+
+// A drawing that moves under a pointer that's still mustn't look like a drag.
+fn in_window(event: PointerEvent) -> PointerEvent {
+  PointerEvent { ..event, x: event.client_x, y: event.client_y }
 }
 
 view Rays(camera: Camera) {

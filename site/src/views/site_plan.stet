@@ -4,15 +4,16 @@ import extra/zoomable { Zoom, Zoomable }
 import ../rules/court { free_zone, half_length, half_width }
 import ../rules/frame { nearest, steps_per_cm }
 import ../rules/item { Item, ItemId }
-import ../rules/moving { nudged, turned_by }
+import ../rules/moving { nudged, seat_nearest, turned_by }
 import ../rules/plan { Plan, Site }
 import ../rules/shapes { body_of }
 import ../state/arena
-import ../state/dragging { Hold, Touch }
+import ../state/dragging { Aim, Hold, Touch }
 import ../state/editing
 import ../state/selection
 import ./court_marks { CourtMarks }
 import ./plan_items { ItemFringe, ItemShape, placement_of }
+import ./pressing { drawing_under, take_focus }
 import ./sightlines { Sightlines }
 
 const margin = 80
@@ -60,12 +61,7 @@ pub view SitePlan() {
 
   fn touch_of(event: PointerEvent) -> Touch {
     pixel = pixel_size(@reach, event.width, event.height)
-    Touch {
-      pointer: event.id,
-      x: (event.x - event.width / 2.0) * pixel,
-      y: (event.height / 2.0 - event.y) * pixel,
-      pixel,
-    }
+    Touch { pointer: event.id, left: event.client_x, top: event.client_y, pixel }
   }
 
   // While zoomed in, a press on the sand is for panning, and the item stays chosen.
@@ -78,10 +74,11 @@ pub view SitePlan() {
 
     // A second finger means a pinch, which shouldn't carry a stand along with it.
     if event.touch and dragging.is_holding { return dragging.cancel() }
+    take_focus(event)
     (id, hold) = target else return press_sand()
     if event.button != 0 { return }
     event.stop_propagation()
-    dragging.press(id, hold, touch_of(event))
+    dragging.press(id, hold, aim_of(event, id), touch_of(event))
   }
 
   <Zoomable label="Site plan" zoom={edit @zoom} fills={true} wheel_zooms={true}>
@@ -94,6 +91,7 @@ pub view SitePlan() {
       on.pointermove={dragging.move(touch_of(event))}
       on.pointerup={dragging.release()}
       on.pointercancel={dragging.cancel()}
+      on.touchend.prevent={}
     >
       <Ground site={arena.plan.site} label_size={@label_size}/>
       for item in arena.plan.items {
@@ -108,6 +106,14 @@ pub view SitePlan() {
       }
     </svg>
   </Zoomable>
+}
+
+fn aim_of(event: PointerEvent, id: ItemId) -> Aim {
+  drawing = drawing_under(event)
+  pixel = pixel_size(reach_of(drawing.plan), drawing.box.width, drawing.box.height)
+  (right, down) = drawing.offset_of(event)
+  (x, y) = (right * pixel, -down * pixel)
+  Aim { x, y, seat: seat_nearest(drawing.survey.findings, id, x, y) }
 }
 
 // A stand is large enough to cover anything else, which then couldn't be picked up.

@@ -1,6 +1,7 @@
 // The middle of the page: the counts, and the site as a plan or as a model.
 import browser
 import ./obstacles { SpotlightNote }
+import ./pressing { watch_entries }
 import ./site_model { SiteModel }
 import ./site_plan { SitePlan }
 import ./totals { Totals }
@@ -10,7 +11,7 @@ pub view Stage() {
 
   <main class="stage">
     <Totals/>
-    <div class="drawing" on.mount={element.on_pointerdown(_ => finish_entry(), capture: true)}>
+    <div class="drawing" on.mount={watch_entries(element)}>
       if @is_model { <SiteModel/> } else { <SitePlan/> }
       <div class="segmented" role="group" aria-label="Show the site as">
         <button aria-pressed={not @is_model} on.click={@is_model = false}>"Plan"</button>
@@ -19,10 +20,4 @@ pub view Stage() {
       <SpotlightNote/>
     </div>
   </main>
-}
-
-// A press on the drawing may take a field off the page, and with it whatever was being typed there.
-// A mouse ends the entry first, but a finger doesn't.
-fn finish_entry() {
-  if document.active_element?.as<HTMLInputElement>() is some(field) { field.blur() }
 }
