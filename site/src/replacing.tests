@@ -176,3 +176,70 @@ test "whatever is done next, a plan that was once replaced is still in the brows
     for name in replaced { expect kept.has(name) }
   }
 }
+
+fn weeks(numbers: [Int]) -> List<Text> { numbers.map(number => "W{number}").sorted() }
+
+test "with the list full, Undo and Redo of a choice take off it only the plan that they show" {
+  set_time_limit(120s)
+  tab = open_tab("/")
+  for number in 1..=11 { open_week(tab, number) }
+  choose(tab, "W5")
+  tab.click("Undo")
+  is_redone = each(false, true)
+  if is_redone { tab.click("Redo") }
+  (shown, listed) = if is_redone {
+    ("W5", weeks([1, 2, 3, 4, 6, 7, 8, 9, 10, 11]))
+  } else {
+    ("W11", weeks([1, 2, 3, 4, 5, 6, 7, 8, 9, 10]))
+  }
+
+  expect tab.value("Plan name") == shown and earlier(tab).sorted() == listed
+  tab.reload()
+  expect tab.value("Plan name") == shown and earlier(tab).sorted() == listed
+}
+
+// Chromium gives a site 5 Mi characters, for its keys and their values together. Stet may use up to
+// 110 of those, under a key that tests don't see.
+const quota = 5 * 1024 * 1024 - 110
+
+// Fills the storage under another key, until about so many characters are left.
+fn leave_room(tab: BrowserTab, room: Int) {
+  keys = tab.stored_keys(:local).filter(key => key != "other")
+  used = keys.sum(key => key.size + (tab.stored(:local, key) else "").size)
+  tab.store(:local, "other", "x".repeat(quota - used - "other".size - room))
+}
+
+const storage_refusal =
+  "is still open, because the browser's storage is full or turned off, and it would be lost."
+
+test "with changes that there's no room to save, choosing an earlier plan doesn't lose it" {
+  set_time_limit(120s)
+  tab = open_tab("/")
+  enter(tab, "Plan name", "Week 1")
+  start_empty(tab)
+  enter(tab, "Plan name", "Week 2")
+  tab.reload()
+  leave_room(tab, 300)
+  for _ in 0..3 { tab.click("Add a stand") }
+  choose(tab, "Week 1")
+  (is_refused, shown) = (tab.is_visible("Week 2 {storage_refusal}"), tab.value("Plan name"))
+  seats = figures(tab)[3]
+  tab.reload()
+  expect tab.value("Plan name") == "Week 2" and earlier(tab) == ["Week 1"]
+  expect earlier(tab, part: "small") == ["1,448 seats"]
+  expect is_refused and shown == "Week 2" and seats == 3 * 128
+}
+
+test "with no room to list a chosen plan again, Undo leaves it on screen and says why" {
+  tab = open_plan(week(1))
+  open_week(tab, 2)
+  tab.reload()
+  leave_room(tab, 100)
+  choose(tab, "W1")
+  tab.click("Undo")
+  expect tab.value("Plan name") == "W1" and tab.is_visible("W1 {storage_refusal}")
+  expect saved_plan(tab) == week(1) and earlier(tab) == ["W2"] and tab.is_disabled("Redo")
+  leave_room(tab, 10_000)
+  tab.click("Undo")
+  expect saved_plan(tab) == week(2) and earlier(tab) == ["W1", "W2"]
+}
