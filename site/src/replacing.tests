@@ -3,6 +3,7 @@ import json
 import random
 import test_tabs { BrowserTab, css, open_tab }
 import ./helpers { enter, figures, open_file, open_plan, saved_plan, small_plan }
+import ./rules/placing { new_item }
 import ./rules/plan { Plan }
 
 with test_tabs
@@ -18,6 +19,12 @@ fn earlier(tab: BrowserTab, part: Str = "span") -> List<Text> {
 fn choose(tab: BrowserTab, name: Str) {
   tab.click("New")
   tab.click(css("[aria-label='Earlier plans'] span", text: name))
+}
+
+// Two versions of a plan may be listed under one name.
+fn choose_at(tab: BrowserTab, at: Int) {
+  tab.click("New")
+  tab.click(css("[aria-label='Earlier plans'] > :nth-child({at + 2})"))
 }
 
 fn start_empty(tab: BrowserTab) {
@@ -139,10 +146,12 @@ test "an earlier plan that's chosen isn't lost if the browser can't save it" {
   expect tab.value("Plan name") == "Empty sand" and earlier(tab) == ["W1"]
 }
 
-fn stored_names(tab: BrowserTab) -> List<Text> {
-  plans = json.try_decode<List<Plan>>(tab.stored(:local, "earlier-plans") else "[]")
-  (plans else panic("the list is damaged")).map(plan => plan.name)
+fn stored_plans(tab: BrowserTab) -> List<Plan> {
+  json.try_decode<List<Plan>>(tab.stored(:local, "earlier-plans") else "[]")
+    else panic("the list is damaged")
 }
+
+fn stored_names(tab: BrowserTab) -> List<Text> { stored_plans(tab).map(plan => plan.name) }
 
 type Step = open | example | choose | undo | redo | reload | fill_storage
 
@@ -242,4 +251,50 @@ test "with no room to list a chosen plan again, Undo leaves it on screen and say
   leave_room(tab, 10_000)
   tab.click("Undo")
   expect saved_plan(tab) == week(2) and earlier(tab) == ["W1", "W2"]
+}
+
+// Weeks differ in size, so that putting one in place of another may need more room or less.
+fn sized_week(number: Int) -> Plan {
+  var plan = week(number)
+  for _ in 0..number * 3 % 5 {
+    _ = plan.add(new_item(:tower, plan)) catch _ { panic("the plan is full") }
+  }
+
+  plan
+}
+
+type Move = choose | undo | redo | add_stand | example | squeeze
+
+const moves: List<Move> = [
+  :choose, :choose, :choose, :undo, :undo, :undo, :undo, :redo, :redo, :add_stand, :example,
+  :squeeze,
+]
+
+test "however full the list and the storage are, a choice, Undo and Redo lose no stored plan" {
+  set_time_limit(240s)
+  (count, room) = (each(10, 9, 3), each(100_000, 300))
+  var rng = random.new(count + room)
+  tab = open_plan(sized_week(0))
+  tab.store(:local, "earlier-plans", json.encode(List.filled_by(count, at => sized_week(at + 1))))
+  leave_room(tab, room)
+  for _ in 0..30 {
+    (listed, saved) = (stored_plans(tab), saved_plan(tab))
+    move = moves[rng.below(moves.size)]
+    match move {
+      :choose => if not listed.is_empty() { choose_at(tab, rng.below(listed.size)) }
+      :undo => tab.press("ctrl+z")
+      :redo => tab.press("ctrl+shift+z")
+      :add_stand => if tab.value("Plan name") != "Empty sand" { tab.click("Add a stand") }
+      :example => start_empty(tab)
+      :squeeze => leave_room(tab, rng.below(3 * room))
+    }
+
+    if move is not :choose | :undo | :redo { continue }
+
+    // The saved plan may give way to another version of itself, but a listed one has to stay whole.
+    stored = stored_plans(tab) + [saved_plan(tab)]
+    expect listed.filter(plan => not stored.has(plan)).map(plan => plan.name) == []
+    expect saved.name == "Empty sand" or stored.any(plan => plan.name == saved.name)
+    expect stored_plans(tab).size <= 10
+  }
 }
