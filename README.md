@@ -119,8 +119,13 @@ The browser keeps the last ten plans that New or Open replaced, and New lists th
 - An unchanged example isn't kept, and a plan that's already listed just moves to the top.
 - If the browser can't store the plan being replaced, that plan stays on screen, and the page says
   why.
-- Undo goes back to the plan before, and takes nothing off the list. Undoing the choice of an
-  earlier plan lists that plan again, since a reload would otherwise lose it.
+- **Choosing one, undoing that and redoing it never lose a stored plan.** When Undo or Redo replaces
+  a plan that was chosen, or that gave way to a chosen one, it lists that plan again, since a reload
+  would otherwise lose it. If the list is full, it makes room by taking off the plan that it puts on
+  screen, and it never takes off any other.
+- If the list or the browser's storage has no room for such a step, nothing changes, and the page
+  says why. But where the plan on screen is listed already, or is an unchanged example, the step is
+  taken unsaved, and the plan that it shows stays listed.
 
 ### Names
 
@@ -201,9 +206,12 @@ These are proved too:
 - Numbering repeated names leaves them all different, and changes just the later ones, and nothing
   but their names (reading). Which number each gets is only tested.
 - A plan that's put on the list of earlier plans comes first and is there once, and the others keep
-  their order and go only from beyond the tenth place (earlier). That doesn't prove that no plan is
-  lost. Which plans are put there, storing them and what Undo does are only tested, and Undo can
-  lose a plan when the list or the browser's storage is full (REVIEWS.md).
+  their order and go only from beyond the tenth place. The list that's worked out for a choice, an
+  Undo or a Redo has the plan that's replaced, unless that's an unchanged example, and all that it
+  had before but the plan that's shown. It's only refused as full if ten other plans are listed
+  (earlier). That doesn't prove that no plan is lost. Storing the list and the plan together, and
+  which steps of Undo and Redo list a plan, are only tested, with drawn steps against a full list
+  and Chromium's own limit on storage.
 - The search counts heights as better just when the whole arena has more clear seats than with the
   best so far, and no usable seat becomes unusable (heights). A clear seat may still become
   restricted. That the search compares the right surveys, and saves the best, is only tested.

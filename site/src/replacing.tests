@@ -3,6 +3,7 @@ import json
 import random
 import test_tabs { BrowserTab, css, open_tab }
 import ./helpers { enter, figures, open_file, open_plan, saved_plan, small_plan }
+import ./rules/examples { Example }
 import ./rules/placing { new_item }
 import ./rules/plan { Plan }
 
@@ -297,4 +298,53 @@ test "however full the list and the storage are, a choice, Undo and Redo lose no
     expect saved.name == "Empty sand" or stored.any(plan => plan.name == saved.name)
     expect stored_plans(tab).size <= 10
   }
+}
+
+// The plan that's chosen is edited and then listed, which takes the place that the choice freed.
+test "Undo is refused if the list has no place for the chosen plan" {
+  tab = open_plan(Example.empty.plan())
+  tab.store(:local, "earlier-plans", json.encode(List.filled_by(10, at => week(at + 1))))
+  choose(tab, "W5")
+  enter(tab, "Plan name", "Next week")
+  start_empty(tab)
+  for _ in 0..3 { tab.click("Undo") }
+  expect tab.is_visible(
+    "W5 is still open, because the list of earlier plans is full, and it would be lost."
+  )
+  expect saved_plan(tab) == week(5)
+  expect earlier(tab).sorted() == ["Next week"] + weeks([1, 2, 3, 4, 6, 7, 8, 9, 10])
+}
+
+test "a plan that Undo took off a full list is listed again when its own opening is undone" {
+  tab = open_plan(week(10))
+  tab.store(:local, "earlier-plans", json.encode(List.filled_by(9, at => week(at + 1))))
+  open_week(tab, 11)
+  choose(tab, "W5")
+  for _ in 0..2 { tab.click("Undo") }
+  expect saved_plan(tab) == week(10)
+  expect earlier(tab).sorted() == weeks([1, 2, 3, 4, 5, 6, 7, 8, 9, 11])
+}
+
+test "Undo in a tab that missed another's choice doesn't write over the chosen plan" {
+  tab = open_plan(week(1))
+  tab.click("Add a stand")
+  tab.store(:local, "plan", json.encode(week(2)), is_heard: false)
+  tab.click("Undo")
+  expect saved_plan(tab) == week(2) and tab.value("Plan name") == "W2"
+}
+
+// Written afresh, with the fields that have been added since, the old plan wouldn't fit.
+test "a choice that's refused leaves an old plan listed just as it was stored" {
+  tab = open_plan(week(2))
+  plan = Example.centre_court.plan()
+  old_list = json.encode([plan])
+    .replace(`"requires_way_out":false,"shows_only_movable":false,`, "")
+    .replace(`,"gangways":0,"barriers":"absent","front_barrier":80`, "")
+  expect old_list.size < json.encode([plan]).size - 300
+  tab.store(:local, "earlier-plans", old_list)
+  tab.reload()
+  leave_room(tab, 0)
+  choose(tab, plan.name)
+  expect tab.is_visible("W2 {storage_refusal}") and saved_plan(tab) == week(2)
+  expect tab.stored(:local, "earlier-plans") == old_list and earlier(tab) == [plan.name]
 }

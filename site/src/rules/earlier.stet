@@ -20,3 +20,32 @@ pub fn with_newest(earlier: [Plan], plan: Plan) -> List<Plan> {
   kept.truncate(max_earlier)
   kept
 }
+
+// How a plan comes to replace the one on screen: by New or Open, from the list, or by Undo or Redo.
+pub type Arrival = opened | chosen | returned
+
+// The list once `shown` has replaced `left`. It's none if there's no room for `left`.
+pub fn list_after(earlier: [Plan], left: Plan, shown: Plan, arrival: Arrival) -> List<Plan>? {
+  claim if result is some(after) and is_worth_keeping(left) { after.has(left) }
+  claim if result is some(after) and earlier.size <= 10 { after.size <= 10 }
+
+  // Only New and Open may drop a plan. Nothing else takes off any but the one that it shows.
+  claim if result is some(after) and arrival != :opened {
+    every plan in earlier { after.has(plan) or plan == shown }
+  }
+
+  // It refuses only if ten other plans are listed.
+  claim if result is none { earlier.count(plan => plan != left and plan != shown) >= 10 }
+
+  rest = earlier.filter(plan => plan != shown)
+  if not is_worth_keeping(left) { return if arrival == :chosen { rest } else { earlier } }
+  match arrival {
+    :opened => with_newest(earlier, left)
+    :returned if earlier.has(left) => earlier
+    :returned if earlier.size < max_earlier => with_newest(earlier, left)
+    :chosen | :returned => {
+      if rest.count(plan => plan != left) >= max_earlier { return none }
+      with_newest(rest, left)
+    }
+  }
+}

@@ -1,7 +1,9 @@
 // The plan that's being worked on, which is saved in the browser, and the survey of it.
 import storage
 import extra/undo
+import widgets/toasts
 import ../rules/closures { closures_of }
+import ../rules/earlier { Arrival, is_worth_keeping, list_after }
 import ../rules/examples { Example }
 import ../rules/fixtures { shown_spoilers }
 import ../rules/plan { Plan }
@@ -28,8 +30,12 @@ var paused_draft: Plan? = none
 // A held key makes 30 steps a second, so this is more steps than a day's work could make.
 var history = undo.History<Plan>.new(max_steps: 1_000_000)
 
-// The steps in which an earlier plan was chosen, as the plan before and the plan after.
-var choices = List<(Plan, Plan)>()
+// The steps that replaced the whole plan, as the plan before and the plan after.
+var replacements = List<(Plan, Plan)>()
+
+// The plans that came off the list, or gave way to one that did. The browser may have no other copy
+// of such a plan while it's on screen, so Undo and Redo list it when they replace it.
+var owed = List<Plan>()
 
 // The counts from before the latest change, to show what that gained or cost.
 pub var earlier_counts: Counts? = none
@@ -63,7 +69,8 @@ task notice_pause {
 // Undoing past another tab's change would erase it.
 fn forget_changes() {
   @history.clear()
-  @choices.clear()
+  @replacements.clear()
+  @owed.clear()
   @draft = none
   @earlier_counts = none
 }
@@ -83,35 +90,74 @@ pub fn keep_preview() {
   @store.set(next)
 }
 
-// Returns false, and changes nothing, if the browser can't keep the plan that would be replaced.
-pub fn replace_plan(take next: Plan, is_earlier: Bool) -> Bool {
+// Returns false, and only says why, if the plan that would be replaced can't be kept.
+pub fn replace_plan(next: Plan, arrival: Arrival) -> Bool {
   // A tab that was asleep may not have heard of another's work.
   @store.read_again()
-  if not earlier_plans.keep(@saved_plan, chosen: if is_earlier { next } else { none }) {
-    return false
-  }
-
-  if is_earlier { @choices.push((@saved_plan, next)) }
-  preview(next)
-  keep_preview()
+  left = copy @saved_plan
+  if not exchange(next, arrival) { return false }
+  if next != left { @history.record(left) }
+  @replacements.push((left, next))
+  @draft = none
 
   // Another arena's counts aren't worth comparing with.
   @earlier_counts = none
   true
 }
 
+// Shows `next`, and lists the plan that it replaces, or else changes nothing and says why.
+fn exchange(next: Plan, arrival: Arrival) -> Bool {
+  earlier_plans.read_again()
+  (left, listed) = (copy @saved_plan, copy earlier_plans.all)
+  after = list_after(listed, left, next, arrival)
+    else return refuse("the list of earlier plans is full")
+
+  // A plan may only come off the list if it's then stored as the one on screen.
+  comes_off = arrival != :opened and listed.has(next) and not after.has(next)
+  is_saved = earlier_plans.save(after, () => {
+    @store.set(next)
+    not (comes_off and @store.has_failed)
+  })
+
+  if not is_saved and is_worth_keeping(left) and not listed.has(left) {
+    if @saved_plan != left { @store.set(left) }
+    return refuse("the browser's storage is full or turned off")
+  }
+
+  if @saved_plan != next { @store.set(next) }
+  if comes_off or arrival == :chosen { @owed.extend([left, next]) }
+  true
+}
+
+fn refuse(reason: Str) -> Bool {
+  toasts.show(
+    "{@saved_plan.name} is still open, because {reason}, and it would be lost.",
+    kind: :error,
+  )
+  false
+}
+
 pub fn undo() { travel(is_forward: false) }
 pub fn redo() { travel(is_forward: true) }
 
 fn travel(is_forward: Bool) {
+  @store.read_again()
   keep_preview()
-  var next = copy @saved_plan
-  has_moved = if is_forward { @history.redo(edit next) } else { @history.undo(edit next) }
-  if not has_moved { return }
+  (left, left_counts) = (copy @saved_plan, copy @counts)
+  var next = copy left
+  if not step(edit next, is_forward) { return }
 
-  // Choosing this plan took it off the list, so only Redo would have it now.
-  was_chosen = @choices.any(((before, after)) => before == next and after == @saved_plan)
-  if was_chosen and not is_forward { _ = earlier_plans.keep(@saved_plan) }
-  @earlier_counts = @counts
-  @store.set(next)
+  is_replacement = @replacements.has(if is_forward { (left, next) } else { (next, left) })
+  if not (is_replacement and @owed.has(left)) {
+    @store.set(next)
+  } else if not exchange(next, :returned) {
+    _ = step(edit next, not is_forward)
+    return
+  }
+
+  @earlier_counts = left_counts
+}
+
+fn step(edit plan: Plan, is_forward: Bool) -> Bool {
+  if is_forward { @history.redo(edit plan) } else { @history.undo(edit plan) }
 }

@@ -1,25 +1,31 @@
 // The plans that were replaced, which the browser keeps.
 import storage
-import ../rules/earlier { is_worth_keeping, with_newest }
 import ../rules/plan { Plan }
 
-live store = storage.slot("earlier-plans", List<Plan>(), shows_notice: false)
+const key = "earlier-plans"
+
+live store = storage.slot(key, List<Plan>(), shows_notice: false)
 
 pub live all = @store.value
 
-// Keeps a plan that's being replaced, and takes off the one that was chosen in its place, if any.
-// Returns false, with the list as it was, if the plan would be lost.
-pub fn keep(replaced: Plan, chosen: Plan? = none) -> Bool {
-  @store.read_again()
-  before = copy @all
-  rest = before.filter(plan => plan != chosen)
-  is_wanted = is_worth_keeping(replaced)
-  after = if is_wanted { with_newest(rest, replaced) } else { rest }
-  if after == before { return true }
-  @store.set(after)
-  if not @store.has_failed { return true }
+pub fn read_again() { @store.read_again() }
 
-  // A slot goes on showing a value that it couldn't save.
-  @store.set(before)
-  not is_wanted or before.has(replaced)
+// Stores this list, and then calls `finish`, which says whether it may stand. Returns false, with
+// the list as it was, if it couldn't be stored or may not stand.
+pub fn save(after: List<Plan>, finish: fn() -> Bool) -> Bool {
+  (before, text) = (copy @all, Storage.get(:local, key))
+  if after == before { return finish() }
+  @store.set(after)
+  if @store.has_failed {
+    // A slot goes on showing a value that it couldn't save.
+    @store.set(before)
+    return false
+  }
+
+  if finish() { return true }
+
+  // The very same text is sure to fit again, though old plans grow when they're written afresh.
+  _ = Storage.set(:local, key, text)
+  @store.read_again()
+  false
 }

@@ -3,6 +3,7 @@ import browser
 import json
 import text_search
 import widgets/toasts
+import ../rules/earlier { Arrival }
 import ../rules/plan { Plan }
 import ../rules/reading { read_plan }
 import ../rules/seat_list { seat_list }
@@ -12,14 +13,8 @@ import ./selection
 // The largest plan takes about 20 KB, so this only stops a video from being read into memory.
 const largest_file = 1_000_000
 
-pub fn start_from(plan: Plan, is_earlier: Bool = false) {
-  if not arena.replace_plan(plan, is_earlier) {
-    return toasts.show(
-      "{arena.plan.name} is still open, because the browser's storage is full or turned off, and it would be lost.",
-      kind: :error,
-    )
-  }
-
+pub fn start_from(plan: Plan, arrival: Arrival = :opened) {
+  if not arena.replace_plan(plan, arrival) { return }
   selection.start_over()
   toasts.show("Opened {plan.name}. Undo goes back to the plan before.")
 }

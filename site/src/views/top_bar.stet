@@ -78,7 +78,7 @@ view EarlierPlans() {
   <div class="earlier" role="group" aria-label="Earlier plans">
     <h3 aria-hidden="true">"Earlier plans"</h3>
     for at, plan in earlier_plans.all key at {
-      <menus.MenuItem on.click={files.start_from(plan, is_earlier: true)}>
+      <menus.MenuItem on.click={files.start_from(plan, arrival: :chosen)}>
         <span>{plan.name}</span>
         <small>{plan.seat_count().with_noun("seat", "seats")}</small>
       </menus.MenuItem>
