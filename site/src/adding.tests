@@ -1,0 +1,45 @@
+// Where a new stand goes when the usual places are taken.
+import test_tabs { BrowserTab, open_tab }
+import ./helpers { enter, figures, saved_plan, warnings }
+
+with test_tabs
+
+fn open_example(title: Str) -> BrowserTab {
+  tab = open_tab("/")
+  tab.resize(1440, 900)
+  tab.click("New")
+  tab.click(title)
+  tab
+}
+
+fn places(tab: BrowserTab) -> List<(Int, Int, Int)> {
+  added = saved_plan(tab).items.filter(item => item.name.starts_with("Stand"))
+  added.map(item => (item.x, item.y, item.facing))
+}
+
+test "a fourth new stand in Dune Park qualifier goes on the empty sand at the east end" {
+  tab = open_example("Dune Park qualifier")
+  for _ in 0..4 { tab.click("Add a stand") }
+  expect places(tab) == [(0, -1100, 0), (-850, -1100, 0), (850, -1100, 0), (1300, 0, 270)]
+  expect figures(tab)[2] == 0 and warnings(tab).is_empty()
+  enter(tab, "East of centre", "14")
+  expect figures(tab) == [116, 666, 0, 782]
+}
+
+fn add_stand_to_sand(length: Int, width: Int) -> BrowserTab {
+  tab = open_example("Empty sand")
+  enter(tab, "West to east", "{length}")
+  enter(tab, "North to south", "{width}")
+  tab.click("Add a stand")
+  tab
+}
+
+test "on a small site, a new stand goes nearer to the court, so that it's wholly on the sand" {
+  tab = add_stand_to_sand(42, 34)
+  expect places(tab) == [(0, -900, 0)] and figures(tab)[2] == 0 and warnings(tab).is_empty()
+}
+
+test "on a site with no room, a new stand is still added" {
+  tab = add_stand_to_sand(30, 30)
+  expect places(tab) == [(0, 1100, 180)] and figures(tab) == [70, 10, 48, 128]
+}
