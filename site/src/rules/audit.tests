@@ -287,3 +287,48 @@ pub fn Score.check_closures(edit self, plan: Plan, said: [Closure]) {
     }
   }
 }
+
+// The rectangle of sand that an item stands on or over.
+fn outline_of(item: Item) -> Block {
+  var left = 0.0, right = 0.0, back = 0.0, front = 0.0
+  for it in slabs_of(item.shape) {
+    (left, right) = (min(left, it.right - it.width / 2.0), max(right, it.right + it.width / 2.0))
+    (back, front) = (min(back, it.ahead - it.depth / 2.0), max(front, it.ahead + it.depth / 2.0))
+  }
+
+  block(pose_of(item), Slab {
+    right: (left + right) / 2.0,
+    ahead: (back + front) / 2.0,
+    width: right - left,
+    depth: front - back,
+    bottom: 0.0,
+    top: 1.0,
+  })
+}
+
+// Checks that a new item fits in the plan, unless it wouldn't at any whole number of metres, square
+// to the site, with the court in front of it. Returns whether it fits.
+pub fn check_placing(plan: Plan, item: Item) -> Bool {
+  net = block(site, slab((0.0, 0.0), (12, 992), 0, 255))
+  taken = plan.items.map(outline_of) + [if item.shape is :chair(_) { net } else { zone }]
+  arena = Arena { plan, kept: [], built: [] }
+  outline = outline_of(item)
+  if arena.has_room(outline, taken, :thinner) { return true }
+
+  for east in -50..=50 {
+    for north in -50..=50 {
+      for facing in [0, 90, 180, 270] {
+        pose = pose_of(Item { ..item, x: east * 100, y: north * 100, facing })
+        if pose.x * pose.east + pose.y * pose.north > 0.5 { continue }
+        has_room = arena.has_room(Block { ..outline, pose }, taken, :fatter)
+        expect (east, north, facing, has_room) == (east, north, facing, false)
+      }
+    }
+  }
+
+  false
+}
+
+fn Arena.has_room(self, outline: Block, taken: [Block], lean: Lean) -> Bool {
+  not @is_off_site(outline, lean) and not taken.any(other => outline.shares_room(other, lean))
+}

@@ -1,4 +1,8 @@
+import random { Rng }
+import ./arenas { draw_fitted_plan }
+import ./audit { check_placing }
 import ./examples { Example }
+import ./item { max_items }
 import ./survey { Survey }
 import ./tally { count_seats }
 
@@ -44,4 +48,40 @@ test "something too large for the site is still placed" {
   var plan = Example.empty.plan()
   plan.site = Site { length: 30, width: 30 }
   expect place_of(new_item(:stand, plan)) == (0, 1100, 180)
+}
+
+// Adds drawn things, new or copied, to a drawn arena on a small site, until several have found no
+// room. Returns how many did find some.
+fn fill_drawn_site(edit rng: Rng) -> Int {
+  var plan = draw_fitted_plan(edit rng, 9), fitted = 0, crowded = 0
+  plan.site = Site { length: rng.between(30, 45), width: rng.between(30, 40) }
+  while crowded < 4 and plan.items.size < max_items {
+    item = if rng.chance(0.5) {
+      new_item(if rng.chance(0.5) { :stand } else { Kind.all[rng.below(4)] }, plan)
+    } else {
+      copy_of(plan.items[rng.below(plan.items.size)], plan)
+    }
+
+    if check_placing(plan, item) {
+      _ = plan.add(item) catch _ { panic("too many seats") }
+      fitted += 1
+    } else {
+      crowded += 1
+    }
+  }
+
+  fitted
+}
+
+test "a new thing or a copy fits, unless there's no room for it at any whole metre" (seed: u32) {
+  set_time_limit(120s)
+  var rng = random.new(seed)
+  _ = fill_drawn_site(edit rng)
+}
+
+test "drawn sites take many things, and then run out of room" {
+  set_time_limit(120s)
+  var rng = random.new(26)
+  counts = List.filled_by(20, _ => fill_drawn_site(edit rng))
+  expect counts.sum() > 100 and counts.count(fitted => fitted < 40) > 10
 }
