@@ -45,7 +45,12 @@ It's written in Stet, whose pages are experimental, and it has only been tried i
 - **A click or a tap that isn't a drag** chooses what was under it, and moves nothing, even if the
   page scrolls or an entry that it finishes moves the plan. On the plan, a press becomes a drag once
   the pointer has gone 4 pixels in the window, and the thing goes just as far as the pointer does.
-- A new thing is placed on empty sand, if there is any, and so not under a raised board.
+- **A new thing or a copy goes on empty sand** if it would fit at any whole number of metres east and
+  north, square to the site, with the court in front of it, which means that the court's middle
+  isn't behind its position. To fit is to be wholly on the site, clear of everything else and,
+  except for a chair, outside the free zone. Touching is clear, but being under a raised board or in
+  the net isn't. The usual places round the court are tried first, and for a copy the place across
+  the court from its original. If there's no room, it's still added, at the first of those.
 - A plan holds up to 60 things and 8,000 seats, and always has at least one court point. Above 2,000
   seats, the counts and the shut gangways catch up when a drag pauses or ends.
 - The plan's labels are never drawn under 12 pixels high, so on a phone, close ones may touch until
@@ -254,7 +259,9 @@ out by hand cover some of those edges.
   the audit at any angle, with the same rounding as for a seat's room.
 - That a click or a tap takes what's under it, on the plan or in 3D, and moves nothing. That's tried
   with a mouse and an emulated finger, on a page that's scrolled and with entries left unfinished.
-- The wording, the seat list, the heights that are tried, finding room for a new item, saving, and
+- Finding room for a new thing. The audit fills drawn arenas, and tries every whole metre whenever
+  something was put where it doesn't fit.
+- The wording, the seat list, the heights that are tried, saving, and
   all that the page shows and does, including that its survey is of the current plan. The page tests
   read its figures, tables and drawings back, mostly on small arenas whose answers were worked out
   by hand, and on one audited arena of 60 things.

@@ -2,9 +2,10 @@
 import ./court { free_zone, half_length, half_width }
 import ./faults { playing_area, sand_of }
 import ./frame { Bearing, Frame, Solid, site_frame }
+import ./geometry { Box, Point }
 import ./item { Board, Chair, Item, Shape, Stand, Tower }
 import ./plan { Plan, Site }
-import ./shapes { bulk_of }
+import ./shapes { bulk_of, net_bulk }
 
 pub table Kind | noun: Str {
   stand        | "Stand"
@@ -49,15 +50,19 @@ fn settle(shape: Shape, preferred: [Spot], plan: Plan) -> Item {
   item = Item { id: 1, name: unused_name(kind_of(shape), plan), x: 0, y: 0, facing: 0, shape }
   box = bulk_of(item).box
   var taken = plan.items.map(bulk_of)
-  if shape is not :chair(_) { taken.push(playing_area) }
-  free = (preferred + grid_spots(plan.site)).first_where(spot => {
+  taken.push(if shape is :chair(_) { net_bulk() } else { playing_area })
+  spot = first_fit(preferred + grid_spots(plan.site), box, plan.site, taken)
+    else first_fit(square_spots(plan.site), box, plan.site, taken)
+    else preferred[0]
+  Item { ..item, x: spot.x, y: spot.y, facing: spot.facing }
+}
+
+fn first_fit(spots: [Spot], box: Box, site: Site, taken: [Solid]) -> Spot? {
+  spots.first_where(spot => {
     room = Solid { frame: Frame(spot.x, spot.y, spot.facing), box }
-    sand_of(plan.site).box.contains(room.bounds_in(site_frame))
+    sand_of(site).box.contains(room.bounds_in(site_frame))
       and not taken.any(other => room.overlaps(other))
   })
-
-  spot = free else preferred[0]
-  Item { ..item, x: spot.x, y: spot.y, facing: spot.facing }
 }
 
 fn unused_name(kind: Kind, plan: Plan) -> Text {
@@ -105,6 +110,33 @@ fn grid_spots(site: Site) -> List<Spot> {
   }
 
   spots.sorted_by(spot => spot.x * spot.x + spot.y * spot.y)
+}
+
+// Every whole metre, square to the site, with the middle of the court not behind it.
+fn square_spots(site: Site) -> List<Spot> {
+  var spots = List<Spot>()
+  for east in -site.length / 2..=site.length / 2 {
+    for north in -site.width / 2..=site.width / 2 {
+      for facing in [0, 90, 180, 270] {
+        spot = Spot { x: east * 100, y: north * 100, facing }
+        if spot.to_court().y >= 0 { spots.push(spot) }
+      }
+    }
+  }
+
+  spots.sorted_by(awkwardness)
+}
+
+// Where the middle of the court is, for something at this spot.
+fn Spot.to_court(self) -> Point {
+  Frame(@x, @y, @facing).local_point(Point { x: 0, y: 0, z: 0 })
+}
+
+// The court itself is a last resort, for a chair, and so is a spot that's more side on than facing.
+fn awkwardness(spot: Spot) -> (Bool, Bool, Int) {
+  is_on_court = spot.x.abs() <= half_length and spot.y.abs() <= half_width
+  middle = spot.to_court()
+  (is_on_court, middle.x.abs() > middle.y, spot.x * spot.x + spot.y * spot.y)
 }
 
 fn facing_court(x: Int, y: Int) -> Spot {

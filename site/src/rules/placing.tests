@@ -3,6 +3,7 @@ import ./arenas { draw_fitted_plan }
 import ./audit { check_placing }
 import ./examples { Example }
 import ./item { max_items }
+import ./samples { placed, usual_plan }
 import ./survey { Survey }
 import ./tally { count_seats }
 
@@ -84,4 +85,30 @@ test "drawn sites take many things, and then run out of room" {
   var rng = random.new(26)
   counts = List.filled_by(20, _ => fill_drawn_site(edit rng))
   expect counts.sum() > 100 and counts.count(fitted => fitted < 40) > 10
+}
+
+// The stand is 8 m wide and 6 m deep, and the sand is 6 m deep on each side of the free zone.
+test "a thing fits where it touches both the free zone and the site's edge" {
+  (rows, tread, place) = each((6, 100, (0, -900, 0)), (7, 86, (0, -1100, 0)))
+  stand = Item { ..placed("Far", 0, 1100, :stand(Stand { rows, tread })), facing: 180 }
+  var plan = usual_plan([stand])
+  plan.site = Site { length: 30, width: 30 }
+  expect place_of(copy_of(stand, plan)) == place
+}
+
+// Four long stands cover all the sand outside the free zone.
+test "a chair goes in the free zone if that's all there is, but keeps off the court and the net" {
+  wall = Shape.stand(Stand { rows: 8, row_length: 60 })
+  var plan = usual_plan(
+    [(0, -900, 0), (0, 900, 180), (-1300, 0, 90), (1300, 0, 270)].map(((x, y, facing)) => Item {
+      ..placed("Wall {facing}", x, y, wall),
+      facing,
+    })
+  )
+  plan.site = Site { length: 30, width: 30 }
+  for _ in 0..20 {
+    chair = new_item(:chair, plan)
+    expect check_placing(plan, chair) and (chair.x.abs() > 840 or chair.y.abs() > 440)
+    _ = plan.add(chair)
+  }
 }

@@ -187,6 +187,9 @@ fn post_part(post: Post) -> Part {
 
 fn net_posts() -> Body { Body(site_frame, [Group(Post.all.map(post_part))]) }
 
+// The net and its posts, made solid.
+pub fn net_bulk() -> Solid { Solid { frame: site_frame, box: net_posts().bounds } }
+
 // Whether the part belongs to a net post or to an item of the plan, and is in that thing's frame.
 pub spec fn is_built(part: Part, frame: Frame, plan: Plan) -> Bool {
   opaque
