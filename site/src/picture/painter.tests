@@ -1,9 +1,13 @@
+import random { Rng }
 import ../rules/examples { Example }
-import ../rules/item { Item, Stand }
+import ../rules/frame { nearest }
+import ../rules/item { Board, Item, Shape, Stand, Tower }
 import ../rules/plan { Headwear }
 import ../rules/reading { named_apart }
-import ../rules/samples { main_stand, plan_with }
-import ../rules/sight { is_hidden }
+import ../rules/reference { pose_of }
+import ../rules/samples { main_stand, placed, plan_with, usual_plan }
+import ../rules/seating { seats_of }
+import ../rules/sight { blockages_of, is_hidden }
 import ../rules/survey { Finding, Survey }
 import ./camera { Camera, Vector, framing, vector }
 
@@ -27,9 +31,14 @@ test "a point is covered in the picture just when the survey calls it hidden" {
   var hidden = 0, seen = 0
   for at in 0..survey.findings.size by stride {
     finding = survey.findings[at]
-    if finding.verdict is :unusable(_) { continue }
+    blockages = match finding.verdict {
+      :clear => []
+      :restricted(named) => named
+      :unusable(_) => blockages_of(finding.seat, survey.scene, survey.points)
+    }
+
     for point in survey.points {
-      is_blocked = finding.verdict is :restricted(blockages) and is_hidden(point, blockages)
+      is_blocked = is_hidden(point, blockages)
       expect is_covered(vector(point.position()), finding, plan, survey) == is_blocked
       if is_blocked { hidden += 1 } else { seen += 1 }
     }
@@ -74,4 +83,56 @@ test "any arena at all can be surveyed, and painted from its seats" (
   eye = vector((survey.findings.last() else return).seat.eye())
   var raster = Raster(framing(eye, survey.points.map(it => vector(it.position())), 2.0), 16, 8)
   paint_arena(edit raster, plan, survey.scene, Styling {})
+}
+
+// Something solid, at any angle, whose front or back is within a few centimetres of these eyes.
+fn draw_intruder(edit rng: Rng, eye: Vector) -> Item {
+  (shape, reach) = match rng.below(3) {
+    0 => (Shape.board(Board { width: rng.between(50, 3000), height: 500 }), 6)
+    1 => (Shape.tower(Tower { height: 900, is_wrapped: true }), 100)
+    else => (Shape.stand(Stand { rows: 1, row_length: 4, base: 600 }), 0)
+  }
+
+  facing = if rng.chance(0.5) { 90 * rng.below(4) } else { rng.below(360) }
+  at_eye = Item { ..placed("Intruder", nearest(eye.x), nearest(eye.y), shape), facing }
+  ahead = (if rng.chance(0.5) { reach } else { -reach }) + rng.between(-3, 3)
+  spot = pose_of(at_eye).spot(F64(rng.between(-20, 20)), F64(ahead), 0.0)
+  Item { ..at_eye, x: nearest(spot.x), y: nearest(spot.y) }
+}
+
+const orange = rgb(0xff7a1a)
+
+// Whether the seat's view, through its ordinary lens, has any orange in it.
+fn shows_orange(finding: Finding, marked: [Source], plan: Plan, survey: Survey) -> Bool {
+  targets = survey.points.map(point => vector(point.position()))
+  var raster = Raster(framing(vector(finding.seat.eye()), targets, 16.0 / 9.0), 64, 36)
+  styling = Styling {
+    viewer: :spectator(finding.seat.id),
+    marked: Map.of(marked, it => (it, orange)),
+  }
+
+  paint_arena(edit raster, plan, survey.scene, styling)
+  raster.pixels.chunks(4).any(it => it[0] > 140 and it[1] < 150 and it[2] < 90)
+}
+
+test "whatever hides a point is shown, though the eyes are inside it or hard against it" (
+  seed: u32,
+) {
+  set_time_limit(120s)
+  var rng = random.new(seed)
+  pair = placed("Pair", rng.between(-900, 900), -1100, :stand(Stand { rows: 1, row_length: 2 }))
+  stand = Item { ..pair, facing: if rng.chance(0.5) { 0 } else { rng.below(360) } }
+  plan = usual_plan([stand, draw_intruder(edit rng, vector(seats_of(stand)[0].eye()))])
+  survey = Survey(plan)
+  for finding in survey.findings {
+    blockages = blockages_of(finding.seat, survey.scene, survey.points)
+    for point in survey.points {
+      expect is_covered(vector(point.position()), finding, plan, survey)
+        == is_hidden(point, blockages)
+    }
+
+    if survey.points.all(point => is_hidden(point, blockages)) {
+      expect shows_orange(finding, blockages.map(it => it.by), plan, survey)
+    }
+  }
 }
