@@ -42,6 +42,9 @@ It's written in Stet, whose pages are experimental, and it has only been tried i
 - **A seat counts against each thing that spoils it,** so the obstacles' figures can add up to more
   than the seats that are spoiled. The spectators of one stand count as one obstacle, and its
   barriers as another, apart from the stand itself.
+- **A seat's view shows whatever hides a court point, even from inside it.** Eyes that are in
+  something solid, or on its surface, see nothing else, so the whole picture is orange. A board's
+  name loses any part that's too near the eyes to be read.
 - **A click or a tap that isn't a drag** chooses what was under it, and moves nothing, even if the
   page scrolls or an entry that it finishes moves the plan. On the plan, a press becomes a drag once
   the pointer has gone 4 pixels in the window, and the thing goes just as far as the pointer does.
@@ -254,7 +257,8 @@ out by hand cover some of those edges.
   move, for the examples and for 20 drawn arenas with gangways and barriers.
 - The pictures. They're painted from the survey's own boxes by a different method, and a test checks
   from a sample of the seats in three arenas that a point is covered in the picture just when the
-  survey calls it hidden.
+  survey calls it hidden. Another draws a board, a tower or a stand round a seat's eyes, or within
+  3 cm of them, and checks that it's shown.
 - Which things the free zone's warning names. That's checked to the centimetre on each side, and by
   the audit at any angle, with the same rounding as for a seat's room.
 - That a click or a tap takes what's under it, on the plan or in 3D, and moves nothing. That's tried

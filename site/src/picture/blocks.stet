@@ -1,7 +1,7 @@
 // Paints boxes, lit by the sun.
 import ../rules/frame { Frame, steps_per_cm }
 import ../rules/geometry { Box }
-import ./camera { Vector }
+import ./camera { Vector, nearest_depth }
 import ./raster { Color, Raster, rgb }
 
 // This points at the sun, which is high in the south-east.
@@ -38,6 +38,15 @@ pub fn Block.distance_to(self, point: Vector) -> F64 {
   }
 
   rest.length()
+}
+
+// A block includes its faces, as it does for the survey.
+pub fn Block.holds(self, point: Vector) -> Bool {
+  offset = point.minus(@corner)
+  [@right, @ahead, @up].all(edge => {
+    slack = nearest_depth * edge.length()
+    -slack < offset.dot(edge) < edge.dot(edge) + slack
+  })
 }
 
 // Seen from outside, `first` is to the right and `second` is up.

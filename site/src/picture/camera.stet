@@ -38,8 +38,9 @@ pub fn Vector.direction(self) -> Direction {
   Direction { yaw: @x.atan2(@y), pitch: @z.atan2(@x.hypot(@y)) }
 }
 
-// Nothing nearer to the camera than this is drawn.
-pub const nearest_depth = 2.0
+// Nothing nearer to the camera than this is drawn. Eyes that are outside a box are at least a
+// thousandth of a centimetre from it, so this cuts no hole in one, even at the widest lens's edge.
+pub const nearest_depth = 0.0001
 
 // `spread` is half the picture's width, at a distance of 1.
 pub type Camera {

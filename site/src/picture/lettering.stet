@@ -37,6 +37,9 @@ pub fn paint_name(edit raster: Raster, face: Face, name: Str, color: Color) {
       for column in 0..3 {
         if font[index / 18 * 5 + row][index % 18 * 4 + column] != '#' { continue }
         corner = start.plus(across.times(F64(place * 4 + column))).minus(up.times(F64(row)))
+
+        // A square that's this near could fill the view, and hide its board or the court.
+        if corner.minus(raster.camera.eye).length() < 3.0 * size { continue }
         raster.fill(Face { corner, first: across, second: up }.corners(), color, :solid)
       }
     }

@@ -47,6 +47,9 @@ fn paint_part(edit raster: Raster, part: Part, frame: Frame, plan: Plan, styling
   if not block.may_show(raster) or styling.viewer == part.source { return }
   mark = styling.marked.get(part.source)
   color = tinted(color_of(part), mark)
+
+  // The model's camera sees out of whatever it's in, but a spectator doesn't.
+  if styling.viewer is not none and block.holds(raster.camera.eye) { return raster.cover(color) }
   if part.material == :head {
     return paint_head(edit raster, part.box, frame, color, tinted(pick(hair, part.source, 5), mark))
   }

@@ -11,12 +11,13 @@ import ../rules/sight { blockages_of, is_hidden }
 import ../rules/survey { Finding, Survey }
 import ./camera { Camera, Vector, framing, vector }
 
-// Paints a tiny picture through a very long lens, and looks for anything nearer than the target.
-fn is_covered(target: Vector, finding: Finding, plan: Plan, survey: Survey) -> Bool {
+// Paints the four pixels round the target through a very long lens, and counts those that have
+// something nearer than it.
+fn covered_pixels(target: Vector, finding: Finding, plan: Plan, survey: Survey) -> Int {
   eye = vector(finding.seat.eye())
   var raster = Raster(Camera(eye, framing(eye, [target], 1.0).direction, 1e-7), 2, 2)
   paint_arena(edit raster, plan, survey.scene, Styling { viewer: :spectator(finding.seat.id) })
-  [(0, 0), (0, 1), (1, 0), (1, 1)].any(
+  [(0, 0), (0, 1), (1, 0), (1, 1)].count(
     ((x, y)) => raster.depth_at(x, y) is some(depth) and depth < target.minus(eye).length()
   )
 }
@@ -39,7 +40,7 @@ test "a point is covered in the picture just when the survey calls it hidden" {
 
     for point in survey.points {
       is_blocked = is_hidden(point, blockages)
-      expect is_covered(vector(point.position()), finding, plan, survey) == is_blocked
+      expect (covered_pixels(vector(point.position()), finding, plan, survey) > 0) == is_blocked
       if is_blocked { hidden += 1 } else { seen += 1 }
     }
   }
@@ -115,6 +116,22 @@ fn shows_orange(finding: Finding, marked: [Source], plan: Plan, survey: Survey) 
   raster.pixels.chunks(4).any(it => it[0] > 140 and it[1] < 150 and it[2] < 90)
 }
 
+fn check_views(plan: Plan) {
+  survey = Survey(plan)
+  for finding in survey.findings {
+    blockages = blockages_of(finding.seat, survey.scene, survey.points)
+    for point in survey.points {
+      // An edge may pass between the pixels, whether it touches the line or just misses it.
+      covered = covered_pixels(vector(point.position()), finding, plan, survey)
+      expect if is_hidden(point, blockages) { covered > 0 } else { covered < 4 }
+    }
+
+    if survey.points.all(point => is_hidden(point, blockages)) {
+      expect shows_orange(finding, blockages.map(it => it.by), plan, survey)
+    }
+  }
+}
+
 test "whatever hides a point is shown, though the eyes are inside it or hard against it" (
   seed: u32,
 ) {
@@ -122,17 +139,14 @@ test "whatever hides a point is shown, though the eyes are inside it or hard aga
   var rng = random.new(seed)
   pair = placed("Pair", rng.between(-900, 900), -1100, :stand(Stand { rows: 1, row_length: 2 }))
   stand = Item { ..pair, facing: if rng.chance(0.5) { 0 } else { rng.below(360) } }
-  plan = usual_plan([stand, draw_intruder(edit rng, vector(seats_of(stand)[0].eye()))])
-  survey = Survey(plan)
-  for finding in survey.findings {
-    blockages = blockages_of(finding.seat, survey.scene, survey.points)
-    for point in survey.points {
-      expect is_covered(vector(point.position()), finding, plan, survey)
-        == is_hidden(point, blockages)
-    }
+  check_views(usual_plan([stand, draw_intruder(edit rng, vector(seats_of(stand)[0].eye()))]))
+}
 
-    if survey.points.all(point => is_hidden(point, blockages)) {
-      expect shows_orange(finding, blockages.map(it => it.by), plan, survey)
-    }
-  }
+// The first seat's eyes are at 453, −1057. They're between the first board and its letters, which
+// stand out from it, and 1 cm in front of the second, which faces them.
+test "a board's name hides neither the court nor the board from eyes that are against it" {
+  pair = placed("Pair", 478, -1012, :stand(Stand { rows: 1, row_length: 2 }))
+  (y, facing) = each((-1060, 349), (-1050, 180))
+  board = placed("Intruder", 469, y, :board(Board { width: 934, height: 500 }))
+  check_views(usual_plan([pair, Item { ..board, facing }]))
 }

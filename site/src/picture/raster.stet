@@ -46,6 +46,11 @@ pub fn Raster.fill_backdrop(edit self, color_at: fn(F64) -> Color) {
   }
 }
 
+// Paints the whole picture, in front of all else.
+pub fn Raster.cover(edit self, color: Color) {
+  @paint_nearer(0, @width * @height, color, F64.infinity(), 0.0)
+}
+
 // Whether any part of a ball could be in the picture, which is never taller than it's wide.
 pub fn Raster.may_show(self, middle: Vector, radius: F64) -> Bool {
   (seen, spread) = (@camera.relative(middle), @camera.spread)
