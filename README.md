@@ -41,7 +41,8 @@ It's written in Stet, whose pages are experimental, and it has only been tried i
   through, but its posts can't. There are no players, and stairs and back barriers are left out.
 - **A seat counts against each thing that spoils it,** so the obstacles' figures can add up to more
   than the seats that are spoiled. The spectators of one stand count as one obstacle, and its
-  barriers as another, apart from the stand itself.
+  barriers as another, apart from the stand itself. But the obstacles' table counts an unusable seat
+  only for its first reason, so "By it alone" isn't always what removing a thing would gain.
 - **A seat's view shows whatever hides a court point, even from inside it.** Eyes that are in
   something solid, or on its surface, see nothing else, so the whole picture is orange. A board's
   name loses any part that's too near the eyes to be read.
@@ -265,10 +266,10 @@ out by hand cover some of those edges.
   with a mouse and an emulated finger, on a page that's scrolled and with entries left unfinished.
 - Finding room for a new thing. The audit fills drawn arenas, and tries every whole metre whenever
   something was put where it doesn't fit.
-- The wording, the seat list, the heights that are tried, saving, and
-  all that the page shows and does, including that its survey is of the current plan. The page tests
-  read its figures, tables and drawings back, mostly on small arenas whose answers were worked out
-  by hand, and on one audited arena of 60 things.
+- The wording, the seat list, the heights that are tried, saving, and all that the page shows and
+  does, including that its survey is of the current plan. The page tests read its figures, tables
+  and drawings back, mostly on small arenas whose answers were worked out by hand, and on one
+  audited arena of 60 things.
 
 ## The code
 

@@ -1,5 +1,8 @@
 # Reviews
 
+All seven bugs below have since been fixed. The owner settled both reviews' questions as the page
+works, so none of them is open. README.md has the rules that hold today.
+
 ## 2027-01-09, at f2bf7fd
 
 Three bugs were found, and two of them lose a saved plan. None was found in the seats' statuses or
