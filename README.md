@@ -49,8 +49,8 @@ It's written in Stet, whose pages are experimental, and it has only been tried i
 - **A click or a tap that isn't a drag** chooses what was under it, and moves nothing, even if the
   page scrolls or an entry that it finishes moves the plan. On the plan, a press becomes a drag once
   the pointer has gone 4 pixels in the window, and the thing goes just as far as the pointer does.
-- **A new thing or a copy goes on empty sand** if it would fit at any whole number of metres east and
-  north, square to the site, with the court in front of it, which means that the court's middle
+- **A new thing or a copy goes on empty sand** if it would fit at any whole number of metres east
+  and north, square to the site, with the court in front of it, which means that the court's middle
   isn't behind its position. To fit is to be wholly on the site, clear of everything else and,
   except for a chair, outside the free zone. Touching is clear, but being under a raised board or in
   the net isn't. The usual places round the court are tried first, and for a copy the place across

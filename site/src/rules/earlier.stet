@@ -38,7 +38,10 @@ pub fn list_after(earlier: [Plan], left: Plan, shown: Plan, arrival: Arrival) ->
   claim if result is none { earlier.count(plan => plan != left and plan != shown) >= 10 }
 
   rest = earlier.filter(plan => plan != shown)
-  if not is_worth_keeping(left) { return if arrival == :chosen { rest } else { earlier } }
+  if not is_worth_keeping(left) {
+    return if arrival == :chosen { rest } else { earlier }
+  }
+
   match arrival {
     :opened => with_newest(earlier, left)
     :returned if earlier.has(left) => earlier

@@ -109,8 +109,8 @@ pub fn replace_plan(next: Plan, arrival: Arrival) -> Bool {
 fn exchange(next: Plan, arrival: Arrival) -> Bool {
   earlier_plans.read_again()
   (left, listed) = (copy @saved_plan, copy earlier_plans.all)
-  after = list_after(listed, left, next, arrival)
-    else return refuse("the list of earlier plans is full")
+  after =
+    list_after(listed, left, next, arrival) else return refuse("the list of earlier plans is full")
 
   // A plan may only come off the list if it's then stored as the one on screen.
   comes_off = arrival != :opened and listed.has(next) and not after.has(next)
@@ -147,7 +147,9 @@ fn travel(is_forward: Bool) {
   var next = copy left
   if not step(edit next, is_forward) { return }
 
-  is_replacement = @replacements.has(if is_forward { (left, next) } else { (next, left) })
+  is_replacement = @replacements.any(
+    ((before, after)) => (before == left and after == next) or (before == next and after == left)
+  )
   if not (is_replacement and @owed.has(left)) {
     @store.set(next)
   } else if not exchange(next, :returned) {
