@@ -167,6 +167,16 @@ The sizes are in centimetres, as width by depth. A stand's heights are above eac
 | The chair | A platform of 80 by 80 and 30 thick, on four legs of 6 by 6 within a square of 70. The referee has legs of 34 by 20 up to 85 above it, a body of 48 by 26 up to 150, and a head of 18 by 20 up to 176. |
 | A net post | 12 by 12 and 255 high, and 490 from the middle of the court. |
 
+## Known limits
+
+- The seat list is UTF-8 with no byte order mark, so Excel may show accented letters wrongly.
+- Only seats are checked against the site's edge, so a tower or a gangway beyond it gets no warning.
+- One damaged earlier plan hides the whole list, with no message.
+- Opening the plan that's on screen counts as replacing it, so it's listed as an earlier plan and
+  may push the oldest off the list.
+- A browser that crashes may lose its latest saves.
+- The search for heights has no Stop button, and can take minutes at the limits.
+
 ## The rules, and what's proved
 
 The claims are in site/src/rules, and the main ones are on the type `Survey`. They hold for every
