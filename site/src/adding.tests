@@ -1,14 +1,13 @@
 // Where a new stand goes when the usual places are taken.
 import test_tabs { BrowserTab, open_tab }
-import ./helpers { enter, figures, saved_plan, warnings }
+import ./helpers { enter, figures, saved_plan, start_from, warnings }
 
 with test_tabs
 
 fn open_example(title: Str) -> BrowserTab {
   tab = open_tab("/")
   tab.resize(1440, 900)
-  tab.click("New")
-  tab.click(title)
+  start_from(tab, title)
   tab
 }
 

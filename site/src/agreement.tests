@@ -3,7 +3,7 @@
 // agrees.
 import random
 import test_tabs { BrowserTab, css, wait }
-import ./helpers { enter, figures, open_plan, saved_plan }
+import ./helpers { download_seat_list, enter, figures, open_plan, report_cells, saved_plan }
 import ./rules/arenas { draw_fitted_plan, draw_plan }
 import ./rules/audit { Score }
 import ./rules/examples { Example }
@@ -22,12 +22,6 @@ fn counted(findings: [Finding]) -> List<Int> {
     findings.count(it => it.verdict is :restricted(_)),
     findings.count(it => it.verdict is :unusable(_)),
   ]
-}
-
-fn downloaded_seat_list(tab: BrowserTab) -> Text {
-  tab.click("Download")
-  tab.click("Seat list, as a spreadsheet")
-  tab.downloads()[0].text()
 }
 
 test "a drawn arena that's full of items has the audited figures, tables and seat list" {
@@ -49,7 +43,7 @@ test "a drawn arena that's full of items has the audited figures, tables and sea
     obstacles.append([culprit_name(plan, it.culprit), "{it.seats}", "{it.alone}"])
   }
 
-  expect tab.texts(css(".reports td")) == obstacles
+  expect report_cells(tab) == obstacles
   for stand in plan.items.filter(item => item.shape is :stand(_)) {
     stands.push(stand.name)
     counts = counted(survey.findings.filter(it => it.seat.id.stand == stand.id))
@@ -57,8 +51,8 @@ test "a drawn arena that's full of items has the audited figures, tables and sea
   }
 
   tab.click("Stands")
-  expect tab.texts(css(".reports td")) == stands
-  expect downloaded_seat_list(tab).lines()[1..] == seat_list(plan, survey).lines()[1..]
+  expect report_cells(tab) == stands
+  expect download_seat_list(tab) == seat_list(plan, survey).lines()[1..].map(line => "{line}")
 }
 
 fn fresh_figures(tab: BrowserTab) -> List<Int> {

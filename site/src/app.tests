@@ -1,22 +1,17 @@
 import test_tabs { BrowserTab, TestColor, css, open_tab, wait }
+import ./helpers { figures, seat_marks }
 
 test "the first screen has an arena, with every seat counted and drawn once" with test_tabs {
   tab = open_tab("/")
-  figures = tab.texts(css(".totals .figure")).map(text => text.replace(",", "").to_int() else -1)
+  counts = figures(tab)
 
   // The stands are 11 × 44, 8 × 44, two of 9 × 26 and two of 6 × 12.
-  expect figures[3] == 1448 and figures[..3].sum() == 1448
-  for at, status in ["clear", "restricted", "unusable"] {
-    var drawn = 0
-    for name in [
-      "North stand", "South stand", "West stand", "East stand", "Sunset corner", "Sunrise corner",
-    ] {
-      path = tab.attribute(css("[aria-label='{name}'] .seats[data-status={status}]"), "d") else ""
-      drawn += path.bytes.count(byte => byte == 'M')
-    }
-
-    expect drawn == figures[at]
-  }
+  expect counts[3] == 1448 and counts[..3].sum() == 1448
+  stands = [
+    "North stand", "South stand", "West stand", "East stand", "Sunset corner", "Sunrise corner",
+  ]
+  drawn = stands.map(stand => seat_marks(tab, stand, "seats"))
+  for status in 0..3 { expect drawn.sum(marks => marks[status]) == counts[status] }
 }
 
 test "the first seat shown has its obstacles named, marked and painted orange" with test_tabs {

@@ -1,6 +1,9 @@
 // Giving a stand rails or panels.
 import test_tabs { css }
-import ./helpers { chosen_seat, click_on_site, enter, figures, obstacles, open_plan, saved_plan }
+import ./helpers {
+  chosen_seat, click_on_site, download_seat_list, enter, figures, open_plan, report_cells,
+  saved_plan,
+}
 import ./rules/item { Item, Stand }
 import ./rules/samples { main_stand, on_north_side, usual_plan }
 
@@ -16,7 +19,7 @@ test "a high rail restricts the front row, and a panel walls it off" {
   tab.click("Rails")
   expect tab.is_visible("Front barrier height") and tab.value("Front barrier height") == "0.8"
   enter(tab, "Front barrier height", "1.1")
-  expect figures(tab) == [20, 20, 0, 40] and obstacles(tab) == ["Barriers of Main", "20", "20"]
+  expect figures(tab) == [20, 20, 0, 40] and report_cells(tab) == ["Barriers of Main", "20", "20"]
   click_on_site(tab, 25, 1145)
   expect chosen_seat(tab) == [
     "Main, row 1, seat 10",
@@ -24,7 +27,7 @@ test "a high rail restricts the front row, and a panel walls it off" {
     "The barrier of Main hides the middle of the west half and the middle of the east half.",
   ]
   tab.click("Panels")
-  expect figures(tab) == [20, 0, 20, 40] and obstacles(tab) == ["Barriers of Main", "20", "20"]
+  expect figures(tab) == [20, 0, 20, 40] and report_cells(tab) == ["Barriers of Main", "20", "20"]
   enter(tab, "Front barrier height", "1.11")
   expect tab.is_visible("Enter a number from 0.8 to 1.1.")
 
@@ -41,9 +44,7 @@ test "the rail across a gangway is higher, and spoils the seats beside it" {
   tab.click("Edit Main")
   enter(tab, "Gangways", "1")
   expect figures(tab) == [76, 4, 0, 80]
-  tab.click("Download")
-  tab.click("Seat list, as a spreadsheet")
-  expect tab.downloads()[0].text().lines().filter(line => line.contains("Restricted")) == [
+  expect download_seat_list(tab).filter(line => line.contains("Restricted")) == [
     "Main,1,1,Restricted,The north net post hides the middle of the west half.",
     "Main,1,10,Restricted,The barrier of Main hides the north-west corner.",
     "Main,1,11,Restricted,The barrier of Main hides the north-east corner.",
@@ -56,7 +57,7 @@ test "the rails at a stand's end spoil a slanting view" {
   expect figures(tab) == [32, 0, 0, 32]
   tab.click("Edit Main")
   tab.click("Rails")
-  expect figures(tab) == [25, 7, 0, 32] and obstacles(tab) == ["Barriers of Main", "7", "7"]
+  expect figures(tab) == [25, 7, 0, 32] and report_cells(tab) == ["Barriers of Main", "7", "7"]
 }
 
 // The eyes are 290 cm up and 1345 cm from the middle of the court. At the front panel, 1100 cm from

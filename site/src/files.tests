@@ -1,6 +1,9 @@
 // Starting afresh, and plans and seat lists as files.
 import test_tabs { css, open_blank_tab, wait }
-import ./helpers { enter, figures, open_plan, saved_plan, small_plan }
+import ./helpers {
+  download_plan, download_seat_list, enter, figures, open_file, open_plan, saved_plan, small_plan,
+  start_from,
+}
 import ./rules/old_plans { old_harbour_file }
 
 with test_tabs
@@ -8,8 +11,7 @@ with test_tabs
 test "starting from an example can be undone" {
   tab = open_plan(small_plan())
   tab.click("Edit Board")
-  tab.click("New")
-  tab.click("Dune Park qualifier")
+  start_from(tab, "Dune Park qualifier")
   expect figures(tab)[3] == 3 * 5 * 18 and tab.value("Plan name") == "Dune Park qualifier"
   expect tab.is_visible("Edit Kiosk stand") and tab.count(css(".change")) == 0
   tab.click("Undo")
@@ -20,8 +22,7 @@ test "starting from an example can be undone" {
 test "Undo still gets back to the plan before, after hundreds of changes" {
   set_time_limit(240s)
   tab = open_plan(small_plan())
-  tab.click("New")
-  tab.click("Empty sand")
+  start_from(tab, "Empty sand")
   tab.focus(css(".item"))
   for _ in 0..210 { tab.press("right") }
   expect saved_plan(tab).items[0].x == 2100
@@ -33,35 +34,25 @@ test "a downloaded plan opens again as it was" {
   tab = open_plan(small_plan(rise: 20))
   enter(tab, "Plan name", "Week 3")
   before = saved_plan(tab)
-  tab.click("Download")
-  tab.click("This plan, to open later")
-  file = tab.downloads()[0]
+  file = download_plan(tab)
   expect file.name == "week-3.json"
-  tab.click("New")
-  tab.click("Empty sand")
-  tab.add_file(file.name, "application/json", file.body)
-  tab.type(css("input[type=file]"), file.name)
-  wait(1s)
+  start_from(tab, "Empty sand")
+  open_file(tab, file.name, file.text())
   expect saved_plan(tab) == before and figures(tab) == [3, 3, 0, 6]
 }
 
 test "a file that isn't a plan changes nothing" {
   tab = open_plan(small_plan())
-  tab.add_file("notes.json", "application/json", `{"name": "Notes"}`.bytes)
-  tab.type(css("input[type=file]"), "notes.json")
-  wait(1s)
+  open_file(tab, "notes.json", `{"name": "Notes"}`)
   expect tab.is_visible("notes.json isn't a plan that this page can open.")
   expect saved_plan(tab) == small_plan()
 }
 
 test "the seat list has every seat once, with its reasons" {
   tab = open_plan(small_plan(rise: 20))
-  tab.click("Download")
-  tab.click("Seat list, as a spreadsheet")
-  lines = tab.downloads()[0].text().lines()
-  expect lines.size == 7 and lines[0].ends_with("Stand,Row,Seat,Status,Reasons")
-  expect lines[1] == "South,1,1,Clear,"
-  expect lines[6]
+  lines = download_seat_list(tab)
+  expect lines.size == 6 and lines[0] == "South,1,1,Clear,"
+  expect lines[5]
     == `South,2,3,Restricted,"The spectator in row 1, seat 3 hides the middle of the east half."`
 }
 

@@ -1,8 +1,9 @@
 // The switch "Only what I can move".
 import test_tabs { BrowserTab, TestColor, becomes_true, css, wait }
 import ./helpers {
-  chosen_seat, click_on_site, enter, figures, obstacles, open_file, open_plan, saved_plan,
-  small_plan, warnings,
+  chosen_seat, click_on_site, download_plan, download_seat_list, enter, enter_for, figures,
+  is_any_picked_out, open_file, open_plan, report_cells, saved_plan, seat_marks, small_plan,
+  start_from, warnings,
 }
 import ./rules/examples { Example }
 import ./rules/item { Board, Chair, Item, Stand }
@@ -39,12 +40,6 @@ const all_rows: List<Text> = [
   "Board", "48", "22", "Referee's chair", "26", "0", "Net posts", "6", "0",
 ]
 
-fn rename(tab: BrowserTab, name: Str, new_name: Str) {
-  tab.click("Edit {name}")
-  enter(tab, "Name", new_name)
-  tab.click("All items")
-}
-
 // The chosen seat's status and reasons, once it's this seat of Main.
 fn sit_in(tab: BrowserTab, row: Int, number: Int) -> List<Text> {
   click_on_site(tab, 50 * number - 625, -1063 - 80 * row)
@@ -53,28 +48,14 @@ fn sit_in(tab: BrowserTab, row: Int, number: Int) -> List<Text> {
   shown[1..]
 }
 
-fn downloaded_seat_list(tab: BrowserTab) -> List<Text> {
-  tab.click("Download")
-  tab.click("Seat list, as a spreadsheet")
-  file = tab.downloads().last() else panic("nothing was downloaded")
-  file.text().lines()[1..].map(line => "{line}")
-}
-
-fn picked_out(tab: BrowserTab) -> Int {
-  if tab.count(css(".spotlight, .faded, .lit")) == 0 { return 0 }
-  marks = tab.attribute(css(".lit[data-status=restricted]"), "d") else ""
-  crosses = tab.attribute(css(".lit[data-status=unusable]"), "d") else ""
-  (marks + crosses).bytes.count(byte => byte == 'M')
-}
-
 test "the switch takes the fixtures out of the table, and changes no figure" {
   tab = open_plan(boarded_plan())
   expect not tab.is_checked(switch)
-  expect figures(tab) == [0, 40, 8, 48] and obstacles(tab) == all_rows
+  expect figures(tab) == [0, 40, 8, 48] and report_cells(tab) == all_rows
   tab.click(switch)
-  expect figures(tab) == [0, 40, 8, 48] and obstacles(tab) == ["Board", "48", "22"]
+  expect figures(tab) == [0, 40, 8, 48] and report_cells(tab) == ["Board", "48", "22"]
   tab.click(switch)
-  expect obstacles(tab) == all_rows and saved_plan(tab) == boarded_plan()
+  expect report_cells(tab) == all_rows and saved_plan(tab) == boarded_plan()
 }
 
 const behind_board = "Board hides the south-west corner and the south-east corner."
@@ -89,7 +70,7 @@ test "a restricted seat gives just the reasons that can be acted on, here and in
   ]
   tab.click(switch)
   expect chosen_seat(tab) == ["Main, row 1, seat 1", "Restricted", behind_board]
-  lines = downloaded_seat_list(tab)
+  lines = download_seat_list(tab)
   expect lines.size == 48 and lines[0] == "Main,1,1,Restricted,{behind_board}"
 }
 
@@ -103,7 +84,7 @@ test "an unusable seat keeps all of its reasons" {
     "The south net post hides the middle of the east half.",
   ]
   expect sit_in(tab, 1, 2) == ["Unusable"] + reasons
-  expect downloaded_seat_list(tab)[1] == "Main,1,2,Unusable,\"{reasons.join(" ")}\""
+  expect download_seat_list(tab)[1] == "Main,1,2,Unusable,\"{reasons.join(" ")}\""
 }
 
 test "a seat that only fixtures restrict still names them" {
@@ -116,14 +97,14 @@ test "a seat that only fixtures restrict still names them" {
     "The south net post hides the north-east corner.",
   ]
   expect sit_in(tab, 1, 1) == ["Restricted"] + reasons
-  expect downloaded_seat_list(tab)[0] == "Main,1,1,Restricted,{reasons.join(" ")}"
+  expect download_seat_list(tab)[0] == "Main,1,1,Restricted,{reasons.join(" ")}"
 }
 
 test "heads can be moved" {
   tab = open_plan(boarded_plan(rise: 30))
   tab.click(switch)
   expect figures(tab) == [0, 40, 8, 48]
-  expect obstacles(tab) == ["Board", "48", "10", "Heads in Main", "20", "0"]
+  expect report_cells(tab) == ["Board", "48", "10", "Heads in Main", "20", "0"]
   shown: List<Text> = [
     "Restricted",
     behind_board,
@@ -136,10 +117,10 @@ test "heads can be moved" {
 
 test "a chair is a fixture whatever it's called, and nothing else is" {
   tab = open_plan(boarded_plan())
-  rename(tab, "Referee's chair", "Umpire")
-  rename(tab, "Board", "Referee's chair")
+  enter_for(tab, "Referee's chair", "Name", "Umpire")
+  enter_for(tab, "Board", "Name", "Referee's chair")
   tab.click(switch)
-  expect obstacles(tab) == ["Referee's chair", "48", "22"]
+  expect report_cells(tab) == ["Referee's chair", "48", "22"]
   expect sit_in(tab, 1, 1)
     == ["Restricted", "Referee's chair hides the south-west corner and the south-east corner."]
 }
@@ -149,7 +130,7 @@ test "an empty table says whether the switch emptied it" {
   tab.click(switch)
   expect figures(tab) == [2, 0, 2, 4] and tab.count(css(".obstacle")) == 0
   expect tab.is_visible("Nothing that you can move spoils any seat.")
-  expect downloaded_seat_list(tab)[1..3]
+  expect download_seat_list(tab)[1..3]
     == [2, 3].map(seat => "Main,1,{seat},Unusable,Referee's chair takes up this seat's room.")
   tab.click("Edit Referee's chair")
   tab.click("Remove")
@@ -159,11 +140,11 @@ test "an empty table says whether the switch emptied it" {
 test "the bars are measured against the worst obstacle that's shown" {
   set_time_limit(120s)
   tab = open_plan(Example.marina.plan())
-  before = obstacles(tab)
+  before = report_cells(tab)
   full = tab.bounding_boxes(css(".obstacle"))[0].width
   expect Set.of([before[0], before[3]]) == Set.of(["Net posts", "Referee's chair"])
   tab.click(switch)
-  expect obstacles(tab) == before[6..]
+  expect report_cells(tab) == before[6..]
   seats = before[6..].chunks(3).map(row => row[1].to_int() else panic("not a number"))
   expect tab.bounding_boxes(css(".obstacle .bar")).map(bar => (100.0 * bar.width / full).round())
     == seats.map(count => F64(100 * count / seats[0]))
@@ -174,11 +155,13 @@ test "a fixture's seats are no longer picked out, however the switch is turned o
   tab = open_plan(boarded_plan())
   for control in [switch, "Redo"] {
     tab.click(name)
-    expect picked_out(tab) == seats
+    expect seat_marks(tab, "Main", "lit").sum() == seats
     tab.click(control)
-    expect tab.is_checked(switch) and picked_out(tab) == 0
+    expect tab.is_checked(switch) and not is_any_picked_out(tab)
     tab.click("Undo")
-    expect not tab.is_checked(switch) and obstacles(tab) == all_rows and picked_out(tab) == 0
+    expect not tab.is_checked(switch)
+      and report_cells(tab) == all_rows
+      and not is_any_picked_out(tab)
   }
 }
 
@@ -186,7 +169,7 @@ test "any other obstacle's seats stay picked out" {
   tab = open_plan(boarded_plan())
   tab.click(css(".obstacle", text: "Board"))
   tab.click(switch)
-  expect picked_out(tab) == 48
+  expect seat_marks(tab, "Main", "lit") == [0, 40, 8]
 }
 
 // The seat's picture and marks, the warnings, and the Stands tab.
@@ -194,7 +177,7 @@ fn the_rest(tab: BrowserTab) -> (List<TestColor>, Int, List<Text>) {
   wait(100ms)
   colors = List.filled_by(80, at => tab.color_at(css("canvas"), F64(at * 5), 110.0))
   tab.click("Stands")
-  texts = warnings(tab) + tab.texts(css(".reports td"))
+  texts = warnings(tab) + report_cells(tab)
   tab.click("Worst obstacles")
   (colors, tab.count(css(".mark.hidden")), texts)
 }
@@ -230,12 +213,9 @@ test "the switch is still on after a reload, and in a downloaded plan" {
   tab = open_plan(boarded_plan())
   tab.click(switch)
   tab.reload()
-  expect tab.is_checked(switch) and obstacles(tab) == ["Board", "48", "22"]
-  tab.click("Download")
-  tab.click("This plan, to open later")
-  file = tab.downloads()[0]
-  tab.click("New")
-  tab.click("Empty sand")
+  expect tab.is_checked(switch) and report_cells(tab) == ["Board", "48", "22"]
+  file = download_plan(tab)
+  start_from(tab, "Empty sand")
   expect not tab.is_checked(switch)
   open_file(tab, file.name, file.text())
   expect tab.is_checked(switch) and saved_plan(tab) == showing_only_movable(boarded_plan())

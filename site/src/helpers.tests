@@ -1,6 +1,6 @@
 // What the page tests share.
 import json
-import test_tabs { BrowserTab, css, open_blank_tab, wait }
+import test_tabs { BrowserTab, TestFile, css, open_blank_tab, wait }
 import ./rules/item { Board, Stand }
 import ./rules/plan { Plan }
 import ./rules/samples { placed, plan_with, south_stand }
@@ -37,8 +37,9 @@ pub fn figures(tab: BrowserTab) -> List<Int> {
     .map(text => text.replace(",", "").to_int() else panic("not a number"))
 }
 
-// The cells of the obstacles' table: each name, the seats spoiled, and those by it alone.
-pub fn obstacles(tab: BrowserTab) -> List<Text> { tab.texts(css(".reports td")) }
+// The cells of the table that's showing. An obstacle has its name, the seats spoiled and those by
+// it alone, and a stand has its name and its three counts.
+pub fn report_cells(tab: BrowserTab) -> List<Text> { tab.texts(css(".reports td")) }
 
 // The chosen seat's name, status and reasons.
 pub fn chosen_seat(tab: BrowserTab) -> List<Text> {
@@ -47,9 +48,32 @@ pub fn chosen_seat(tab: BrowserTab) -> List<Text> {
 
 pub fn warnings(tab: BrowserTab) -> List<Text> { tab.texts(css(".totals [role=status] .alert")) }
 
+// How many clear, restricted and unusable seats a stand has on the plan. `layer` is "seats" for all
+// of them, or "lit" for those that are picked out.
+pub fn seat_marks(tab: BrowserTab, stand: Str, layer: Str) -> List<Int> {
+  ["clear", "restricted", "unusable"].map(status => {
+    path = tab.attribute(css("[aria-label='{stand}'] .{layer}[data-status={status}]"), "d") else ""
+    path.bytes.count(byte => byte == 'M')
+  })
+}
+
+pub fn is_any_picked_out(tab: BrowserTab) -> Bool { tab.count(css(".spotlight, .faded, .lit")) > 0 }
+
 pub fn enter(tab: BrowserTab, field: Str, text: Str) {
   tab.type(field, text)
   tab.press("enter")
+}
+
+// Opens an item's settings, enters one of them, and goes back to the list.
+pub fn enter_for(tab: BrowserTab, item: Str, field: Str, text: Str) {
+  tab.click("Edit {item}")
+  enter(tab, field, text)
+  tab.click("All items")
+}
+
+pub fn start_from(tab: BrowserTab, example: Str) {
+  tab.click("New")
+  tab.click(example)
 }
 
 // Points at a place on the plan, in centimetres east and north of the court's middle. The court's
@@ -71,4 +95,19 @@ pub fn open_file(tab: BrowserTab, name: Str, text: Str) {
   tab.add_file(name, "application/json", text.bytes)
   tab.type(css("input[type=file]"), name)
   wait(1s)
+}
+
+fn download(tab: BrowserTab, choice: Str) -> TestFile {
+  tab.click("Download")
+  tab.click(choice)
+  tab.downloads().last() else panic("nothing was downloaded")
+}
+
+pub fn download_plan(tab: BrowserTab) -> TestFile { download(tab, "This plan, to open later") }
+
+// A line for each seat, without the headings.
+pub fn download_seat_list(tab: BrowserTab) -> List<Text> {
+  text = download(tab, "Seat list, as a spreadsheet").text()
+  expect text.lines()[0] == "Stand,Row,Seat,Status,Reasons"
+  text.lines()[1..].map(line => "{line}")
 }

@@ -1,7 +1,7 @@
 // No two things in a plan have the same name.
 import json
 import test_tabs { css, open_blank_tab, open_tab }
-import ./helpers { enter, open_file, saved_plan }
+import ./helpers { download_seat_list, enter, open_file, saved_plan }
 import ./rules/item { Board, Stand }
 import ./rules/samples { placed, plan_with }
 
@@ -36,9 +36,7 @@ test "a file or a saved plan with repeated names opens with the later ones numbe
   tab.visit("/")
   if is_file { open_file(tab, "repeats.json", text_with_repeats()) }
   expect tab.texts(css(".build li span")) == ["North", "North 3", "North 2", "North 4"]
-  tab.click("Download")
-  tab.click("Seat list, as a spreadsheet")
-  expect tab.downloads()[0].text().lines()[1..] == [
+  expect download_seat_list(tab) == [
     "North,1,1,Clear,", "North,1,2,Clear,", "North 3,1,1,Clear,", "North 3,1,2,Clear,",
     "North 2,1,1,Clear,", "North 2,1,2,Clear,",
   ]

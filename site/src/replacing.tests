@@ -2,7 +2,7 @@
 import json
 import random
 import test_tabs { BrowserTab, css, open_tab }
-import ./helpers { enter, figures, open_file, open_plan, saved_plan, small_plan }
+import ./helpers { enter, figures, open_file, open_plan, saved_plan, small_plan, start_from }
 import ./rules/examples { Example }
 import ./rules/placing { new_item }
 import ./rules/plan { Plan }
@@ -28,11 +28,6 @@ fn choose_at(tab: BrowserTab, at: Int) {
   tab.click(css("[aria-label='Earlier plans'] > :nth-child({at + 2})"))
 }
 
-fn start_empty(tab: BrowserTab) {
-  tab.click("New")
-  tab.click("Empty sand")
-}
-
 fn week(number: Int) -> Plan {
   var plan = small_plan()
   plan.name = "W{number}"
@@ -46,7 +41,7 @@ fn open_week(tab: BrowserTab, number: Int) {
 test "a plan that New replaced is still there after a reload" {
   tab = open_tab("/")
   enter(tab, "Plan name", "Week 1")
-  start_empty(tab)
+  start_from(tab, "Empty sand")
   tab.reload()
   expect earlier(tab) == ["Week 1"] and earlier(tab, part: "small") == ["1,448 seats"]
   tab.click("New")
@@ -77,7 +72,7 @@ test "a plan that's listed already moves to the top, but a changed one is listed
   expect earlier(tab) == ["W1", "W2"]
   open_week(tab, 2)
   tab.click("Add a stand")
-  start_empty(tab)
+  start_from(tab, "Empty sand")
   expect earlier(tab) == ["W2", "W3", "W1", "W2"]
   expect earlier(tab, part: "small") == ["134 seats", "6 seats", "6 seats", "6 seats"]
 }
@@ -87,7 +82,7 @@ test "a plan that the browser can't keep stays on screen" {
   open_week(tab, 2)
   tab.set_storage_full(true)
   match each(0, 1, 2) {
-    0 => start_empty(tab)
+    0 => start_from(tab, "Empty sand")
     1 => open_week(tab, 3)
     else => choose(tab, "W1")
   }
@@ -120,10 +115,10 @@ test "a change that couldn't be saved at the time is in the plan that's kept" {
   tab = open_plan(week(1))
   tab.set_storage_full(true)
   enter(tab, "Plan name", "Unsaved")
-  start_empty(tab)
+  start_from(tab, "Empty sand")
   expect tab.value("Plan name") == "Unsaved"
   tab.set_storage_full(false)
-  start_empty(tab)
+  start_from(tab, "Empty sand")
   for _ in 0..2 { tab.click("Undo") }
   tab.reload()
   expect saved_plan(tab) == week(1) and earlier(tab) == ["Unsaved"]
@@ -133,13 +128,13 @@ test "a tab that missed another's work keeps that work" {
   tab = open_plan(week(1))
   tab.store(:local, "earlier-plans", json.encode([week(1)]), is_heard: false)
   tab.store(:local, "plan", json.encode(week(2)), is_heard: false)
-  start_empty(tab)
+  start_from(tab, "Empty sand")
   expect earlier(tab) == ["W2", "W1"]
 }
 
 test "an earlier plan that's chosen isn't lost if the browser can't save it" {
   tab = open_plan(week(1))
-  start_empty(tab)
+  start_from(tab, "Empty sand")
   tab.set_storage_full(true)
   choose(tab, "W1")
   expect tab.value("Plan name") == "W1"
@@ -168,14 +163,14 @@ test "whatever is done next, a plan that was once replaced is still in the brows
     step = Step.all[rng.below(Step.all.size)]
     match step {
       :open => open_week(tab, rng.between(1, 4))
-      :example => start_empty(tab)
+      :example => start_from(tab, "Empty sand")
       :choose => if not listed.is_empty() { choose(tab, listed[rng.below(listed.size)]) }
       :undo => tab.press("ctrl+z")
       :redo => tab.press("ctrl+shift+z")
       :reload => tab.reload()
       :fill_storage => {
         tab.set_storage_full(true)
-        if listed.is_empty() { start_empty(tab) } else { choose(tab, listed[0]) }
+        if listed.is_empty() { start_from(tab, "Empty sand") } else { choose(tab, listed[0]) }
         tab.set_storage_full(false)
       }
     }
@@ -226,7 +221,7 @@ test "with changes that there's no room to save, choosing an earlier plan doesn'
   set_time_limit(120s)
   tab = open_tab("/")
   enter(tab, "Plan name", "Week 1")
-  start_empty(tab)
+  start_from(tab, "Empty sand")
   enter(tab, "Plan name", "Week 2")
   tab.reload()
   leave_room(tab, 300)
@@ -286,7 +281,7 @@ test "however full the list and the storage are, a choice, Undo and Redo lose no
       :undo => tab.press("ctrl+z")
       :redo => tab.press("ctrl+shift+z")
       :add_stand => if tab.value("Plan name") != "Empty sand" { tab.click("Add a stand") }
-      :example => start_empty(tab)
+      :example => start_from(tab, "Empty sand")
       :squeeze => leave_room(tab, rng.below(3 * room))
     }
 
@@ -306,7 +301,7 @@ test "Undo is refused if the list has no place for the chosen plan" {
   tab.store(:local, "earlier-plans", json.encode(List.filled_by(10, at => week(at + 1))))
   choose(tab, "W5")
   enter(tab, "Plan name", "Next week")
-  start_empty(tab)
+  start_from(tab, "Empty sand")
   for _ in 0..3 { tab.click("Undo") }
   expect tab.is_visible(
     "W5 is still open, because the list of earlier plans is full, and it would be lost."

@@ -1,6 +1,8 @@
 // The tables of obstacles and stands.
 import test_tabs { BrowserTab, css }
-import ./helpers { enter, figures, open_plan, small_plan }
+import ./helpers {
+  enter, figures, is_any_picked_out, open_plan, report_cells, seat_marks, small_plan,
+}
 import ./rules/item { Stand }
 import ./rules/plan { Plan }
 import ./rules/samples { placed }
@@ -19,35 +21,29 @@ fn troubled_plan() -> Plan {
   plan
 }
 
-fn cells(tab: BrowserTab) -> List<Text> { tab.texts(css(".reports td")) }
-
-fn marks(tab: BrowserTab, selector: Str) -> Int {
-  (tab.attribute(css(selector), "d") else "").bytes.count(byte => byte == 'M')
-}
-
 test "the obstacles are listed worst first, with the seats that only they spoil" {
   tab = open_plan(troubled_plan())
   expect figures(tab) == [0, 6, 2, 8]
-  expect cells(tab)
+  expect report_cells(tab)
     == ["Board", "6", "3", "Heads in South", "3", "0", "Players' free zone", "2", "2"]
   tab.click("Stands")
-  expect cells(tab) == ["South", "0", "6", "0", "Guests", "0", "0", "2"]
+  expect report_cells(tab) == ["South", "0", "6", "0", "Guests", "0", "0", "2"]
 }
 
 test "choosing an obstacle picks out its seats, until it's mended" {
   tab = open_plan(troubled_plan())
   tab.click("Heads in South")
   expect tab.texts(css(".spotlight")) == ["Heads in South: 3 seats spoiled"]
-  expect marks(tab, "[aria-label=South] .lit[data-status=restricted]") == 3
-  expect marks(tab, "[aria-label=Guests] .lit[data-status=unusable]") == 0
+  expect seat_marks(tab, "South", "lit") == [0, 3, 0]
+  expect seat_marks(tab, "Guests", "lit") == [0, 0, 0]
   expect tab.texts(css(".seat-panel h2")) == ["South, row 2, seat 2"]
   expect tab.texts(css(".reasons li")) == [
     "Board hides the middle of the east half.",
     "The spectator in row 1, seat 2 hides the middle of the east half.",
   ]
   enter(tab, "Rise per row", "40")
-  expect tab.count(css(".spotlight, .faded")) == 0
-  expect cells(tab) == ["Board", "3", "3", "Players' free zone", "2", "2"]
+  expect not is_any_picked_out(tab)
+  expect report_cells(tab) == ["Board", "3", "3", "Players' free zone", "2", "2"]
 }
 
 test "an unusable seat says why, and the spotlight can be put out" {
@@ -55,8 +51,9 @@ test "an unusable seat says why, and the spotlight can be put out" {
   tab.click("Players' free zone")
   expect tab.texts(css(".verdict, .reasons li"))
     == ["Unusable", "This seat is in the players' free zone."]
+  expect is_any_picked_out(tab)
   tab.click("Show all seats")
-  expect tab.count(css(".spotlight, .faded")) == 0
+  expect not is_any_picked_out(tab)
 }
 
 test "a perfect arena has no obstacles" {

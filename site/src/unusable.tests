@@ -1,6 +1,6 @@
 // Which seats the page takes off sale, and what it says of them.
 import test_tabs { css }
-import ./helpers { enter, figures, open_plan }
+import ./helpers { download_seat_list, enter, figures, open_plan, report_cells }
 import ./rules/item { Board, Item, Stand }
 import ./rules/samples { on_north_side, placed, usual_plan }
 
@@ -10,7 +10,7 @@ test "a stand with its back to the court is unusable, and says so" {
   stand = Stand { rows: 4, row_length: 16, base: 100, rise: 40 }
   tab = open_plan(usual_plan([placed("North", 0, 1800, :stand(stand))]))
   expect figures(tab) == [0, 0, 64, 64]
-  expect tab.texts(css(".reports td")) == ["Facing away from the court", "64", "64"]
+  expect report_cells(tab) == ["Facing away from the court", "64", "64"]
   tab.click("Facing away from the court")
   expect tab.texts(css(".verdict, .reasons li"))
     == ["Unusable", "This seat faces away from the court."]
@@ -41,9 +41,7 @@ test "a board overhead takes only the seats whose room its face or its legs are 
   enter(tab, "Off the ground", "6")
   enter(tab, "Width", "6")
   expect figures(tab) == [78, 0, 2, 80]
-  tab.click("Download")
-  tab.click("Seat list, as a spreadsheet")
-  expect tab.downloads()[0].text().lines().filter(line => line.contains("Unusable")) == [
+  expect download_seat_list(tab).filter(line => line.contains("Unusable")) == [
     "North,4,5,Unusable,Banner takes up this seat's room.",
     "North,4,16,Unusable,Banner takes up this seat's room.",
   ]

@@ -1,7 +1,8 @@
 // Requiring a way out for every seat.
 import test_tabs { BrowserTab }
 import ./helpers {
-  chosen_seat, enter, figures, obstacles, open_file, open_plan, saved_plan, warnings,
+  chosen_seat, download_plan, download_seat_list, enter, enter_for, figures, open_file, open_plan,
+  report_cells, saved_plan, start_from, warnings,
 }
 import ./rules/item { Stand }
 import ./rules/old_plans { old_harbour_file }
@@ -11,22 +12,16 @@ with test_tabs
 
 const switch = "Require a way out"
 
-fn set(tab: BrowserTab, name: Str, field: Str, text: Str) {
-  tab.click("Edit {name}")
-  enter(tab, field, text)
-  tab.click("All items")
-}
-
 test "with the switch on, a seat is unusable unless it's within 14 of a gangway" {
   tab = open_plan(usual_plan([main_stand(Stand { rows: 2, row_length: 44 })]))
   expect not tab.is_checked(switch)
   tab.click(switch)
-  expect figures(tab) == [0, 0, 88, 88] and obstacles(tab) == ["No way out", "88", "88"]
+  expect figures(tab) == [0, 0, 88, 88] and report_cells(tab) == ["No way out", "88", "88"]
   tab.click("No way out")
   expect chosen_seat(tab)[1..] == ["Unusable", "This seat has no way out."]
-  set(tab, "Main", "Gangways", "2")
+  enter_for(tab, "Main", "Gangways", "2")
   expect figures(tab) == [86, 2, 0, 88]
-  set(tab, "Main", "Gangways", "1")
+  enter_for(tab, "Main", "Gangways", "1")
   expect figures(tab) == [50, 6, 32, 88]
   tab.click(switch)
   expect figures(tab) == [82, 6, 0, 88]
@@ -40,8 +35,8 @@ const shut_by_mast = "Gangway 1 of Main is shut by Mast."
 test "a shut gangway takes its seats off sale with the switch on, and otherwise only warns" {
   tab = open_plan(requiring_way_out([four_rows, mast(0, 1445)]))
   expect figures(tab) == [78, 2, 0, 80] and warnings(tab).is_empty()
-  set(tab, "Mast", "North of centre", "14.44")
-  expect figures(tab) == [0, 0, 80, 80] and obstacles(tab) == ["No way out", "80", "80"]
+  enter_for(tab, "Mast", "North of centre", "14.44")
+  expect figures(tab) == [0, 0, 80, 80] and report_cells(tab) == ["No way out", "80", "80"]
   expect warnings(tab) == [shut_by_mast]
   tab.click(switch)
   expect figures(tab) == [78, 2, 0, 80] and warnings(tab) == [shut_by_mast]
@@ -50,7 +45,7 @@ test "a shut gangway takes its seats off sale with the switch on, and otherwise 
 test "a mast in a seat cuts off the end of its row, and in a gangway the end of every row" {
   tab = open_plan(requiring_way_out([four_rows, mast(285, 1380)]))
   expect figures(tab) == [72, 2, 6, 80] and warnings(tab).is_empty()
-  set(tab, "Main", "Gangways", "2")
+  enter_for(tab, "Main", "Gangways", "2")
   expect figures(tab) == [57, 3, 20, 80] and warnings(tab) == [shut_by_mast]
 }
 
@@ -71,19 +66,14 @@ test "an old file opens as it was, and keeps new settings through a reload and a
   tab.click(switch)
   fitted = [915, 497, 36, 1448]
   expect figures(tab) == fitted and warnings(tab).is_empty()
-  tab.click("Download")
-  tab.click("Seat list, as a spreadsheet")
-  expect tab.downloads()[0].text().lines().filter(line => line.contains("no way out"))
+  expect download_seat_list(tab).filter(line => line.contains("no way out"))
     == ["South stand,1,1,Unusable,This seat has no way out."]
 
   tab.reload()
   expect figures(tab) == fitted
   before = saved_plan(tab)
-  tab.click("Download")
-  tab.click("This plan, to open later")
-  file = tab.downloads().last() else panic("nothing was downloaded")
-  tab.click("New")
-  tab.click("Empty sand")
+  file = download_plan(tab)
+  start_from(tab, "Empty sand")
   expect not tab.is_checked(switch)
   open_file(tab, file.name, file.text())
   expect figures(tab) == fitted and saved_plan(tab) == before
