@@ -1,9 +1,9 @@
 // Giving a stand rails or panels.
 import test_tabs { css }
 import ./helpers {
-  chosen_seat, click_on_site, download_seat_list, enter, figures, open_plan, report_cells,
-  saved_plan,
+  chosen_seat, download_seat_list, enter, figures, open_plan, report_cells, saved_plan,
 }
+import ./pointing { click_on_site }
 import ./rules/item { Item, Stand }
 import ./rules/samples { main_stand, on_north_side, usual_plan }
 

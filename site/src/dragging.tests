@@ -1,12 +1,13 @@
 // Working on the plan with a pointer and the keys.
 import test_tabs { BrowserTab, css, open_tab, wait }
+import ./pointing { click_on_site, point_on_site }
 import ./rules/examples { Example }
 import ./rules/frame { nearest }
 import ./rules/item { Board, Chair, Item, Shape, Stand, Tower }
 import ./rules/placing { kind_of }
 import ./rules/reference { pose_of, sitters_of }
 import ./rules/samples { placed, plan_with }
-import ./helpers { click_on_site, enter, figures, open_plan, point_on_site, saved_plan, small_plan }
+import ./helpers { enter, figures, open_plan, saved_plan, small_plan }
 
 with test_tabs
 

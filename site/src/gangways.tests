@@ -1,7 +1,8 @@
 // Giving a stand gangways.
 import json
 import test_tabs { css }
-import ./helpers { click_on_site, enter, figures, open_file, open_plan, saved_plan }
+import ./helpers { enter, figures, open_file, open_plan, saved_plan }
+import ./pointing { click_on_site }
 import ./rules/item { Stand }
 import ./rules/samples { main_stand, usual_plan }
 

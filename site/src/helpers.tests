@@ -76,21 +76,6 @@ pub fn start_from(tab: BrowserTab, example: Str) {
   tab.click(example)
 }
 
-// Points at a place on the plan, in centimetres east and north of the court's middle. The court's
-// own outline gives the scale, so this holds at any zoom.
-pub fn point_on_site(tab: BrowserTab, x: Int, y: Int) {
-  (court, stage) = (tab.bounding_box(css("#plan .court rect")), tab.bounding_box(css(".drawing")))
-  scale = court.width / 1600.0
-  (left, top) = (court.x + court.width / 2.0 - stage.x, court.y + court.height / 2.0 - stage.y)
-  tab.point_at(css(".drawing"), left + F64(x) * scale, top - F64(y) * scale)
-}
-
-pub fn click_on_site(tab: BrowserTab, x: Int, y: Int) {
-  point_on_site(tab, x, y)
-  tab.pointer_down()
-  tab.pointer_up()
-}
-
 pub fn open_file(tab: BrowserTab, name: Str, text: Str) {
   tab.add_file(name, "application/json", text.bytes)
   tab.type(css("input[type=file]"), name)

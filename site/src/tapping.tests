@@ -3,74 +3,13 @@ import json
 import random
 import test_tabs { BrowserTab, css, open_blank_tab, wait }
 import ./helpers { figures, saved_plan }
+import ./pointing { Hand, Screen, open_for, pixel_of, press_at, scroll_to_bottom, stroke }
 import ./rules/examples { Example }
 import ./rules/item { Item }
 import ./rules/plan { Plan }
 import ./rules/reference { sitters_of }
 
 with test_tabs
-
-type Hand = finger | mouse
-
-table Screen | width: Int | height: Int {
-  tablet     | 820        | 1180
-  narrow     | 960        | 1000
-  desktop    | 1440       | 900
-}
-
-// Pixels from the window's top left corner.
-type Pixel = (F64, F64)
-
-fn open_for(hand: Hand, screen: Screen) -> BrowserTab {
-  tab = open_blank_tab()
-  if hand == :finger { tab.add_touch_screen() }
-  tab.resize(screen.width, screen.height)
-  tab.visit("/")
-  tab
-}
-
-fn scroll_to_bottom(tab: BrowserTab) {
-  tab.scroll_by(css(".build"), 0.0, 5000.0)
-  wait(1s)
-  expect tab.bounding_box(css(".app")).y < -50.0
-}
-
-// Where a place on the plan is drawn, given in centimetres east and north.
-fn pixel_of(tab: BrowserTab, x: F64, y: F64) -> Pixel {
-  court = tab.bounding_box(css("#plan .court rect"))
-  scale = court.width / 1600.0
-  (court.x + court.width / 2.0 + x * scale, court.y + court.height / 2.0 - y * scale)
-}
-
-// The steps take a place in an element, which may have moved since the last one.
-fn on_page(tab: BrowserTab, pixel: Pixel) -> Pixel {
-  page = tab.bounding_box(css(".app"))
-  (pixel.0 - page.x, pixel.1 - page.y)
-}
-
-fn press_at(tab: BrowserTab, hand: Hand, pixel: Pixel) {
-  (x, y) = on_page(tab, pixel)
-  if hand == :finger { return tab.finger_down(css(".app"), x, y) }
-  tab.point_at(css(".app"), x, y)
-  tab.pointer_down()
-}
-
-fn lift_at(tab: BrowserTab, hand: Hand, pixel: Pixel) {
-  (x, y) = on_page(tab, pixel)
-  if hand == :finger {
-    tab.finger_move(css(".app"), x, y)
-    tab.finger_up()
-  } else {
-    tab.point_at(css(".app"), x, y)
-    tab.pointer_up()
-  }
-}
-
-// Presses, goes so many pixels to the right, and lets go.
-fn stroke(tab: BrowserTab, hand: Hand, from: Pixel, right: F64) {
-  press_at(tab, hand, from)
-  lift_at(tab, hand, (from.0 + right, from.1))
-}
 
 fn chosen_item(tab: BrowserTab) -> List<Text> {
   ["Name", "East of centre", "North of centre"].map(field => tab.value(field))

@@ -1,6 +1,7 @@
 // The warnings about what stands in the free zone, on the court or in a gangway.
 import test_tabs { css }
-import ./helpers { enter, figures, open_plan, point_on_site, small_plan, warnings }
+import ./helpers { enter, figures, open_plan, small_plan, warnings }
+import ./pointing { point_on_site }
 import ./rules/item { Chair, Item, Stand, Tower, max_items }
 import ./rules/samples { main_stand, mast, on_north_side, placed, usual_plan }
 
