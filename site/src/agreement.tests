@@ -2,7 +2,7 @@
 // check that what it shows is what a fresh survey of the saved plan says, and that the audit
 // agrees.
 import random
-import test_tabs { BrowserTab, css, wait }
+import test_tabs { BrowserTab, wait }
 import ./helpers { download_seat_list, enter, figures, open_plan, report_cells, saved_plan }
 import ./rules/arenas { draw_fitted_plan, draw_plan }
 import ./rules/audit { Score }

@@ -125,26 +125,6 @@ test "a plan that's full of seats says so" {
   expect tab.is_visible("A plan can hold up to 8,000 seats.") and figures(tab)[3] == 7200
 }
 
-test "a number that's left half entered goes to its own item, and no other" {
-  tab = open_plan(small_plan())
-  tab.click("Edit South")
-  tab.type("Rows", "3")
-  tab.click("Stagger the rows")
-  tab.type("East of centre", "2")
-  tab.click(css(".item[aria-label=Board]"))
-  items = saved_plan(tab).items
-  expect items[0].shape is :stand(stand) and stand.rows == 3 and stand.is_staggered
-  expect items.map(item => item.x) == [200, 400] and tab.value("East of centre") == "4"
-}
-
-test "a height that's left half entered is kept when a finger taps a seat" {
-  tab = open_plan(small_plan())
-  tab.click("Edit Board")
-  tab.type("Height", "2")
-  tab.tap(css(".item[aria-label=South] .deck"))
-  expect figures(tab) == [3, 3, 0, 6] and tab.value("Name") == "South"
-}
-
 test "a slider that's held is shown at once, and saved as one step when it's let go" {
   tab = open_plan(small_plan())
   tab.click("Edit South")

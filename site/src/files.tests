@@ -1,5 +1,5 @@
 // Starting afresh, and plans and seat lists as files.
-import test_tabs { css, open_blank_tab, wait }
+import test_tabs { css, open_blank_tab }
 import ./helpers {
   download_plan, download_seat_list, enter, figures, open_file, open_plan, saved_plan, small_plan,
   start_from,

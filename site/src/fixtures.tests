@@ -1,8 +1,8 @@
 // The switch "Only what I can move".
 import test_tabs { BrowserTab, TestColor, becomes_true, css, wait }
 import ./helpers {
-  chosen_seat, download_plan, download_seat_list, enter, enter_for, figures, is_any_picked_out,
-  open_file, open_plan, report_cells, saved_plan, seat_marks, small_plan, start_from, warnings,
+  chosen_seat, download_plan, download_seat_list, enter_for, figures, is_any_picked_out, open_file,
+  open_plan, report_cells, saved_plan, seat_marks, small_plan, start_from, warnings,
 }
 import ./pointing { click_on_site }
 import ./rules/examples { Example }

@@ -4,9 +4,9 @@ import test_tabs { BrowserTab, css, open_blank_tab, wait }
 pub type Hand = finger | mouse
 
 pub table Screen | width: Int | height: Int {
-  tablet     | 820        | 1180
-  narrow     | 960        | 1000
-  desktop    | 1440       | 900
+  tablet         | 820        | 1180
+  narrow         | 960        | 1000
+  desktop        | 1440       | 900
 }
 
 // Pixels from the window's top left corner.
@@ -27,8 +27,8 @@ pub fn scroll_to_bottom(tab: BrowserTab) {
   expect tab.bounding_box(css(".app")).y < -50.0
 }
 
-// Where a place on the plan is drawn, given in centimetres east and north of the court's middle. The
-// court's own outline gives the scale, so this holds at any zoom.
+// Where a place on the plan is drawn, given in centimetres east and north of the court's middle.
+// The court's own outline gives the scale, so this holds at any zoom.
 pub fn pixel_of(tab: BrowserTab, x: F64, y: F64) -> Pixel {
   court = tab.bounding_box(css("#plan .court rect"))
   scale = court.width / 1600.0

@@ -1,5 +1,5 @@
 // The tables of obstacles and stands.
-import test_tabs { BrowserTab, css }
+import test_tabs { css }
 import ./helpers {
   enter, figures, is_any_picked_out, open_plan, report_cells, seat_marks, small_plan,
 }

@@ -1,5 +1,5 @@
 // Requiring a way out for every seat.
-import test_tabs { BrowserTab }
+import test_tabs
 import ./helpers {
   chosen_seat, download_plan, download_seat_list, enter, enter_for, figures, open_file, open_plan,
   report_cells, saved_plan, start_from, warnings,
