@@ -1,6 +1,6 @@
 // The browser keeps the plans that New and Open replace.
 import json
-import random
+import random { Rng }
 import test_tabs { BrowserTab, css, open_tab }
 import ./helpers { enter, figures, open_file, open_plan, saved_plan, small_plan, start_from }
 import ./rules/examples { Example }
@@ -20,12 +20,6 @@ fn earlier(tab: BrowserTab, part: Str = "span") -> List<Text> {
 fn choose(tab: BrowserTab, name: Str) {
   tab.click("New")
   tab.click(css("[aria-label='Earlier plans'] span", text: name))
-}
-
-// Two versions of a plan may be listed under one name.
-fn choose_at(tab: BrowserTab, at: Int) {
-  tab.click("New")
-  tab.click(css("[aria-label='Earlier plans'] > :nth-child({at + 2})"))
 }
 
 fn week(number: Int) -> Plan {
@@ -142,46 +136,6 @@ test "an earlier plan that's chosen isn't lost if the browser can't save it" {
   expect tab.value("Plan name") == "Empty sand" and earlier(tab) == ["W1"]
 }
 
-fn stored_plans(tab: BrowserTab) -> List<Plan> {
-  json.try_decode<List<Plan>>(tab.stored(:local, "earlier-plans") else "[]")
-    else panic("the list is damaged")
-}
-
-fn stored_names(tab: BrowserTab) -> List<Text> { stored_plans(tab).map(plan => plan.name) }
-
-type Step = open | example | choose | undo | redo | reload | fill_storage
-
-// Four weeks never fill the list, so none may ever go. Two tabs take turns at random.
-test "whatever is done next, a plan that was once replaced is still in the browser" {
-  set_time_limit(240s)
-  var rng = random.new(each(0..4)), replaced = Set<Text>()
-  tabs = [open_plan(week(1)), open_tab("/")]
-  var tab = tabs[0]
-  for _ in 0..30 {
-    if rng.chance(0.2) { tab = tabs[rng.below(2)] }
-    (before, listed) = (tab.value("Plan name"), stored_names(tab))
-    step = Step.all[rng.below(Step.all.size)]
-    match step {
-      :open => open_week(tab, rng.between(1, 4))
-      :example => start_from(tab, "Empty sand")
-      :choose => if not listed.is_empty() { choose(tab, listed[rng.below(listed.size)]) }
-      :undo => tab.press("ctrl+z")
-      :redo => tab.press("ctrl+shift+z")
-      :reload => tab.reload()
-      :fill_storage => {
-        tab.set_storage_full(true)
-        if listed.is_empty() { start_from(tab, "Empty sand") } else { choose(tab, listed[0]) }
-        tab.set_storage_full(false)
-      }
-    }
-
-    is_replaced = step is :open | :example | :choose and tab.value("Plan name") != before
-    if is_replaced and before != "Empty sand" { replaced.add(before) }
-    kept = stored_names(tab) + [saved_plan(tab).name]
-    for name in replaced { expect kept.has(name) }
-  }
-}
-
 fn weeks(numbers: [Int]) -> List<Text> { numbers.map(number => "W{number}").sorted() }
 
 test "with the list full, Undo and Redo of a choice take off it only the plan that they show" {
@@ -249,52 +203,6 @@ test "with no room to list a chosen plan again, Undo leaves it on screen and say
   expect saved_plan(tab) == week(2) and earlier(tab) == ["W1", "W2"]
 }
 
-// Weeks differ in size, so that putting one in place of another may need more room or less.
-fn sized_week(number: Int) -> Plan {
-  var plan = week(number)
-  for _ in 0..number * 3 % 5 {
-    _ = plan.add(new_item(:tower, plan)) catch _ { panic("the plan is full") }
-  }
-
-  plan
-}
-
-type Move = choose | undo | redo | add_stand | example | squeeze
-
-const moves: List<Move> = [
-  :choose, :choose, :choose, :undo, :undo, :undo, :undo, :redo, :redo, :add_stand, :example,
-  :squeeze,
-]
-
-test "however full the list and the storage are, a choice, Undo and Redo lose no stored plan" {
-  set_time_limit(240s)
-  (count, room) = (each(10, 9, 3), each(100_000, 300))
-  var rng = random.new(count + room)
-  tab = open_plan(sized_week(0))
-  tab.store(:local, "earlier-plans", json.encode(List.filled_by(count, at => sized_week(at + 1))))
-  leave_room(tab, room)
-  for _ in 0..30 {
-    (listed, saved) = (stored_plans(tab), saved_plan(tab))
-    move = moves[rng.below(moves.size)]
-    match move {
-      :choose => if not listed.is_empty() { choose_at(tab, rng.below(listed.size)) }
-      :undo => tab.press("ctrl+z")
-      :redo => tab.press("ctrl+shift+z")
-      :add_stand => if tab.value("Plan name") != "Empty sand" { tab.click("Add a stand") }
-      :example => start_from(tab, "Empty sand")
-      :squeeze => leave_room(tab, rng.below(3 * room))
-    }
-
-    if move is not :choose | :undo | :redo { continue }
-
-    // The saved plan may give way to another version of itself, but a listed one has to stay whole.
-    stored = stored_plans(tab) + [saved_plan(tab)]
-    expect listed.filter(plan => not stored.has(plan)).map(plan => plan.name) == []
-    expect saved.name == "Empty sand" or stored.any(plan => plan.name == saved.name)
-    expect stored_plans(tab).size <= 10
-  }
-}
-
 // The plan that's chosen is edited and then listed, which takes the place that the choice freed.
 test "Undo is refused if the list has no place for the chosen plan" {
   tab = open_plan(Example.empty.plan())
@@ -342,4 +250,110 @@ test "a choice that's refused leaves an old plan listed just as it was stored" {
   choose(tab, plan.name)
   expect tab.is_visible("W2 {storage_refusal}") and saved_plan(tab) == week(2)
   expect tab.stored(:local, "earlier-plans") == old_list and earlier(tab) == [plan.name]
+}
+
+fn stored_plans(tab: BrowserTab) -> List<Plan> {
+  json.try_decode<List<Plan>>(tab.stored(:local, "earlier-plans") else "[]")
+    else panic("the list is damaged")
+}
+
+// This goes by position, since two versions of a plan may be listed under one name.
+fn choose_at(tab: BrowserTab, at: Int) {
+  tab.click("New")
+  tab.click(css("[aria-label='Earlier plans'] > :nth-child({at + 2})"))
+}
+
+// What a drawn walk may do next. `squeeze` leaves the storage less than so much room.
+type Step =
+  | open
+  | example
+  | choose
+  | undo
+  | redo
+  | reload
+  | add_stand
+  | replace_with_no_storage
+  | squeeze(room: Int)
+
+// Draws one of these steps, takes it, and says which it was.
+fn take_step(tab: BrowserTab, steps: [Step], edit rng: Rng) -> Step {
+  (step, listed) = (steps[rng.below(steps.size)], stored_plans(tab).size)
+  match step {
+    :open => open_week(tab, rng.between(1, 4))
+    :example => start_from(tab, "Empty sand")
+    :choose => if listed > 0 { choose_at(tab, rng.below(listed)) }
+    :undo => tab.press("ctrl+z")
+    :redo => tab.press("ctrl+shift+z")
+    :reload => tab.reload()
+    :add_stand => if tab.value("Plan name") != "Empty sand" { tab.click("Add a stand") }
+    :replace_with_no_storage => {
+      tab.set_storage_full(true)
+      if listed > 0 { choose_at(tab, 0) } else { start_from(tab, "Empty sand") }
+      tab.set_storage_full(false)
+    }
+    :squeeze(room) => leave_room(tab, rng.below(room))
+  }
+
+  step
+}
+
+// Four weeks never fill the list, so none may ever go. Two tabs take turns at random.
+test "whatever is done next, a plan that was once replaced is still in the browser" {
+  set_time_limit(240s)
+  var rng = random.new(each(0..4)), replaced = Set<Text>()
+  steps: List<Step> = [:open, :example, :choose, :undo, :redo, :reload, :replace_with_no_storage]
+  tabs = [open_plan(week(1)), open_tab("/")]
+  var tab = tabs[0]
+  for _ in 0..30 {
+    if rng.chance(0.2) { tab = tabs[rng.below(2)] }
+    before = tab.value("Plan name")
+    step = take_step(tab, steps, edit rng)
+    is_replaced = step is :open | :example | :choose and tab.value("Plan name") != before
+    if is_replaced and before != "Empty sand" { replaced.add(before) }
+    kept = (stored_plans(tab) + [saved_plan(tab)]).map(plan => plan.name)
+    for name in replaced { expect kept.has(name) }
+  }
+}
+
+// Weeks differ in size, so that putting one in place of another may need more room or less.
+fn sized_week(number: Int) -> Plan {
+  var plan = week(number)
+  for _ in 0..number * 3 % 5 {
+    _ = plan.add(new_item(:tower, plan)) catch _ { panic("the plan is full") }
+  }
+
+  plan
+}
+
+test "however full the list and the storage are, a choice, Undo and Redo lose no stored plan" {
+  set_time_limit(240s)
+  (count, room) = (each(10, 9, 3), each(100_000, 300))
+  var rng = random.new(count + room)
+  steps: List<Step> = [
+    :choose,
+    :choose,
+    :choose,
+    :undo,
+    :undo,
+    :undo,
+    :undo,
+    :redo,
+    :redo,
+    :add_stand,
+    :example,
+    :squeeze(3 * room),
+  ]
+  tab = open_plan(sized_week(0))
+  tab.store(:local, "earlier-plans", json.encode(List.filled_by(count, at => sized_week(at + 1))))
+  leave_room(tab, room)
+  for _ in 0..30 {
+    (listed, saved) = (stored_plans(tab), saved_plan(tab))
+    if take_step(tab, steps, edit rng) is not :choose | :undo | :redo { continue }
+
+    // The saved plan may give way to another version of itself, but a listed one has to stay whole.
+    stored = stored_plans(tab) + [saved_plan(tab)]
+    expect listed.filter(plan => not stored.has(plan)).map(plan => plan.name) == []
+    expect saved.name == "Empty sand" or stored.any(plan => plan.name == saved.name)
+    expect stored_plans(tab).size <= 10
+  }
 }
