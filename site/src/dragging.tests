@@ -7,14 +7,9 @@ import ./rules/item { Board, Chair, Item, Shape, Stand, Tower }
 import ./rules/placing { kind_of }
 import ./rules/reference { pose_of, sitters_of }
 import ./rules/samples { placed, plan_with }
-import ./helpers { enter, figures, open_plan, saved_plan, small_plan }
+import ./helpers { enter, figures, open_plan, places, small_plan }
 
 with test_tabs
-
-fn place_of(tab: BrowserTab, id: Int) -> (Int, Int, Int) {
-  item = saved_plan(tab).item(id) else panic("the item has gone")
-  (item.x, item.y, item.facing)
-}
 
 fn start_dragging_board(tab: BrowserTab) {
   point_on_site(tab, 500, -900)
@@ -106,22 +101,22 @@ test "each seat shows when it's clicked, with one of everything hard against its
 
 test "the sand beside a board, or a stand's name, picks it up and gives it the keys" {
   tab = open_plan(small_plan())
-  (id, x, y) = each((2, 500, -860), (1, 350, -1250))
-  (east, north, _) = place_of(tab, id)
+  (name, x, y) = each(("Board", 500, -860), ("South", 350, -1250))
+  (east, north, _) = places(tab, name)[0]
   point_on_site(tab, x, y)
   tab.pointer_down()
   point_on_site(tab, x + 1000, y)
   tab.pointer_up()
   tab.press("up")
-  expect place_of(tab, id) == (east + 1000, north + 10, 0)
+  expect places(tab, name) == [(east + 1000, north + 10, 0)]
 }
 
 test "the counts follow a drag, which is one step to undo" {
   tab = open_plan(small_plan(board_height: 200))
   start_dragging_board(tab)
-  expect figures(tab) == [6, 0, 0, 6] and place_of(tab, 2) == (400, -900, 0)
+  expect figures(tab) == [6, 0, 0, 6] and places(tab, "Board") == [(400, -900, 0)]
   tab.pointer_up()
-  expect place_of(tab, 2) == (-600, -800, 0)
+  expect places(tab, "Board") == [(-600, -800, 0)]
   tab.click("Undo")
   expect figures(tab) == [3, 3, 0, 6] and tab.is_disabled("Undo")
 }
@@ -141,7 +136,7 @@ test "an item can't be dragged off the site" {
   start_dragging_board(tab)
   point_on_site(tab, -2650, -900)
   tab.pointer_up()
-  expect place_of(tab, 2) == (-2600, -900, 0)
+  expect places(tab, "Board") == [(-2600, -900, 0)]
 }
 
 test "the handle turns an item" {
@@ -151,14 +146,14 @@ test "the handle turns an item" {
   tab.pointer_down()
   point_on_site(tab, -100, -400)
   tab.pointer_up()
-  expect place_of(tab, 2) == (400, -900, 315)
+  expect places(tab, "Board") == [(400, -900, 315)]
 }
 
 test "the keys move and turn the item that has the focus" {
   tab = open_plan(small_plan())
   click_on_site(tab, 500, -900)
   for key in ["left", "left", "shift+up", "right", "down", "r", "r", "shift+r"] { tab.press(key) }
-  expect place_of(tab, 2) == (390, -810, 15)
+  expect places(tab, "Board") == [(390, -810, 15)]
 }
 
 test "the up arrow moves an item only north, though it's off the grid or beyond the site" {
@@ -167,7 +162,7 @@ test "the up arrow moves an item only north, though it's off the grid or beyond 
   tab.click("Edit Board")
   enter(tab, "East of centre", typed)
   tab.press_in(css(".item[aria-label=Board]"), "up")
-  expect place_of(tab, 2) == (east, -890, 0)
+  expect places(tab, "Board") == [(east, -890, 0)]
 }
 
 test "Escape or Undo in the middle of a drag calls it off" {
@@ -176,7 +171,7 @@ test "Escape or Undo in the middle of a drag calls it off" {
   tab.press(each("escape", "ctrl+z"))
   point_on_site(tab, -900, -800)
   tab.pointer_up()
-  expect figures(tab) == [3, 3, 0, 6] and place_of(tab, 2) == (400, -900, 0)
+  expect figures(tab) == [3, 3, 0, 6] and places(tab, "Board") == [(400, -900, 0)]
   expect tab.is_disabled("Undo") and tab.is_disabled("Redo")
 }
 
@@ -210,5 +205,5 @@ test "a second finger calls a drag off" {
   tab.finger_down(css(".drawing"), 500.0, 300.0, finger: 2)
   tab.finger_up(finger: 2)
   tab.finger_up()
-  expect place_of(tab, 2) == (400, -900, 0) and figures(tab) == [3, 3, 0, 6]
+  expect places(tab, "Board") == [(400, -900, 0)] and figures(tab) == [3, 3, 0, 6]
 }

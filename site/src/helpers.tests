@@ -31,6 +31,12 @@ pub fn saved_plan(tab: BrowserTab) -> Plan {
   json.try_decode<Plan>(tab.stored(:local, "plan") else "") else panic("no plan is saved")
 }
 
+// East and north in centimetres, and the facing, of each saved item whose name starts like this.
+pub fn places(tab: BrowserTab, name: Str) -> List<(Int, Int, Int)> {
+  items = saved_plan(tab).items.filter(item => item.name.starts_with(name))
+  items.map(item => (item.x, item.y, item.facing))
+}
+
 // Clear, restricted, unusable and all seats.
 pub fn figures(tab: BrowserTab) -> List<Int> {
   tab.texts(css(".totals .figure"))

@@ -3,6 +3,7 @@ import json
 import random { Rng }
 import test_tabs { BrowserTab, css, open_tab }
 import ./helpers { enter, figures, open_file, open_plan, saved_plan, small_plan, start_from }
+import ./pointing { open_for }
 import ./rules/examples { Example }
 import ./rules/placing { new_item }
 import ./rules/plan { Plan }
@@ -15,6 +16,11 @@ fn earlier(tab: BrowserTab, part: Str = "span") -> List<Text> {
   texts = tab.texts(css("[aria-label='Earlier plans'] [role=menuitem] {part}"))
   tab.press("escape")
   texts
+}
+
+fn stored_plans(tab: BrowserTab) -> List<Plan> {
+  json.try_decode<List<Plan>>(tab.stored(:local, "earlier-plans") else "[]")
+    else panic("the list is damaged")
 }
 
 fn choose(tab: BrowserTab, name: Str) {
@@ -103,6 +109,43 @@ test "undoing the choice of an earlier plan puts it back on the list" {
   tab.click("Undo")
   tab.reload()
   expect saved_plan(tab) == week(2) and earlier(tab) == ["W1", "W2"]
+}
+
+fn open_two_weeks() -> BrowserTab {
+  tab = open_for(:mouse, :desktop)
+  for number in 1..=2 { open_week(tab, number) }
+  tab
+}
+
+test "with room on the list, Undo and Redo of a choice leave both plans listed" {
+  tab = open_two_weeks()
+  choose(tab, "W1")
+  expect earlier(tab) == ["W2"]
+  tab.click("Undo")
+  expect tab.value("Plan name") == "W2" and earlier(tab) == ["W1", "W2"]
+  tab.click("Redo")
+  expect tab.value("Plan name") == "W1" and earlier(tab) == ["W1", "W2"]
+  tab.reload()
+  expect tab.value("Plan name") == "W1" and earlier(tab) == ["W1", "W2"]
+}
+
+test "Undo and Redo don't list a plan that only came from a file" {
+  tab = open_two_weeks()
+  tab.click("Undo")
+  expect tab.value("Plan name") == "W1" and earlier(tab) == ["W1"]
+  tab.click("Redo")
+  expect tab.value("Plan name") == "W2" and earlier(tab) == ["W1"]
+}
+
+test "undoing a change to a chosen plan lists nothing, and undoing the choice lists it as it was" {
+  tab = open_two_weeks()
+  choose(tab, "W1")
+  tab.click("Add a stand")
+  tab.click("Undo")
+  expect saved_plan(tab) == week(1) and earlier(tab) == ["W2"]
+  tab.click("Undo")
+  expect saved_plan(tab) == week(2) and earlier(tab) == ["W1", "W2"]
+  expect stored_plans(tab) == [week(1), week(2)]
 }
 
 test "a change that couldn't be saved at the time is in the plan that's kept" {
@@ -250,11 +293,6 @@ test "a choice that's refused leaves an old plan listed just as it was stored" {
   choose(tab, plan.name)
   expect tab.is_visible("W2 {storage_refusal}") and saved_plan(tab) == week(2)
   expect tab.stored(:local, "earlier-plans") == old_list and earlier(tab) == [plan.name]
-}
-
-fn stored_plans(tab: BrowserTab) -> List<Plan> {
-  json.try_decode<List<Plan>>(tab.stored(:local, "earlier-plans") else "[]")
-    else panic("the list is damaged")
 }
 
 // This goes by position, since two versions of a plan may be listed under one name.

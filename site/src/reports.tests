@@ -1,8 +1,9 @@
 // The tables of obstacles and stands.
-import test_tabs { css }
+import test_tabs { BrowserTab, css }
 import ./helpers {
-  enter, figures, is_any_picked_out, open_plan, report_cells, seat_marks, small_plan,
+  chosen_seat, enter, figures, is_any_picked_out, open_plan, report_cells, seat_marks, small_plan,
 }
+import ./pointing { open_for }
 import ./rules/item { Stand }
 import ./rules/plan { Plan }
 import ./rules/samples { placed }
@@ -80,4 +81,43 @@ test "the bars are as long as their figures" {
   expect (shares[0].width / shares[1].width * 10.0).round() == 30.0
   bars = tab.bounding_boxes(css(".obstacle .bar"))
   expect bars.map(bar => (6.0 * bar.width / bars[0].width).round()) == [6.0, 3.0, 2.0]
+}
+
+// This is the example in README.md.
+test "an obstacle is found and lowered, and the counts say what that, Undo and Redo each gained" {
+  tab = open_for(:mouse, :desktop)
+  expect figures(tab) == [969, 463, 16, 1448]
+  tab.click(css(".obstacle", text: "Lemonade board"))
+  expect tab.value("Name") == "Lemonade board" and tab.value("Height") == "1.4"
+  expect chosen_seat(tab) == [
+    "East stand, row 2, seat 2",
+    "Restricted",
+    "Lemonade board hides the north-east corner and the south-east corner.",
+  ]
+  enter(tab, "Height", "1")
+  expect figures(tab) == [1023, 409, 16, 1448] and changes(tab) == ["+54", "−54"]
+  tab.click("Undo")
+  expect figures(tab) == [969, 463, 16, 1448] and changes(tab) == ["−54", "+54"]
+  tab.click("Redo")
+  expect figures(tab) == [1023, 409, 16, 1448] and changes(tab) == ["+54", "−54"]
+}
+
+// What's shown beside the clear and the restricted count.
+fn changes(tab: BrowserTab) -> List<Text> {
+  ["clear", "restricted"].flat_map(status => tab.texts(css("[data-status={status}] > .change")))
+}
+
+test "a sorted obstacle picks out its own seats, and a stand's name only opens its settings" {
+  tab = open_for(:mouse, :desktop)
+  tab.click("By it alone")
+  cells = report_cells(tab)
+  expect cells[..3] == ["TV tower", "27", "23"]
+  expect cells[cells.size - 3..] == ["Heads in West stand", "112", "112"]
+  tab.click(css(".obstacle", text: "TV tower"))
+  expect tab.texts(css(".spotlight")) == ["TV tower: 27 seats spoiled"]
+  expect chosen_seat(tab)[0] == "South stand, row 6, seat 3"
+  tab.click("Stands")
+  expect report_cells(tab)[12..16] == ["East stand", "154", "80", "0"]
+  tab.click(css(".stands .stand", text: "East stand"))
+  expect tab.value("Name") == "East stand" and chosen_seat(tab)[0] == "South stand, row 6, seat 3"
 }

@@ -1,13 +1,20 @@
 // A press on the drawing may move the page under the pointer, and that's no part of the gesture.
 import test_tabs { BrowserTab, css, wait }
 import ./helpers { figures }
-import ./pointing { Hand, Screen, open_for, pixel_of, press_at, scroll_to_bottom, stroke }
+import ./pointing { Hand, Screen, lift_at, open_for, pixel_of, press_at, scroll_to_bottom, stroke }
 import ./upsets { Upset, check_drag, check_taps }
 
 with test_tabs
 
 fn chosen_item(tab: BrowserTab) -> List<Text> {
   ["Name", "East of centre", "North of centre"].map(field => tab.value(field))
+}
+
+test "a press that goes 3 pixels is a click, and one that goes 5 is a drag" {
+  (right, east, is_step) = each((3.0, "-10.2", false), (5.0, "-9.8", true))
+  tab = open_for(:mouse, :desktop)
+  stroke(tab, :mouse, pixel_of(tab, -1020.0, -1180.0), right)
+  expect chosen_item(tab) == ["TV tower", east, "-11.8"] and tab.is_enabled("Undo") == is_step
 }
 
 test "at the bottom of the page, a tap that slips a pixel chooses the tower and leaves it there" {
@@ -28,6 +35,17 @@ test "a drag goes as far at the bottom of the page as at the top, and is one ste
   expect chosen_item(tab) == ["TV tower", "-5.6", "-11.8"]
   tab.click("Undo")
   expect chosen_item(tab) == ["TV tower", "-10.2", "-11.8"] and tab.is_disabled("Undo")
+}
+
+test "at the bottom of the page, the handle turns a thing toward the finger, and doesn't move it" {
+  tab = open_for(:finger, :tablet)
+  tab.click("Edit Scoreboard")
+  expect tab.value("Facing") == "315"
+  scroll_to_bottom(tab)
+  handle = tab.bounding_box(css(".handle circle"))
+  press_at(tab, :finger, (handle.x + handle.width / 2.0, handle.y + handle.height / 2.0))
+  lift_at(tab, :finger, pixel_of(tab, 1500.0, -500.0))
+  expect chosen_item(tab) == ["Scoreboard", "15", "-10.5"] and tab.value("Facing") == "0"
 }
 
 test "on a scrolled page, a tap chooses what was there and changes nothing else" {
