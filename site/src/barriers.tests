@@ -4,14 +4,14 @@ import ./helpers {
   chosen_seat, download_seat_list, enter, figures, open_plan, report_cells, saved_plan,
 }
 import ./pointing { click_on_site }
-import ./rules/item { Item, Stand }
+import ./rules/item { Barriers, Item, Stand }
 import ./rules/samples { main_stand, on_north_side, usual_plan }
 
 with test_tabs
 
 test "a high rail restricts the front row, and a panel walls it off" {
   stand = Stand { rows: 2, row_length: 20, base: 200, rise: 55 }
-  tab = open_plan(usual_plan([on_north_side("Main", 1100, :stand(stand))]))
+  tab = open_plan(usual_plan([main_stand(stand)]))
   expect figures(tab) == [40, 0, 0, 40]
   tab.click("Edit Main")
   expect tab.texts(css(".barriers [aria-pressed=true]")) == ["None"]
@@ -39,7 +39,9 @@ test "a high rail restricts the front row, and a panel walls it off" {
 }
 
 test "the rail across a gangway is higher, and spoils the seats beside it" {
-  tab = open_plan(usual_plan([main_stand(Stand { rows: 4, row_length: 20, barriers: :rails })]))
+  tab = open_plan(usual_plan([
+    main_stand(Stand { rows: 4, row_length: 20, rise: 46, barriers: :rails }),
+  ]))
   expect figures(tab) == [80, 0, 0, 80]
   tab.click("Edit Main")
   enter(tab, "Gangways", "1")
@@ -53,7 +55,9 @@ test "the rail across a gangway is higher, and spoils the seats beside it" {
 }
 
 test "the rails at a stand's end spoil a slanting view" {
-  tab = open_plan(usual_plan([Item { ..main_stand(Stand { rows: 4, row_length: 8 }), x: 1500 }]))
+  tab = open_plan(usual_plan([
+    Item { ..main_stand(Stand { rows: 4, row_length: 8, rise: 46 }), x: 1500 },
+  ]))
   expect figures(tab) == [32, 0, 0, 32]
   tab.click("Edit Main")
   tab.click("Rails")
@@ -72,7 +76,7 @@ test "one stand's barrier blocks another stand's view" {
 }
 
 test "barriers are drawn round three sides of the stand on the plan" {
-  tab = open_plan(usual_plan([main_stand(Stand { rows: 2, row_length: 10 })]))
+  tab = open_plan(usual_plan([main_stand(Stand { rows: 2, row_length: 10, rise: 46 })]))
   expect tab.count(css("#plan .barrier")) == 0
   tab.click("Edit Main")
   for (label, line) in [("Rails", css(".barrier.rails")), ("Panels", css(".barrier.panels"))] {
@@ -82,17 +86,17 @@ test "barriers are drawn round three sides of the stand on the plan" {
 }
 
 test "a copy has the same gangways and barriers, and each change to them can be undone" {
-  tab = open_plan(usual_plan([main_stand(Stand {})]))
+  tab = open_plan(usual_plan([main_stand(Stand { rise: 46 })]))
   tab.click("Edit Main")
   enter(tab, "Gangways", "2")
   tab.click("Panels")
   enter(tab, "Front barrier height", "0.95")
   tab.click("Copy")
-  fitted = main_stand(Stand { gangways: 2, barriers: :panels, front_barrier: 95 }).shape
+  fitted = main_stand(Stand { rise: 46, gangways: 2, barriers: :panels, front_barrier: 95 }).shape
   expect saved_plan(tab).items.map(item => item.shape) == [fitted, fitted]
   tab.click("Undo")
-  for stand in [Stand { gangways: 2, barriers: :panels }, Stand { gangways: 2 }, Stand {}] {
+  for (gangways, barriers) in [(2, Barriers.panels), (2, :absent), (0, :absent)] {
     tab.click("Undo")
-    expect saved_plan(tab).items == [main_stand(stand)]
+    expect saved_plan(tab).items == [main_stand(Stand { rise: 46, gangways, barriers })]
   }
 }

@@ -79,7 +79,7 @@ fn beside(stand: Item, right: F64, ahead: F64, shape: Shape) -> Item {
 test "each seat shows when it's clicked, with one of everything hard against its stand" {
   set_time_limit(240s)
   shape = Shape.stand(Stand { rows: 3, row_length: 4, is_staggered: true })
-  stand = Item { ..placed("Hemmed in", 0, -1500, shape), facing: each(0, 135) }
+  stand = placed("Hemmed in", 0, -1500, shape, facing: each(0, 135))
   tab = open_plan(
     plan_with(
       [:net],

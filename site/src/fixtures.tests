@@ -13,13 +13,14 @@ import ./rules/samples { mast, placed, showing_only_movable, usual_plan }
 
 with test_tabs
 
-const switch = "Only what I can move"
+const only_movable = "Only what I can move"
 
 fn chair(y: Int) -> Item {
   placed("Referee's chair", 0, y, :chair(Chair { height: 140 }))
 }
 
-// The arena that most of the owner's cases start from.
+// Two rows of 24 on the south side, behind a board that spoils every seat. The chair and a net post
+// spoil some of them too.
 fn boarded_plan(rise: Int = 46) -> Plan {
   usual_plan([
     placed("Main", 0, -1100, :stand(Stand { rows: 2, row_length: 24, rise })),
@@ -48,13 +49,13 @@ fn sit_in(tab: BrowserTab, row: Int, number: Int) -> List<Text> {
   shown[1..]
 }
 
-test "the switch takes the fixtures out of the table, and changes no figure" {
+test "Only what I can move takes the fixtures out of the table, and changes no figure" {
   tab = open_plan(boarded_plan())
-  expect not tab.is_checked(switch)
+  expect not tab.is_checked(only_movable)
   expect figures(tab) == [0, 40, 8, 48] and report_cells(tab) == all_rows
-  tab.click(switch)
+  tab.click(only_movable)
   expect figures(tab) == [0, 40, 8, 48] and report_cells(tab) == ["Board", "48", "22"]
-  tab.click(switch)
+  tab.click(only_movable)
   expect report_cells(tab) == all_rows and saved_plan(tab) == boarded_plan()
 }
 
@@ -68,7 +69,7 @@ test "a restricted seat gives just the reasons that can be acted on, here and in
     "The south net post hides the north-east corner.",
     behind_board,
   ]
-  tab.click(switch)
+  tab.click(only_movable)
   expect chosen_seat(tab) == ["Main, row 1, seat 1", "Restricted", behind_board]
   lines = download_seat_list(tab)
   expect lines.size == 48 and lines[0] == "Main,1,1,Restricted,{behind_board}"
@@ -76,7 +77,7 @@ test "a restricted seat gives just the reasons that can be acted on, here and in
 
 test "an unusable seat keeps all of its reasons" {
   tab = open_plan(boarded_plan())
-  if each(false, true) { tab.click(switch) }
+  if each(false, true) { tab.click(only_movable) }
   reasons: List<Text> = [
     "Most of the points are hidden, even with no crowd.",
     "Referee's chair hides the north-east corner.",
@@ -91,7 +92,7 @@ test "a seat that only fixtures restrict still names them" {
   tab = open_plan(boarded_plan())
   tab.click("Edit Board")
   tab.click("Remove")
-  tab.click(switch)
+  tab.click(only_movable)
   reasons: List<Text> = [
     "Referee's chair hides the north-east corner.",
     "The south net post hides the north-east corner.",
@@ -102,7 +103,7 @@ test "a seat that only fixtures restrict still names them" {
 
 test "heads can be moved" {
   tab = open_plan(boarded_plan(rise: 30))
-  tab.click(switch)
+  tab.click(only_movable)
   expect figures(tab) == [0, 40, 8, 48]
   expect report_cells(tab) == ["Board", "48", "10", "Heads in Main", "20", "0"]
   shown: List<Text> = [
@@ -111,7 +112,7 @@ test "heads can be moved" {
     "The spectator in row 1, seat 11 hides the south-west corner.",
   ]
   expect sit_in(tab, 2, 12) == shown
-  tab.click(switch)
+  tab.click(only_movable)
   expect chosen_seat(tab)[1..] == shown + ["Referee's chair hides the top of the net."]
 }
 
@@ -119,22 +120,22 @@ test "a chair is a fixture whatever it's called, and nothing else is" {
   tab = open_plan(boarded_plan())
   enter_for(tab, "Referee's chair", "Name", "Umpire")
   enter_for(tab, "Board", "Name", "Referee's chair")
-  tab.click(switch)
+  tab.click(only_movable)
   expect report_cells(tab) == ["Referee's chair", "48", "22"]
   expect sit_in(tab, 1, 1)
     == ["Restricted", "Referee's chair hides the south-west corner and the south-east corner."]
 }
 
-test "an empty table says whether the switch emptied it" {
+test "an empty table says whether Only what I can move emptied it" {
   tab = open_plan(chair_in_row_plan())
-  tab.click(switch)
+  tab.click(only_movable)
   expect figures(tab) == [2, 0, 2, 4] and tab.count(css(".obstacle")) == 0
   expect tab.is_visible("Nothing that you can move spoils any seat.")
   expect download_seat_list(tab)[1..3]
     == [2, 3].map(seat => "Main,1,{seat},Unusable,Referee's chair takes up this seat's room.")
   tab.click("Edit Referee's chair")
   tab.click("Remove")
-  expect tab.is_checked(switch) and tab.is_visible("Nothing spoils any seat.")
+  expect tab.is_checked(only_movable) and tab.is_visible("Nothing spoils any seat.")
 }
 
 test "the bars are measured against the worst obstacle that's shown" {
@@ -143,23 +144,23 @@ test "the bars are measured against the worst obstacle that's shown" {
   before = report_cells(tab)
   full = tab.bounding_boxes(css(".obstacle"))[0].width
   expect Set.of([before[0], before[3]]) == Set.of(["Net posts", "Referee's chair"])
-  tab.click(switch)
+  tab.click(only_movable)
   expect report_cells(tab) == before[6..]
   seats = before[6..].chunks(3).map(row => row[1].to_int() else panic("not a number"))
   expect tab.bounding_boxes(css(".obstacle .bar")).map(bar => (100.0 * bar.width / full).round())
     == seats.map(count => F64(100 * count / seats[0]))
 }
 
-test "a fixture's seats are no longer picked out, however the switch is turned on" {
+test "a fixture's seats are no longer picked out, however Only what I can move is turned on" {
   (name, seats) = each(("Net posts", 6), ("Referee's chair", 26))
   tab = open_plan(boarded_plan())
-  for control in [switch, "Redo"] {
+  for control in [only_movable, "Redo"] {
     tab.click(name)
     expect seat_marks(tab, "Main", "lit").sum() == seats
     tab.click(control)
-    expect tab.is_checked(switch) and not is_any_picked_out(tab)
+    expect tab.is_checked(only_movable) and not is_any_picked_out(tab)
     tab.click("Undo")
-    expect not tab.is_checked(switch)
+    expect not tab.is_checked(only_movable)
       and report_cells(tab) == all_rows
       and not is_any_picked_out(tab)
   }
@@ -168,7 +169,7 @@ test "a fixture's seats are no longer picked out, however the switch is turned o
 test "any other obstacle's seats stay picked out" {
   tab = open_plan(boarded_plan())
   tab.click(css(".obstacle", text: "Board"))
-  tab.click(switch)
+  tab.click(only_movable)
   expect seat_marks(tab, "Main", "lit") == [0, 40, 8]
 }
 
@@ -182,14 +183,14 @@ fn the_rest(tab: BrowserTab) -> (List<TestColor>, Int, List<Text>) {
   (colors, tab.count(css(".mark.hidden")), texts)
 }
 
-test "the view from a seat, the warnings and the Stands tab are the same either way" {
+test "the view from a seat, the warnings and the Stands tab ignore Only what I can move" {
   set_time_limit(120s)
   var plan = boarded_plan()
   _ = plan.add(mast(0, 700))
   tab = open_plan(plan)
   _ = sit_in(tab, 1, 1)
   before = the_rest(tab)
-  tab.click(switch)
+  tab.click(only_movable)
   expect the_rest(tab) == before and before.1 == 3 and warnings(tab).size == 1
 }
 
@@ -203,27 +204,27 @@ fn with_better_heights(plan: Plan) -> Plan {
   found
 }
 
-test "the search finds the same heights either way" {
+test "the search finds the same heights with Only what I can move on and off" {
   set_time_limit(120s)
   expect with_better_heights(showing_only_movable(boarded_plan()))
     == showing_only_movable(with_better_heights(boarded_plan()))
 }
 
-test "the switch is still on after a reload, and in a downloaded plan" {
+test "Only what I can move is still on after a reload, and in a downloaded plan" {
   tab = open_plan(boarded_plan())
-  tab.click(switch)
+  tab.click(only_movable)
   tab.reload()
-  expect tab.is_checked(switch) and report_cells(tab) == ["Board", "48", "22"]
+  expect tab.is_checked(only_movable) and report_cells(tab) == ["Board", "48", "22"]
   file = download_plan(tab)
   start_from(tab, "Empty sand")
-  expect not tab.is_checked(switch)
+  expect not tab.is_checked(only_movable)
   open_file(tab, file.name, file.text())
-  expect tab.is_checked(switch) and saved_plan(tab) == showing_only_movable(boarded_plan())
+  expect tab.is_checked(only_movable) and saved_plan(tab) == showing_only_movable(boarded_plan())
 }
 
-test "the switch is off in an old file and in every example" {
+test "Only what I can move is off in an old file and in every example" {
   tab = open_plan(showing_only_movable(small_plan()))
   open_file(tab, "harbour.json", old_harbour_file)
-  expect not tab.is_checked(switch) and figures(tab) == [969, 463, 16, 1448]
+  expect not tab.is_checked(only_movable) and figures(tab) == [969, 463, 16, 1448]
   expect Example.all.all(example => not example.plan().shows_only_movable)
 }

@@ -26,7 +26,9 @@ test "gangways widen a stand, and its settings say how wide it is" {
 
 // From the east, there are 2 seats, a gangway, 5 seats, a gangway and 3 seats.
 test "gangways are drawn on the plan, and the seats beside them keep their numbers" {
-  tab = open_plan(usual_plan([main_stand(Stand { rows: 3, row_length: 10, gangways: 2 })]))
+  tab = open_plan(usual_plan([
+    main_stand(Stand { rows: 3, row_length: 10, rise: 46, gangways: 2 }),
+  ]))
   for at, left in ["-270", "100"] {
     gangway = css(".item rect:nth-of-type({at + 2}).gangway")
     expect ["x", "width", "height"].map(name => tab.attribute(gangway, name) else "")

@@ -2,7 +2,7 @@
 import test_tabs { becomes_true, wait }
 import ./helpers { figures, open_plan, saved_plan, small_plan, warnings }
 import ./rules/item { Board, Item, Stand }
-import ./rules/samples { on_north_side, usual_plan }
+import ./rules/samples { main_stand, on_north_side, usual_plan }
 
 with test_tabs
 
@@ -60,7 +60,7 @@ test "the search may shut a gangway, but not if the plan requires a way out" {
     each((false, 140, 45, [10, 6, 0, 16]), (true, 100, 40, [6, 10, 0, 16]))
   stand = Stand { rows: 2, row_length: 8, base: 60, rise: 30, gangways: 1 }
   var plan = usual_plan([
-    on_north_side("Main", 1100, :stand(stand)),
+    main_stand(stand),
     on_north_side("Wall", 920, :board(Board { width: 2000, height: 160 })),
     Item { ..on_north_side("Banner", 1300, :board(Board { lift: 360 })), facing: 90 },
   ])

@@ -1,7 +1,7 @@
 // Finding out about seats with no pointer.
 import test_tabs { BrowserTab, css }
 import ./helpers { open_plan, small_plan }
-import ./rules/item { Item, Stand }
+import ./rules/item { Stand }
 import ./rules/samples { placed, plan_with }
 
 with test_tabs
@@ -43,7 +43,7 @@ test "the keys alone show every seat, whether it's clear, in a turned stand or u
     [:net],
     [
       placed("Clear", 300, -1000, :stand(pair)),
-      Item { ..placed("Turned", 1500, 0, :stand(pair)), facing: 270 },
+      placed("Turned", 1500, 0, :stand(pair), facing: 270),
       placed("Unusable", -1000, 600, :stand(pair)),
     ],
   )

@@ -1,7 +1,7 @@
 // The model in three dimensions.
 import test_tabs { BrowserTab, css, wait }
 import ./helpers { open_plan, small_plan }
-import ./rules/item { Item, Stand }
+import ./rules/item { Stand }
 import ./rules/samples { placed, plan_with }
 
 with test_tabs
@@ -32,7 +32,7 @@ test "clicking a spectator takes their seat, and dragging only turns the model" 
 }
 
 test "clicking a spectator's body takes their seat, and not the one in front" {
-  stand = Item { ..placed("North", 400, 1100, :stand(Stand { rise: 50 })), facing: 200 }
+  stand = placed("North", 400, 1100, :stand(Stand { rise: 50 }), facing: 200)
   tab = open_plan(plan_with([:net], [stand]))
   tab.click("3D")
   tab.click("Row behind")

@@ -56,7 +56,7 @@ test "a warning about a whole plan of long names fits a phone, and covers none o
 
 test "a shut gangway is marked and named with all that shuts it, beside the other warning" {
   tab = open_plan(usual_plan([
-    main_stand(Stand { rows: 4, row_length: 20, gangways: 2 }),
+    main_stand(Stand { rows: 4, row_length: 20, rise: 46, gangways: 2 }),
     mast(-285, 1380),
     placed("Chair", -310, 1150, :chair(Chair {})),
     Item { ..mast(0, 0), name: "Camera" },
@@ -70,7 +70,7 @@ test "a shut gangway is marked and named with all that shuts it, beside the othe
 }
 
 test "the warning of a shut gangway follows a drag without moving the plan" {
-  tab = open_plan(usual_plan([main_stand(Stand { gangways: 1 }), mast(0, 1300)]))
+  tab = open_plan(usual_plan([main_stand(Stand { rise: 46, gangways: 1 }), mast(0, 1300)]))
   expect warnings(tab) == ["Gangway 1 of Main is shut by Mast."]
   court = tab.bounding_box(css("#plan .court rect"))
   point_on_site(tab, 0, 1300)

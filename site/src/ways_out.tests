@@ -10,12 +10,12 @@ import ./rules/samples { main_stand, mast, requiring_way_out, usual_plan }
 
 with test_tabs
 
-const switch = "Require a way out"
+const require_way_out = "Require a way out"
 
-test "with the switch on, a seat is unusable unless it's within 14 of a gangway" {
-  tab = open_plan(usual_plan([main_stand(Stand { rows: 2, row_length: 44 })]))
-  expect not tab.is_checked(switch)
-  tab.click(switch)
+test "with Require a way out on, a seat is unusable unless it's within 14 of a gangway" {
+  tab = open_plan(usual_plan([main_stand(Stand { rows: 2, row_length: 44, rise: 46 })]))
+  expect not tab.is_checked(require_way_out)
+  tab.click(require_way_out)
   expect figures(tab) == [0, 0, 88, 88] and report_cells(tab) == ["No way out", "88", "88"]
   tab.click("No way out")
   expect chosen_seat(tab)[1..] == ["Unusable", "This seat has no way out."]
@@ -23,22 +23,22 @@ test "with the switch on, a seat is unusable unless it's within 14 of a gangway"
   expect figures(tab) == [86, 2, 0, 88]
   enter_for(tab, "Main", "Gangways", "1")
   expect figures(tab) == [50, 6, 32, 88]
-  tab.click(switch)
+  tab.click(require_way_out)
   expect figures(tab) == [82, 6, 0, 88]
   tab.click("Undo")
-  expect figures(tab) == [50, 6, 32, 88] and tab.is_checked(switch)
+  expect figures(tab) == [50, 6, 32, 88] and tab.is_checked(require_way_out)
 }
 
-const four_rows = main_stand(Stand { rows: 4, row_length: 20, gangways: 1 })
+const four_rows = main_stand(Stand { rows: 4, row_length: 20, rise: 46, gangways: 1 })
 const shut_by_mast = "Gangway 1 of Main is shut by Mast."
 
-test "a shut gangway takes its seats off sale with the switch on, and otherwise only warns" {
+test "a shut gangway takes its seats off sale if a way out is required, and otherwise only warns" {
   tab = open_plan(requiring_way_out([four_rows, mast(0, 1445)]))
   expect figures(tab) == [78, 2, 0, 80] and warnings(tab).is_empty()
   enter_for(tab, "Mast", "North of centre", "14.44")
   expect figures(tab) == [0, 0, 80, 80] and report_cells(tab) == ["No way out", "80", "80"]
   expect warnings(tab) == [shut_by_mast]
-  tab.click(switch)
+  tab.click(require_way_out)
   expect figures(tab) == [78, 2, 0, 80] and warnings(tab) == [shut_by_mast]
 }
 
@@ -53,7 +53,7 @@ test "an old file opens as it was, and keeps new settings through a reload and a
   set_time_limit(120s)
   tab = open_plan(requiring_way_out([]))
   open_file(tab, "harbour.json", old_harbour_file)
-  expect figures(tab) == [969, 463, 16, 1448] and not tab.is_checked(switch)
+  expect figures(tab) == [969, 463, 16, 1448] and not tab.is_checked(require_way_out)
   for at, name in [
     "North stand", "South stand", "West stand", "East stand", "Sunset corner", "Sunrise corner",
   ] {
@@ -63,7 +63,7 @@ test "an old file opens as it was, and keeps new settings through a reload and a
     tab.click("All items")
   }
 
-  tab.click(switch)
+  tab.click(require_way_out)
   fitted = [915, 497, 36, 1448]
   expect figures(tab) == fitted and warnings(tab).is_empty()
   expect download_seat_list(tab).filter(line => line.contains("no way out"))
@@ -74,7 +74,7 @@ test "an old file opens as it was, and keeps new settings through a reload and a
   before = saved_plan(tab)
   file = download_plan(tab)
   start_from(tab, "Empty sand")
-  expect not tab.is_checked(switch)
+  expect not tab.is_checked(require_way_out)
   open_file(tab, file.name, file.text())
   expect figures(tab) == fitted and saved_plan(tab) == before
 }

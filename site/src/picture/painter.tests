@@ -95,7 +95,7 @@ fn draw_intruder(edit rng: Rng, eye: Vector) -> Item {
   }
 
   facing = if rng.chance(0.5) { 90 * rng.below(4) } else { rng.below(360) }
-  at_eye = Item { ..placed("Intruder", nearest(eye.x), nearest(eye.y), shape), facing }
+  at_eye = placed("Intruder", nearest(eye.x), nearest(eye.y), shape, facing: facing)
   ahead = (if rng.chance(0.5) { reach } else { -reach }) + rng.between(-3, 3)
   spot = pose_of(at_eye).spot(F64(rng.between(-20, 20)), F64(ahead), 0.0)
   Item { ..at_eye, x: nearest(spot.x), y: nearest(spot.y) }

@@ -44,7 +44,7 @@ fn draw_shape(edit rng: Rng) -> Shape {
 
 // Puts the shape so far from the court's middle, on the side from which the court is at `bearing`.
 fn ringside(shape: Shape, bearing: Bearing, distance: Int) -> Item {
-  item = Item { ..placed("Drawn", 0, 0, shape), facing: bearing }
+  item = placed("Drawn", 0, 0, shape, facing: bearing)
   spot = pose_of(item).spot(0.0, -F64(distance), 0.0)
   Item { ..item, x: spot.x.to_int_clamped(-5000, 5000), y: spot.y.to_int_clamped(-5000, 5000) }
 }
@@ -124,7 +124,8 @@ table kind_of(verdict: Verdict) -> Str {
   :unusable(:no_way_out)    => "no way out"
 }
 
-// Without this, the test above could pass by drawing dull arenas, or by never being sure.
+// Without the next two tests, the audit could agree with every drawn arena because they're all
+// dull, or because it's never sure.
 test "drawn arenas have many seats with each verdict, and few are too close to call" {
   set_time_limit(120s)
   var rng = random.new(2027), score = Score {}, seen = Map<Text, Int>()

@@ -5,7 +5,8 @@ import ./item { Board, max_items }
 import ./samples { main_stand, mast, placed, usual_plan }
 
 // Its gangway is from 60 cm west to 60 cm east, and from 1100 to 1420 cm north.
-const stand = main_stand(Stand { rows: 4, row_length: 20, gangways: 1, barriers: :panels })
+const stand =
+  main_stand(Stand { rows: 4, row_length: 20, rise: 46, gangways: 1, barriers: :panels })
 
 fn is_shut_by(other: Item) -> Bool { not closures_of(usual_plan([stand, other])).is_empty() }
 

@@ -31,7 +31,7 @@ test "turning a whole arena half way round changes no count" {
   expect count_seats(Survey(turned).findings) == count_seats(Survey(plan).findings)
 }
 
-test "the examples have the figures that the owner knows" {
+test "each example has its known counts" {
   expect Example.all.map(example => count_seats(Survey(example.plan()).findings)) == [
     Counts { clear: 969, restricted: 463, unusable: 16 },
     Counts { clear: 60, restricted: 210, unusable: 0 },
@@ -41,7 +41,7 @@ test "the examples have the figures that the owner knows" {
   ]
 }
 
-test "the marina has gangways, barriers and the switch, and a way out for every seat" {
+test "the marina has gangways, barriers and Require a way out, and a way out for every seat" {
   plan = Example.marina.plan()
   expect plan.requires_way_out and closures_of(plan).is_empty()
   expect seats_with_way_out(plan, Plots(plan)).size == plan.seat_count()

@@ -1,4 +1,4 @@
-// Compares whole arenas with the switch on and off.
+// Compares whole arenas with Only what I can move on and off.
 import random
 import ./arenas { draw_fitted_plan }
 import ./examples { Example }
@@ -39,7 +39,7 @@ fn compare_on_and_off(off: Plan) -> (Int, Int) {
   (cut_down, only_fixtures)
 }
 
-test "in drawn arenas, the switch changes no verdict, and cuts only the fixtures' sentences" {
+test "in drawn arenas, Only what I can move changes no verdict, and cuts only fixtures' sentences" {
   set_time_limit(120s)
   var rng = random.new(17)
   seen = List.filled_by(60, _ => compare_on_and_off(draw_fitted_plan(edit rng, 12)))
@@ -47,7 +47,7 @@ test "in drawn arenas, the switch changes no verdict, and cuts only the fixtures
 }
 
 // In the marina, nothing else blocks any of the seats that a fixture does.
-test "the same goes for the examples" {
+test "in the examples, Only what I can move changes no verdict, and cuts only fixtures' sentences" {
   set_time_limit(120s)
   expect Example.all.map(example => compare_on_and_off(example.plan()))
     == [(37, 120), (18, 4), (28, 246), (0, 116), (0, 0)]

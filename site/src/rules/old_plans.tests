@@ -22,7 +22,7 @@ test "an old file opens with the same answer for every seat" {
   expect fingerprint([plan]) == "6aac64d4f78435c42870f9b44233732f3e352028acb4be7bb6107625679d9aad"
 }
 
-test "so do drawn arenas that have only the old settings" {
+test "drawn arenas that have only the old settings keep the same answer for every seat" {
   var rng = random.new(14)
   expect fingerprint(List.filled_by(40, _ => draw_plan(edit rng, 20)))
     == "f157ae18a60ec09c08703437a0c5527a6c4c9221ed7102c8fde21fccd7eee449"

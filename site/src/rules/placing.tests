@@ -90,7 +90,7 @@ test "drawn sites take many things, and then run out of room" {
 // The stand is 8 m wide and 6 m deep, and the sand is 6 m deep on each side of the free zone.
 test "a thing fits where it touches both the free zone and the site's edge" {
   (rows, tread, place) = each((6, 100, (0, -900, 0)), (7, 86, (0, -1100, 0)))
-  stand = Item { ..placed("Far", 0, 1100, :stand(Stand { rows, tread })), facing: 180 }
+  stand = placed("Far", 0, 1100, :stand(Stand { rows, tread }), facing: 180)
   var plan = usual_plan([stand])
   plan.site = Site { length: 30, width: 30 }
   expect place_of(copy_of(stand, plan)) == place
@@ -100,10 +100,9 @@ test "a thing fits where it touches both the free zone and the site's edge" {
 test "a chair goes in the free zone if that's all there is, but keeps off the court and the net" {
   wall = Shape.stand(Stand { rows: 8, row_length: 60 })
   var plan = usual_plan(
-    [(0, -900, 0), (0, 900, 180), (-1300, 0, 90), (1300, 0, 270)].map(((x, y, facing)) => Item {
-      ..placed("Wall {facing}", x, y, wall),
-      facing,
-    })
+    [(0, -900, 0), (0, 900, 180), (-1300, 0, 90), (1300, 0, 270)].map(
+      ((x, y, facing)) => placed("Wall {facing}", x, y, wall, facing: facing)
+    )
   )
   plan.site = Site { length: 30, width: 30 }
   for _ in 0..20 {

@@ -1,16 +1,15 @@
-import ./item { Shape, Stand, Board }
+import ./item { Stand, Board }
+import ./samples { placed }
 
-fn sample(name: Str, shape: Shape) -> Item { Item { id: 1, name, x: 0, y: 0, facing: 0, shape } }
-
-const largest = sample("Largest", :stand(Stand { rows: 24, row_length: 60 }))
+const largest = placed("Largest", 0, 0, :stand(Stand { rows: 24, row_length: 60 }))
 
 test "each item gets an id of its own, until the plan is full" {
   var plan = Plan("Week 1")
   for id in 1..=max_items {
-    expect plan.add(sample("Board {id}", :board(Board {}))) == id
+    expect plan.add(placed("Board {id}", 0, 0, :board(Board {}))) == id
   }
 
-  expect plan.add(sample("Board", :board(Board {}))) fails Refusal.too_many_items
+  expect plan.add(placed("Board", 0, 0, :board(Board {}))) fails Refusal.too_many_items
   plan.remove(7)
   expect plan.item(7) is none
   expect plan.add(largest) == 7
@@ -20,20 +19,20 @@ test "a stand can't be added or grown past the limit on seats" {
   var plan = Plan("Week 1")
   for at in 0..5 { _ = plan.add(Item { ..largest, name: "Stand {at}" }) }
   expect plan.add(largest) fails Refusal.too_many_seats
-  id = plan.add(sample("Smaller", :stand(Stand { rows: 20, row_length: 40 })))
+  id = plan.add(placed("Smaller", 0, 0, :stand(Stand { rows: 20, row_length: 40 })))
   expect plan.seat_count() == 8000
   expect plan.update(Item { ..largest, id }) fails Refusal.too_many_seats
-  plan.update(Item { ..sample("Smaller", :stand(Stand { rows: 2, row_length: 5 })), id })
+  plan.update(Item { ..placed("Smaller", 0, 0, :stand(Stand { rows: 2, row_length: 5 })), id })
   expect plan.seat_count() == 7210
 }
 
 test "a name is refused just while another item has it" {
   var plan = Plan("Largest")
   _ = plan.add(largest)
-  id = plan.add(sample("Board", :board(Board {})))
+  id = plan.add(placed("Board", 0, 0, :board(Board {})))
   expect plan.add(largest) fails Refusal.name_taken
   expect plan.update(Item { ..largest, id }) fails Refusal.name_taken
-  plan.update(sample("Largest", :board(Board {})))
+  plan.update(placed("Largest", 0, 0, :board(Board {})))
   plan.remove(1)
   plan.update(Item { ..largest, id })
   expect plan.items == [Item { ..largest, id }]
@@ -53,7 +52,7 @@ test "the last court point can't be dropped" {
 test "a saved plan reads back, unless it breaks a rule" {
   var plan = Plan("Week 1")
   _ = plan.add(largest)
-  _ = plan.add(sample("Board", :board(Board {})))
+  _ = plan.add(placed("Board", 0, 0, :board(Board {})))
   text = json.encode(plan)
   expect json.try_decode<Plan>(text) == plan
   expect json.try_decode<Plan>(text.replace(`"id":2`, `"id":1`)) is none

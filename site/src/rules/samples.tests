@@ -1,5 +1,6 @@
 // Small arenas whose answers can be worked out by hand.
 import ./court { CourtPoint }
+import ./frame { Bearing }
 import ./item { Item, Shape, Stand, Tower }
 import ./plan { Plan }
 
@@ -24,9 +25,10 @@ pub fn plan_with(points: [CourtPoint], items: [Item]) -> Plan {
   plan
 }
 
-// Something on the south side that faces the court.
-pub fn placed(name: Str, x: Int, y: Int, shape: Shape) -> Item {
-  Item { id: 1, name, x, y, facing: 0, shape }
+// An item at any place, in centimetres east and north. It faces north unless it's told otherwise,
+// and gets an id of its own when it's added to a plan.
+pub fn placed(name: Str, x: Int, y: Int, shape: Shape, facing: Bearing = 0) -> Item {
+  Item { id: 1, name, x, y, facing, shape }
 }
 
 // A stand whose right-hand seats are in line with the middle of the east half, at x = 4 m.
@@ -36,16 +38,14 @@ pub fn south_stand(stand: Stand) -> Item {
 
 // Something on the north side that faces the court.
 pub fn on_north_side(name: Str, y: Int, shape: Shape) -> Item {
-  Item { ..placed(name, 0, y, shape), facing: 180 }
+  placed(name, 0, y, shape, facing: 180)
 }
 
 // A plan with the seven usual points.
 pub fn usual_plan(items: [Item]) -> Plan { plan_with(Plan("Sample").points, items) }
 
-// The stand that most of the owner's cases start from.
-pub fn main_stand(stand: Stand) -> Item {
-  on_north_side("Main", 1100, :stand(Stand { ..stand, rise: 46 }))
-}
+// A stand named Main, in the middle of the north side and 2 m outside the free zone.
+pub fn main_stand(stand: Stand) -> Item { on_north_side("Main", 1100, :stand(stand)) }
 
 pub fn mast(x: Int, y: Int) -> Item {
   placed("Mast", x, y, :tower(Tower { width: 50, height: 600 }))

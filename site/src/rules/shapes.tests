@@ -1,9 +1,8 @@
 import ./geometry { Line, Point }
+import ./samples { placed }
 import ./scene { sources_on }
 import ./item { Shape }
 import ./seating { SeatId, seats_of }
-
-fn at_middle(shape: Shape) -> Item { Item { id: 1, name: "Sample", x: 0, y: 0, facing: 0, shape } }
 
 // What a level line from south to north touches.
 fn met_by(scene: [Body], x: Int, z: Int) -> List<Source> {
@@ -11,7 +10,7 @@ fn met_by(scene: [Body], x: Int, z: Int) -> List<Source> {
 }
 
 fn hides(shape: Shape, x: Int, z: Int) -> Bool {
-  not met_by([body_of(at_middle(shape))], x, z).is_empty()
+  not met_by([body_of(placed("Sample", 0, 0, shape))], x, z).is_empty()
 }
 
 test "a board hides just its own width and height" {
@@ -47,7 +46,7 @@ test "a stand is solid up to its back bench" {
 }
 
 test "a head reaches 12 cm above the eyes, a cap 15 and a sun hat 18" {
-  seats = seats_of(at_middle(:stand(Stand { rows: 1, row_length: 2, base: 0 })))
+  seats = seats_of(placed("Sample", 0, 0, :stand(Stand { rows: 1, row_length: 2, base: 0 })))
   second = Source.spectator(SeatId { stand: 1, row: 1, number: 2 })
   for (headwear, top) in [(Headwear.bare, 132), (:caps, 135), (:sun_hats, 138)] {
     crowd = crowd_in(seats, headwear)
@@ -60,7 +59,7 @@ test "a head reaches 12 cm above the eyes, a cap 15 and a sun hat 18" {
 // How many centimetres wide and deep someone is at this height above the floor, found by moving a
 // level line across them from the front and from the side.
 fn girth(headwear: Headwear, z: Int) -> (Int, Int) {
-  seats = seats_of(at_middle(:stand(Stand { rows: 1, row_length: 2, base: 0 })))
+  seats = seats_of(placed("Sample", 0, 0, :stand(Stand { rows: 1, row_length: 2, base: 0 })))
   crowd = crowd_in(seats[..1], headwear)
   var wide = List<Int>(), deep = List<Int>()
   for at in -100..=100 {
@@ -89,7 +88,7 @@ test girth {
 }
 
 test "the crowd has a body for each stand and a group for each row" {
-  first = at_middle(:stand(Stand { rows: 3, row_length: 2 }))
+  first = placed("Sample", 0, 0, :stand(Stand { rows: 3, row_length: 2 }))
   second = Item { ..first, id: 2, x: 900, shape: :stand(Stand { rows: 1, row_length: 5 }) }
   crowd = crowd_in(seats_of(first) + seats_of(second), :bare)
   expect crowd.map(body => body.frame.x) == [0, 900]
@@ -97,7 +96,7 @@ test "the crowd has a body for each stand and a group for each row" {
 }
 
 test "two stands of one row each keep their own crowds" {
-  first = at_middle(:stand(Stand { rows: 1, row_length: 2, base: 0 }))
+  first = placed("Sample", 0, 0, :stand(Stand { rows: 1, row_length: 2, base: 0 }))
   crowd = crowd_in(seats_of(first) + seats_of(Item { ..first, id: 2, x: 900 }), :bare)
   expect met_by(crowd, 25, 120) == [Source.spectator(SeatId { stand: 1, row: 1, number: 2 })]
   expect met_by(crowd, 925, 120) == [Source.spectator(SeatId { stand: 2, row: 1, number: 2 })]

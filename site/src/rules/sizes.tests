@@ -73,7 +73,7 @@ test "at every bearing, the eyes in the largest stand are where trigonometry put
   }
 
   for facing in 0..360 {
-    item = Item { ..placed("Largest", 5000, -4321, :stand(largest)), facing }
+    item = placed("Largest", 5000, -4321, :stand(largest), facing: facing)
     (seats, sitters) = (seats_of(item), sitters_of(item))
     for at in [0, 29, 59, 750, 1380, 1439] {
       (eye, sitter) = (seats[at].eye(), sitters[at])

@@ -1,4 +1,4 @@
-import ./item { Board, Item, Stand, Tower }
+import ./item { Board, Item, Shape, Stand, Tower }
 import ./plan { Headwear }
 import ./samples { placed, plan_with, south_stand }
 
@@ -62,11 +62,8 @@ test "a sun hat's brim hides what can be seen past a bare head" {
 // The line runs along x = 4 m. Turned by 60 degrees, a board that's 2 m by 12 cm reaches
 // 100 × cos 60 + 6 × sin 60 = 55.2 cm to either side.
 test "a turned board hides the point only if its corner reaches the line" {
-  board = Item {
-    ..placed("Board", 0, -700, :board(Board { width: 200, height: 200 })),
-    facing: each(60, 120, 240, 300),
-  }
-
+  shape = Shape.board(Board { width: 200, height: 200 })
+  board = placed("Board", 0, -700, shape, facing: each(60, 120, 240, 300))
   hidden = Verdict.restricted([Blockage { point: :east_half, by: :item(2) }])
   for (x, verdict) in [(344, Verdict.clear), (345, hidden), (455, hidden), (456, :clear)] {
     expect verdicts([:east_half, :net], [south_stand(pair), Item { ..board, x }])[1] == verdict
@@ -79,10 +76,7 @@ test "a turned board hides the point only if its corner reaches the line" {
 // head of 232 cm, those have to be above 232 × 1281 / 1201 = 247.5 cm, which is a rise of 28.
 test "in a turned stand, the head in front restricts a seat until the rise lifts the eyes over it" {
   for (rise, verdict) in [(27, behind_neighbour), (28, :clear)] {
-    stand = Item {
-      ..placed("Corner", -200, -989, :stand(Stand { ..pair, rows: 2, rise })),
-      facing: 30,
-    }
+    stand = placed("Corner", -200, -989, :stand(Stand { ..pair, rows: 2, rise }), facing: 30)
 
     expect verdicts([:east_half], [stand])[3] == verdict
   }
@@ -109,7 +103,7 @@ test "the free zone and the sand end at the very centimetre on the other three s
     (sand - 77, Verdict.clear),
     (sand - 76, Verdict.unusable(:off_site)),
   ] {
-    stand = Item { ..placed("Stand", east * out, north * out, :stand(pair)), facing }
+    stand = placed("Stand", east * out, north * out, :stand(pair), facing: facing)
     expect verdicts([:east_half], [stand]) == [verdict, verdict]
   }
 }
@@ -185,7 +179,7 @@ test "a seat needs 23 cm on each side of its middle" {
 // The second stand is 61 × cos 30 + 90 × sin 30 = 97.8 cm to the right of the first, so its seat 1
 // takes from 49.8 cm, and the first stand reaches to 50. A quick first test once missed this.
 test "a seat that's only just in the middle row of another stand is unusable" {
-  first = Item { ..placed("First", 0, -1500, :stand(Stand { ..pair, rows: 3 })), facing: 30 }
+  first = placed("First", 0, -1500, :stand(Stand { ..pair, rows: 3 }), facing: 30)
   second = Item { ..first, name: "Second", x: 61, y: -1590, shape: :stand(pair) }
   expect verdicts([:net], [first, second])[6] == :unusable(:built_over([1]))
 }
@@ -201,7 +195,7 @@ test "each row faces away from the very centimetre at which its eyes pass the co
   (east, north, facing) = each((0, 1, 0), (1, 0, 90), (0, -1, 180), (-1, 0, 270))
   for (past, rows) in [(45, 0), (46, 1), (125, 1), (126, 2), (205, 2), (206, 3)] {
     (x, y) = (east * past + north * 1500, north * past + east * 1500)
-    stand = Item { ..placed("Side on", x, y, :stand(Stand { ..pair, rows: 3 })), facing }
+    stand = placed("Side on", x, y, :stand(Stand { ..pair, rows: 3 }), facing: facing)
     expect verdicts([:net], [stand]).map(verdict => verdict == :unusable(:facing_away))
       == List.filled_by(6, at => at < rows * 2)
   }

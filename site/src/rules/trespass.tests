@@ -18,7 +18,7 @@ test "an outline may touch the free zone's edge, but not cross it by a centimetr
   ] {
     for inward in [0, 1] {
       out = edge + reach - inward
-      item = Item { ..placed("Thing", east * out, north * out, shape), facing }
+      item = placed("Thing", east * out, north * out, shape, facing: facing)
       expect trespassers(usual_plan([item])).size == inward
     }
   }
@@ -28,7 +28,7 @@ test "an outline may touch the free zone's edge, but not cross it by a centimetr
 test "a stand's outline includes its gangways and the strips under its barriers" {
   stand = Stand { rows: 1, row_length: 2, gangways: 1, barriers: :rails }
   for (y, count) in [(-1015, 0), (-1014, 1)] {
-    item = Item { ..placed("Stand", 0, y, :stand(stand)), facing: 90 }
+    item = placed("Stand", 0, y, :stand(stand), facing: 90)
     expect trespassers(usual_plan([item])).size == count
   }
 }

@@ -20,12 +20,12 @@ fn in_rows(rows: [Int], first: Int, last: Int) -> List<(Int, Int)> {
 }
 
 test "the 14th seat from a gangway has a way out, and the 15th hasn't" {
-  expect trapped([main_stand(Stand { rows: 2, row_length: 44, gangways: 1 })])
+  expect trapped([main_stand(Stand { rows: 2, row_length: 44, rise: 46, gangways: 1 })])
     == [1, 2].flat_map(row => in_rows([row], 1, 8) + in_rows([row], 37, 44))
 }
 
 test "a seat that's built over cuts off those beyond it, and a shut gangway its end block" {
-  stand = Stand { rows: 4, row_length: 20, gangways: 1 }
+  stand = Stand { rows: 4, row_length: 20, rise: 46, gangways: 1 }
   expect trapped([main_stand(stand), mast(285, 1380)]) == in_rows([4], 1, 5)
   expect trapped([main_stand(Stand { ..stand, gangways: 2 }), mast(285, 1380)])
     == in_rows([1, 2, 3, 4], 1, 5)
