@@ -1,5 +1,6 @@
 // The setting: sky, sea, sand and the court's markings. None of it can hide a court point.
-import ../rules/court { free_zone, half_length, half_width, net_bottom, net_top, post_offset }
+import ../rules/court { half_length, half_width, net_bottom, net_top, post_offset }
+import ../rules/ground { edge_of, free_zone }
 import ../rules/plan { Site }
 import ./camera { Vector }
 import ./raster { Color, Raster, rgb }
@@ -28,7 +29,8 @@ fn either_way(reach: Int) -> (F64, F64) { (F64(-reach), F64(reach)) }
 pub fn paint_beach(edit raster: Raster, site: Site) {
   raster.fill_backdrop(backdrop)
   paint_clouds(edit raster)
-  shore = F64(-site.width * 50 - 150)
+  edge = edge_of(site)
+  shore = F64(-edge.north - 150)
   bands = [
     (0.0, 0xd5bf90), (300.0, 0xf4fbfa), (380.0, 0x7fd6d0), (1100.0, 0x45bcc8), (3500.0, 0x2398b8),
     (16000.0, 0x1b7ba6),
@@ -37,13 +39,8 @@ pub fn paint_beach(edit raster: Raster, site: Site) {
     lay(edit raster, (-far, far), (-far, shore - out), rgb(color))
   }
 
-  lay(edit raster, either_way(site.length * 50), either_way(site.width * 50), rgb(0xefdfb4))
-  lay(
-    edit raster,
-    either_way(half_length + free_zone),
-    either_way(half_width + free_zone),
-    rgb(0xf8ebc6),
-  )
+  lay(edit raster, either_way(edge.east), either_way(edge.north), rgb(0xefdfb4))
+  lay(edit raster, either_way(free_zone.east), either_way(free_zone.north), rgb(0xf8ebc6))
 }
 
 fn paint_clouds(edit raster: Raster) {

@@ -8,9 +8,6 @@ pub const net_top = 243
 pub const net_bottom = 143
 pub const post_offset = 490
 
-// Players need this much empty sand on every side of the court.
-pub const free_zone = 500
-
 pub table Post | y: Int {
   north        | post_offset
   south        | -post_offset

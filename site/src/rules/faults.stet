@@ -3,6 +3,7 @@
 import ./court { CourtPoint }
 import ./frame { Solid, box_cm, site_frame }
 import ./geometry { Point }
+import ./ground { playing_area, sand_of }
 import ./item { ItemId }
 import ./plan { Plan, Site, is_same_arena }
 import ./plots { Plots, collides, intrudes }
@@ -18,19 +19,6 @@ pub type Fault =
   | facing_away
   | walled_off(List<Blockage>)
   | no_way_out
-
-// This is higher than anything can be built.
-const sky = 5000
-
-fn ground_plot(half_length: Int, half_width: Int) -> Solid {
-  box = box_cm((-half_length, half_length), (-half_width, half_width), (0, sky))
-  Solid { frame: site_frame, box }
-}
-
-pub fn sand_of(site: Site) -> Solid { ground_plot(site.length * 50, site.width * 50) }
-
-pub const playing_area =
-  ground_plot(court.half_length + court.free_zone, court.half_width + court.free_zone)
 
 spec fn is_off_site(seat: Seat, site: Site) -> Bool {
   seat.room().bounds_in(site_frame) returns _

@@ -1,6 +1,7 @@
 // Moving and turning things on the plan. Positions are centimetres east and north of the middle.
 import math { pi }
 import ./frame { Offset, nearest }
+import ./ground { Reach, edge_of }
 import ./item { Item, ItemId }
 import ./plan { Site }
 import ./seating { SeatId }
@@ -13,7 +14,7 @@ fn snapped(value: F64, step: Int) -> Int { nearest(value / F64(step)) * step }
 
 // The item goes to the nearest point of the grid that's on the site, so that it can't be lost.
 pub fn moved_to(item: Item, x: F64, y: F64, site: Site) -> Item {
-  (east, north) = (site.length * 50, site.width * 50)
+  Reach { east, north } = edge_of(site)
   Item { ..item, x: snapped(x, grid).clamp(-east, east), y: snapped(y, grid).clamp(-north, north) }
 }
 
@@ -26,13 +27,13 @@ spec fn is_step(from: Int, to: Int, step: Int, edge: Int) -> Bool {
 }
 
 pub fn nudged(item: Item, east: Offset, north: Offset, site: Site) -> Item {
+  // These work out the site's edge for themselves, so that they check `edge_of` too.
   claim is_step(item.x, result.x, east, site.length * 50)
   claim is_step(item.y, result.y, north, site.width * 50)
   claim result == Item { ..item, x: result.x, y: result.y }
 
-  x = stepped(item.x, east, site.length * 50)
-  y = stepped(item.y, north, site.width * 50)
-  Item { ..item, x, y }
+  edge = edge_of(site)
+  Item { ..item, x: stepped(item.x, east, edge.east), y: stepped(item.y, north, edge.north) }
 }
 
 fn stepped(from: Offset, step: Offset, edge: Offset) -> Offset {

@@ -1,8 +1,8 @@
 // Finds a name and some empty sand for something new.
-import ./court { free_zone, half_length, half_width }
-import ./faults { playing_area, sand_of }
+import ./court { half_length, half_width }
 import ./frame { Bearing, Frame, Solid, site_frame }
 import ./geometry { Box, Point }
+import ./ground { free_zone, playing_area, sand_of }
 import ./item { Board, Chair, Item, Shape, Stand, Tower }
 import ./plan { Plan, Site }
 import ./shapes { bulk_of, net_bulk }
@@ -24,9 +24,6 @@ pub fn kind_of(shape: Shape) -> Kind {
 }
 
 data Spot { x: Int, y: Int, facing: Bearing }
-
-const zone_east = half_length + free_zone
-const zone_north = half_width + free_zone
 
 pub fn new_item(kind: Kind, plan: Plan) -> Item {
   shape: Shape = match kind {
@@ -85,7 +82,7 @@ fn usual_spots(kind: Kind) -> List<Spot> {
 
 // Three spots along each side of the free zone and one at each end, all `gap` outside it.
 fn ring(gap: Int, spacing: Int) -> List<Spot> {
-  (x, y) = (zone_east + gap, zone_north + gap)
+  (x, y) = (free_zone.east + gap, free_zone.north + gap)
   places = [
     (0, y),
     (0, -y),
@@ -105,7 +102,9 @@ fn grid_spots(site: Site) -> List<Spot> {
   for east in -site.length / 4..=site.length / 4 {
     for north in -site.width / 4..=site.width / 4 {
       (x, y) = (east * 200, north * 200)
-      if x.abs() > zone_east + 150 or y.abs() > zone_north + 150 { spots.push(facing_court(x, y)) }
+      if x.abs() > free_zone.east + 150 or y.abs() > free_zone.north + 150 {
+        spots.push(facing_court(x, y))
+      }
     }
   }
 
@@ -140,7 +139,7 @@ fn awkwardness(spot: Spot) -> (Bool, Bool, Int) {
 }
 
 fn facing_court(x: Int, y: Int) -> Spot {
-  (east, north) = (side_of(x, zone_east), side_of(y, zone_north))
+  (east, north) = (side_of(x, free_zone.east), side_of(y, free_zone.north))
   Spot { x, y, facing: bearing_from(east, north) }
 }
 

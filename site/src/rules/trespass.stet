@@ -1,5 +1,5 @@
 // What stands where the players need empty sand.
-import ./faults { playing_area }
+import ./ground { playing_area }
 import ./item { Item }
 import ./plan { Plan }
 import ./shapes { bulk_of }

@@ -1,8 +1,8 @@
 // The site from above, where things are chosen, dragged and turned.
 import browser
 import extra/zoomable { Zoom, Zoomable }
-import ../rules/court { free_zone, half_length, half_width }
 import ../rules/frame { nearest, steps_per_cm }
+import ../rules/ground { Reach, edge_of, free_zone }
 import ../rules/item { Item, ItemId }
 import ../rules/moving { nudged, seat_nearest, turned_by }
 import ../rules/plan { Plan, Site }
@@ -23,18 +23,18 @@ const label_height = 80
 const least_label_pixels = 12.0
 
 // How far the drawing goes east and north of the middle. An item may be beyond the site's edge.
-fn reach_of(plan: Plan) -> (Int, Int) {
-  var east = plan.site.length * 50, north = plan.site.width * 50
+fn reach_of(plan: Plan) -> Reach {
+  var reach = edge_of(plan.site)
   for item in plan.items {
-    (east, north) = (max(east, item.x.abs()), max(north, item.y.abs()))
+    reach = Reach { east: max(reach.east, item.x.abs()), north: max(reach.north, item.y.abs()) }
   }
 
-  (east + margin, north + margin)
+  Reach { east: reach.east + margin, north: reach.north + margin }
 }
 
 // How many centimetres one pixel covers, in a drawing of this size.
-fn pixel_size(reach: (Int, Int), width: F64, height: F64) -> F64 {
-  2.0 * max(F64(reach.0) / width, F64(reach.1) / height)
+fn pixel_size(reach: Reach, width: F64, height: F64) -> F64 {
+  2.0 * max(F64(reach.east) / width, F64(reach.north) / height)
 }
 
 pub view SitePlan() {
@@ -84,7 +84,7 @@ pub view SitePlan() {
   <Zoomable label="Site plan" zoom={edit @zoom} fills={true} wheel_zooms={true}>
     <svg
       id="plan"
-      viewBox="{-@reach.0} {-@reach.1} {2 * @reach.0} {2 * @reach.1}"
+      viewBox="{-@reach.east} {-@reach.north} {2 * @reach.east} {2 * @reach.north}"
       style.font-size="{@label_size}px"
       on.mount={ResizeObserver(_ => measure(element)).observe(element)}
       on.pointerdown={press(event)}
@@ -192,17 +192,17 @@ view Chosen(item: Item, on.press) {
 }
 
 view Ground(site: Site, label_size: Int) {
-  (east, south) = (site.length * 50, site.width * 50)
-  (zone_east, zone_south) = (half_length + free_zone, half_width + free_zone)
+  edge = edge_of(site)
+  (east, south) = (edge.east, edge.north)
 
   <g aria-hidden="true">
     <rect class="sand" x={-east} y={-south} width={2 * east} height={2 * south} rx="40"/>
     <rect
       class="free-zone"
-      x={-zone_east}
-      y={-zone_south}
-      width={2 * zone_east}
-      height={2 * zone_south}
+      x={-free_zone.east}
+      y={-free_zone.north}
+      width={2 * free_zone.east}
+      height={2 * free_zone.north}
     />
     <CourtMarks/>
     <path class="ruler" d="M{100 - east} {south - 130}v30h500v-30"/>
