@@ -25,6 +25,13 @@ pub fn kind_of(shape: Shape) -> Kind {
 
 data Spot { x: Int, y: Int, facing: Bearing }
 
+fn Spot.frame(self) -> Frame { Frame(@x, @y, @facing) }
+
+// Where the middle of the court is, for something at this spot.
+fn Spot.to_court(self) -> Point { @frame().local_point(Point { x: 0, y: 0, z: 0 }) }
+
+fn Spot.distance_squared(self) -> Int { @x * @x + @y * @y }
+
 pub fn new_item(kind: Kind, plan: Plan) -> Item {
   shape: Shape = match kind {
     :stand => :stand(Stand {})
@@ -42,23 +49,33 @@ pub fn copy_of(item: Item, plan: Plan) -> Item {
   settle(item.shape, [opposite] + usual_spots(kind_of(item.shape)), plan)
 }
 
-// If there's no room anywhere, the item goes at the first spot, for the site manager to sort out.
+// Three kinds of spot are tried, from the best to the worst. The preferred ones are where a site
+// manager would put the thing. The roomy ones look tidy too, but they're far apart and can miss a
+// gap. The tight ones miss no gap at a whole metre, but they crowd the free zone and don't turn
+// toward the court from a corner. With no room at all, the site manager is left to sort it out.
 fn settle(shape: Shape, preferred: [Spot], plan: Plan) -> Item {
   item = Item { id: 1, name: unused_name(kind_of(shape), plan), x: 0, y: 0, facing: 0, shape }
-  box = bulk_of(item).box
-  var taken = plan.items.map(bulk_of)
-  taken.push(if shape is :chair(_) { net_bulk() } else { playing_area })
-  spot = first_fit(preferred + grid_spots(plan.site), box, plan.site, taken)
-    else first_fit(square_spots(plan.site), box, plan.site, taken)
+  search = search_for(item, plan)
+  spot = search.first_fit(preferred)
+    else search.first_fit(roomy_spots(plan.site))
+    else search.first_fit(tight_spots(plan.site))
     else preferred[0]
   Item { ..item, x: spot.x, y: spot.y, facing: spot.facing }
 }
 
-fn first_fit(spots: [Spot], box: Box, site: Site, taken: [Solid]) -> Spot? {
+// The box that needs room, in its own frame, the sand that it has to be on, and what it must avoid.
+data Search { box: Box, sand: Box, taken: List<Solid> }
+
+fn search_for(item: Item, plan: Plan) -> Search {
+  var taken = plan.items.map(bulk_of)
+  taken.push(if item.shape is :chair(_) { net_bulk() } else { playing_area })
+  Search { box: bulk_of(item).box, sand: sand_of(plan.site).box, taken }
+}
+
+fn Search.first_fit(self, spots: [Spot]) -> Spot? {
   spots.first_where(spot => {
-    room = Solid { frame: Frame(spot.x, spot.y, spot.facing), box }
-    sand_of(site).box.contains(room.bounds_in(site_frame))
-      and not taken.any(other => room.overlaps(other))
+    room = Solid { frame: spot.frame(), box: @box }
+    @sand.contains(room.bounds_in(site_frame)) and not @taken.any(other => room.overlaps(other))
   })
 }
 
@@ -70,8 +87,8 @@ fn unused_name(kind: Kind, plan: Plan) -> Text {
 
 fn usual_spots(kind: Kind) -> List<Spot> {
   match kind {
-    :stand => ring(200, 850)
-    :board => ring(20, 650)
+    :stand => ring(gap: 200, spacing: 850)
+    :board => ring(gap: 20, spacing: 650)
     :tower => [
       facing_court(1450, 1050), facing_court(-1450, 1050), facing_court(1450, -1050),
       facing_court(-1450, -1050),
@@ -96,23 +113,27 @@ fn ring(gap: Int, spacing: Int) -> List<Spot> {
   places.map(((east, north)) => facing_court(east, north))
 }
 
-// Every second metre that's well outside the free zone, nearest to the court first.
-fn grid_spots(site: Site) -> List<Spot> {
+// A roomy spot is more than this far outside the free zone. That leaves the strip along its edge,
+// where the boards usually go, in front of whatever is put there.
+const board_strip = 150
+
+// Every second metre beyond that strip, turned toward the court, and nearest to it first.
+fn roomy_spots(site: Site) -> List<Spot> {
   var spots = List<Spot>()
   for east in -site.length / 4..=site.length / 4 {
     for north in -site.width / 4..=site.width / 4 {
       (x, y) = (east * 200, north * 200)
-      if x.abs() > free_zone.east + 150 or y.abs() > free_zone.north + 150 {
+      if x.abs() > free_zone.east + board_strip or y.abs() > free_zone.north + board_strip {
         spots.push(facing_court(x, y))
       }
     }
   }
 
-  spots.sorted_by(spot => spot.x * spot.x + spot.y * spot.y)
+  spots.sorted_by(spot => spot.distance_squared())
 }
 
 // Every whole metre, square to the site, with the middle of the court not behind it.
-fn square_spots(site: Site) -> List<Spot> {
+fn tight_spots(site: Site) -> List<Spot> {
   var spots = List<Spot>()
   for east in -site.length / 2..=site.length / 2 {
     for north in -site.width / 2..=site.width / 2 {
@@ -126,16 +147,19 @@ fn square_spots(site: Site) -> List<Spot> {
   spots.sorted_by(awkwardness)
 }
 
-// Where the middle of the court is, for something at this spot.
-fn Spot.to_court(self) -> Point {
-  Frame(@x, @y, @facing).local_point(Point { x: 0, y: 0, z: 0 })
-}
+// What's wrong with a spot, worst first, which is the order in which two of these are compared.
+// Only a chair can fit on the court, and a spot is side on if the court is more beside it than
+// ahead.
+data Awkwardness { is_on_court: Bool, is_side_on: Bool, distance_squared: Int }
+Awkwardness is Ordered
 
-// The court itself is a last resort, for a chair, and so is a spot that's more side on than facing.
-fn awkwardness(spot: Spot) -> (Bool, Bool, Int) {
-  is_on_court = spot.x.abs() <= half_length and spot.y.abs() <= half_width
+fn awkwardness(spot: Spot) -> Awkwardness {
   middle = spot.to_court()
-  (is_on_court, middle.x.abs() > middle.y, spot.x * spot.x + spot.y * spot.y)
+  Awkwardness {
+    is_on_court: spot.x.abs() <= half_length and spot.y.abs() <= half_width,
+    is_side_on: middle.x.abs() > middle.y,
+    distance_squared: spot.distance_squared(),
+  }
 }
 
 fn facing_court(x: Int, y: Int) -> Spot {
