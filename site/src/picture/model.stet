@@ -1,9 +1,9 @@
 // The arena as a model on a table, with each spectator in the colour of their seat's status.
+import ../rules/crowd { spectator_parts }
 import ../rules/frame { Solid, box_cm }
 import ../rules/geometry { Box }
 import ../rules/plan { Headwear, Plan }
 import ../rules/seating { Seat, SeatId }
-import ../rules/shapes { spectator_parts }
 import ../rules/survey { Finding, Survey }
 import ../rules/tally { Culprit, Status, culprits_of, status_of }
 import ./blocks { block_of }

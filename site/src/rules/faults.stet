@@ -1,7 +1,7 @@
 // Why a seat can't be used at all. None of this depends on the crowd, since it decides which seats
 // the crowd sits in.
 import ./court { CourtPoint }
-import ./frame { Solid, box_cm, site_frame }
+import ./frame { site_frame }
 import ./geometry { Point }
 import ./ground { playing_area, sand_of }
 import ./item { ItemId }

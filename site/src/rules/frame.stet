@@ -75,6 +75,11 @@ pub fn box_cm(right: (Int, Int), ahead: (Int, Int), up: (Int, Int)) -> Box {
   Box { low: point_cm(right.0, ahead.0, up.0), high: point_cm(right.1, ahead.1, up.1) }
 }
 
+// From one side to the other of something that's centred on `middle`.
+pub fn around(middle: Int, width: Int) -> (Int, Int) {
+  (middle - width / 2, middle - width / 2 + width)
+}
+
 // A box together with the frame that it's in.
 pub data Solid { frame: Frame, box: Box }
 

@@ -5,7 +5,7 @@ import ./geometry { Box, Point }
 import ./ground { free_zone, playing_area, sand_of }
 import ./item { Board, Chair, Item, Shape, Stand, Tower }
 import ./plan { Plan, Site }
-import ./shapes { bulk_of, net_bulk }
+import ./rooms { bulk_of, net_bulk }
 
 pub table Kind | noun: Str {
   stand        | "Stand"

@@ -2,8 +2,8 @@
 import ./frame { Solid }
 import ./item { Item, ItemId }
 import ./plan { Plan }
+import ./rooms { room_of }
 import ./seating { Seat }
-import ./shapes { room_of }
 
 pub spec fn collides(room: Solid, other: Solid) -> Bool {
   room.overlaps(other) returns _ and room.overlaps(other)

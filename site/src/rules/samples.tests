@@ -1,6 +1,7 @@
 // Small arenas whose answers can be worked out by hand.
 import ./court { CourtPoint }
 import ./frame { Bearing }
+import ./geometry { Line, Point }
 import ./item { Item, Shape, Stand, Tower }
 import ./plan { Plan }
 
@@ -60,4 +61,9 @@ pub fn requiring_way_out(items: [Item]) -> Plan {
 pub fn showing_only_movable(take plan: Plan) -> Plan {
   plan.shows_only_movable = true
   plan
+}
+
+// It runs from south to north, at this distance east and this height.
+pub fn level_line(x: Int, z: Int) -> Line {
+  Line { from: Point { x, y: -2000, z }, to: Point { x, y: 2000, z } }
 }

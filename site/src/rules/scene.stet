@@ -27,6 +27,17 @@ pub type Material =
 
 pub data Part { source: Source, material: Material, box: Box }
 
+// A part that doesn't yet say what it's a part of.
+pub type Piece = (Material, Box)
+
+pub fn parts_of(source: Source, pieces: [Piece]) -> List<Part> {
+  claim every part: Part {
+    result.has(part) == (part.source == source and pieces.has((part.material, part.box)))
+  }
+
+  pieces.map(((material, box)) => Part { source, material, box })
+}
+
 pub type Group { pub readonly parts: List<Part>, bounds: Box }
   claim every part in @parts { @bounds.contains(part.box) }
 

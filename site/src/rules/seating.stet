@@ -1,6 +1,6 @@
 // Where each seat is. Lengths are in centimetres, and positions in a stand are in its own frame.
-import ./frame { Frame, Offset, Solid, box_cm, point_cm }
-import ./geometry { Point }
+import ./frame { Frame, Offset, Solid, around, box_cm, point_cm }
+import ./geometry { Box, Point }
 import ./item { Item, ItemId, Stand }
 import ./plan { Plan }
 
@@ -107,6 +107,12 @@ pub fn Seat.eye(self) -> Point { @frame.site_point(@local_eye()) }
 pub fn Seat.room(self) -> Solid {
   box = box_cm((@across - 23, @across + 23), (@back + 3, @back + 65), (@floor, @floor + headroom))
   Solid { frame: @frame, box }
+}
+
+// A whole row, from the sand to the top of its seats' room.
+pub fn row_room(stand: Stand, row: Int) -> Box {
+  (back, top) = (back_of(stand, row), floor_of(stand, row) + headroom)
+  box_cm(around(0, width_of(stand)), (back, back + stand.tread), (0, top))
 }
 
 // The room that a gangway needs in one row.

@@ -1,5 +1,6 @@
 // Compares every box, eye and court point of the rules with the reference's.
 import ./court { CourtPoint }
+import ./crowd { spectator_parts }
 import ./frame { steps_per_cm }
 import ./geometry { Box }
 import ./item { Item, Stand }
@@ -8,9 +9,10 @@ import ./reference {
   Slab, barriers_of, centring, drift, gangway_rooms, kept_by, rounding, sitters_of, slab, slabs_of,
   spot_of,
 }
+import ./rooms { room_of }
 import ./samples { placed }
 import ./seating { gangway_room, seats_of }
-import ./shapes { body_of, room_of, spectator_parts, structures_of }
+import ./shapes { body_of, structures_of }
 
 fn is_alike(box: Box, slab: Slab) -> Bool {
   faces = [

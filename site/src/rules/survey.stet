@@ -1,6 +1,7 @@
 // Looks from every seat of a plan, and gives each one verdict.
 import ./closures { is_open }
 import ./court { CourtPoint }
+import ./crowd { crowd_in, is_seated_in, spectator_parts }
 import ./faults { Fault, fault_carries_over, faults_of, is_true_of, is_usable }
 import ./frame { Frame }
 import ./geometry { Line, has_contact }
@@ -8,7 +9,7 @@ import ./item { ItemId }
 import ./plan { Plan, is_same_arena }
 import ./scene { Body, Part, Source, is_in_scene }
 import ./seating { Seat, SeatId, all_seats, has_seat, is_seat_of, seats_before }
-import ./shapes { crowd_in, is_built, is_part_of, is_seated_in, spectator_parts, structures_of }
+import ./shapes { is_built, is_part_of, structures_of }
 import ./sight { Blockage, blockages_of, blocks, names_all, same_parts_block_alike }
 import ./ways_out { has_way_out }
 

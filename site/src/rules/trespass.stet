@@ -2,7 +2,7 @@
 import ./ground { playing_area }
 import ./item { Item }
 import ./plan { Plan }
-import ./shapes { bulk_of }
+import ./rooms { bulk_of }
 
 // The stands, boards and towers whose outlines reach into the free zone or the court.
 pub fn trespassers(plan: Plan) -> List<Item> {
