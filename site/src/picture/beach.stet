@@ -74,10 +74,14 @@ fn tape_at(middle: F64, eye: F64, raster: Raster) -> (F64, F64) {
   (middle - reach, middle + reach)
 }
 
+// One coat of gauze is faint, which suits the mesh. The tapes along its edges take more, so that
+// they stand out and still hide nothing.
+const tape_coats = 3
+
 // The net can be seen through, so it's painted last, over what's behind it.
 pub fn paint_net(edit raster: Raster) {
   hang(edit raster, (net_bottom, net_top), rgb(0x596273))
-  for _ in 0..3 {
+  for _ in 0..tape_coats {
     hang(edit raster, (net_top - 8, net_top), rgb(0xffd43b))
     hang(edit raster, (net_bottom, net_bottom + 6), rgb(0xffd43b))
   }

@@ -127,7 +127,8 @@ fn fault_of_view(seat: Seat, points: [CourtPoint], structures: [Body]) -> Fault?
     none => has_view(seat, points, structures)
   }
 
-  // The box office must never lose a seat whose view nothing blocks.
+  // The box office must never lose a seat whose view nothing blocks. This follows from the claim
+  // above only while `hide_most` and `names_all` are right, so it's here to catch a slip in those.
   claim if result is some(:walled_off(named)) {
     not named.is_empty() and every blockage in named { blocks(blockage, seat, structures) }
   }

@@ -13,15 +13,22 @@ const cabin_height = 110
 const full_barrier = 110
 const rail_height = 5
 
+// These two are inline so that the proof of `bundles_of` can follow them.
+inline fn block_spans(stand: Stand) -> List<(Int, Int)> {
+  List.filled_by(stand.gangways + 1, block => block_span(stand, block))
+}
+
+inline fn gangway_spans(stand: Stand) -> List<(Int, Int)> {
+  List.filled_by(stand.gangways, at => gangway_span(stand, at + 1))
+}
+
 fn row_pieces(stand: Stand, row: Int) -> List<Piece> {
   require 1 <= row <= stand.rows
   claim every piece in result { row_room(stand, row).contains(piece.1) }
 
-  blocks = List.filled_by(stand.gangways + 1, block => block_span(stand, block))
-  gangways = List.filled_by(stand.gangways, at => gangway_span(stand, at + 1))
-  blocks.map(across => floor_piece(:deck, stand, row, across))
-    + List.filled_by(blocks.size, block => bench(stand, row, block))
-    + gangways.map(across => floor_piece(:gangway, stand, row, across))
+  block_spans(stand).map(across => floor_piece(:deck, stand, row, across))
+    + List.filled_by(stand.gangways + 1, block => bench(stand, row, block))
+    + gangway_spans(stand).map(across => floor_piece(:gangway, stand, row, across))
 }
 
 fn floor_piece(material: Material, stand: Stand, row: Int, across: (Int, Int)) -> Piece {
@@ -58,10 +65,8 @@ fn front_barrier(stand: Stand) -> List<Piece> {
   claim every piece in result { row_room(stand, 1).contains(piece.1) }
 
   edge = (-barrier_thickness, 0)
-  blocks = List.filled_by(stand.gangways + 1, block => block_span(stand, block))
-  gangways = List.filled_by(stand.gangways, at => gangway_span(stand, at + 1))
-  blocks.map(across => barrier(stand, across, edge, 1, stand.front_barrier))
-    + gangways.map(across => barrier(stand, across, edge, 1, full_barrier))
+  block_spans(stand).map(across => barrier(stand, across, edge, 1, stand.front_barrier))
+    + gangway_spans(stand).map(across => barrier(stand, across, edge, 1, full_barrier))
 }
 
 // Each side is a thin bundle of its own, which most lines miss.

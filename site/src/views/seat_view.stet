@@ -16,6 +16,12 @@ const in_the_way = rgb(0xff7a1a)
 const straight_ahead = Direction {}
 const corners: List<CourtPoint> = [:north_west, :north_east, :south_west, :south_east]
 
+// The marks are drawn at their own size in a picture of this width. They grow more slowly than the
+// picture does, so that they cover less of an enlarged view.
+const marks_full_size_at = 1120.0
+
+fn mark_scale(width: Side) -> F64 { (F64(width) / marks_full_size_at).sqrt() }
+
 fn camera_for(seat: Seat, points: [CourtPoint]) -> Camera {
   framing(vector(seat.eye()), (corners + points).map(point => vector(point.position())), 16.0 / 9.0)
 }
@@ -59,7 +65,7 @@ pub view SeatView(finding: Finding, width: Side) {
     >
       for point in arena.survey.points {
         (x, y) = @camera.project(vector(point.position()), F64(width), F64(@height)) else continue
-        <g transform="translate({x.to_fixed(1)} {y.to_fixed(1)}) scale({(F64(width) / 1120.0).sqrt().to_fixed(2)})">
+        <g transform="translate({x.to_fixed(1)} {y.to_fixed(1)}) scale({mark_scale(width).to_fixed(2)})">
           <PointMark point={point} is_hidden={is_hidden(point, selection.blockages)}/>
         </g>
       }
