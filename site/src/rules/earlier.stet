@@ -52,3 +52,19 @@ pub fn list_after(earlier: [Plan], left: Plan, shown: Plan, arrival: Arrival) ->
     }
   }
 }
+
+// Why the plan on screen couldn't be listed.
+pub type Shortage = list_is_full | storage_is_full
+
+// `shown` once took the place of `left` on screen, and may have come off the list to do so.
+pub data Replacement { left: Plan, shown: Plan, is_from_list: Bool }
+
+// Whether Undo or Redo has to list `left` as it goes on to `shown`. An ordinary change lists
+// nothing. A replacement lists a plan that came off the list or gave way to one that did, since the
+// browser may have no other copy of it.
+pub fn must_be_listed(past: [Replacement], left: Plan, shown: Plan) -> Bool {
+  is_replacement = past.any(
+    it => (it.left == left and it.shown == shown) or (it.left == shown and it.shown == left)
+  )
+  is_replacement and past.any(it => it.is_from_list and (it.left == left or it.shown == left))
+}

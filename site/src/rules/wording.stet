@@ -1,6 +1,7 @@
 // Puts a survey into words.
 import ./closures { Closure }
 import ./court { CourtPoint }
+import ./earlier { Shortage }
 import ./fixtures { shown_blockages }
 import ./item { Item, ItemId, max_items }
 import ./plan { Plan, Refusal, max_seats }
@@ -99,4 +100,14 @@ pub fn explain_refusal(refusal: Refusal) -> Text {
     :name_taken => "That name is taken by something else in this plan."
     :too_many_gangways => "A stand needs two seats in a row for each gangway."
   }
+}
+
+// Why this plan wasn't replaced.
+pub fn explain_shortage(plan: Plan, shortage: Shortage) -> Text {
+  reason = match shortage {
+    :list_is_full => "the list of earlier plans is full"
+    :storage_is_full => "the browser's storage is full or turned off"
+  }
+
+  "{plan.name} is still open, because {reason}, and it would be lost."
 }

@@ -25,8 +25,8 @@ pub fn press(event: KeyEvent) {
   // In the middle of a drag, any command just calls the drag off.
   if dragging.is_holding { return dragging.cancel() }
   match wanted {
-    :undo => arena.undo()
-    :redo => arena.redo()
+    :undo => editing.undo()
+    :redo => editing.redo()
     :duplicate => if selection.item is some(item) { editing.add(copy_of(item, arena.plan)) }
     :remove => if selection.item is some(item) { editing.remove(item) }
     :let_go => {

@@ -10,22 +10,23 @@ pub live all = @store.value
 
 pub fn read_again() { @store.read_again() }
 
-// Stores this list, and then calls `finish`, which says whether it may stand. Returns false, with
-// the list as it was, if it couldn't be stored or may not stand.
-pub fn save(after: List<Plan>, finish: fn() -> Bool) -> Bool {
-  (before, text) = (copy @all, Storage.get(:local, key))
-  if after == before { return finish() }
+// Returns false, with the list as it was, if this one couldn't be stored.
+pub fn save(after: List<Plan>) -> Bool {
+  before = copy @all
+  if after == before { return true }
   @store.set(after)
-  if @store.has_failed {
-    // A slot goes on showing a value that it couldn't save.
-    @store.set(before)
-    return false
-  }
+  if not @store.has_failed { return true }
 
-  if finish() { return true }
+  // A slot goes on showing a value that it couldn't save.
+  @store.set(before)
+  false
+}
 
-  // The very same text is sure to fit again, though old plans grow when they're written afresh.
+// The list just as it's stored, to restore after a save. The very same text is sure to fit again,
+// though old plans grow when they're written afresh.
+pub fn backup() -> Text? { Storage.get(:local, key) }
+
+pub fn restore(text: Text?) {
   _ = Storage.set(:local, key, text)
   @store.read_again()
-  false
 }

@@ -8,13 +8,14 @@ import ../rules/plan { Plan }
 import ../rules/reading { read_plan }
 import ../rules/seat_list { seat_list }
 import ./arena
+import ./editing
 import ./selection
 
 // The largest plan takes about 20 KB, so this only stops a video from being read into memory.
 const largest_file = 1_000_000
 
 pub fn start_from(plan: Plan, arrival: Arrival = :opened) {
-  if not arena.replace_plan(plan, arrival) { return }
+  if not editing.replace_plan(plan, arrival) { return }
   selection.start_over()
   toasts.show("Opened {plan.name}. Undo goes back to the plan before.")
 }

@@ -7,6 +7,7 @@ import ../state/arena
 import ../state/earlier_plans
 import ../state/editing
 import ../state/files
+import ../state/history
 import ./controls { IconButton, NameField }
 import ./help { Help }
 
@@ -24,14 +25,14 @@ pub view TopBar() {
       <IconButton
         label="Undo"
         icon={icons.undo_2}
-        disabled={not arena.can_undo}
-        on.click={arena.undo()}
+        disabled={not history.can_undo}
+        on.click={editing.undo()}
       />
       <IconButton
         label="Redo"
         icon={icons.redo_2}
-        disabled={not arena.can_redo}
-        on.click={arena.redo()}
+        disabled={not history.can_redo}
+        on.click={editing.redo()}
       />
       <FileCommands/>
       <IconButton

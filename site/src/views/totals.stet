@@ -6,6 +6,7 @@ import ../rules/tally { Counts, Status }
 import ../rules/trespass { trespassers }
 import ../rules/wording { warn_of, warn_of_closure }
 import ../state/arena
+import ../state/history
 
 pub view Totals() {
   <section class="totals" aria-label="Seat counts">
@@ -52,8 +53,8 @@ view Alerts(plan: Plan, closures: [Closure]) {
 
 // What the latest change did to one count.
 view Change(status: Status) {
-  earlier = arena.earlier_counts else return
-  gain = arena.counts.of_status(status) - earlier.of_status(status)
+  before = history.counts_before_change else return
+  gain = arena.counts.of_status(status) - before.of_status(status)
 
   if gain != 0 {
     <dd
