@@ -8,6 +8,7 @@ import ../rules/wording { explain_refusal }
 import ./arena
 import ./history { Direction }
 import ./replacing
+import ./results
 import ./selection
 
 // A slider that's held past a limit asks again at every step, and one toast is enough.
@@ -22,6 +23,7 @@ action warn_of_refusal(refusal: Refusal) {
 pub fn preview(make_change: fn(edit Plan) fails Refusal) {
   var plan = copy arena.plan
   make_change(edit plan) catch refusal { return warn_of_refusal(refusal) }
+  if not arena.is_previewing { history.compare_with(results.counts) }
   arena.preview(plan)
 }
 
@@ -61,7 +63,7 @@ pub fn redo() { travel(:forward) }
 fn travel(direction: Direction) {
   arena.read_again()
   arena.keep_preview()
-  (left, left_counts) = (copy arena.saved_plan, copy arena.counts)
+  (left, left_counts) = (copy arena.saved_plan, copy results.counts)
   var next = copy left
   if not history.step(edit next, direction) { return }
 

@@ -9,6 +9,7 @@ import ../rules/reading { read_plan }
 import ../rules/seat_list { seat_list }
 import ./arena
 import ./editing
+import ./results
 import ./selection
 
 // The largest plan takes about 20 KB, so this only stops a video from being read into memory.
@@ -36,7 +37,7 @@ pub fn download_plan() {
 
 pub fn download_seat_list() {
   Files.download(
-    File([seat_list(arena.plan, arena.survey)], "{file_stem(arena.plan.name)}-seats.csv")
+    File([seat_list(arena.plan, results.survey)], "{file_stem(arena.plan.name)}-seats.csv")
   )
 }
 

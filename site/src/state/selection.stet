@@ -7,26 +7,27 @@ import ../rules/sight { blockages_of }
 import ../rules/survey { Finding, Survey }
 import ../rules/tally { Culprit, culprits_of }
 import ./arena
+import ./results
 
 var item_id: ItemId? = none
 var culprit: Culprit? = none
-var seat: SeatId? = telling_seat(arena.survey)
+var seat: SeatId? = telling_seat(results.survey)
 
 // These are none once the item or the seat has gone from the plan.
 pub live item = if @item_id is some(id) { arena.plan.item(id) } else { none }
-pub live finding = if @seat is some(id) { arena.survey.finding(id) } else { none }
+pub live finding = if @seat is some(id) { results.survey.finding(id) } else { none }
 
 // The obstacle whose seats are picked out on the plan, for as long as it spoils any.
-pub live spotlight = arena.spoilers.first_where(spoiler => spoiler.culprit == @culprit)
+pub live spotlight = results.spoilers.first_where(spoiler => spoiler.culprit == @culprit)
 
 // An unusable seat's verdict doesn't say what it sees, so this looks from the seat afresh.
 pub live blockages = match @finding {
-  some(found) => blockages_of(found.seat, arena.survey.scene, arena.survey.points)
+  some(found) => blockages_of(found.seat, results.survey.scene, results.survey.points)
   none => []
 }
 
 // A fixture that has left the table isn't picked out again when it comes back. This is a task,
-// since Undo, Redo and another tab can turn the switch on too.
+// since Undo, Redo and another tab can turn Only what I can move on too.
 task forget_fixture {
   run while @culprit is some(chosen) and is_left_out(arena.plan, chosen)
 
@@ -44,7 +45,7 @@ fn kinds_of_trouble(found: Finding) -> Int {
 }
 
 pub fn start_over() {
-  (@item_id, @culprit, @seat) = (none, none, telling_seat(arena.survey))
+  (@item_id, @culprit, @seat) = (none, none, telling_seat(results.survey))
 }
 
 pub fn choose_item(id: ItemId?) { @item_id = id }
@@ -52,13 +53,13 @@ pub fn choose_seat(id: SeatId) { @seat = id }
 
 // This does nothing if the item isn't a stand.
 pub fn choose_seat_near(id: ItemId, x: F64, y: F64) {
-  choose_seat(seat_nearest(arena.survey.findings, id, x, y) else return)
+  choose_seat(seat_nearest(results.survey.findings, id, x, y) else return)
 }
 
 // Picks out an obstacle's seats, sits in one of them, and opens the settings that could mend it.
 pub fn shine_on(chosen: Culprit) {
   @culprit = chosen
-  spoiled = arena.survey.findings.filter(it => culprits_of(it).has(chosen))
+  spoiled = results.survey.findings.filter(it => culprits_of(it).has(chosen))
   restricted = spoiled.filter(it => it.verdict is :restricted(_))
   seats = (if restricted.is_empty() { spoiled } else { restricted }).map(it => it.seat.id)
   @seat = seats.get(seats.size / 2)
@@ -71,5 +72,5 @@ pub fn end_spotlight() { @culprit = none }
 pub fn neighbour(rows: Int, places: Int) -> SeatId? {
   id = try @seat
   next = SeatId { ..id, row: id.row + rows, number: id.number + places }
-  arena.survey.finding(next)?.seat.id
+  results.survey.finding(next)?.seat.id
 }

@@ -6,6 +6,7 @@ import ../rules/tally { Culprit }
 import ../rules/wording { culprit_name }
 import ../state/arena
 import ../state/editing
+import ../state/results
 import ../state/selection
 import ./controls { IconButton, Switch }
 
@@ -32,7 +33,7 @@ fn id_of(culprit: Culprit) -> Text {
 }
 
 pub view Obstacles() {
-  live lines = arena.spoilers.map(it => Line {
+  live lines = results.spoilers.map(it => Line {
     id: id_of(it.culprit),
     name: culprit_name(arena.plan, it.culprit),
     seats: it.seats,
@@ -41,7 +42,7 @@ pub view Obstacles() {
 
   live table = data_table.table(@lines, line => line.id, columns, is_paged: false)
 
-  live when_empty = if arena.all_spoilers.is_empty() {
+  live when_empty = if results.all_spoilers.is_empty() {
     "Nothing spoils any seat."
   } else {
     "Nothing that you can move spoils any seat."
@@ -73,7 +74,7 @@ pub view Obstacles() {
 
 // The bar under the name compares the obstacle with the worst one that's shown.
 view ObstacleName(line: Line) {
-  culprit = arena.spoilers.first_where(it => id_of(it.culprit) == line.id)?.culprit else return
+  culprit = results.spoilers.first_where(it => id_of(it.culprit) == line.id)?.culprit else return
   is_lit = selection.spotlight?.culprit == culprit
 
   <button
@@ -82,7 +83,7 @@ view ObstacleName(line: Line) {
     on.click={if is_lit { selection.end_spotlight() } else { selection.shine_on(culprit) }}
   >
     {line.name}
-    <span class="bar" style.width="{100 * line.seats / arena.spoilers[0].seats}%"></span>
+    <span class="bar" style.width="{100 * line.seats / results.spoilers[0].seats}%"></span>
   </button>
 }
 

@@ -3,7 +3,7 @@ import browser
 import ../picture/camera { Camera }
 import ../picture/painter { Styling, paint_arena }
 import ../picture/raster { Raster, Side }
-import ../state/arena
+import ../state/results
 
 // The children are SVG, in the picture's pixels. While it's `is_moving`, it's painted more
 // coarsely.
@@ -19,13 +19,13 @@ pub view Picture(
   var canvas: HTMLCanvasElement? = none
 
   task paint {
-    restart on @canvas, camera, styling, width, is_moving, arena.surveyed_plan
+    restart on @canvas, camera, styling, width, is_moving, results.surveyed_plan
 
     _ = await Window.next_frame()
     target = @canvas else return
     coarseness = if is_moving { 2 } else { 1 }
     var raster = Raster(camera, width / coarseness, height / coarseness)
-    paint_arena(edit raster, arena.surveyed_plan, arena.survey.scene, styling)
+    paint_arena(edit raster, results.surveyed_plan, results.survey.scene, styling)
     show(raster, target)
   }
 

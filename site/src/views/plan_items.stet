@@ -3,7 +3,7 @@ import ../rules/item { Item, ItemId, Stand }
 import ../rules/seating { Seat, back_of, gangway_span, gangway_width, width_of }
 import ../rules/survey { Finding }
 import ../rules/tally { Status, culprits_of, status_of }
-import ../state/arena
+import ../state/results
 import ../state/selection
 
 // A clear seat is a square, a restricted one a triangle and an unusable one a cross, so that they
@@ -72,7 +72,7 @@ pub view ItemShape(item: Item) {
 // A shut one has a no-entry sign in front, so that it can be told apart without its colour.
 view Gangway(id: ItemId, stand: Stand, number: Int) {
   (left, depth) = (gangway_span(stand, number).0, -back_of(stand, stand.rows))
-  is_shut = arena.closures.any(closure => closure.stand == id and closure.gangway == number)
+  is_shut = results.closures.any(closure => closure.stand == id and closure.gangway == number)
 
   <rect class="gangway" class.shut={is_shut} x={left} y="0" width={gangway_width} height={depth}/>
   if is_shut {
@@ -107,7 +107,7 @@ pub view ItemFringe(item: Item, label_size: Int) {
 
 // Under a spotlight, the seats that it picks out are drawn again, over the faded rest.
 view Seats(stand: ItemId) {
-  live findings = arena.survey.findings.filter(it => it.seat.id.stand == stand)
+  live findings = results.survey.findings.filter(it => it.seat.id.stand == stand)
 
   for status in Status.all {
     <path

@@ -5,6 +5,7 @@ import page { Rect }
 import ../rules/plan { Plan }
 import ../rules/survey { Survey }
 import ../state/arena
+import ../state/results
 
 // What's drawn, and where in the window.
 pub data Drawing { plan: Plan, survey: Survey, box: Rect }
@@ -14,7 +15,7 @@ var before_entry: (F64, Drawing)? = none
 
 fn drawing_now() -> Drawing {
   box = page.rect("#plan, #model") else panic("the stage has no drawing")
-  Drawing { plan: arena.plan, survey: arena.survey, box }
+  Drawing { plan: arena.plan, survey: results.survey, box }
 }
 
 pub fn watch_entries(frame: HTMLElement) {

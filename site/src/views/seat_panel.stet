@@ -5,6 +5,7 @@ import ../rules/survey { Finding }
 import ../rules/tally { status_of }
 import ../rules/wording { explain, seat_name }
 import ../state/arena
+import ../state/results
 import ../state/selection
 import ./controls { IconButton }
 import ./seat_view { SeatView }
@@ -46,7 +47,7 @@ pub view SeatPanel() {
     } else {
       <p class="no-seat">
         <Icon name={icons.binoculars}/>
-        if arena.counts.total() == 0 {
+        if results.counts.total() == 0 {
           "Add a stand, and you can look from any of its seats."
         } else {
           "Click a seat to see its view."

@@ -9,6 +9,7 @@ import ../rules/sight { is_hidden }
 import ../rules/survey { Finding }
 import ../rules/tally { status_of }
 import ../state/arena
+import ../state/results
 import ../state/selection
 import ./picture { Picture }
 
@@ -31,7 +32,7 @@ pub view SeatView(finding: Finding, width: Side) {
   var pointers = gestures.Pointers.new()
 
   live height = width * 9 / 16
-  live camera = camera_for(finding.seat, arena.survey.points).turned(@turn)
+  live camera = camera_for(finding.seat, results.survey.points).turned(@turn)
   live styling = Styling {
     viewer: :spectator(finding.seat.id),
     marked: Map.of(selection.blockages, it => (it.by, in_the_way)),
@@ -63,7 +64,7 @@ pub view SeatView(finding: Finding, width: Side) {
         F64(width),
       )}
     >
-      for point in arena.survey.points {
+      for point in results.survey.points {
         (x, y) = @camera.project(vector(point.position()), F64(width), F64(@height)) else continue
         <g transform="translate({x.to_fixed(1)} {y.to_fixed(1)}) scale({mark_scale(width).to_fixed(2)})">
           <PointMark point={point} is_hidden={is_hidden(point, selection.blockages)}/>

@@ -7,6 +7,7 @@ import ../rules/plan { Site }
 import ../rules/seating { SeatId }
 import ../rules/sight { is_hidden }
 import ../state/arena
+import ../state/results
 import ../state/selection
 import ./picture { Picture }
 import ./pressing { drawing_under, take_focus }
@@ -26,7 +27,7 @@ pub view SiteModel() {
   var pressed: SeatId? = none
 
   live camera = camera_over(arena.plan.site, @direction, @zoom)
-  live styling = model_styling(arena.survey.findings, selection.spotlight?.culprit)
+  live styling = model_styling(results.survey.findings, selection.spotlight?.culprit)
 
   fn zoom_by(factor: F64) { @zoom = (@zoom * factor).clamp(1.0, closest_zoom) }
 

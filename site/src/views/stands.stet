@@ -4,6 +4,7 @@ import extra/data_table
 import ../rules/item { ItemId }
 import ../rules/tally { Counts, count_seats }
 import ../state/arena
+import ../state/results
 import ../state/selection
 import ./totals { StatusBar }
 
@@ -19,7 +20,7 @@ const columns = [
 
 pub view Stands() {
   live lines = arena.plan.items.filter(item => item.shape is :stand(_)).map(stand => {
-    findings = arena.survey.findings.filter(it => it.seat.id.stand == stand.id)
+    findings = results.survey.findings.filter(it => it.seat.id.stand == stand.id)
     Line { id: stand.id, name: stand.name, counts: count_seats(findings) }
   })
 

@@ -7,6 +7,7 @@ import ../rules/trespass { trespassers }
 import ../rules/wording { warn_of, warn_of_closure }
 import ../state/arena
 import ../state/history
+import ../state/results
 
 pub view Totals() {
   <section class="totals" aria-label="Seat counts">
@@ -14,13 +15,13 @@ pub view Totals() {
       for status in Status.all {
         <div data-status={status.name}>
           <dt>{status.label}</dt>
-          <dd class="figure">{arena.counts.of_status(status).with_commas()}</dd>
+          <dd class="figure">{results.counts.of_status(status).with_commas()}</dd>
           <Change status={status}/>
         </div>
       }
-      <div><dt>"All seats"</dt><dd class="figure">{arena.counts.total().with_commas()}</dd></div>
+      <div><dt>"All seats"</dt><dd class="figure">{results.counts.total().with_commas()}</dd></div>
     </dl>
-    <StatusBar counts={arena.counts}/>
+    <StatusBar counts={results.counts}/>
     <Warnings/>
   </section>
 }
@@ -33,7 +34,7 @@ view Warnings() {
         <Alerts plan={arena.saved_plan} closures={closures_of(arena.saved_plan)}/>
       </div>
     }
-    <div role="status"><Alerts plan={arena.plan} closures={arena.closures}/></div>
+    <div role="status"><Alerts plan={arena.plan} closures={results.closures}/></div>
   </div>
 }
 
@@ -54,7 +55,7 @@ view Alerts(plan: Plan, closures: [Closure]) {
 // What the latest change did to one count.
 view Change(status: Status) {
   before = history.counts_before_change else return
-  gain = arena.counts.of_status(status) - before.of_status(status)
+  gain = results.counts.of_status(status) - before.of_status(status)
 
   if gain != 0 {
     <dd
