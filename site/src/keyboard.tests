@@ -1,6 +1,6 @@
 // Finding out about seats with no pointer.
 import test_tabs { BrowserTab, css }
-import ./helpers { open_plan, small_plan }
+import ./helpers { open_plan, saved_plan, small_plan }
 import ./rules/item { Stand }
 import ./rules/samples { placed, plan_with }
 
@@ -55,4 +55,12 @@ test "the keys alone show every seat, whether it's clear, in a turned stand or u
     use_by_keys(tab, css("[aria-label='Next seat to the right']"), "tab")
     expect tab.texts(css(".seat-panel h2")) == ["{stand.name}, row 1, seat 2"]
   }
+}
+
+test "a shortcut works while nothing has the focus" {
+  tab = open_plan(small_plan())
+  tab.click("Add a stand")
+  tab.click(css("h1"))
+  tab.press("ctrl+z")
+  expect tab.count(css(":focus")) == 0 and saved_plan(tab) == small_plan()
 }

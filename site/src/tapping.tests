@@ -73,3 +73,13 @@ test "two taps on the sand zoom in" {
   wait(1s)
   expect tab.bounding_box(css("#plan .court rect")).width > 1.5 * width
 }
+
+test "a finger can still tap the buttons that lie over the drawing" {
+  tab = open_for(:finger, :tablet)
+  width = tab.bounding_box(css("#plan .court rect")).width
+  tab.tap("Zoom in")
+  wait(1s)
+  expect tab.bounding_box(css("#plan .court rect")).width > 1.5 * width
+  tab.tap("3D")
+  expect tab.count(css("#model")) == 1
+}

@@ -1,4 +1,5 @@
-// A press on something in the plan, which turns out to be either a click or a drag.
+// A press on something in the plan, which turns out to be either a click or a drag. A
+// pointer's `x` and `y` are its place in the window, as views/pressing gives them.
 import ../rules/item { Item, ItemId }
 import ../rules/moving { moved_to, turned_toward }
 import ../rules/seating { SeatId }
@@ -8,15 +9,11 @@ import ./selection
 
 pub type Hold = body | turning_handle
 
-// A pointer's place in the window, and how many centimetres of the site one pixel covers. Its place
-// in the drawing won't do, since that changes when the drawing moves and the hand doesn't.
-pub data Touch { pointer: Int, left: F64, top: F64, pixel: F64 }
-
 // Where a press was, in centimetres east and north of the court's middle, and the seat there.
 pub data Aim { x: F64, y: F64, seat: SeatId? }
 
 // `travel` is how far east and north the pointer has gone, once the press has become a drag.
-data Grip { item: Item, hold: Hold, aim: Aim, last: Touch, travel: (F64, F64)? = none }
+data Grip { item: Item, hold: Hold, aim: Aim, last: PointerEvent, travel: (F64, F64)? = none }
 
 // A hand that's clicking may wander by this many pixels.
 const wobble = 4.0
@@ -25,20 +22,21 @@ var grip: Grip? = none
 
 pub live is_holding = @grip is not none
 
-pub fn press(id: ItemId, hold: Hold, aim: Aim, touch: Touch) {
+pub fn press(id: ItemId, hold: Hold, aim: Aim, pointer: PointerEvent) {
   cancel()
-  @grip = Grip { item: arena.plan.item(id) else return, hold, aim, last: touch }
+  @grip = Grip { item: arena.plan.item(id) else return, hold, aim, last: pointer }
   selection.choose_item(id)
 }
 
-pub fn move(touch: Touch) {
+// `pixel` is how many centimetres of the site one pixel covers.
+pub fn move(pointer: PointerEvent, pixel: F64) {
   held = copy @grip else return
-  if touch.pointer != held.last.pointer { return }
-  (right, up) = (touch.left - held.last.left, held.last.top - touch.top)
+  if pointer.id != held.last.id { return }
+  (right, up) = (pointer.x - held.last.x, held.last.y - pointer.y)
   if held.travel is none and right.hypot(up) < wobble { return }
   so_far = held.travel else (0.0, 0.0)
-  (east, north) = (so_far.0 + right * touch.pixel, so_far.1 + up * touch.pixel)
-  @grip = Grip { ..held, last: touch, travel: (east, north) }
+  (east, north) = (so_far.0 + right * pixel, so_far.1 + up * pixel)
+  @grip = Grip { ..held, last: pointer, travel: (east, north) }
 
   // Another tab may have changed or removed the item since it was picked up.
   item = arena.plan.item(held.item.id) else return cancel()

@@ -10,7 +10,7 @@ import ../state/arena
 import ../state/results
 import ../state/selection
 import ./picture { Picture }
-import ./pressing { drawing_under, take_focus }
+import ./pressing { drawing_under, in_window, take_focus }
 
 // The picture is square, and is cropped to fill its frame.
 const side = 1400
@@ -24,7 +24,7 @@ pub view SiteModel() {
   var direction = Direction { yaw: 0.36, pitch: -0.7 }
   var zoom = 1.0
   var pointers = gestures.Pointers.new()
-  var pressed: SeatId? = none
+  var seat_under_press: SeatId? = none
 
   live camera = camera_over(arena.plan.site, @direction, @zoom)
   live styling = model_styling(results.survey.findings, selection.spotlight?.culprit)
@@ -43,13 +43,13 @@ pub view SiteModel() {
     (right, down) = drawing.offset_of(event)
     (x, y) = (middle + right * scale, middle + down * scale)
     seen_by = camera_over(drawing.plan.site, @direction, @zoom)
-    @pressed = seat_at(drawing.plan, drawing.survey, seen_by, x, y, F64(side))
+    @seat_under_press = seat_at(drawing.plan, drawing.survey, seen_by, x, y, F64(side))
     @pointers.press(in_window(event))
     take_focus(event)
   }
 
-  fn choose_pressed() {
-    seat = @pressed else return
+  fn sit_in_pressed_seat() {
+    seat = @seat_under_press else return
     selection.choose_seat(seat)
     selection.choose_item(seat.stand)
   }
@@ -67,9 +67,8 @@ pub view SiteModel() {
     is_moving={@pointers.count() > 0 or arena.is_previewing}
     on.pointerdown={press(event)}
     on.pointermove={if @pointers.move(in_window(event)) is some(motion) { follow(motion) }}
-    on.pointerup={if @pointers.lift(in_window(event)) { choose_pressed() }}
+    on.pointerup={if @pointers.lift(in_window(event)) { sit_in_pressed_seat() }}
     on.pointercancel={@pointers.cancel(event)}
-    on.touchend.prevent={}
     on.wheel.prevent={follow(gestures.wheel(event, always_zooms: true))}
     on.keydown={if gestures.key(event, 600.0, 600.0) is some(motion) { follow(motion) }}
   >
@@ -81,11 +80,6 @@ pub view SiteModel() {
     can_zoom_out={@zoom > 1.0}
     on.zoom={zoom_by(value)}
   />
-}
-
-// A drawing that moves under a pointer that's still mustn't look like a drag.
-fn in_window(event: PointerEvent) -> PointerEvent {
-  PointerEvent { ..event, x: event.client_x, y: event.client_y }
 }
 
 view Rays(camera: Camera) {

@@ -8,12 +8,12 @@ import ../rules/moving { nudged, seat_nearest, turned_by }
 import ../rules/plan { Plan, Site }
 import ../rules/shapes { body_of }
 import ../state/arena
-import ../state/dragging { Aim, Hold, Touch }
+import ../state/dragging { Aim, Hold }
 import ../state/editing
 import ../state/selection
 import ./court_marks { CourtMarks }
 import ./plan_items { ItemFringe, ItemShape, placement_of }
-import ./pressing { drawing_under, take_focus }
+import ./pressing { drawing_under, in_window, take_focus }
 import ./sightlines { Sightlines }
 
 const margin = 80
@@ -39,7 +39,7 @@ fn pixel_size(reach: Reach, width: F64, height: F64) -> F64 {
 
 pub view SitePlan() {
   // An item says that it was pressed, and then the drawing, which knows the scale, says where.
-  var pressed: (ItemId, Hold)? = none
+  var item_under_press: (ItemId, Hold)? = none
   var zoom = Zoom.new()
   var pixels: (F64, F64)? = none  // The drawing's width and height, before any zoom.
 
@@ -59,18 +59,13 @@ pub view SitePlan() {
     if width > 0.0 and height > 0.0 { @pixels = (width, height) }
   }
 
-  fn touch_of(event: PointerEvent) -> Touch {
-    pixel = pixel_size(@reach, event.width, event.height)
-    Touch { pointer: event.id, left: event.client_x, top: event.client_y, pixel }
-  }
-
   // While zoomed in, a press on the sand is for panning, and the item stays chosen.
   fn press_sand() {
     if @zoom.scale == 1.0 { selection.choose_item(none) }
   }
 
   fn press(event: PointerEvent) {
-    target = @pressed.take()
+    target = @item_under_press.take()
 
     // A second finger means a pinch, which shouldn't carry a stand along with it.
     if event.touch and dragging.is_holding { return dragging.cancel() }
@@ -78,7 +73,11 @@ pub view SitePlan() {
     (id, hold) = target else return press_sand()
     if event.button != 0 { return }
     event.stop_propagation()
-    dragging.press(id, hold, aim_of(event, id), touch_of(event))
+    dragging.press(id, hold, aim_of(event, id), in_window(event))
+  }
+
+  fn follow(event: PointerEvent) {
+    dragging.move(in_window(event), pixel_size(@reach, event.width, event.height))
   }
 
   <Zoomable label="Site plan" zoom={edit @zoom} fills={true} wheel_zooms={true}>
@@ -88,21 +87,20 @@ pub view SitePlan() {
       style.font-size="{@label_size}px"
       on.mount={ResizeObserver(_ => measure(element)).observe(element)}
       on.pointerdown={press(event)}
-      on.pointermove={dragging.move(touch_of(event))}
+      on.pointermove={follow(event)}
       on.pointerup={dragging.release()}
       on.pointercancel={dragging.cancel()}
-      on.touchend.prevent={}
     >
       <Ground site={arena.plan.site} label_size={@label_size}/>
       for item in arena.plan.items {
-        <Fringe item={item} label_size={@label_size} on.press={@pressed = (item.id, :body)}/>
+        <Fringe item={item} label_size={@label_size} on.press={@item_under_press = (item.id, :body)}/>
       }
       for item in stands_first(arena.plan.items) {
-        <Piece item={item} on.press={@pressed = (item.id, :body)}/>
+        <Piece item={item} on.press={@item_under_press = (item.id, :body)}/>
       }
       <Sightlines/>
       if selection.item is some(item) {
-        <Chosen item={item} on.press={@pressed = (item.id, :turning_handle)}/>
+        <Chosen item={item} on.press={@item_under_press = (item.id, :turning_handle)}/>
       }
     </svg>
   </Zoomable>
