@@ -6,7 +6,9 @@ import ../rules/tally { Counts }
 
 pub type Direction = back | forward
 
-pub fn Direction.opposite(self) -> Direction { if self == :back { :forward } else { :back } }
+pub fn Direction.opposite(self) -> Direction {
+  if self == :back { :forward } else { :back }
+}
 
 // A held key makes 30 steps a second, so this is more steps than a day's work could make.
 var steps = undo.History<Plan>.new(max_steps: 1_000_000)

@@ -82,8 +82,8 @@ pub fn Drawing.offset_of(self, press: PointerEvent) -> (F64, F64) {
   (press.client_x - @box.x - @box.width / 2.0, press.client_y - @box.y - @box.height / 2.0)
 }
 
-// The same event, with `x` and `y` measured from the window's corner. Its place in the drawing won't
-// do for a drag, since that changes when the drawing moves and the hand doesn't.
+// The same event, with `x` and `y` measured from the window's corner. Its place in the drawing
+// won't do for a drag, since that changes when the drawing moves and the hand doesn't.
 pub fn in_window(event: PointerEvent) -> PointerEvent {
   PointerEvent { ..event, x: event.client_x, y: event.client_y }
 }

@@ -93,7 +93,11 @@ pub view SitePlan() {
     >
       <Ground site={arena.plan.site} label_size={@label_size}/>
       for item in arena.plan.items {
-        <Fringe item={item} label_size={@label_size} on.press={@item_under_press = (item.id, :body)}/>
+        <Fringe
+          item={item}
+          label_size={@label_size}
+          on.press={@item_under_press = (item.id, :body)}
+        />
       }
       for item in stands_first(arena.plan.items) {
         <Piece item={item} on.press={@item_under_press = (item.id, :body)}/>
